@@ -1,7 +1,6 @@
 // All that the outfitter enters about a trek.
+import ./packing { CarrierId }
 import ./units { Grams, Name }
-
-pub type CarrierId = distinct Int
 
 // An animal's two sides may differ by its tolerance, and still count as balanced.
 pub type CarrierKind = person | animal(tolerance: Grams)

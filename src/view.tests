@@ -1,5 +1,6 @@
 // A Session runs the view with no terminal.
-import ./trek { Carrier, CarrierId }
+import ./packing { CarrierId }
+import ./trek { Carrier }
 
 test "the screen lists the carriers and their limits" {
   var app = App.new(), session = ui.Session.new((40, 10))

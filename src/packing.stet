@@ -1,0 +1,146 @@
+// Where everything is on one day: which bags it's in, and who carries those.
+
+pub type ItemId = distinct Int
+pub type CarrierId = distinct Int
+
+// A person's whole load counts as `top`.
+pub type Side = left | right | top
+
+// Where an outermost thing hangs.
+pub type Hook = left_behind | on(carrier: CarrierId, side: Side)
+
+pub fn Hook.carrier(self) -> CarrierId? {
+  if self is :on(carrier, _) { carrier } else { none }
+}
+
+// What a thing can be put into, or hung on.
+pub type Holder = hook(Hook) | bag(ItemId)
+
+// A thing's full address. `bags` has every bag around it, the outermost first, so finding its
+// carrier or weighing a bag never has to follow a chain.
+pub data Spot { hook: Hook, bags: List<ItemId> = [] }
+
+pub fn Spot.holder(self) -> Holder {
+  if @bags.last() is some(bag) { :bag(bag) } else { :hook(@hook) }
+}
+
+fn Spot.without(self, bag: ItemId, depth: Size) -> Spot {
+  if @bags.get(depth) != bag { return self }
+  Spot { hook: @hook, bags: @bags[..depth] + @bags[depth + 1..] }
+}
+
+fn Spot.off(self, carrier: CarrierId) -> Spot {
+  Spot { hook: if @hook.carrier() == carrier { :left_behind } else { @hook }, bags: @bags }
+}
+
+pub type Packing { pub readonly spots: Map<ItemId, Spot> = Map() }
+  // Each bag around a thing is on the same hook, and inside the bags that are listed before it. So
+  // what's in a bag is where the bag is, and no bag is inside itself.
+  claim every _, spot in @spots {
+    every depth in 0..spot.bags.size { is_listed_rightly(@spots, spot, depth) }
+  },
+    "a thing isn't where its bag is"
+
+spec fn is_listed_rightly(spots: Map<ItemId, Spot>, spot: Spot, depth: Int) -> Bool {
+  0 <= depth < spot.bags.size
+    and spots.get(spot.bags[depth]) is some(outer)
+    and outer.hook == spot.hook
+    and outer.bags == spot.bags[..depth]
+}
+
+pub proof fn no_bag_is_inside_itself(packing: Packing, bag: ItemId) {
+  claim if packing.spots.get(bag) is some(spot) { not spot.bags.has(bag) }
+}
+
+pub fn Packing.new() -> Packing { Packing {} }
+
+pub data InsideItself {}
+
+// The spot of whatever is put straight into the holder.
+pub fn Packing.spot_in(self, holder: Holder) -> Spot {
+  match holder {
+    :hook(hook) => Spot { hook }
+    :bag(bag) => Spot { hook: @spots[bag].hook, bags: @spots[bag].bags + [bag] }
+  }
+}
+
+pub fn Packing.add(edit self, item: ItemId, holder: Holder) {
+  require not @spots.has(item)
+
+  claim @spots.get(item) == (old self).spot_in(holder)
+  claim every other: ItemId {
+    other == item or @spots.get(other) == (old @spots).get(other)
+  }
+
+  @spots[item] = @spot_in(holder)
+}
+
+// Moves a thing, along with all that's in it.
+pub fn Packing.move(edit self, item: ItemId, holder: Holder) {
+  require @spots.has(item)
+
+  claim fails == (holder is :bag(bag) and (bag == item or (old @spots)[bag].bags.has(item)))
+  claim if fails { identical(self, old self) }
+  claim if succeeds { @spots.get(item) == (old self).spot_in(holder) }
+
+  // Nothing is lost or added. Whatever else there is stays in the bag or on the hook that held it.
+  claim every other: ItemId { @spots.has(other) == (old @spots).has(other) }
+  claim every other, spot in old @spots { other == item or @spots[other].holder() == spot.holder() }
+
+  target = @spot_in(holder)
+  if target.bags.has(item) { fail InsideItself {} }
+
+  depth = @spots[item].bags.size
+  var moved = Map<ItemId, Spot>()
+  for id, spot in @spots {
+    moved[id] = if id == item or spot.bags.has(item) {
+      Spot { hook: target.hook, bags: target.bags + spot.bags[depth..] }
+    } else {
+      spot
+    }
+  }
+
+  @spots = moved
+}
+
+// Removes one thing. If it's a bag, what it held stays where the bag was.
+pub fn Packing.remove(edit self, item: ItemId) {
+  require @spots.has(item)
+
+  claim not @spots.has(item)
+  claim every other, spot in old @spots {
+    other == item or (@spots.get(other) is some(kept) and kept.hook == spot.hook)
+  }
+
+  depth = @spots[item].bags.size
+  var kept = Map<ItemId, Spot>()
+  for id, spot in @spots {
+    invariant every key: ItemId {
+      kept.has(key) == (key != item and @spots.has(key) and not _rest.has(key))
+    }
+
+    invariant every key, done in kept { done == @spots[key].without(item, depth) }
+
+    if id != item { kept[id] = spot.without(item, depth) }
+  }
+
+  @spots = kept
+}
+
+// Leaves a carrier's whole load behind, still packed in its bags.
+pub fn Packing.unload(edit self, carrier: CarrierId) {
+  claim every _, spot in @spots { spot.hook.carrier() != carrier }
+
+  var unloaded = Map<ItemId, Spot>()
+  for id, spot in @spots {
+    invariant every key: ItemId {
+      unloaded.has(key) == (@spots.has(key) and not _rest.has(key))
+    }
+
+    invariant every key, done in unloaded { done == @spots[key].off(carrier) }
+
+    unloaded[id] = spot.off(carrier)
+  }
+
+  @spots = unloaded
+}
