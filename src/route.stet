@@ -1,0 +1,91 @@
+// The path that a party takes on one day, and when it's at each place. Times are in minutes since
+// the midnight that began the day.
+import ./units { Meters, MetersPerHour, Minute, Name }
+
+pub data Stop {
+  place: Name,
+  meters: Meters,                // From the place before.
+  speed: MetersPerHour? = none,  // For a climb or a descent. Otherwise it's the route's speed.
+  pause: Minute = 0,
+}
+
+// A party is at `from` until it starts, and it stays at its last stop for the night. With no stops,
+// it spends the whole day at `from`.
+pub data Route { from: Name, start: Minute, speed: MetersPerHour, stops: List<Stop> = [] }
+
+// Rounds up, so that nobody is counted on before they can be there.
+fn walking_minutes(stop: Stop, usual_speed: MetersPerHour) -> Int {
+  claim result * (stop.speed else usual_speed) >= stop.meters * 60
+  claim (result - 1) * (stop.speed else usual_speed) < stop.meters * 60
+
+  (stop.meters * 60).ceil_div(stop.speed else usual_speed)
+}
+
+// The start, plus all of the walking up to that stop and all of the pauses before it.
+pub spec fn Route.due_at(self, index: Int) -> Int {
+  if not 0 <= index < @stops.size { return @start }
+  @start
+    + @stops[..index + 1].sum(stop => walking_minutes(stop, @speed))
+    + @stops[..index].sum(stop => stop.pause)
+}
+
+pub fn Route.arrival(self, index: Size) -> Int {
+  require index < @stops.size
+
+  claim result == @due_at(index)
+  claim result > @start
+
+  earlier = @stops[..index].sum(stop => walking_minutes(stop, @speed) + stop.pause)
+  @start + earlier + walking_minutes(@stops[index], @speed)
+}
+
+// Returns none for the last stop, which the party doesn't leave.
+pub fn Route.departure(self, index: Size) -> Int? {
+  require index < @stops.size
+
+  if index == @stops.size - 1 { none } else { @arrival(index) + @stops[index].pause }
+}
+
+// The times at which the party sets off, from its first place and then from each stop on the way.
+pub fn Route.departures(self) -> List<Int> {
+  var times: List<Int> = [@start]
+  for index in 0..@stops.size {
+    if @departure(index) is some(minute) { times.push(minute) }
+  }
+
+  times
+}
+
+pub fn Route.camp(self) -> read Name {
+  if @stops.last() is some(stop) { stop.place } else { @from }
+}
+
+// The party has reached the place by then, and hasn't left it yet.
+pub spec fn Route.stands_at(self, place: Str, minute: Int) -> Bool {
+  (place == @from and (@stops.is_empty() or minute <= @start)) or any index in 0..@stops.size {
+    @stops[index].place == place
+      and @due_at(index) <= minute
+      and (index == @stops.size - 1 or minute <= @due_at(index) + @stops[index].pause)
+  }
+}
+
+pub fn Route.is_at(self, place: Str, minute: Int) -> Bool {
+  claim result == @stands_at(place, minute)
+
+  if place == @from and (@stops.is_empty() or minute <= @start) { return true }
+  for index, stop in @stops {
+    if stop.place != place or minute < @arrival(index) { continue }
+    if minute <= (@departure(index) else minute) { return true }
+  }
+
+  false
+}
+
+// When the party first comes to the place. If it only sets off from there, that's when it starts.
+pub fn Route.time_at(self, place: Str) -> Int? {
+  claim if result is some(minute) { @stands_at(place, minute) }
+  claim (result is none) == (place != @from and every stop in @stops { stop.place != place })
+
+  if @stops.find_where(stop => stop.place == place) is some(index) { return @arrival(index) }
+  if place == @from { @start } else { none }
+}
