@@ -1,0 +1,120 @@
+// One day of a trek: who goes where, what they carry, and whether things are there when needed.
+import ./packing { CarrierId, ItemId, Packing }
+import ./route { Route }
+import ./units { Grams, Minute, Name }
+
+pub type DayId = distinct Int
+pub type PartyId = distinct Int
+
+// Carriers who keep together, such as the mule train.
+pub data Party { name: Name, route: Route }
+
+pub type When =
+  | at_time(place: Name, minute: Minute)
+  | on_arrival(place: Name, who: CarrierId)
+  | all_day(who: CarrierId)
+
+pub fn When.who(self) -> CarrierId? {
+  match self {
+    :at_time(_, _) => none
+    :on_arrival(_, who) | :all_day(who) => who
+  }
+}
+
+// A meal is a need for food, of which some is eaten.
+pub data Need { item: ItemId, when: When, eaten: Grams = 0 }
+
+pub data Day {
+  id: DayId,
+  title: Name,
+  packing: Packing,
+  parties: Map<PartyId, Party> = Map(),
+  party_of: Map<CarrierId, PartyId> = Map(),
+  needs: List<Need> = [],
+}
+
+// A carrier who is in no party has no route, and so is never anywhere in time.
+pub fn Day.route_of(self, carrier: CarrierId) -> read Route? {
+  (try @parties.get(try @party_of.get(carrier))).route
+}
+
+pub fn Day.carrier_of(self, item: ItemId) -> CarrierId? {
+  claim result
+    == if @packing.spots.get(item) is some(spot) and spot.hook is :on(carrier, _) {
+      some(carrier)
+    } else {
+      none
+    }
+
+  (try @packing.spots.get(item)).hook.carrier()
+}
+
+// Returns none for a need that lasts all day, or that waits for someone who never comes.
+pub fn Day.time_of(self, when: When) -> Int? {
+  match when {
+    :at_time(_, minute) => minute
+    :on_arrival(place, who) => (try @route_of(who)).time_at(place)
+    :all_day(_) => none
+  }
+}
+
+fn keep_together(one: Route, other: Route) -> Bool {
+  claim if result {
+    every place: Name {
+      every minute: Int {
+        one.stands_at(place, minute) == other.stands_at(place, minute)
+      }
+    }
+  }
+
+  one == other or (one.from == other.from and one.stops.is_empty() and other.stops.is_empty())
+}
+
+// Whether what this carrier holds can be had then.
+pub fn Day.is_there(self, carrier: CarrierId, when: When) -> Bool {
+  claim match when {
+    :at_time(place, minute) =>
+      result == (@route_of(carrier) is some(route) and route.stands_at(place, minute))
+    :on_arrival(place, who) => result
+      == (@route_of(carrier) is some(route)
+        and @route_of(who) is some(theirs)
+        and theirs.time_at(place) is some(minute)
+        and route.stands_at(place, minute))
+    :all_day(who) => result
+      or (carrier != who and (@route_of(who) is none or @route_of(who) != @route_of(carrier)))
+  }
+
+  // Nobody is ever somewhere without a thing that they need all day.
+  claim if result and when is :all_day(who) and @route_of(who) is some(theirs) {
+    @route_of(carrier) is some(route) and every place: Name {
+      every minute: Int {
+        theirs.stands_at(place, minute) == route.stands_at(place, minute)
+      }
+    }
+  }
+
+  if when is :all_day(who) and who == carrier { return true }
+  route = @route_of(carrier) else return false
+  match when {
+    :at_time(place, _) | :on_arrival(place, _) =>
+      @time_of(when) is some(minute) and route.is_at(place, minute)
+    :all_day(who) => @route_of(who) is some(theirs) and keep_together(route, theirs)
+  }
+}
+
+pub fn Day.is_available(self, need: Need) -> Bool {
+  claim result == (@carrier_of(need.item) is some(carrier) and @is_there(carrier, need.when))
+
+  @is_there(@carrier_of(need.item) else return false, need.when)
+}
+
+// Each place on any of the day's routes, once.
+pub fn Day.places(self) -> List<Name> {
+  var places = List<Name>()
+  for _, party in @parties {
+    places.push_unique(party.route.from)
+    for stop in party.route.stops { places.push_unique(stop.place) }
+  }
+
+  places
+}
