@@ -1,5 +1,7 @@
-// All that the outfitter enters about a trek.
-import ./packing { CarrierId }
+// All that the outfitter enters about a trek, and the edits that touch several days at once.
+import ./day { Day, DayId, Party, PartyId }
+import ./packing { CarrierId, Holder, ItemId, Packing, Side }
+import ./route { Route }
 import ./units { Grams, Name }
 
 // An animal's two sides may differ by its tolerance, and still count as balanced.
@@ -7,6 +9,144 @@ pub type CarrierKind = person | animal(tolerance: Grams)
 
 pub data Carrier { name: Name, kind: CarrierKind, limit: Grams }
 
-pub data Trek { title: Name, carriers: Map<CarrierId, Carrier> = Map() }
+pub fn Carrier.sides(self) -> List<Side> {
+  if @kind is :person { [:top] } else { [:left, :right, :top] }
+}
 
-pub fn Trek.new() -> Trek { Trek { title: "New trek" } }
+pub type ItemKind = gear | bag | food
+
+// `grams` is what a bag weighs when it's empty, and what food weighs before any is eaten.
+pub data Item { name: Name, kind: ItemKind, grams: Grams }
+
+pub data Trek {
+  title: Name,
+  carriers: Map<CarrierId, Carrier> = Map(),
+  items: Map<ItemId, Item> = Map(),
+  days: List<Day>,
+}
+
+// A trek begins with one day, and the three parties that most treks have.
+pub fn Trek.new() -> Trek {
+  var day = Day { id: DayId(1), title: "First day", packing: Packing.new() }
+  for index, (name, speed) in [("Mules", 4000), ("Cook", 4500), ("Walkers", 3000)] {
+    route = Route { from: "Trailhead", start: 8 * 60, speed }
+    day.parties[PartyId(index + 1)] = Party { name, route }
+  }
+
+  Trek { title: "New trek", days: [day] }
+}
+
+fn first_unused(is_used: fn(Int) -> Bool) -> Int {
+  var number = 1
+  while is_used(number) { number += 1 }
+  number
+}
+
+// The carrier joins that party on each day that has it.
+pub fn Trek.add_carrier(edit self, carrier: Carrier, party: PartyId?) -> ignorable CarrierId {
+  id = CarrierId(first_unused(number => @carriers.has(CarrierId(number))))
+  @carriers[id] = carrier
+  for edit day in @days {
+    if party is some(joined) and day.parties.has(joined) { day.party_of[id] = joined }
+  }
+
+  id
+}
+
+// The carrier's load is left behind, and their own needs go.
+pub fn Trek.remove_carrier(edit self, id: CarrierId) {
+  @carriers.retain((other, _) => other != id)
+  for edit day in @days {
+    day.packing.unload(id)
+    day.party_of.retain((other, _) => other != id)
+    day.needs.retain(need => need.when.who() != id)
+  }
+}
+
+// A new thing is in the same holder on every day, so that no day forgets its weight.
+pub fn Trek.add_item(edit self, item: Item, holder: Holder) -> ignorable ItemId {
+  id = ItemId(first_unused(number => @items.has(ItemId(number))))
+  @items[id] = item
+  for edit day in @days { day.packing.add(id, holder) }
+  id
+}
+
+pub fn Trek.remove_item(edit self, id: ItemId) {
+  @items.retain((other, _) => other != id)
+  for edit day in @days {
+    day.packing.remove(id)
+    day.needs.retain(need => need.item != id)
+  }
+}
+
+// The new day is packed like the one before it, and each party starts from where it camped. Needs
+// that last all day carry on, except for meals, since nobody has said that those will be eaten.
+pub fn Trek.add_day_after(edit self, index: Size, title: Name) {
+  require index < @days.size
+
+  id = DayId(first_unused(number => @days.any(day => day.id == DayId(number))))
+  var next = Day { ..@days[index], id, title }
+  next.needs.retain(need => need.when is :all_day(_) and need.eaten == 0)
+  for party in next.parties.keys() {
+    edit route = next.parties[party].route
+    route = Route { from: route.camp(), start: route.start, speed: route.speed }
+  }
+
+  @days.insert(index + 1, next)
+}
+
+pub fn Trek.add_party(edit self, day_index: Size, party: Party) -> ignorable PartyId {
+  id = PartyId(first_unused(number => @days.any(day => day.parties.has(PartyId(number)))))
+  @days[day_index].parties[id] = party
+  id
+}
+
+// Its members are left with no route that day.
+pub fn Trek.remove_party(edit self, day_index: Size, id: PartyId) {
+  edit day = @days[day_index]
+  day.parties.retain((other, _) => other != id)
+  day.party_of.retain((_, party) => party != id)
+}
+
+// What can be wrong with a trek as a whole. Some of these can only come from a damaged file.
+pub table Flaw | message: Str {
+  no_days      | "a trek needs at least one day"
+  repeated_day | "two days have the same id"
+  broken_link  | "something that it mentions is missing"
+  not_a_bag    | "only a bag can hold things"
+  no_such_side | "a person has no left or right load"
+  not_food     | "only food can be eaten"
+}
+
+// The rest of the program looks ids up freely, so it's only given treks that have passed this.
+pub fn Trek.check(self) {
+  if @days.is_empty() { fail Flaw.no_days }
+  if Set.of(@days.map(day => day.id)).size != @days.size { fail Flaw.repeated_day }
+  for day in @days {
+    @check_packing(day.packing)
+    @check_needs(day)
+    if not day.party_of.all((carrier, party) => @carriers.has(carrier) and day.parties.has(party)) {
+      fail Flaw.broken_link
+    }
+  }
+}
+
+fn Trek.check_packing(self, packing: Packing) {
+  if not @items.all((id, _) => packing.spots.has(id)) { fail Flaw.broken_link }
+  if not packing.spots.all((id, _) => @items.has(id)) { fail Flaw.broken_link }
+  for _, spot in packing.spots {
+    if spot.bags.last() is some(bag) and @items[bag].kind is not :bag { fail Flaw.not_a_bag }
+    if spot.hook is :on(id, side) {
+      carrier = @carriers.get(id) else fail Flaw.broken_link
+      if carrier.kind is :person and side is not :top { fail Flaw.no_such_side }
+    }
+  }
+}
+
+fn Trek.check_needs(self, day: Day) {
+  for need in day.needs {
+    item = @items.get(need.item) else fail Flaw.broken_link
+    if need.eaten > 0 and item.kind is not :food { fail Flaw.not_food }
+    if need.when.who() is some(who) and not @carriers.has(who) { fail Flaw.broken_link }
+  }
+}

@@ -1,0 +1,64 @@
+import ./day { Need }
+import ./sample { carrier_named, item_named, mules, salkantay }
+
+test "a new trek and the sample are sound" {
+  Trek.new().check()
+  salkantay().check()
+}
+
+test "a new day starts from the last camp, with the same packing and no meals" {
+  var trek = salkantay()
+  trek.days[0].needs.push(Need {
+    item: item_named(trek, "Bread"),
+    when: :all_day(carrier_named(trek, "Rosa")),
+    eaten: 100,
+  })
+
+  trek.add_day_after(0, "Rest")
+  trek.check()
+
+  added = trek.days[1]
+  expect added.title == "Rest" and trek.days[2].title == "Over the pass"
+  expect added.packing == trek.days[0].packing and added.places() == ["Soraypampa"]
+  expect added.needs.map(need => trek.items[need.item].name)
+    == ["Ana's rain gear", "Ben's rain gear"]
+}
+
+test "removing a carrier leaves the load behind" {
+  var trek = salkantay()
+  trek.remove_carrier(carrier_named(trek, "Ana"))
+  trek.check()
+  expect trek.days.all(day => day.packing.spots[item_named(trek, "Camera")].hook is :left_behind)
+}
+
+test "anything can be removed without leaving a broken link" {
+  whole = salkantay()
+  for id in whole.items.keys() {
+    var trek = copy whole
+    trek.remove_item(id)
+    trek.check()
+    expect trek.items.size == whole.items.size - 1
+  }
+
+  for id in whole.carriers.keys() {
+    var trek = copy whole
+    trek.remove_carrier(id)
+    trek.remove_party(0, mules)
+    trek.check()
+  }
+}
+
+test "each kind of flaw is found" {
+  var trek = salkantay()
+  flaw = each(Flaw.all)
+  match flaw {
+    :no_days => trek.days.clear()
+    :repeated_day => trek.days[1].id = trek.days[0].id
+    :broken_link => _ = trek.carriers.swap_remove(carrier_named(trek, "Ana"))
+    :not_a_bag => trek.items[item_named(trek, "Kitchen box")].kind = :gear
+    :no_such_side => trek.carriers[carrier_named(trek, "Canela")].kind = :person
+    :not_food => trek.items[item_named(trek, "Soup")].kind = :gear
+  }
+
+  expect trek.check() fails found and found == flaw
+}
