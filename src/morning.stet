@@ -1,0 +1,180 @@
+// What everything weighs on one day, as its food is eaten.
+import ./day { Day }
+import ./packing { CarrierId, Hook, ItemId, Spot }
+import ./trek { Carrier, Trek }
+import ./units { Grams, Name }
+
+// Snacks that last all day have no `minute`, and are still carried until the day is over.
+pub data Meal { item: ItemId, grams: Grams, minute: Int? }
+
+// Food is only eaten if it's there. Otherwise a missed meal would hide weight from later days.
+pub fn meals_of(day: Day) -> List<Meal> {
+  claim every meal in result {
+    any need in day.needs {
+      need.item == meal.item and need.eaten == meal.grams and day.is_available(need)
+    }
+  }
+
+  day.needs
+    .filter(need => need.eaten > 0 and day.is_available(need))
+    .map(need => Meal { item: need.item, grams: need.eaten, minute: day.time_of(need.when) })
+}
+
+// A day, with all that it inherits from the days before. Nothing else is needed to judge it.
+pub type Morning {
+  pub readonly carriers: Map<CarrierId, Carrier>,
+  pub readonly day: Day,
+  pub readonly at_dawn: Map<ItemId, Grams>,
+  // Where each thing that was carried yesterday spent the night.
+  pub readonly overnight: Map<ItemId, Name>,
+  pub readonly meals: List<Meal>,
+}
+  claim @meals == meals_of(@day)
+
+spec fn Morning.eaten_by(self, item: ItemId, minute: Int) -> Int {
+  @meals.sum(meal => if meal.item == item and meal.minute is some(time) and time <= minute {
+    meal.grams
+  } else {
+    0
+  })
+}
+
+spec fn Morning.left_at(self, item: ItemId, minute: Int) -> Int {
+  max((@at_dawn.get(item) else 0) - @eaten_by(item, minute), 0)
+}
+
+// The sum of every thing whose spot is chosen, each counted once.
+pub spec fn Morning.sum_where(self, minute: Int, is_chosen: fn(Spot) -> Bool) -> Int {
+  @day.packing.spots.entry_list()
+    .sum(thing => if is_chosen(thing.value) { @left_at(thing.key, minute) } else { 0 })
+}
+
+pub spec fn Morning.carried(self, carrier: CarrierId, minute: Int) -> Int {
+  @sum_where(minute, spot => spot.hook is :on(who, _) and who == carrier)
+}
+
+// What one thing weighs at that time, without anything that's in it. A meal that asks for more than
+// there is finishes what's left.
+pub fn Morning.grams_at(self, item: ItemId, minute: Int) -> Grams {
+  claim result == @left_at(item, minute)
+
+  eaten = @meals.sum(meal => if meal.item == item and meal.minute is some(time) and time <= minute {
+    meal.grams
+  } else {
+    0
+  })
+
+  max(@at_dawn[item] - eaten, 0)
+}
+
+// What a thing weighs with all that's nested in it.
+pub fn Morning.weight_of(self, item: ItemId, minute: Int) -> Int {
+  claim result == @left_at(item, minute) + @sum_where(minute, spot => spot.bags.has(item))
+
+  @grams_at(item, minute) + @total(minute, spot => spot.bags.has(item))
+}
+
+pub fn Morning.load_on(self, hook: Hook, minute: Int) -> Int {
+  claim result == @sum_where(minute, spot => spot.hook == hook)
+
+  @total(minute, spot => spot.hook == hook)
+}
+
+// The carrier's whole load as they set off.
+pub fn Morning.load_of(self, carrier: CarrierId) -> Int {
+  claim result == @carried(carrier, @loading_time(carrier))
+
+  @total(@loading_time(carrier), spot => spot.hook.carrier() == carrier)
+}
+
+inline fn Morning.total(self, minute: Int, is_chosen: fn(Spot) -> Bool) -> Int {
+  var total = 0
+  for id, spot in @day.packing.spots {
+    if is_chosen(spot) { total += @grams_at(id, minute) }
+  }
+
+  total
+}
+
+// When the carrier's load is picked up. Breakfast has been eaten by then.
+pub fn Morning.loading_time(self, carrier: CarrierId?) -> Int {
+  if carrier is some(id) and @day.route_of(id) is some(route) { route.start } else { 0 }
+}
+
+pub proof fn a_load_only_gets_lighter(morning: Morning, carrier: CarrierId, early: Int, late: Int) {
+  require early <= late
+
+  claim morning.carried(carrier, late) <= morning.carried(carrier, early)
+}
+
+pub fn Morning.eaten_all_day(self, item: ItemId) -> Int {
+  @meals.sum(meal => if meal.item == item { meal.grams } else { 0 })
+}
+
+// What's left at dawn is what there was the dawn before, less that day's meals.
+pub spec fn follows(earlier: Morning, at_dawn: Map<ItemId, Grams>) -> Bool {
+  every id, grams in earlier.at_dawn {
+    at_dawn.get(id) is some(left)
+      and left
+        == max(grams - earlier.meals.sum(meal => if meal.item == id { meal.grams } else { 0 }), 0)
+  }
+}
+
+fn Morning.at_dusk(self) -> Map<ItemId, Grams> {
+  claim follows(self, result)
+
+  var left = Map<ItemId, Grams>()
+  for id, grams in @at_dawn { left[id] = max(grams - @eaten_all_day(id), 0) }
+  left
+}
+
+fn entered_weights(trek: Trek) -> Map<ItemId, Grams> {
+  claim every id, item in trek.items { result.get(id) == item.grams }
+
+  var weights = Map<ItemId, Grams>()
+  for id, item in trek.items { weights[id] = item.grams }
+  weights
+}
+
+fn camps(day: Day) -> Map<ItemId, Name> {
+  var places = Map<ItemId, Name>()
+  for id, spot in day.packing.spots {
+    if spot.hook is :on(carrier, _) and day.route_of(carrier) is some(route) {
+      places[id] = route.camp()
+    }
+  }
+
+  places
+}
+
+// These are the mornings of that trek, starting from the weights that were entered.
+pub spec fn are_mornings_of(list: [Morning], trek: Trek) -> Bool {
+  list.size <= trek.days.size and every index, morning in list {
+    identical(morning.day, trek.days[index])
+      and identical(morning.carriers, trek.carriers)
+      and if index == 0 {
+        every id, item in trek.items { morning.at_dawn.get(id) == item.grams }
+      } else {
+        follows(list[index - 1], morning.at_dawn)
+      }
+  }
+}
+
+pub fn mornings(trek: Trek) -> List<Morning> {
+  claim result.size == trek.days.size and are_mornings_of(result, trek)
+
+  var list = List<Morning>()
+  for index, day in trek.days {
+    invariant list.size == index and are_mornings_of(list, trek)
+
+    (at_dawn, overnight) = if list.last() is some(last) {
+      (last.at_dusk(), camps(last.day))
+    } else {
+      (entered_weights(trek), Map<ItemId, Name>())
+    }
+
+    list.push(Morning { carriers: trek.carriers, day, at_dawn, overnight, meals: meals_of(day) })
+  }
+
+  list
+}

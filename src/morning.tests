@@ -1,0 +1,67 @@
+import ./day { Need }
+import ./model
+import ./sample { carrier_named, item_named, salkantay }
+import ./units { Minute }
+import ./variations { Change, varied }
+
+fn loads(trek: Trek, name: Str) -> List<Int> {
+  mornings(trek).map(morning => morning.load_of(carrier_named(trek, name)))
+}
+
+test "a load is everything nested in it, including the bags" {
+  trek = salkantay()
+  morning = copy mornings(trek)[0]
+  expect morning.weight_of(item_named(trek, "Kitchen box"), 0) == 1200 + 3400 + 900 + 3100
+  expect morning.weight_of(item_named(trek, "Red pannier"), 0) == 1800 + 8600 + 6500
+  expect morning.load_on(:on(carrier_named(trek, "Canela"), :right), 0) == 16_300
+  expect morning.load_of(carrier_named(trek, "Canela")) == 16_900 + 16_300
+}
+
+test "food is subtracted as it's eaten" {
+  trek = salkantay()
+  expect loads(trek, "Canela") == [33_200, 30_300, 27_400]
+
+  // The walkers reach lunch at noon.
+  morning = copy mornings(trek)[0]
+  expect morning.grams_at(item_named(trek, "Soup"), 719) == 2400
+  expect morning.grams_at(item_named(trek, "Soup"), 720) == 1600
+}
+
+test "a meal that's missed stays in the load" {
+  var trek = salkantay()
+  trek.days[0].parties[sample.cook].route.stops[0].pause = 0
+  expect loads(trek, "Rosa") == [6600, 6600, 5200]
+}
+
+test "breakfast isn't carried, and a snack is carried all day" {
+  var trek = salkantay()
+  bread = item_named(trek, "Bread")
+  trek.days[0].needs = [
+    Need { item: bread, when: :at_time("Mollepata", 7 * 60), eaten: 300 },
+    Need { item: bread, when: :all_day(carrier_named(trek, "Rosa")), eaten: 200 },
+  ]
+  expect loads(trek, "Rosa")[..2] == [6300, 6100]
+  expect mornings(trek)[0].grams_at(bread, 1439) == 1500
+}
+
+test "food that runs out weighs nothing, and no less" {
+  var trek = salkantay()
+  trek.items[item_named(trek, "Soup")].grams = 1000
+  expect mornings(trek).map(morning => morning.at_dawn[item_named(trek, "Soup")]) == [1000, 200, 0]
+}
+
+test "loads and availability agree with the model" (changes: List<Change>, minute: Minute) {
+  trek = varied(changes)
+  for index, morning in mornings(trek) {
+    weights = model.weights_at(trek, index, minute)
+    for id, _ in trek.items {
+      expect morning.weight_of(id, minute)
+        == weights[id] + model.weigh(morning.day, weights, :bag(id))
+    }
+
+    for id, _ in trek.carriers { expect morning.load_of(id) == model.load(trek, index, id) }
+    for need in morning.day.needs {
+      expect morning.day.is_available(need) == model.is_available(morning.day, need)
+    }
+  }
+}
