@@ -98,3 +98,20 @@ pub fn load(trek: Trek, today: Int, carrier: CarrierId) -> Int {
     + weigh(day, weights, :hook(:on(carrier, :right)))
     + weigh(day, weights, :hook(:on(carrier, :top)))
 }
+
+// The most that an animal's sides differ, as it sets off and on each stretch of the trail.
+pub fn worst_lean(trek: Trek, today: Int, animal: CarrierId) -> Int {
+  day = trek.days[today]
+  start = if day.party_of.get(animal) is some(party) { day.parties[party].route.start } else { 0 }
+  var worst = 0
+  for minute in start..start + 720 {
+    sets_off =
+      place_at(day, animal, minute) is not none and place_at(day, animal, minute + 1) is none
+    if minute > start and not sets_off { continue }
+    weights = weights_at(trek, today, minute)
+    left = weigh(day, weights, :hook(:on(animal, :left)))
+    worst = max(worst, (left - weigh(day, weights, :hook(:on(animal, :right)))).abs())
+  }
+
+  worst
+}

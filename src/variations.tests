@@ -1,7 +1,7 @@
 // Generates treks for other tests, by making changes to the sample.
 import ./day { Need, When }
 import ./packing { Holder }
-import ./sample { salkantay }
+import ./sample { item_named, salkantay }
 import ./trek { Trek }
 import ./units { Minute }
 
@@ -65,4 +65,9 @@ pub fn varied(changes: [Change]) -> Trek {
   for change in changes { apply(edit trek, change) }
   trek.check()
   trek
+}
+
+pub fn repack(edit trek: Trek, day: Size, item: Str, bag: Str) {
+  (id, holder) = (item_named(trek, item), Holder.bag(item_named(trek, bag)))
+  trek.days[day].packing.move(id, holder)
 }

@@ -1,0 +1,108 @@
+import ./model
+import ./morning { mornings }
+import ./sample { carrier_named, cook, item_named, mules, salkantay, walkers }
+import ./trek { Trek }
+import ./variations { Change, repack, varied }
+import ./wording { describe_problem }
+
+fn warnings(trek: Trek, day: Size) -> List<Text> {
+  morning = copy mornings(trek)[day]
+  problems_of(morning).map(problem => describe_problem(trek, morning, problem))
+}
+
+// The sample, with nothing wrong on its first day.
+fn sound_trek() -> Trek {
+  var trek = salkantay()
+  repack(edit trek, 0, "Lunch stove", "Cook's pack")
+  repack(edit trek, 0, "Ben's rain gear", "Ben's daypack")
+  trek
+}
+
+test "the sample's mistakes are found" {
+  expect warnings(salkantay(), 0) == [
+    "Ben's rain gear won't be with Ben all day: it's on Tormenta, with Mules.",
+    "Lunch stove won't be at Challacancha for Rosa (10:40): it's on Canela, who arrives at 11:00.",
+  ]
+  expect warnings(salkantay(), 1).has("Canela is 3.5 kg heavier on the left.")
+  expect warnings(salkantay(), 2).has(
+    "Lunch stove won't be at Waterfall for Rosa (10:00): it's on Canela, who doesn't go there."
+  )
+  expect warnings(sound_trek(), 0).is_empty()
+}
+
+test "a load may reach its limit, but not pass it by a gram" {
+  var trek = sound_trek()
+  trek.carriers[carrier_named(trek, "Ana")].limit = 4800
+  expect warnings(trek, 0).is_empty()
+  trek.carriers[carrier_named(trek, "Ana")].limit = 4799
+  expect warnings(trek, 0) == ["Ana is 0.001 kg over the limit of 4.799 kg."]
+}
+
+test "sides may differ by the tolerance, and a top load doesn't count" {
+  var trek = sound_trek()
+  trek.items[item_named(trek, "Table")].grams = 9000
+  trek.items[item_named(trek, "Fruit")].grams = 6200
+  expect warnings(trek, 0).is_empty()
+  trek.items[item_named(trek, "Fruit")].grams = 6201
+  expect warnings(trek, 0) == ["Canela is 2.001 kg heavier on the right."]
+}
+
+test "a meal on the way can unbalance a mule, but dinner in camp can't" {
+  var trek = sound_trek()
+  fruit = item_named(trek, "Fruit")
+  trek.days[0].needs.push(Need { item: fruit, when: :at_time("Soraypampa", 1200), eaten: 4000 })
+  expect warnings(trek, 0).is_empty()
+  trek.days[0].needs.push(Need { item: fruit, when: :at_time("Challacancha", 660), eaten: 4000 })
+  expect warnings(trek, 0)
+    == ["Canela is 3.7 kg heavier on the left from 11:00.", "Fruit runs out, 3.5 kg short."]
+}
+
+test "it says why a thing won't be there" {
+  var trek = sound_trek()
+  trek.days[0].parties[cook].route.stops[0].pause = 10
+  trek.days[0].parties[walkers].route.stops[1].place = "Lodge"
+  trek.days[0].packing.move(item_named(trek, "Quinoa"), :hook(:left_behind))
+  expect warnings(trek, 0)[..4] == [
+    "Soup won't be at Challacancha for Ana (12:00): it's on Rosa, who left at 10:50.",
+    "Bread won't be at Challacancha for Ana (12:00): it's on Rosa, who left at 10:50.",
+    "Walkers' tent won't be at Soraypampa for Ana: Ana doesn't go there.",
+    "Quinoa won't be at Soraypampa at 19:00: it's left behind.",
+  ]
+}
+
+test "a thing can't change hands between two camps" {
+  var trek = salkantay()
+  trek.days[0].parties[mules].route.stops[1].place = "Pasture"
+  trek.days[1].parties[mules].route.from = "Pasture"
+  expect not warnings(trek, 1).any(line => line.contains("night"))
+  repack(edit trek, 1, "Kitchen box", "Cook's pack")
+  expect warnings(trek, 1).has(
+    "Kitchen box spent the night at Pasture, so it can't be loaded on Rosa, and 3 more can't be either."
+  )
+}
+
+test "a carrier with no party, and a party that's out all night" {
+  var trek = sound_trek()
+  trek.days[0].party_of.swap_remove(carrier_named(trek, "Ben"))
+  trek.days[0].parties[cook].route.stops[1].speed = 100
+  expect warnings(trek, 0)
+    == ["Ben has a load, but isn't in any party.", "Cook won't reach camp before midnight."]
+}
+
+test "overloads, missing things and lopsided mules agree with the model" (changes: List<Change>) {
+  trek = varied(changes)
+  for index, morning in mornings(trek) {
+    day = morning.day
+    troubles = problems_of(morning).map(problem => problem.trouble)
+    expect warnings(trek, index).size == troubles.size
+    for need in day.needs {
+      expect troubles.has(:missing(need)) != model.is_available(day, need)
+    }
+
+    for id, carrier in trek.carriers {
+      expect troubles.has(:overloaded(id)) == (model.load(trek, index, id) > carrier.limit)
+      :animal(tolerance) = carrier.kind else continue
+      expect troubles.has(:unbalanced(id)) == (model.worst_lean(trek, index, id) > tolerance)
+    }
+  }
+}

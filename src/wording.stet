@@ -1,0 +1,96 @@
+// Puts needs and problems into words, for the screen and for the cards.
+import ./day { Day, Need, When }
+import ./morning { Morning }
+import ./packing { CarrierId, Hook }
+import ./problems { Problem, stranded_things, worst_balance }
+import ./route { Route }
+import ./trek { Trek }
+import ./units { clock, kg }
+
+pub fn hook_name(trek: Trek, hook: Hook) -> Text {
+  :on(id, side) = hook else return "Left behind"
+  carrier = trek.carriers[id]
+  if carrier.kind is :person { carrier.name } else { "{carrier.name} {side}" }
+}
+
+pub fn party_name(day: Day, carrier: CarrierId) -> Text {
+  if day.party_of.get(carrier) is some(party) { day.parties[party].name } else { "no party" }
+}
+
+pub fn describe_when(trek: Trek, day: Day, when: When) -> Text {
+  match when {
+    :at_time(place, minute) => "at {place} at {clock(minute)}"
+    :on_arrival(place, who) => {
+      time = if day.time_of(when) is some(minute) { " ({clock(minute)})" } else { "" }
+      "at {place} for {trek.carriers[who].name}{time}"
+    }
+    :all_day(who) => "with {trek.carriers[who].name} all day"
+  }
+}
+
+pub fn describe_need(trek: Trek, day: Day, need: Need) -> Text {
+  meal = if need.eaten > 0 { ", {kg(need.eaten)}," } else { "" }
+  "{trek.items[need.item].name}{meal} {describe_when(trek, day, need.when)}"
+}
+
+// Says where the thing is instead, for a need that isn't met.
+pub fn why_missing(trek: Trek, day: Day, need: Need) -> Text {
+  carrier = day.carrier_of(need.item) else return "it's left behind"
+  name = trek.carriers[carrier].name
+  route = day.route_of(carrier) else return "it's on {name}, who has no route"
+  if need.when.who() is some(who) and day.route_of(who) is none {
+    return "{trek.carriers[who].name} has no route"
+  }
+
+  match need.when {
+    :all_day(_) => "it's on {name}, with {party_name(day, carrier)}"
+    :at_time(place, minute) => "it's on {name}, who {whereabouts(route, place, minute)}"
+    :on_arrival(place, who) => {
+      minute = day.time_of(need.when) else return "{trek.carriers[who].name} doesn't go there"
+      "it's on {name}, who {whereabouts(route, place, minute)}"
+    }
+  }
+}
+
+fn whereabouts(route: Route, place: Str, minute: Int) -> Text {
+  var left_at: Int? = if route.from == place { route.start } else { none }
+  for index, stop in route.stops {
+    if stop.place != place { continue }
+    if route.arrival(index) > minute { return "arrives at {clock(route.arrival(index))}" }
+    left_at = route.departure(index)
+  }
+
+  if left_at is some(time) { "left at {clock(time)}" } else { "doesn't go there" }
+}
+
+pub fn describe_problem(trek: Trek, morning: Morning, problem: Problem) -> Text {
+  day = morning.day
+  match problem.trouble {
+    :overloaded(id) => "{trek.carriers[id].name} is {kg(problem.size)} over the limit of {kg(trek.carriers[id].limit)}."
+    :missing(need) => {
+      when = describe_when(trek, day, need.when)
+      "{trek.items[need.item].name} won't be {when}: {why_missing(trek, day, need)}."
+    }
+    :stranded(id) => {
+      first = stranded_things(morning, id)[0]
+      others = if problem.size > 1 { ", and {problem.size - 1} more can't be either" } else { "" }
+      place = morning.overnight[first]
+      "{trek.items[first].name} spent the night at {place}, so it can't be loaded on "
+        + "{trek.carriers[id].name}{others}."
+    }
+    :unbalanced(id) => {
+      balance = worst_balance(morning, id)
+      side = if balance.left > balance.right { "left" } else { "right" }
+      since = if balance.minute > morning.loading_time(id) {
+        " from {clock(balance.minute)}"
+      } else {
+        ""
+      }
+
+      "{trek.carriers[id].name} is {kg(balance.difference())} heavier on the {side}{since}."
+    }
+    :runs_out(id) => "{trek.items[id].name} runs out, {kg(problem.size)} short."
+    :no_route(id) => "{trek.carriers[id].name} has a load, but isn't in any party."
+    :benighted(id) => "{day.parties[id].name} won't reach camp before midnight."
+  }
+}
