@@ -1,0 +1,91 @@
+// The loading card for one morning, as plain text to print.
+import unicode
+import ./day { Day }
+import ./outline { Row, outline, title_of }
+import ./packing { CarrierId, Holder, ItemId }
+import ./plan { Plan }
+import ./problems { problems_of }
+import ./route { Route }
+import ./units { clock, kg, three_places }
+import ./wording { describe_need, describe_problem, hook_name, party_name }
+
+const name_columns = 36
+
+pub fn card(plan: Plan, index: Size) -> Text {
+  (trek, morning) = (plan.trek, plan.mornings[index])
+  var lines: List<Text> = [
+    "{trek.title}: loading card for day {index + 1}, {morning.day.title}",
+    if plan.approved[index] { "APPROVED" } else { "DRAFT. Don't load by this card." },
+  ]
+
+  warnings = problems_of(morning).map(problem => "! {describe_problem(trek, morning, problem)}")
+  add_section(edit lines, "Warnings", warnings)
+
+  for row in outline(trek, morning) {
+    if row.depth == 0 { lines.push("") }
+    lines.push(load_line(plan, index, row))
+  }
+
+  for _, party in morning.day.parties {
+    add_section(edit lines, "Route for {party.name}", timetable(party.route))
+  }
+
+  needs = morning.day.needs.map(need => describe_need(trek, morning.day, need))
+  add_section(edit lines, "Needed today", needs)
+  lines.join("\n") + "\n"
+}
+
+fn add_section(edit lines: List<Text>, title: Str, entries: [Text]) {
+  if entries.is_empty() { return }
+  lines.append(["", title])
+  for entry in entries { lines.push("  {entry}") }
+}
+
+fn load_line(plan: Plan, index: Size, row: Row) -> Text {
+  (box, remark) = match row.subject {
+    :carrier(id) => ("", carrier_remark(plan, index, id))
+    :hook(_) => ("", "")
+    :item(id) => ("[ ] ", move_remark(plan, index, id))
+  }
+
+  name = "  ".repeat(row.depth) + box + title_of(plan.trek, row.subject)
+  "{unicode.pad_end(name, name_columns)} {three_places(row.grams).pad_start(8)} kg  {remark}".trim_end()
+}
+
+fn carrier_remark(plan: Plan, index: Size, id: CarrierId) -> Text {
+  "limit {kg(plan.trek.carriers[id].limit)}, with {party_name(plan.trek.days[index], id)}"
+}
+
+// Points out what has to be repacked this morning. A thing that moves with its bag doesn't.
+fn move_remark(plan: Plan, index: Size, id: ItemId) -> Text {
+  if index == 0 { return "" }
+  was = holder_on(plan.trek.days[index - 1], id)
+  if was == holder_on(plan.trek.days[index], id) { return "" }
+  match was {
+    :bag(bag) => "<- from {plan.trek.items[bag].name}"
+    :hook(:left_behind) => "<- new today"
+    :hook(hook) => "<- from {hook_name(plan.trek, hook)}"
+  }
+}
+
+fn holder_on(day: Day, id: ItemId) -> Holder { day.packing.spots[id].holder() }
+
+fn timetable(route: Route) -> List<Text> {
+  var lines: List<Text> = ["{start_of(route).pad_end(12)} {route.from}"]
+  for index, stop in route.stops {
+    lines.push("{stay_at(route, index).pad_end(12)} {stop.place}")
+  }
+
+  lines
+}
+
+pub fn start_of(route: Route) -> Text {
+  if route.stops.is_empty() { "all day" } else { clock(route.start) }
+}
+
+// When a party is at one of its stops, as in "12:00-13:00".
+pub fn stay_at(route: Route, index: Size) -> Text {
+  arrival = route.arrival(index)
+  leaves = route.departure(index) else arrival
+  if leaves == arrival { clock(arrival) } else { "{clock(arrival)}-{clock(leaves)}" }
+}
