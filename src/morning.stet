@@ -1,6 +1,6 @@
 // What everything weighs on one day, as its food is eaten.
 import ./day { Day }
-import ./packing { CarrierId, Hook, ItemId, Spot }
+import ./packing { CarrierId, Hook, ItemId, Move, Spot }
 import ./trek { Carrier, Trek }
 import ./units { Grams, Name }
 
@@ -177,4 +177,38 @@ pub fn mornings(trek: Trek) -> List<Morning> {
   }
 
   list
+}
+
+// The same morning with only two carriers in it, where none stands for what's left behind. A move
+// between them can't affect anyone else that day, so it can be judged on this much smaller value.
+pub fn Morning.part_with(self, one: CarrierId?, other: CarrierId) -> Morning {
+  packing = @day.packing.part_with(one, other)
+  day = Day {
+    id: @day.id,
+    title: @day.title,
+    packing,
+    parties: @day.parties,
+    party_of: @day.party_of,
+    needs: @day.needs.filter(need => packing.spots.has(need.item)),
+  }
+
+  Morning {
+    carriers: @carriers.filter((id, _) => id == one or id == other),
+    day,
+    at_dawn: @at_dawn.filter((id, _) => packing.spots.has(id)),
+    overnight: @overnight.filter((id, _) => packing.spots.has(id)),
+    meals: meals_of(day),
+  }
+}
+
+pub fn Morning.after(self, moves: [Move]) -> Morning {
+  var day = copy @day
+  for move in moves { day.packing.move(move.item, move.to) }
+  Morning {
+    carriers: @carriers,
+    day,
+    at_dawn: @at_dawn,
+    overnight: @overnight,
+    meals: meals_of(day),
+  }
 }

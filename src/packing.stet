@@ -16,6 +16,8 @@ pub fn Hook.carrier(self) -> CarrierId? {
 // What a thing can be put into, or hung on.
 pub type Holder = hook(Hook) | bag(ItemId)
 
+pub data Move { item: ItemId, to: Holder }
+
 // A thing's full address. `bags` has every bag around it, the outermost first, so finding its
 // carrier or weighing a bag never has to follow a chain.
 pub data Spot { hook: Hook, bags: List<ItemId> = [] }
@@ -143,4 +145,11 @@ pub fn Packing.unload(edit self, carrier: CarrierId) {
   }
 
   @spots = unloaded
+}
+
+// Just what these two carry, where none stands for what's left behind.
+pub fn Packing.part_with(self, one: CarrierId?, other: CarrierId) -> Packing {
+  Packing {
+    spots: @spots.filter((_, spot) => spot.hook.carrier() == one or spot.hook.carrier() == other),
+  }
 }

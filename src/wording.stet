@@ -1,7 +1,7 @@
 // Puts needs and problems into words, for the screen and for the cards.
 import ./day { Day, Need, When }
 import ./morning { Morning }
-import ./packing { CarrierId, Hook }
+import ./packing { CarrierId, Hook, Move }
 import ./problems { Problem, stranded_things, worst_balance }
 import ./route { Route }
 import ./trek { Trek }
@@ -93,4 +93,14 @@ pub fn describe_problem(trek: Trek, morning: Morning, problem: Problem) -> Text 
     :no_route(id) => "{trek.carriers[id].name} has a load, but isn't in any party."
     :benighted(id) => "{day.parties[id].name} won't reach camp before midnight."
   }
+}
+
+pub fn describe_move(trek: Trek, day: Day, move: Move) -> Text {
+  from = hook_name(trek, day.packing.spots[move.item].hook)
+  to = match move.to {
+    :hook(hook) => hook_name(trek, hook)
+    :bag(bag) => "{trek.items[bag].name} ({hook_name(trek, day.packing.spots[bag].hook)})"
+  }
+
+  "{trek.items[move.item].name}: {from} → {to}"
 }

@@ -1,0 +1,181 @@
+// Proposes small repackings for one day: a single move, or two things that trade places.
+import ./morning { Morning }
+import ./packing { CarrierId, Holder, Hook, ItemId, Move }
+import ./problems { Problem, Trouble, problems_of, stranded_things }
+import ./trek { Trek }
+
+// A choice of two is enough to get around something that the outfitter would rather not move.
+const proposals_per_problem = 2
+
+// `remaining` is the size that the problem would still have, which is 0 if this solves it.
+pub data Proposal { problem: Problem, moves: List<Move>, remaining: Int }
+
+// A proposal, and what it's ranked by.
+data Candidate { proposal: Proposal, others_solved: Int, is_natural: Bool, grams_moved: Int }
+
+// Returns the best ways to solve the problem, or else to lessen it.
+pub fn proposals_for(trek: Trek, morning: Morning, problem: Problem) -> List<Proposal> {
+  source = match problem.trouble {
+    :overloaded(id) | :unbalanced(id) | :stranded(id) => some(id)
+    :missing(need) => morning.day.carrier_of(need.item)
+    :runs_out(_) | :no_route(_) | :benighted(_) => return []  // No repacking helps these.
+  }
+
+  pairs = morning.carriers.keys().map(other => Pair.new(trek, morning, problem, source, other))
+  var found = pairs.flat_map(pair => pair.single_moves())
+  if not found.any(candidate => candidate.proposal.remaining == 0) {
+    found.append(pairs.flat_map(pair => pair.trades()))
+  }
+
+  found.sort_by(
+    candidate => (
+      candidate.proposal.remaining,
+      candidate.proposal.moves.size,
+      -candidate.others_solved,
+      not candidate.is_natural,
+      candidate.grams_moved,
+    )
+  )
+  found.first_items(proposals_per_problem).map(candidate => candidate.proposal)
+}
+
+fn size_of(problems: [Problem], trouble: Trouble) -> Int {
+  problems.first_where(problem => problem.trouble == trouble)?.size else 0
+}
+
+fn is_nothing_worse(before: [Problem], after: [Problem]) -> Bool {
+  after.all(problem => problem.size <= size_of(before, problem.trouble))
+}
+
+// The carrier who has the problem, and one to repack with, who may be the same. `source` is none if
+// the problem is about a thing that's left behind.
+type Pair {
+  trek: read Trek,
+  morning: Morning,
+  problem: Problem,
+  source: CarrierId?,
+  other: CarrierId,
+  before: List<Problem>,
+}
+
+fn Pair.new(
+  trek: Trek,
+  whole: Morning,
+  problem: Problem,
+  source: CarrierId?,
+  other: CarrierId,
+) -> Pair {
+  morning = whole.part_with(source, other)
+  Pair { trek, morning, problem, source, other, before: problems_of(morning) }
+}
+
+fn Pair.single_moves(self) -> List<Candidate> {
+  var found = @moves_to(@suspects(), @other)
+
+  // A light side can also be made up from someone else's load.
+  if @problem.trouble is :unbalanced(animal) and animal != @other {
+    found.append(@moves_to(@things_on(@other), animal))
+  }
+
+  found
+}
+
+fn Pair.moves_to(self, items: [ItemId], carrier: CarrierId) -> List<Candidate> {
+  var found = List<Candidate>()
+  for item in items {
+    for side in @trek.carriers[carrier].sides() {
+      hook = Hook.on(carrier, side)
+      if hook != @hook_of(item) and @judge([@move_to(item, hook)]) is some(candidate) {
+        found.push(candidate)
+      }
+    }
+  }
+
+  found
+}
+
+fn Pair.trades(self) -> List<Candidate> {
+  // Nothing is ever left behind to make room.
+  if @source is none { return [] }
+
+  var found = List<Candidate>()
+  theirs = @things_on(@other)
+  for item in @suspects() {
+    for partner in theirs {
+      (here, there) = (@hook_of(item), @hook_of(partner))
+      if here == there or (@source == @other and Int(partner) < Int(item)) { continue }
+      moves = [@move_to(item, there, avoiding: partner), @move_to(partner, here, avoiding: item)]
+      if @judge(moves) is some(candidate) { found.push(candidate) }
+    }
+  }
+
+  found
+}
+
+// The source's things that it could help to move.
+fn Pair.suspects(self) -> List<ItemId> {
+  ids = match @problem.trouble {
+    :missing(need) => @morning.day.packing.spots[need.item].bags + [need.item]
+    :stranded(carrier) => stranded_things(@morning, carrier)
+    else => return @things_on(@source)
+  }
+
+  ids.filter(id => not @is_own_pack(id))
+}
+
+fn Pair.things_on(self, carrier: CarrierId?) -> List<ItemId> {
+  @morning.day.packing.spots.filter_map((id, spot) => {
+    if spot.hook.carrier() == carrier and not @is_own_pack(id) { id } else { none }
+  })
+}
+
+// A person keeps the pack that they carry everything in.
+fn Pair.is_own_pack(self, item: ItemId) -> Bool {
+  hook = @hook_of(item)
+  hook is :on(carrier, _) and @trek.carriers[carrier].kind is :person and @main_bag(hook) == item
+}
+
+fn Pair.hook_of(self, item: ItemId) -> Hook { @morning.day.packing.spots[item].hook }
+
+fn Pair.main_bag(self, hook: Hook, avoiding: ItemId? = none) -> ItemId? {
+  for id, spot in @morning.day.packing.spots {
+    is_outermost = spot.hook == hook and spot.bags.is_empty()
+    if is_outermost and id != avoiding and @trek.items[id].kind is :bag { return id }
+  }
+
+  none
+}
+
+// What was hung straight on a carrier is hung again, and anything else goes in a bag if there is
+// one.
+fn Pair.move_to(self, item: ItemId, hook: Hook, avoiding: ItemId? = none) -> Move {
+  was_hung = @morning.day.packing.spots[item].holder() is :hook(:on(_, _))
+  to = if not was_hung and @main_bag(hook, avoiding) is some(bag) {
+    Holder.bag(bag)
+  } else {
+    Holder.hook(hook)
+  }
+
+  Move { item, to }
+}
+
+// Returns none unless the moves lessen the problem, and neither cause nor worsen any other.
+fn Pair.judge(self, moves: [Move]) -> Candidate? {
+  after = problems_of(@morning.after(moves) catch _ { panic("a thing only moves to another hook") })
+  remaining = size_of(after, @problem.trouble)
+  if remaining >= @problem.size or not is_nothing_worse(@before, after) { return none }
+
+  // It's simplest to level a mule with its own load, and to give a thing to whoever needs it.
+  is_natural = if @problem.trouble is :missing(need) {
+    need.when.who() == @other
+  } else {
+    @source == @other
+  }
+
+  Candidate {
+    proposal: Proposal { problem: @problem, moves, remaining },
+    others_solved: @before.size - after.size,
+    is_natural,
+    grams_moved: moves.sum(move => @morning.weight_of(move.item, 0)),
+  }
+}

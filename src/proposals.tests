@@ -1,0 +1,104 @@
+import ./morning { mornings }
+import ./sample { carrier_named, item_named, salkantay }
+import ./variations { Change, repack, varied }
+import ./wording { describe_move }
+
+fn proposals(trek: Trek, day: Size, problem: Size) -> List<Proposal> {
+  morning = copy mornings(trek)[day]
+  proposals_for(trek, morning, problems_of(morning)[problem])
+}
+
+fn advice(trek: Trek, day: Size, problem: Size) -> List<Text> {
+  proposals(trek, day, problem).map(proposal => {
+    proposal.moves.map(move => describe_move(trek, trek.days[day], move)).join("; ")
+  })
+}
+
+fn repacked(trek: Trek, day: Size, proposal: Proposal) -> Trek {
+  var changed = copy trek
+  for move in proposal.moves { changed.days[day].packing.move(move.item, move.to) }
+  changed
+}
+
+test "rain gear goes to whoever needs it, and the stove to the cook" {
+  expect advice(salkantay(), 0, 0) == [
+    "Ben's rain gear: Tormenta right → Ben's daypack (Ben)",
+    "Ben's rain gear: Tormenta right → Ana's daypack (Ana)",
+  ]
+  expect advice(salkantay(), 0, 1)[0] == "Lunch stove: Canela left → Cook's pack (Rosa)"
+}
+
+test "a mule is leveled with the lightest of its own things that will do" {
+  var trek = salkantay()
+  repack(edit trek, 1, "Ben's rain gear", "Ben's daypack")
+  stove = item_named(trek, "Lunch stove")
+  trek.days[1].needs.retain(need => need.item != stove)
+  expect advice(trek, 1, 0)[0] == "Lunch stove: Canela left → Blue pannier (Canela right)"
+}
+
+test "an overload is eased without sending off what's needed" {
+  var trek = salkantay()
+  trek.carriers[carrier_named(trek, "Ana")].limit = 4500
+  expect advice(trek, 0, 0).size == 2
+  for line in advice(trek, 0, 0) {
+    expect not line.starts_with("Ana's rain gear") or line.ends_with("(Ben)")
+    expect not line.starts_with("Ana's daypack")
+  }
+}
+
+test "when no one has room, two things trade places" {
+  var trek = salkantay()
+  trek.carriers[carrier_named(trek, "Rosa")].limit = 6600
+  expect advice(trek, 0, 1) == [
+    "Lunch stove: Canela left → Cook's pack (Rosa); Lunch pot: Rosa → Red pannier (Canela left)",
+  ]
+}
+
+test "a thing that was left behind is brought along" {
+  var trek = salkantay()
+  trek.days[0].packing.move(item_named(trek, "Ana's rain gear"), :hook(:left_behind))
+  expect advice(trek, 0, 0)[0] == "Ana's rain gear: Left behind → Ana's daypack (Ana)"
+}
+
+test "there's no proposal if nobody is there" {
+  var trek = salkantay()
+  trek.days[0].needs[2].when = :at_time("Challacancha", 0)
+  expect advice(trek, 0, 1).is_empty()
+}
+
+test "taking the first proposal each time mends the whole sample" {
+  var trek = salkantay()
+  for day in 0..3 {
+    while not problems_of(mornings(trek)[day]).is_empty() {
+      trek = repacked(trek, day, proposals(trek, day, 0)[0])
+    }
+  }
+
+  expect mornings(trek).all(morning => problems_of(morning).is_empty())
+}
+
+test "on the whole day, a proposal helps and makes nothing worse" (
+  changes: List<Change>,
+  choice: u8,
+) {
+  trek = varied(changes)
+  day = choice % trek.days.size
+  before = problems_of(mornings(trek)[day])
+  for index, target in before.first_items(4) {
+    for proposal in proposals(trek, day, index) {
+      changed = repacked(trek, day, proposal)
+      changed.check()
+      after = problems_of(mornings(changed)[day])
+      expect proposal.remaining < target.size and proposal.moves.size <= 2
+      expect after.has(Problem { ..target, size: proposal.remaining }) == (proposal.remaining > 0)
+      expect not after.has(target)
+      for problem in after {
+        expect before.any(was => was.trouble == problem.trouble and was.size >= problem.size)
+      }
+
+      for id, _ in trek.items {
+        expect changed.days[day].carrier_of(id) is not none or trek.days[day].carrier_of(id) is none
+      }
+    }
+  }
+}
