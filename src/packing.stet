@@ -1,4 +1,5 @@
 // Where everything is on one day: which bags it's in, and who carries those.
+import json { Json }
 
 pub type ItemId = distinct Int
 pub type CarrierId = distinct Int
@@ -42,6 +43,8 @@ pub type Packing { pub readonly spots: Map<ItemId, Spot> = Map() }
     every depth in 0..spot.bags.size { is_listed_rightly(@spots, spot, depth) }
   },
     "a thing isn't where its bag is"
+
+pub Packing is Json
 
 spec fn is_listed_rightly(spots: Map<ItemId, Spot>, spot: Spot, depth: Int) -> Bool {
   0 <= depth < spot.bags.size

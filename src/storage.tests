@@ -1,0 +1,85 @@
+import sim
+import system { FakeDisk }
+import ./sample { carrier_named, salkantay }
+import ./variations { Change, repack, varied }
+
+with Fs, Disk, FileInfo, FileControl = FakeDisk.new()
+
+fn approved_sample() -> Plan {
+  var plan = Plan.new(salkantay())
+  plan.approve(1)
+  plan
+}
+
+fn saved_text(path: Path) -> Text { io.read_text(path) }
+
+fn save_in_new_folder(plan: Plan) {
+  io.make_folders("trek")
+  save("trek", plan)
+}
+
+test "a trek reads back as it was, in the same order" (changes: List<Change>) {
+  var plan = Plan.new(varied(changes))
+  plan.approve(0) catch _ {}
+  again = from_json(to_json(plan))
+  expect again.trek == plan.trek and again.approved == plan.approved
+  expect card(again, 0) == card(plan, 0)
+}
+
+test "each morning has a card, which follows the plan" {
+  expect load("trek") is none
+  plan = approved_sample()
+  save_in_new_folder(plan)
+  expect io.list_names("trek/cards") == ["day-01.txt", "day-02.txt", "day-03.txt"]
+  expect saved_text("trek/cards/day-02.txt").lines()[1] == "APPROVED"
+
+  var trek = salkantay()
+  repack(edit trek, 1, "Camera", "Ben's daypack")
+  save("trek", plan.changed(trek))
+  expect saved_text("trek/cards/day-02.txt").lines()[1].starts_with("DRAFT")
+}
+
+test "a removed day's card goes, and other files stay" {
+  save_in_new_folder(approved_sample())
+  for name in ["day-9.txt", "notes.txt"] { io.save("trek/cards/{name}", "mine") }
+  save("trek", Plan.new(Trek.new()))
+  expect io.list_names("trek/cards") == ["day-01.txt", "day-9.txt", "notes.txt"]
+}
+
+test "editing the file can't approve an overload" {
+  edited = to_json(approved_sample()).replace(`"limit": 6000`, `"limit": 4000`)
+  expect from_json(edited).approved == [false, false, false]
+  expect from_json(to_json(approved_sample())).approved == [false, true, false]
+}
+
+test "a damaged file is refused" {
+  (right, wrong) = each(
+    (`"grams": 900`, `"grams": -900`),
+    (`"speed": 4000`, `"speed": 0`),
+    (`"kind": "bag"`, `"kind": "gear"`),
+    (`"name": "Pots"`, `"name": "\u001b[2J"`),
+    (`"title"`, `"colour": 1, "title"`),
+    (`"bags": []`, `"bags": [1]`),
+    (`"item": 4`, `"item": 400`),
+  )
+  text = to_json(approved_sample())
+  expect text.contains(right)
+  expect from_json(text.replace(right, wrong)) fails Damaged { .. }
+}
+
+test "a crash or a power cut leaves the old trek or the new one" {
+  was = approved_sample()
+  save_in_new_folder(was)
+  var trek = salkantay()
+  trek.carriers[carrier_named(salkantay(), "Ana")].limit = 1000
+  now = was.changed(trek)
+
+  simulate(() => sim.with_crashes(() => {
+    save("trek", now) catch _ {}
+  }))
+
+  Disk.restart(Sim.below(9))
+  found = load("trek") else panic("the trek is lost")
+  expect to_json(found) == to_json(was) or to_json(found) == to_json(now)
+  expect [card(was, 1), card(now, 1)].has(saved_text("trek/cards/day-02.txt"))
+}
