@@ -1,43 +1,122 @@
-// muleloads
+// muleloads FOLDER
 //
-// Plans who carries what on a trek.
+// Plans who carries what on a trek. The trek and its loading cards are saved in FOLDER as they
+// change.
 import cli
 import io
 import screen_io { ScreenIo }
 import terminal
 import extra/term_ui as ui
 import ./app { App }
+import ./plan { Plan }
+import ./sample
+import ./storage { Damaged }
+import ./styles
+import ./trek { Trek }
 import ./view
 
-// Plans the loads of a trek.
-data Options is cli.Cli {}
+// Plans who carries what on a trek, and keeps the plan and its loading cards in FOLDER.
+data Options {
+  folder: cli.File,
+  sample: Bool,  // begin a new folder with a sample trek
+}
+
+Options is cli.Cli { folder as "FOLDER" }
+
+const save_interval = 250ms
 
 // How long the program has to finish after a signal such as SIGTERM.
 const time_to_stop = 5s
 
-// Takes over the terminal, runs the view until it ends, and then puts the terminal back.
-fn run_on_screen(edit app: App) -> ui.Ending {
-  (ending, received) = terminal.full_screen(time_to_stop, screen => with ScreenIo = screen.io() {
-    ui.run(edit app, (edit draft, edit provider) => with ui.View = edit provider {
-      view.show(edit draft)
-    })
+type Failure { message: LogLine }
+
+type State { app: App, saved_revision: Int? = none, save_error: Text? = none }
+
+fn open(folder: Path, wants_sample: Bool) -> Plan {
+  found = storage.load(folder) catch e {
+    fail Failure {
+      message: match e {
+        Damaged(damage) => "trek.json doesn't hold a valid trek: {damage.reason}"
+        io.Error(error) => "can't read the trek: {error}"
+      },
+    }
+  }
+
+  if found is not none and wants_sample {
+    fail Failure { message: "that folder already has a trek, so leave out --sample" }
+  }
+
+  plan = found else (Plan.new(if wants_sample { sample.salkantay() } else { Trek.new() }) catch _ {
+    panic("the built-in treks have no flaws")
   })
 
-  // If a signal stopped the program, it exits by that signal once main has returned.
+  plan
+}
+
+fn save_changes(folder: Path, edit state: State) {
+  if state.saved_revision == state.app.revision { return }
+  storage.save(folder, state.app.plan.value)
+  (state.saved_revision, state.save_error) = (state.app.revision, none)
+}
+
+// Planning goes on after a failure, which stays on the screen until a later try succeeds.
+fn autosave(folder: Path, edit state: State) {
+  if state.saved_revision != state.app.revision and ui.every("save", save_interval) {
+    save_changes(folder, edit state) catch e { state.save_error = "{e}" }
+  }
+
+  if state.save_error is some(error) { ui.text("NOT SAVED: {error}", style: styles.danger) }
+}
+
+fn run(folder: Path, wants_sample: Bool) -> ui.Ending {
+  // Two copies would save over each other's changes.
+  _lock = {
+    io.make_folders(folder)
+    io.lock("{folder}/", 0s)
+  } catch e {
+    if e.reason is :busy {
+      fail Failure { message: "that trek is already open in another window" }
+    }
+
+    fail Failure { message: "can't use the folder: {e}" }
+  }
+
+  // The first save makes a new trek's files, and mends any card that's out of date.
+  var state = State { app: App.new(open(folder, wants_sample)) }
+  (ending, received) = terminal.full_screen(time_to_stop, screen => with ScreenIo = screen.io() {
+    ui.run(
+      edit state,
+      ui.Options { uses_alt: false },
+      (edit draft, edit provider) => with ui.View = edit provider {
+        view.show(edit draft.app)
+        autosave(folder, edit draft)
+      },
+    )
+  }) catch e {
+    fail Failure { message: "can't use the terminal: {e}" }
+  }
+
+  // This takes effect when main returns.
   if received is some(signal) { Signals.exit_with_signal(signal) }
+
+  save_changes(folder, edit state) catch e {
+    Console.print(storage.to_json(state.app.plan.value))
+    fail Failure {
+      message: "can't save the trek and its cards, so trek.json is printed above: {e}",
+    }
+  }
+
   ending
 }
 
 fn main() -> u8 {
-  _ = cli.read<Options>("muleloads") catch e { return cli.report(e) }
-  var app = App.new()
-  ending = run_on_screen(edit app) catch e {
-    return io.report(1, "muleloads: can't use the terminal: {e}")
+  options = cli.read<Options>("muleloads") catch e { return cli.report(e) }
+  ending = run(options.folder.path(), options.sample) catch failure {
+    return io.report(1, "muleloads: {failure.message}")
   }
 
-  // Save the user's work however it ended, but act on what they chose only after a quit.
   match ending {
     :quit => 0
-    :interrupted => 130  // as a shell reports Ctrl-C
+    :interrupted => 130  // As a shell reports Ctrl-C.
   }
 }

@@ -1,37 +1,85 @@
-// These tests run the real main on a fake terminal. Time is simulated, so waiting takes no time.
-import sockets { FakeSignals }
-import system { FakeEnv, FakeLog, FakeStdin, FakeStdout }
-import unix { FakeTerminal }
+// These tests run the real main on a simulated machine.
+import extra/tui
+import server/scenarios {
+  HostProcess, becomes_true, read_file, run_command, start_command, write_file,
+}
 
-with Env = FakeEnv.new(),
-  Log = FakeLog.new(),
-  Signals = FakeSignals.new(),
-  Stdin = FakeStdin { input: [], stays_open: true },
-  Stdout, Console = FakeStdout.new(),
-  Terminal = FakeTerminal.new()
+with scenarios
 
-test "q quits, and the terminal is put back" {
-  // If the q were lost, the program would rightly keep running.
-  run_as_written()
-  Stdin.after(2s, "q")
-  expect main() == 0 and Terminal.mode is :normal
-  expect Stdout.out.contains("New trek")
+fn on_machine(scene: fn()) { scenarios.run(main, autostart: false, scene) }
+
+fn screen(program: HostProcess) -> Text {
+  var pane = tui.Pane.new(80, 24, 0)
+  _ = pane.push(program.terminal_output().bytes)
+  pane.frame(0).text()
+}
+
+// Types the keys, and waits for the screen to show the text.
+fn press(program: HostProcess, keys: Str, expected: Str) {
+  program.type_text(keys)
+  expect becomes_true(2s, () => screen(program).contains(expected))
+}
+
+fn launch(arguments: Str) -> HostProcess {
+  program = start_command(arguments, has_terminal: true)
+  press(program, "", "day 1 of")
+  program
+}
+
+fn quit(program: HostProcess) {
+  program.type_text("q")
+  expect program.wait_for_exit(2s) == 0
+}
+
+test "a new folder gets a trek and its cards, and opens again" {
+  on_machine(() => {
+    quit(launch("trip --sample"))
+    expect read_file("trip/cards/day-03.txt") is some(card) and card.contains("Down to La Playa")
+
+    again = launch("trip")
+    expect screen(again).contains("Salkantay")
+    quit(again)
+  })
+}
+
+test "the sample never replaces a trek" {
+  on_machine(() => {
+    quit(launch("trip"))
+    result = run_command("trip --sample", has_terminal: true)
+    expect result.exit_code == 1
+    expect read_file("trip/trek.json") is some(saved) and saved.contains("New trek")
+  })
+}
+
+test "a file that isn't a trek is left alone" {
+  on_machine(() => {
+    write_file("trip/trek.json", "shopping list")
+    result = run_command("trip")
+    expect result.exit_code == 1 and result.stderr.contains("doesn't hold a valid trek")
+    expect read_file("trip/trek.json") == "shopping list"
+  })
+}
+
+test "a second copy can't open the same trek" {
+  on_machine(() => {
+    first = launch("trip")
+    second = run_command("trip")
+    expect second.exit_code == 1 and second.stderr.contains("already open")
+    quit(first)
+  })
 }
 
 test "Ctrl-C isn't a success" {
-  run_as_written()
-  Stdin.after(1s, "\x03")
-  expect main() == 130
-}
-
-test "the terminal is put back after SIGTERM" {
-  run_as_written()  // If the signal were lost, the program would rightly keep running.
-  Signals.after(1s, :term)
-  _ = main()
-  expect Terminal.mode is :normal and Signals.exit_signal == :term
+  on_machine(() => {
+    program = launch("trip")
+    program.type_text("\x03")
+    expect program.wait_for_exit(2s) == 130
+  })
 }
 
 test "it says so if there's no terminal" {
-  Terminal.attached = false
-  expect main() == 1 and Log.lines.any(line => line.contains("can't use the terminal"))
+  on_machine(() => {
+    result = run_command("trip")
+    expect result.exit_code == 1 and result.stderr.contains("can't use the terminal")
+  })
 }

@@ -1,13 +1,85 @@
-// What the screen shows, and what each key does.
+// The frame of the screen, and the keys that work on every page.
 import extra/term_ui as ui
+import extra/tui { Run, Style }
 import ./app { App }
-import ./units { kg }
+import ./loads_page
+import ./styles { danger, good, muted, plain, strong, warning }
+import ./wording { describe_problem }
 
+const days_in_strip = 9
+const problems_in_summary = 2
+
+// This runs again after every key, so the state changes only inside a handler.
 pub fn show(edit app: App) {
-  ui.panel(app.trek.title, height: :fill, () => {
-    for _, carrier in app.trek.carriers { ui.label("{carrier.name}, up to {kg(carrier.limit)}") }
+  ui.intercept_keys(_ => {
+    app.notice.clear()
+    false
   })
 
+  heading(app)
+  day_strip(app)
+  ui.separator()
+  loads_page.show(edit app)
+  ui.separator()
+  summary(app)
+
+  if ui.is_pressed(:left) { app.go_to_day(app.day - 1) }
+  if ui.is_pressed(:right) { app.go_to_day(app.day + 1) }
   if ui.is_pressed(:char('q'), help: "quit") { ui.quit() }
+  if not app.notice.is_empty() { ui.text(app.notice, style: strong) }
   ui.key_help()
+}
+
+table Standing | mark: Str | title: Str       | style: Style {
+  approved     | "✓"       | "APPROVED"       | good
+  overloaded   | "✗"       | "OVER THE LIMIT" | danger
+  doubtful     | "!"       | "DRAFT"          | warning
+  draft        | "·"       | "DRAFT"          | plain
+}
+
+fn standing(app: App, day: Size) -> Standing {
+  problems = app.problems.value[day]
+  if app.plan.approved[day] { return :approved }
+  if problems.any(problem => problem.trouble is :overloaded(_)) { return :overloaded }
+  if problems.is_empty() { :draft } else { :doubtful }
+}
+
+fn heading(app: App) {
+  ui.row(gap: 1, () => {
+    day = "day {app.day + 1} of {app.trek().days.size}"
+    ui.label("{app.trek().title}, {day}: {app.today().title}", style: strong, width: :fill)
+    today = standing(app, app.day)
+    ui.label(today.title, style: today.style)
+  })
+}
+
+// Shows how the days around this one stand.
+fn day_strip(app: App) {
+  count = app.trek().days.size
+  first = max(min(app.day - days_in_strip / 2, count - days_in_strip), 0)
+  var runs: List<Run> = [Run { text: "←", style: muted }]
+  for day in first..min(first + days_in_strip, count) {
+    status = standing(app, day)
+    runs.push(Run { text: " " })
+    runs.push(Run {
+      text: "{day + 1}{status.mark}",
+      style: Style { ..status.style, reverse: day == app.day },
+    })
+  }
+
+  runs.push(Run { text: " →", style: muted })
+  ui.styled_text(runs, wraps: false, align: :right, width: :fill)
+}
+
+fn summary(app: App) {
+  problems = app.todays_problems()
+  if problems.is_empty() { return ui.label("No problems today.", style: good) }
+  for problem in problems.first_items(problems_in_summary) {
+    style = if problem.trouble is :overloaded(_) { danger } else { warning }
+    ui.text("! {describe_problem(app.trek(), app.morning(), problem)}", style: style)
+  }
+
+  if problems.size > problems_in_summary {
+    ui.label("  And {problems.size - problems_in_summary} more.", style: warning)
+  }
 }

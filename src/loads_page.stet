@@ -1,0 +1,89 @@
+// The outline of who carries what.
+import extra/term_ui as ui
+import extra/tui { Run }
+import ./app { App }
+import ./outline { Row, title_of }
+import ./packing { CarrierId, ItemId }
+import ./problems { worst_balance }
+import ./styles { accent, danger, good, muted, plain, strong, warning }
+import ./units { kg, three_places }
+import ./wording { party_name }
+
+const gauge_cells = 10
+
+pub fn show(edit app: App) {
+  rows = app.rows()
+  app.selected = ui.list("loads", rows.size, app.selected, index => show_row(app, rows[index]))
+
+  if ui.is_pressed(:char(' ')) { app.toggle_fold() }
+}
+
+fn show_row(app: App, row: Row) {
+  is_leaf = row.subject is :item(id) and app.trek().items[id].kind is not :bag
+  marker = if is_leaf { " " } else if app.folded.has(row.subject) { "▸" } else { "▾" }
+  style = if row.depth == 0 { strong } else if row.subject is :hook(_) { accent } else { plain }
+  remarks = match row.subject {
+    :carrier(id) => carrier_remarks(app, id, row.grams)
+    :hook(:on(id, side)) if side is not :top => side_remarks(app, id, side is :left)
+    :hook(_) => []
+    :item(id) => item_remarks(app, id)
+  }
+
+  ui.row(gap: 1, () => {
+    title = "{"  ".repeat(row.depth)}{marker} {title_of(app.trek(), row.subject)}"
+    ui.label(title, style: style, width: :percent(40))
+    ui.label("{three_places(row.grams)} kg", style: style, align: :right, width: :fixed(11))
+    ui.styled_text(remarks, wraps: false, width: :fill)
+  })
+}
+
+fn carrier_remarks(app: App, id: CarrierId, load: Int) -> List<Run> {
+  limit = app.trek().carriers[id].limit
+  if load > limit {
+    return [Run { text: " {kg(load - limit)} OVER {kg(limit)}", style: danger }]
+  }
+
+  filled = if load == 0 { 0 } else { load * gauge_cells / limit }
+  [
+    Run { text: " " + "█".repeat(filled), style: good },
+    Run { text: "░".repeat(gauge_cells - filled), style: muted },
+    Run { text: " of {kg(limit)}, {party_name(app.today(), id)}" },
+  ]
+}
+
+// Only the heavier side has a remark.
+fn side_remarks(app: App, animal: CarrierId, is_left: Bool) -> List<Run> {
+  balance = worst_balance(app.morning(), animal)
+  if balance.difference() == 0 or is_left != (balance.left > balance.right) { return [] }
+
+  is_too_much = app.todays_problems().any(problem => problem.trouble == :unbalanced(animal))
+  is_later = balance.minute > app.morning().loading_time(animal)
+  text = "{kg(balance.difference())} heavier{if is_later { " after a meal" } else { "" }}"
+  [
+    if is_too_much {
+      Run { text: " ! {text}", style: warning }
+    } else {
+      Run { text: " {text}", style: muted }
+    },
+  ]
+}
+
+fn item_remarks(app: App, id: ItemId) -> List<Run> {
+  var remarks = List<Run>()
+  if app.todays_problems().any(problem => problem.trouble is :missing(need) and need.item == id) {
+    remarks.push(Run { text: " ! won't be there", style: warning })
+  } else if app.today().needs.any(need => need.item == id) {
+    remarks.push(Run { text: " ✓ needed", style: good })
+  }
+
+  item = app.trek().items[id]
+  if item.kind is :food {
+    remarks.push(Run { text: " food, {kg(item.grams)} at first", style: muted })
+  }
+
+  if item.kind is :bag {
+    remarks.push(Run { text: " {kg(item.grams)} empty", style: muted })
+  }
+
+  remarks
+}

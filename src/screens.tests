@@ -1,0 +1,53 @@
+// Runs the view with no terminal, for the tests of each page.
+import extra/term_ui as ui
+import extra/tui { Frame }
+import ./app { App }
+import ./plan { Plan }
+import ./sample { salkantay }
+import ./trek { Trek }
+import ./view
+
+pub const up = "\x1b[A"
+pub const down = "\x1b[B"
+pub const right = "\x1b[C"
+pub const left = "\x1b[D"
+pub const home = "\x1b[H"
+pub const escape = "\x1b"
+pub const erase = "\x15"  // Ctrl-U empties a field.
+
+pub data Screen { app: App, session: ui.Session }
+
+pub fn Screen.new(trek: Trek = salkantay(), size: (Int, Int) = (100, 60)) -> Screen {
+  var screen = Screen { app: App.new(Plan.new(trek)), session: ui.Session.new(size) }
+  _ = screen.frame()
+  screen
+}
+
+pub fn Screen.frame(edit self) -> Frame {
+  @session.render((edit provider) => with ui.View = edit provider { view.show(edit @app) })
+}
+
+pub fn Screen.press(edit self, keys: Str) {
+  @session.send_keys(keys, uses_alt: false)
+  _ = @frame()
+}
+
+fn squeezed(text: Str) -> Text { text.words().list().join(" ") }
+
+// Runs of spaces count as one.
+pub fn Screen.shows(edit self, text: Str) -> Bool { squeezed(@frame().text()).contains(text) }
+
+pub fn Screen.cursor(edit self) -> Text {
+  squeezed(ui.highlighted_text(@frame()).lines().last() else "")
+}
+
+// Moves the cursor to the first row that has the text.
+pub fn Screen.go_to(edit self, text: Str) {
+  @press(home)
+  for _ in 0..100 {
+    if @cursor().contains(text) { return }
+    @press(down)
+  }
+
+  panic("no row has {text}")
+}
