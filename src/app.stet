@@ -1,10 +1,22 @@
 // The state of the interface, and what the user can do to it. There are no ports here.
-import ./day { Day }
+import ./day { Day, DayId }
 import ./morning { Morning }
 import ./outline { Row, Subject, outline }
+import ./packing { Holder, ItemId, Move }
 import ./plan { Plan }
 import ./problems { Problem, problems_of }
+import ./storage { card_name }
 import ./trek { Trek }
+import ./units { kg }
+import ./wording { describe_move }
+
+// Each step keeps a whole trek.
+const undo_steps = 100
+
+pub type Dialog = approval
+
+// What undo goes back to, and the day on which the user left it.
+pub data Version { trek: Trek, approved_days: List<DayId>, day: Size }
 
 // The event loop copies this for every key, so whatever is large is Frozen.
 pub data App {
@@ -15,7 +27,10 @@ pub data App {
   day: Size = 0,
   selected: Size = 0,  // A row of the page.
   folded: Set<Subject> = Set(),
+  held: ItemId? = none,  // What the user has picked up to move.
+  dialog: Dialog? = none,
   notice: Text = "",
+  past: List<Frozen<Version>> = [],
 }
 
 pub fn App.new(take plan: Plan) -> App {
@@ -62,4 +77,123 @@ pub fn App.go_to_day(edit self, day: Int) {
   subject = @subject()
   @day = day
   @select(subject)
+}
+
+fn App.show_plan(edit self, take plan: Plan) {
+  @problems = Frozen.of(plan.mornings.map(problems_of))
+  @day = min(@day, plan.mornings.size - 1)
+  @plan = Frozen.of(plan)
+  @revision += 1
+}
+
+fn App.record(edit self, take plan: Plan) {
+  if @past.size == undo_steps { @past.remove(0) }
+  @past.push(Frozen.of(Version { trek: @trek(), approved_days: @plan.approved_days(), day: @day }))
+  @show_plan(plan)
+}
+
+pub fn App.undo(edit self) {
+  version = @past.pop() else return @say("There's nothing to undo.")
+  plan = Plan.new(version.trek, version.approved_days) catch _ { panic("it was a plan before") }
+  @day = version.day
+  @show_plan(plan)
+  @say("Undone.")
+}
+
+pub fn App.say(edit self, notice: Str) { @notice = notice }
+
+// Every edit of the trek comes through here. If the new trek has a flaw, this fails and changes
+// nothing.
+pub fn App.change(edit self, trek: Trek, done: Str) {
+  plan = @plan.changed(trek)
+  was_approved = @plan.approved_days()
+  var lapsed = List<Text>()
+  for index, day in trek.days {
+    if was_approved.has(day.id) and not plan.approved[index] { lapsed.push("{index + 1}") }
+  }
+
+  @record(plan)
+  @say(match lapsed.size {
+    0 => done
+    1 => "{done} Day {lapsed[0]} needs approving again."
+    else => "{done} Days {lapsed.join(", ")} need approving again."
+  })
+}
+
+// For an edit that has no form to show a flaw in.
+pub fn App.try_change(edit self, trek: Trek, done: Str) {
+  @change(trek, done) catch flaw { @say("That can't be done: {flaw.message}.") }
+}
+
+// Where a thing goes if it's put down on the selected row. Putting it on something that isn't a bag
+// puts it beside that.
+pub fn App.selected_holder(self) -> Holder? {
+  match @subject() {
+    :carrier(id) => if @trek().carriers[id].kind is :person {
+      Holder.hook(:on(id, :top))
+    } else {
+      none
+    }
+    :hook(hook) => Holder.hook(hook)
+    :item(id) if @trek().items[id].kind is :bag => Holder.bag(id)
+    :item(id) => @today().packing.spots[id].holder()
+  }
+}
+
+pub fn App.pick_up(edit self) {
+  :item(id) = @subject() else return @say("Choose a thing or a bag to move.")
+  @held = id
+}
+
+pub fn App.put_down(edit self, later_too: Bool) {
+  item = @held else return
+  to = @selected_holder() else return @say("Choose a side, or the top.")
+  if @repack([Move { item, to }], later_too) { @held = none }
+}
+
+// Returns false if the moves can't be made.
+pub fn App.repack(edit self, moves: [Move], later_too: Bool) -> Bool {
+  var trek = copy @trek()
+  for index in @day..(if later_too { trek.days.size } else { @day + 1 }) {
+    for move in moves {
+      trek.days[index].packing.move(move.item, move.to) catch _ {
+        @say("That would put a bag inside itself on day {index + 1}.")
+        return false
+      }
+    }
+  }
+
+  done = moves.map(move => describe_move(@trek(), @today(), move)).join(", and ")
+  @try_change(trek, "{done}, {if later_too { "from today on" } else { "today only" }}.")
+  if moves.first() is some(move) { @select(:item(move.item)) }
+  true
+}
+
+// Asks first if the day has warnings. An overload isn't one of those, and is simply refused.
+pub fn App.toggle_approval(edit self) {
+  if @plan.approved[@day] {
+    var plan = copy @plan.value
+    plan.withdraw(@day)
+    @record(plan)
+    return @say("Day {@day + 1} is a draft again.")
+  }
+
+  problems = @todays_problems()
+  if problems.is_empty() or problems.any(problem => problem.trouble is :overloaded(_)) {
+    @approve()
+  } else {
+    @dialog = :approval
+  }
+}
+
+pub fn App.approve(edit self) {
+  @dialog = none
+  var plan = copy @plan.value
+  plan.approve(@day) catch overloaded {
+    carrier = plan.trek.carriers[overloaded.carrier]
+    return @say("Not approved: {carrier.name} is over the limit of {kg(carrier.limit)}.")
+  }
+
+  @record(plan)
+  @say("Day {@day + 1} is approved. Its card is cards/{card_name(@day + 1)}.")
 }

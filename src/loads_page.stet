@@ -16,6 +16,14 @@ pub fn show(edit app: App) {
   app.selected = ui.list("loads", rows.size, app.selected, index => show_row(app, rows[index]))
 
   if ui.is_pressed(:char(' ')) { app.toggle_fold() }
+  if app.held is not none {
+    if ui.is_pressed(:enter, help: "put here today") { app.put_down(later_too: false) }
+    if ui.is_pressed(:char('l'), help: "and on later days") { app.put_down(later_too: true) }
+    if ui.is_pressed(:escape, help: "cancel") { app.held = none }
+    return
+  }
+
+  if ui.is_pressed(:char('m'), help: "move") { app.pick_up() }
 }
 
 fn show_row(app: App, row: Row) {
@@ -69,6 +77,8 @@ fn side_remarks(app: App, animal: CarrierId, is_left: Bool) -> List<Run> {
 }
 
 fn item_remarks(app: App, id: ItemId) -> List<Run> {
+  if app.held == id { return [Run { text: " ◆ moving", style: accent }] }
+
   var remarks = List<Run>()
   if app.todays_problems().any(problem => problem.trouble is :missing(need) and need.item == id) {
     remarks.push(Run { text: " ! won't be there", style: warning })
@@ -78,11 +88,11 @@ fn item_remarks(app: App, id: ItemId) -> List<Run> {
 
   item = app.trek().items[id]
   if item.kind is :food {
-    remarks.push(Run { text: " food, {kg(item.grams)} at first", style: muted })
+    remarks.push(Run { text: " ({kg(item.grams)} before meals)", style: muted })
   }
 
   if item.kind is :bag {
-    remarks.push(Run { text: " {kg(item.grams)} empty", style: muted })
+    remarks.push(Run { text: " ({kg(item.grams)} empty)", style: muted })
   }
 
   remarks

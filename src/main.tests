@@ -1,7 +1,7 @@
 // These tests run the real main on a simulated machine.
 import extra/tui
 import server/scenarios {
-  HostProcess, becomes_true, read_file, run_command, start_command, write_file,
+  HostProcess, becomes_true, read_file, set_disk_fault, run_command, start_command, write_file,
 }
 
 with scenarios
@@ -81,5 +81,56 @@ test "it says so if there's no terminal" {
   on_machine(() => {
     result = run_command("trip")
     expect result.exit_code == 1 and result.stderr.contains("can't use the terminal")
+  })
+}
+
+fn is_approved_on_disk() -> Bool {
+  read_file("trip/cards/day-01.txt") is some(card) and card.contains("APPROVED")
+}
+
+test "a change is saved without quitting" {
+  on_machine(() => {
+    program = launch("trip --sample")
+    press(program, "Ay", "APPROVED")
+    expect becomes_true(1s, is_approved_on_disk)
+    program.signal(:kill)
+    _ = program.wait_for_exit(2s)
+
+    again = launch("trip")
+    expect screen(again).contains("APPROVED")
+    quit(again)
+  })
+}
+
+test "the last change is saved after SIGTERM, and the terminal is put back" {
+  on_machine(() => {
+    program = launch("trip --sample")
+    press(program, "Ay", "APPROVED")
+    program.signal(:term)
+    expect program.wait_for_exit(2s) == 143 and is_approved_on_disk()
+    expect program.terminal_output().contains("\x1b[?1049l")
+  })
+}
+
+test "a full disk is reported until a save succeeds" {
+  on_machine(() => {
+    program = launch("trip --sample")
+    set_disk_fault(:full)
+    press(program, "Ay", "NOT SAVED")
+    set_disk_fault(:ok)
+    expect becomes_true(
+      1s,
+      () => is_approved_on_disk() and not screen(program).contains("NOT SAVED"),
+    )
+    quit(program)
+  })
+}
+
+test "a trek that can't be saved is printed at the end" {
+  on_machine(() => {
+    program = launch("trip --sample")
+    set_disk_fault(:full)
+    program.type_text("Ayq")
+    expect program.wait_for_exit(2s) == 1 and program.terminal_output().contains("approved_days")
   })
 }

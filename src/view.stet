@@ -2,8 +2,9 @@
 import extra/term_ui as ui
 import extra/tui { Run, Style }
 import ./app { App }
+import ./dialogs
 import ./loads_page
-import ./styles { danger, good, muted, plain, strong, warning }
+import ./styles { accent, danger, good, muted, plain, strong, warning }
 import ./wording { describe_problem }
 
 const days_in_strip = 9
@@ -25,9 +26,22 @@ pub fn show(edit app: App) {
 
   if ui.is_pressed(:left) { app.go_to_day(app.day - 1) }
   if ui.is_pressed(:right) { app.go_to_day(app.day + 1) }
-  if ui.is_pressed(:char('q'), help: "quit") { ui.quit() }
-  if not app.notice.is_empty() { ui.text(app.notice, style: strong) }
+  if app.held is none { common_keys(edit app) }
+
+  if not app.notice.is_empty() {
+    ui.text(app.notice, style: strong)
+  } else if app.held is some(item) {
+    ui.text("Moving {app.trek().items[item].name}. Go to where it belongs.", style: accent)
+  }
+
   ui.key_help()
+  dialogs.show(edit app)
+}
+
+fn common_keys(edit app: App) {
+  if ui.is_pressed(:char('A'), help: "approve") { app.toggle_approval() }
+  if ui.is_pressed(:char('u'), help: "undo") { app.undo() }
+  if ui.is_pressed(:char('q'), help: "quit") { ui.quit() }
 }
 
 table Standing | mark: Str | title: Str       | style: Style {

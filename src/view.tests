@@ -1,5 +1,5 @@
-import ./sample { carrier_named, salkantay }
-import ./screens { Screen, left, right }
+import ./sample { carrier_named, item_named, salkantay }
+import ./screens { Screen, escape, left, right }
 
 test "the outline shows each load against its limit, and the day's problems" {
   var screen = Screen.new()
@@ -34,4 +34,75 @@ test "a folded bag still shows its whole weight" {
   expect screen.shows("▸ Kitchen box 8.600 kg") and not screen.shows("Pots")
   screen.press(" ")
   expect screen.shows("Pots")
+}
+
+fn Screen.move(edit self, thing: Str, to: Str, key: Str) {
+  @go_to(thing)
+  @press("m")
+  @go_to(to)
+  @press(key)
+}
+
+fn Screen.carriers_of(self, thing: Str) -> List<Text> {
+  trek = @app.trek()
+  trek.days.map(day => if day.carrier_of(item_named(trek, thing)) is some(id) {
+    trek.carriers[id].name
+  } else {
+    "nobody"
+  })
+}
+
+test "a thing is moved for today, or from today on" {
+  var screen = Screen.new()
+  screen.move("Lunch stove", "Cook's pack", "\r")
+  expect screen.carriers_of("Lunch stove") == ["Rosa", "Canela", "Canela"]
+  expect screen.cursor() == "Lunch stove 0.900 kg ✓ needed" and screen.shows("Rosa 7.500 kg")
+
+  screen.press(right)
+  screen.move("Kitchen box", "Left behind", "l")
+  expect screen.carriers_of("Pots") == ["Canela", "nobody", "nobody"]
+}
+
+test "a move that can't be made keeps the thing in hand" {
+  var screen = Screen.new()
+  screen.move("Red pannier", "Pots", "\r")
+  expect screen.shows("That would put a bag inside itself on day 1.")
+  screen.go_to("Tormenta")
+  screen.press("\r")
+  expect screen.shows("Choose a side")
+  screen.press(escape)
+  expect screen.app.held is none and screen.app.trek() == salkantay()
+}
+
+test "a day with warnings is only approved after a yes" {
+  var screen = Screen.new()
+  screen.press("A")
+  expect screen.shows("Approve day 1 despite this?")
+  screen.press(escape)
+  expect not screen.app.plan.approved[0]
+  screen.press("Ay")
+  expect screen.shows("APPROVED") and screen.shows("cards/day-01.txt")
+  screen.press("A")
+  expect not screen.app.plan.approved[0]
+}
+
+test "an overload withdraws the approval, and can't be approved" {
+  var screen = Screen.new()
+  screen.press("Ay")
+  screen.move("Gas bottle", "Camera", "\r")
+  expect screen.shows("Day 1 needs approving again.")
+  screen.press("A")
+  expect screen.shows("Not approved: Ana is over the limit of 6 kg.")
+  screen.press("y")
+  expect not screen.app.plan.approved[0]
+}
+
+test "undo goes back to the day of the change, and restores its approval" {
+  var screen = Screen.new()
+  screen.press("Ay")
+  screen.move("Gas bottle", "Camera", "\r")
+  screen.press(right + "u")
+  expect screen.app.trek() == salkantay() and screen.shows("day 1 of 3: Up to Soraypampa APPROVED")
+  screen.press("uu")
+  expect screen.shows("There's nothing to undo.") and not screen.app.plan.approved[0]
 }
