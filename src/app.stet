@@ -5,6 +5,7 @@ import ./outline { Row, Subject, outline }
 import ./packing { Holder, ItemId, Move }
 import ./plan { Plan }
 import ./problems { Problem, problems_of }
+import ./proposals { Proposal, proposals_for }
 import ./storage { card_name }
 import ./trek { Trek }
 import ./units { kg }
@@ -13,7 +14,10 @@ import ./wording { describe_move }
 // Each step keeps a whole trek.
 const undo_steps = 100
 
-pub type Dialog = approval
+// The proposals for one of today's problems, which is given by its position.
+pub data Advice { problem: Size, proposals: List<Proposal>, selected: Size = 0 }
+
+pub type Dialog = approval | advice(Advice)
 
 // What undo goes back to, and the day on which the user left it.
 pub data Version { trek: Trek, approved_days: List<DayId>, day: Size }
@@ -196,4 +200,24 @@ pub fn App.approve(edit self) {
 
   @record(plan)
   @say("Day {@day + 1} is approved. Its card is cards/{card_name(@day + 1)}.")
+}
+
+// Opens the proposals for that problem. After the last one, it comes around to the first.
+pub fn App.advise(edit self, position: Int) {
+  problems = @todays_problems()
+  if problems.is_empty() {
+    @dialog = none
+    if @notice.is_empty() { @say("Nothing needs repacking today.") }
+    return
+  }
+
+  problem = position.floor_mod(problems.size)
+  proposals = proposals_for(@trek(), @morning(), problems[problem])
+  @dialog = :advice(Advice { problem, proposals })
+}
+
+// Makes the selected proposal's moves, and goes on to the next problem.
+pub fn App.take_advice(edit self, advice: Advice, later_too: Bool) {
+  proposal = advice.proposals.get(advice.selected) else return
+  if @repack(proposal.moves, later_too) { @advise(advice.problem) }
 }

@@ -34,11 +34,12 @@ pub fn show(edit app: App) {
     ui.text("Moving {app.trek().items[item].name}. Go to where it belongs.", style: accent)
   }
 
-  ui.key_help()
+  if app.dialog is none { ui.key_help() } else { ui.label("") }
   dialogs.show(edit app)
 }
 
 fn common_keys(edit app: App) {
+  if ui.is_pressed(:char('p'), help: "propose") { app.advise(0) }
   if ui.is_pressed(:char('A'), help: "approve") { app.toggle_approval() }
   if ui.is_pressed(:char('u'), help: "undo") { app.undo() }
   if ui.is_pressed(:char('q'), help: "quit") { ui.quit() }
@@ -94,6 +95,9 @@ fn summary(app: App) {
   }
 
   if problems.size > problems_in_summary {
-    ui.label("  And {problems.size - problems_in_summary} more.", style: warning)
+    ui.label(
+      "  And {problems.size - problems_in_summary} more. Press p to go through them.",
+      style: warning,
+    )
   }
 }

@@ -1,5 +1,5 @@
 import ./sample { carrier_named, item_named, salkantay }
-import ./screens { Screen, escape, left, right }
+import ./screens { Screen, down, escape, left, right }
 
 test "the outline shows each load against its limit, and the day's problems" {
   var screen = Screen.new()
@@ -105,4 +105,28 @@ test "undo goes back to the day of the change, and restores its approval" {
   expect screen.app.trek() == salkantay() and screen.shows("day 1 of 3: Up to Soraypampa APPROVED")
   screen.press("uu")
   expect screen.shows("There's nothing to undo.") and not screen.app.plan.approved[0]
+}
+
+test "proposals are taken one after another, until the day is sound" {
+  var screen = Screen.new()
+  screen.press("p")
+  expect screen.shows("Problem 1 of 2")
+  expect screen.shows("Ben's rain gear: Tormenta right → Ben's daypack (Ben)")
+  screen.press(down + "l")
+  expect screen.carriers_of("Ben's rain gear") == ["Ana", "Ana", "Ana"]
+  expect screen.shows("Problem 1 of 1")
+  screen.press("\r")
+  expect screen.carriers_of("Lunch stove") == ["Rosa", "Canela", "Canela"]
+  expect screen.shows("No problems today.") and screen.app.dialog is none
+  screen.press("pA")
+  expect screen.shows("APPROVED")
+}
+
+test "a problem that no repacking helps has a hint, and Enter does nothing" {
+  var trek = salkantay()
+  trek.items[item_named(trek, "Soup")].grams = 500
+  var screen = Screen.new(trek)
+  screen.press("p" + left + "\r")
+  expect screen.shows("Problem 3 of 3") and screen.shows("Soup runs out, 0.3 kg short.")
+  expect screen.shows("No small repacking helps") and screen.app.trek() == trek
 }
