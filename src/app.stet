@@ -1,5 +1,7 @@
 // The state of the interface, and what the user can do to it. There are no ports here.
 import ./day { Day, DayId }
+import ./editors { Purpose }
+import ./form { Form, Invalid }
 import ./morning { Morning }
 import ./outline { Row, Subject, outline }
 import ./packing { Holder, ItemId, Move }
@@ -7,7 +9,7 @@ import ./plan { Plan }
 import ./problems { Problem, problems_of }
 import ./proposals { Proposal, proposals_for }
 import ./storage { card_name }
-import ./trek { Trek }
+import ./trek { Flaw, Trek }
 import ./units { kg }
 import ./wording { describe_move }
 
@@ -17,7 +19,7 @@ const undo_steps = 100
 // The proposals for one of today's problems, which is given by its position.
 pub data Advice { problem: Size, proposals: List<Proposal>, selected: Size = 0 }
 
-pub type Dialog = approval | advice(Advice)
+pub type Dialog = approval | advice(Advice) | form(Purpose, Form)
 
 // What undo goes back to, and the day on which the user left it.
 pub data Version { trek: Trek, approved_days: List<DayId>, day: Size }
@@ -67,6 +69,18 @@ pub fn App.subject(self) -> Subject {
 
 pub fn App.select(edit self, subject: Subject) {
   if @rows().find_where(row => row.subject == subject) is some(index) { @selected = index }
+}
+
+// Unfolds whatever hides the subject, and selects it.
+fn App.reveal_row(edit self, subject: Subject) {
+  if subject is :item(id) {
+    spot = copy @today().packing.spots[id]
+    for bag in spot.bags { @folded.swap_remove(:item(bag)) }
+    @folded.swap_remove(:hook(spot.hook))
+    if spot.hook is :on(carrier, _) { @folded.swap_remove(:carrier(carrier)) }
+  }
+
+  @select(subject)
 }
 
 pub fn App.toggle_fold(edit self) {
@@ -169,7 +183,7 @@ pub fn App.repack(edit self, moves: [Move], later_too: Bool) -> Bool {
 
   done = moves.map(move => describe_move(@trek(), @today(), move)).join(", and ")
   @try_change(trek, "{done}, {if later_too { "from today on" } else { "today only" }}.")
-  if moves.first() is some(move) { @select(:item(move.item)) }
+  if moves.first() is some(move) { @reveal_row(:item(move.item)) }
   true
 }
 
@@ -220,4 +234,37 @@ pub fn App.advise(edit self, position: Int) {
 pub fn App.take_advice(edit self, advice: Advice, later_too: Bool) {
   proposal = advice.proposals.get(advice.selected) else return
   if @repack(proposal.moves, later_too) { @advise(advice.problem) }
+}
+
+pub fn App.open_form(edit self, purpose: Purpose) {
+  @dialog = :form(purpose, editors.form_for(@trek(), @today(), purpose))
+}
+
+// If the form is refused, it stays open, and this returns the label of any field that's at fault.
+pub fn App.submit(edit self, purpose: Purpose, form: Form) -> Text? {
+  var trek = copy @trek()
+  added = {
+    subject = editors.apply(edit trek, @day, purpose, form)
+    @change(trek, "Done.")
+    subject
+  } catch e {
+    (error, label) = match e {
+      Invalid(invalid) => ("{invalid.label} should be {invalid.expected}.", some(invalid.label))
+      Flaw(flaw) => ("That can't be done: {flaw.message}.", none)
+    }
+
+    @dialog = :form(purpose, Form { ..form, error })
+    return label
+  }
+
+  @dialog = none
+  if added is some(subject) { @reveal_row(subject) }
+  none
+}
+
+// Nothing asks before a removal, since it can be undone.
+pub fn App.remove(edit self, what: Str, removal: fn(edit Trek)) {
+  var trek = copy @trek()
+  removal(edit trek)
+  @try_change(trek, "Removed {what}. Press u to undo that.")
 }

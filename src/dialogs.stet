@@ -1,9 +1,11 @@
 // The boxes that open over the page.
 import extra/term_ui as ui
 import ./app { Advice, App }
+import ./editors { Purpose }
+import ./form { Field, Form }
 import ./problems { Trouble }
 import ./proposals { Proposal }
-import ./styles { muted, warning }
+import ./styles { accent, danger, muted, plain, warning }
 import ./units { kg }
 import ./wording { describe_move, describe_problem }
 
@@ -14,6 +16,7 @@ pub fn show(edit app: App) {
   match dialog {
     :approval => approval(edit app)
     :advice(advice) => proposals(edit app, advice)
+    :form(purpose, form) => entry_form(edit app, purpose, form)
   }
 }
 
@@ -88,4 +91,54 @@ table hint(trouble: Trouble) -> Str {
   :runs_out(_)   => "Pack more of it, or eat less."
   :no_route(_)   => "Put them in a party."
   :benighted(_)  => "Start earlier, or camp sooner."
+}
+
+fn entry_form(edit app: App, purpose: Purpose, shown: Form) {
+  ui.dialog("form", shown.title, width: dialog_width, gap: 1, () => {
+    var form = copy shown, is_submitted = false
+    ui.column(
+      () => for edit field in form.fields {
+        if shown.is_shown(field) and show_field(edit field) { is_submitted = true }
+      }
+    )
+
+    if form != shown { app.dialog = :form(purpose, form) }
+    if not form.error.is_empty() { ui.text(form.error, style: danger) }
+    ui.label("↑↓ field  ←→ choice  enter save  escape cancel", style: muted)
+
+    if ui.is_pressed(:enter) or is_submitted {
+      if app.submit(purpose, form) is some(label) { ui.focus(label) }
+    }
+
+    if ui.is_pressed(:escape) { app.dialog = none }
+  })
+}
+
+// Returns true if Enter was pressed in it.
+fn show_field(edit field: Field) -> Bool {
+  var is_submitted = false
+  ui.row(gap: 1, () => {
+    style = if ui.has_focus(field.label) { accent } else { plain }
+    ui.label(field.label, style: style, width: :fixed(10))
+    if field.choices.is_empty() {
+      is_submitted = ui.text_input(field.label, edit field.typed)
+    } else {
+      show_choice(edit field)
+    }
+
+    ui.label(field.hint, style: muted)
+  })
+
+  is_submitted
+}
+
+fn show_choice(edit field: Field) {
+  ui.control(copy field.label, width: :fill, has_focus => {
+    ui.label(
+      "‹ {field.choices[field.chosen]} ›",
+      style: if has_focus { ui.theme().selection } else { plain },
+    )
+    if ui.is_pressed(:left) { field.choose_next(-1) }
+    if ui.is_pressed(:right) or ui.is_pressed(:char(' ')) { field.choose_next(1) }
+  })
 }

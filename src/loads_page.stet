@@ -12,6 +12,10 @@ import ./wording { party_name }
 const gauge_cells = 10
 
 pub fn show(edit app: App) {
+  if app.trek().carriers.is_empty() {
+    ui.text("Press c to add an animal or a person.", style: accent)
+  }
+
   rows = app.rows()
   app.selected = ui.list("loads", rows.size, app.selected, index => show_row(app, rows[index]))
 
@@ -23,7 +27,34 @@ pub fn show(edit app: App) {
     return
   }
 
+  if ui.is_pressed(:char('a'), help: "add") { add_thing(edit app) }
+  if ui.is_pressed(:char('c')) { app.open_form(:new_carrier) }
+  if ui.is_pressed(:char('e'), help: "edit") or ui.is_pressed(:enter) { edit_selected(edit app) }
   if ui.is_pressed(:char('m'), help: "move") { app.pick_up() }
+  if ui.is_pressed(:char('x'), help: "remove") { remove_selected(edit app) }
+}
+
+fn add_thing(edit app: App) {
+  holder = app.selected_holder() else return app.say("Choose a side, or the top.")
+  app.open_form(:new_item(holder))
+}
+
+fn edit_selected(edit app: App) {
+  match app.subject() {
+    :item(id) => app.open_form(:item(id))
+    :carrier(id) | :hook(:on(id, _)) => app.open_form(:carrier(id))
+    :hook(:left_behind) => app.say("Choose a thing or a carrier to edit.")
+  }
+}
+
+fn remove_selected(edit app: App) {
+  subject = app.subject()
+  what = "{title_of(app.trek(), subject)} from every day"
+  match subject {
+    :item(id) => app.remove(what, (edit trek) => trek.remove_item(id))
+    :carrier(id) => app.remove(what, (edit trek) => trek.remove_carrier(id))
+    :hook(_) => app.say("Choose a thing or a carrier to remove.")
+  }
 }
 
 fn show_row(app: App, row: Row) {
