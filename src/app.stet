@@ -21,6 +21,11 @@ pub data Advice { problem: Size, proposals: List<Proposal>, selected: Size = 0 }
 
 pub type Dialog = approval | advice(Advice) | form(Purpose, Form)
 
+pub table Page | key: Char | title: Str {
+  loads        | '1'       | "Loads"
+  routes       | '2'       | "Routes"
+}
+
 // What undo goes back to, and the day on which the user left it.
 pub data Version { trek: Trek, approved_days: List<DayId>, day: Size }
 
@@ -31,6 +36,7 @@ pub data App {
   // Counts the changes to the plan, so that main can tell when to save it.
   revision: Int = 0,
   day: Size = 0,
+  page: Page = :loads,
   selected: Size = 0,  // A row of the page.
   folded: Set<Subject> = Set(),
   held: ItemId? = none,  // What the user has picked up to move.
@@ -67,7 +73,13 @@ pub fn App.subject(self) -> Subject {
   rows[min(@selected, rows.size - 1)].subject
 }
 
-pub fn App.select(edit self, subject: Subject) {
+pub fn App.turn_to(edit self, page: Page) {
+  if page != @page { (@page, @selected) = (page, 0) }
+}
+
+// Does nothing on a page other than the outline.
+fn App.select(edit self, subject: Subject) {
+  if @page is not :loads { return }
   if @rows().find_where(row => row.subject == subject) is some(index) { @selected = index }
 }
 
@@ -259,6 +271,9 @@ pub fn App.submit(edit self, purpose: Purpose, form: Form) -> Text? {
 
   @dialog = none
   if added is some(subject) { @reveal_row(subject) }
+
+  // A new stop is on the row below the cursor. Going there lets the next one follow it.
+  if purpose is :new_stop(_, _) { @selected += 1 }
   none
 }
 

@@ -1,12 +1,22 @@
 // For each thing that can be entered or edited, its form, and what that does to the trek.
-import ./day { Day, PartyId }
+import unicode
+import ./day { Day, Party, PartyId }
 import ./form { Field, Form }
 import ./outline { Subject }
 import ./packing { CarrierId, Holder, ItemId }
+import ./route { Route, Stop }
 import ./trek { Carrier, CarrierKind, Item, ItemKind, Trek }
-import ./units { short }
+import ./units { Name, clock, short }
 
-pub type Purpose = new_item(Holder) | item(ItemId) | new_carrier | carrier(CarrierId)
+pub type Purpose =
+  | new_item(Holder)
+  | item(ItemId)
+  | new_carrier
+  | carrier(CarrierId)
+  | new_party(like: PartyId)
+  | party(PartyId)
+  | new_stop(party: PartyId, index: Size)
+  | stop(party: PartyId, index: Size)
 
 pub fn form_for(trek: Trek, day: Day, purpose: Purpose) -> Form {
   match purpose {
@@ -15,6 +25,12 @@ pub fn form_for(trek: Trek, day: Day, purpose: Purpose) -> Form {
     :new_carrier => carrier_form("Add an animal or a person", none, day, day.parties.keys().first())
     :carrier(id) =>
       carrier_form("Edit {trek.carriers[id].name}", trek.carriers[id], day, day.party_of.get(id))
+    :new_party(like) =>
+      party_form("Add a party, with a copy of this route", "", day.parties[like].route)
+    :party(id) =>
+      party_form("Edit the party, for today", day.parties[id].name, day.parties[id].route)
+    :new_stop(party, _) => stop_form("Add a stop for {day.parties[party].name}", none)
+    :stop(party, index) => stop_form("Edit the stop", day.parties[party].route.stops[index])
   }
 }
 
@@ -35,6 +51,25 @@ pub fn apply(edit trek: Trek, today: Size, purpose: Purpose, form: Form) -> Subj
       } else {
         day.party_of.swap_remove(id)
       }
+    }
+    :new_party(like) => {
+      name = form.name("Name")
+      route = read_start(edit trek, today, like, form)
+      trek.add_party(today, Party { name, route })
+    }
+    :party(id) => {
+      trek.days[today].parties[id].name = form.name("Name")
+      edited = read_start(edit trek, today, id, form)
+      trek.change_route(today, id, (edit route) => route = edited)
+    }
+    :new_stop(party, index) => {
+      stop = read_stop(trek.spelling_of(form.name("Place")), form)
+      trek.change_route(today, party, (edit route) => route.stops.insert(index, stop))
+    }
+    :stop(party, index) => {
+      was = copy trek.days[today].parties[party].route.stops[index].place
+      stop = read_stop(retyped_place(edit trek, was, form.name("Place")), form)
+      trek.change_route(today, party, (edit route) => route.stops[index] = stop)
     }
   }
 
@@ -110,6 +145,54 @@ fn read_carrier(form: Form) -> Carrier {
 
 fn read_party_choice(day: Day, form: Form) -> PartyId? {
   day.parties.keys().get(form.chosen("Party"))
+}
+
+fn party_form(title: Str, name: Str, route: Route) -> Form {
+  fields: List<Field> = [
+    Field { label: "Name", typed: name },
+    Field { label: "From", typed: route.from },
+    Field { label: "Start", typed: clock(route.start) },
+    Field { label: "Speed", typed: short(route.speed), hint: "km/h" },
+  ]
+  Form { title, fields }
+}
+
+// Returns the party's route, with the start that's in the form.
+fn read_start(edit trek: Trek, today: Size, id: PartyId, form: Form) -> Route {
+  was = copy trek.days[today].parties[id].route.from
+  from = retyped_place(edit trek, was, form.name("From"))
+  stops = trek.days[today].parties[id].route.stops
+  Route { from, start: form.clock("Start"), speed: form.speed("Speed"), stops }
+}
+
+fn stop_form(title: Str, stop: Stop?) -> Form {
+  fields: List<Field> = [
+    Field { label: "Place", typed: stop?.place else "" },
+    Field { label: "Distance", typed: shortened(stop?.meters), hint: "km from the place before" },
+    Field {
+      label: "Pause",
+      typed: if stop is some(known) { "{known.pause}" } else { "" },
+      hint: "minutes",
+    },
+    Field { label: "Speed", typed: shortened(stop?.speed), hint: "km/h, or blank for the usual" },
+  ]
+  Form { title, fields }
+}
+
+fn read_stop(place: Name, form: Form) -> Stop {
+  Stop {
+    place,
+    meters: form.distance("Distance"),
+    pause: if form.is_blank("Pause") { 0 } else { form.pause("Pause") },
+    speed: if form.is_blank("Speed") { none } else { form.speed("Speed") },
+  }
+}
+
+// Changing only a place's capitals corrects its spelling all through the trek.
+fn retyped_place(edit trek: Trek, was: Name, typed: Name) -> Name {
+  if unicode.name_key(was) != unicode.name_key(typed) { return trek.spelling_of(typed) }
+  trek.respell(was, typed)
+  typed
 }
 
 fn shortened(thousandths: Int?) -> Text {

@@ -1,4 +1,5 @@
 // All that the outfitter enters about a trek, and the edits that touch several days at once.
+import unicode
 import ./day { Day, DayId, Party, PartyId }
 import ./packing { CarrierId, Holder, ItemId, Packing, Side }
 import ./route { Route }
@@ -108,9 +109,59 @@ pub fn Trek.remove_party(edit self, day_index: Size, id: PartyId) {
   day.party_of.retain((_, party) => party != id)
 }
 
+// If this moves the party's camp, and they set off from that camp the next day, then that day's
+// start moves with it.
+pub fn Trek.change_route(edit self, day_index: Size, id: PartyId, change: fn(edit Route)) {
+  edit changed = @days[day_index].parties[id].route
+  old_camp = copy changed.camp()
+  change(edit changed)
+  new_camp = copy changed.camp()
+
+  for edit day in @days[day_index + 1..] {
+    edit party = day.parties.get(id) else return
+    if party.route.from != old_camp { return }
+    party.route.from = new_camp
+    if not party.route.stops.is_empty() { return }
+  }
+}
+
+// Places are compared by name, so one that the trek already has keeps its spelling, however it's
+// capitalized this time.
+pub fn Trek.spelling_of(self, place: Name) -> Name {
+  key = unicode.name_key(place)
+  for day in @days {
+    if day.places().first_where(known => unicode.name_key(known) == key) is some(known) {
+      return known
+    }
+  }
+
+  place
+}
+
+pub fn Trek.respell(edit self, place: Str, spelling: Name) {
+  for edit day in @days {
+    for index in 0..day.parties.size {
+      edit route = day.parties.value_at(index).route
+      if route.from == place { route.from = spelling }
+      for edit stop in route.stops {
+        if stop.place == place { stop.place = spelling }
+      }
+    }
+
+    for edit need in day.needs {
+      match need.when {
+        :at_time(at, minute) if at == place => need.when = :at_time(spelling, minute)
+        :on_arrival(at, who) if at == place => need.when = :on_arrival(spelling, who)
+        else => {}
+      }
+    }
+  }
+}
+
 // What can be wrong with a trek as a whole. Some of these can only come from a damaged file.
 pub table Flaw | message: Str {
   no_days      | "a trek needs at least one day"
+  no_parties   | "a day needs at least one party"
   repeated_day | "two days have the same id"
   broken_link  | "something that it mentions is missing"
   not_a_bag    | "only a bag can hold things"
@@ -123,6 +174,7 @@ pub fn Trek.check(self) {
   if @days.is_empty() { fail Flaw.no_days }
   if Set.of(@days.map(day => day.id)).size != @days.size { fail Flaw.repeated_day }
   for day in @days {
+    if day.parties.is_empty() { fail Flaw.no_parties }
     @check_packing(day.packing)
     @check_needs(day)
     if not day.party_of.all((carrier, party) => @carriers.has(carrier) and day.parties.has(party)) {

@@ -53,6 +53,7 @@ test "each kind of flaw is found" {
   flaw = each(Flaw.all)
   match flaw {
     :no_days => trek.days.clear()
+    :no_parties => trek.days[0].parties.clear()
     :repeated_day => trek.days[1].id = trek.days[0].id
     :broken_link => _ = trek.carriers.swap_remove(carrier_named(trek, "Ana"))
     :not_a_bag => trek.items[item_named(trek, "Kitchen box")].kind = :gear

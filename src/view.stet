@@ -1,9 +1,10 @@
 // The frame of the screen, and the keys that work on every page.
 import extra/term_ui as ui
 import extra/tui { Run, Style }
-import ./app { App }
+import ./app { App, Page }
 import ./dialogs
 import ./loads_page
+import ./routes_page
 import ./styles { accent, danger, good, muted, plain, strong, warning }
 import ./wording { describe_problem }
 
@@ -18,9 +19,17 @@ pub fn show(edit app: App) {
   })
 
   heading(app)
-  day_strip(app)
+  ui.row(() => {
+    page_tabs(app)
+    day_strip(app)
+  })
+
   ui.separator()
-  loads_page.show(edit app)
+  match app.page {
+    :loads => loads_page.show(edit app)
+    :routes => routes_page.show(edit app)
+  }
+
   ui.separator()
   summary(app)
 
@@ -39,6 +48,10 @@ pub fn show(edit app: App) {
 }
 
 fn common_keys(edit app: App) {
+  for page in Page.all {
+    if ui.is_pressed(:char(page.key)) { app.turn_to(page) }
+  }
+
   if ui.is_pressed(:char('p'), help: "propose") { app.advise(0) }
   if ui.is_pressed(:char('A'), help: "approve") { app.toggle_approval() }
   if ui.is_pressed(:char('u'), help: "undo") { app.undo() }
@@ -66,6 +79,15 @@ fn heading(app: App) {
     today = standing(app, app.day)
     ui.label(today.title, style: today.style)
   })
+}
+
+fn page_tabs(app: App) {
+  runs = Page.all.map(page => Run {
+    text: " {page.key} {page.title} ",
+    style: Style { reverse: page == app.page },
+  })
+
+  ui.styled_text(runs, wraps: false)
 }
 
 // Shows how the days around this one stand.
