@@ -24,6 +24,7 @@ pub type Dialog = approval | advice(Advice) | form(Purpose, Form)
 pub table Page | key: Char | title: Str {
   loads        | '1'       | "Loads"
   routes       | '2'       | "Routes"
+  needs        | '3'       | "Needs"
 }
 
 // What undo goes back to, and the day on which the user left it.
@@ -250,6 +251,10 @@ pub fn App.take_advice(edit self, advice: Advice, later_too: Bool) {
 
 pub fn App.open_form(edit self, purpose: Purpose) {
   @dialog = :form(purpose, editors.form_for(@trek(), @today(), purpose))
+}
+
+pub fn App.open_need_form(edit self, purpose: Purpose) {
+  if @trek().carriers.is_empty() { @say("Add a carrier first.") } else { @open_form(purpose) }
 }
 
 // If the form is refused, it stays open, and this returns the label of any field that's at fault.

@@ -21,6 +21,13 @@ pub fn When.who(self) -> CarrierId? {
   }
 }
 
+pub fn When.place(self) -> Name? {
+  match self {
+    :at_time(place, _) | :on_arrival(place, _) => place
+    :all_day(_) => none
+  }
+}
+
 // A meal is a need for food, of which some is eaten.
 pub data Need { item: ItemId, when: When, eaten: Grams = 0 }
 

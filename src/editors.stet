@@ -1,6 +1,6 @@
 // For each thing that can be entered or edited, its form, and what that does to the trek.
 import unicode
-import ./day { Day, Party, PartyId }
+import ./day { Day, Need, Party, PartyId, When }
 import ./form { Field, Form }
 import ./outline { Subject }
 import ./packing { CarrierId, Holder, ItemId }
@@ -17,6 +17,8 @@ pub type Purpose =
   | party(PartyId)
   | new_stop(party: PartyId, index: Size)
   | stop(party: PartyId, index: Size)
+  | new_need(ItemId)
+  | need(index: Size)
 
 pub fn form_for(trek: Trek, day: Day, purpose: Purpose) -> Form {
   match purpose {
@@ -31,6 +33,8 @@ pub fn form_for(trek: Trek, day: Day, purpose: Purpose) -> Form {
       party_form("Edit the party, for today", day.parties[id].name, day.parties[id].route)
     :new_stop(party, _) => stop_form("Add a stop for {day.parties[party].name}", none)
     :stop(party, index) => stop_form("Edit the stop", day.parties[party].route.stops[index])
+    :new_need(item) => need_form(trek, day, item, none)
+    :need(index) => need_form(trek, day, day.needs[index].item, day.needs[index])
   }
 }
 
@@ -71,6 +75,12 @@ pub fn apply(edit trek: Trek, today: Size, purpose: Purpose, form: Form) -> Subj
       stop = read_stop(retyped_place(edit trek, was, form.name("Place")), form)
       trek.change_route(today, party, (edit route) => route.stops[index] = stop)
     }
+    :new_need(item) => {
+      need = read_need(trek, item, form)
+      trek.days[today].needs.push(need)
+    }
+    :need(index) =>
+      trek.days[today].needs[index] = read_need(trek, trek.days[today].needs[index].item, form)
   }
 
   none
@@ -193,6 +203,71 @@ fn retyped_place(edit trek: Trek, was: Name, typed: Name) -> Name {
   if unicode.name_key(was) != unicode.name_key(typed) { return trek.spelling_of(typed) }
   trek.respell(was, typed)
   typed
+}
+
+table Timing | title: Str {
+  on_arrival | "when someone gets to a place"
+  all_day    | "with someone all day"
+  at_time    | "at a place and a time"
+}
+
+fn only_for(timings: [Timing]) -> (Text, List<Size>) {
+  ("When", timings.map(timing => Size(Int(timing))))
+}
+
+// The trek has to have a carrier to choose.
+fn need_form(trek: Trek, day: Day, item: ItemId, need: Need?) -> Form {
+  (timing, time) = match need?.when {
+    none | some(:on_arrival(_, _)) => (Timing.on_arrival, "")
+    some(:all_day(_)) => (Timing.all_day, "")
+    some(:at_time(_, minute)) => (Timing.at_time, clock(minute))
+  }
+
+  // A need may be for a place that no route goes to any longer.
+  place = need?.when.place()
+  var places = day.places()
+  if place is some(at) { places.push_unique(at) }
+
+  who = if need is some(known) { known.when.who() } else { likely_user(trek, day, item) }
+  var fields: List<Field> = [
+    Field { label: "When", choices: Timing.all.map(each => each.title), chosen: Int(timing) },
+    Field {
+      label: "Who",
+      choices: trek.carriers.map((_, carrier) => carrier.name),
+      chosen: trek.carriers.keys().find_where(id => id == who) else 0,
+      only_if: only_for([:on_arrival, :all_day]),
+    },
+    Field {
+      label: "Place",
+      choices: places.map(name => name),
+      chosen: places.find_where(name => name == place) else 0,
+      only_if: only_for([:on_arrival, :at_time]),
+    },
+    Field { label: "Time", typed: time, only_if: only_for([:at_time]) },
+  ]
+
+  if trek.items[item].kind is :food {
+    fields.push(Field { label: "Eaten", typed: shortened(need?.eaten), hint: "kg" })
+  }
+
+  Form { title: "When is {trek.items[item].name} needed today?", fields }
+}
+
+// The person who carries the thing, or else the first person on the trek.
+fn likely_user(trek: Trek, day: Day, item: ItemId) -> CarrierId? {
+  people = trek.carriers.keys().filter(id => trek.carriers[id].kind is :person)
+  people.first_where(id => id == day.carrier_of(item)) else people.first()
+}
+
+fn read_need(trek: Trek, item: ItemId, form: Form) -> Need {
+  who = trek.carriers.key_at(form.chosen("Who"))
+  when: When = match Timing.all[form.chosen("When")] {
+    :on_arrival => :on_arrival(form.choice("Place"), who)
+    :all_day => :all_day(who)
+    :at_time => :at_time(form.choice("Place"), form.clock("Time"))
+  }
+
+  Need { item, when, eaten: if trek.items[item].kind is :food { form.weight("Eaten") } else { 0 } }
 }
 
 fn shortened(thousandths: Int?) -> Text {

@@ -31,6 +31,8 @@ fn Form.field(self, label: Str) -> read Field {
 
 pub fn Form.chosen(self, label: Str) -> Size { @field(label).chosen }
 
+pub fn Form.choice(self, label: Str) -> Text { @field(label).choices[@chosen(label)] }
+
 pub fn Form.is_blank(self, label: Str) -> Bool { @field(label).typed.is_blank() }
 
 pub fn Form.name(self, label: Str) -> Name {

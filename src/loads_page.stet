@@ -31,12 +31,18 @@ pub fn show(edit app: App) {
   if ui.is_pressed(:char('c')) { app.open_form(:new_carrier) }
   if ui.is_pressed(:char('e'), help: "edit") or ui.is_pressed(:enter) { edit_selected(edit app) }
   if ui.is_pressed(:char('m'), help: "move") { app.pick_up() }
+  if ui.is_pressed(:char('n'), help: "need") { add_need(edit app) }
   if ui.is_pressed(:char('x'), help: "remove") { remove_selected(edit app) }
 }
 
 fn add_thing(edit app: App) {
   holder = app.selected_holder() else return app.say("Choose a side, or the top.")
   app.open_form(:new_item(holder))
+}
+
+fn add_need(edit app: App) {
+  :item(id) = app.subject() else return app.say("Choose the thing that's needed.")
+  app.open_need_form(:new_need(id))
 }
 
 fn edit_selected(edit app: App) {

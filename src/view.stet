@@ -4,6 +4,7 @@ import extra/tui { Run, Style }
 import ./app { App, Page }
 import ./dialogs
 import ./loads_page
+import ./needs_page
 import ./routes_page
 import ./styles { accent, danger, good, muted, plain, strong, warning }
 import ./wording { describe_problem }
@@ -28,6 +29,7 @@ pub fn show(edit app: App) {
   match app.page {
     :loads => loads_page.show(edit app)
     :routes => routes_page.show(edit app)
+    :needs => needs_page.show(edit app)
   }
 
   ui.separator()
