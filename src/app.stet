@@ -19,12 +19,13 @@ const undo_steps = 100
 // The proposals for one of today's problems, which is given by its position.
 pub data Advice { problem: Size, proposals: List<Proposal>, selected: Size = 0 }
 
-pub type Dialog = approval | advice(Advice) | form(Purpose, Form)
+pub type Dialog = help | approval | advice(Advice) | form(Purpose, Form)
 
 pub table Page | key: Char | title: Str {
   loads        | '1'       | "Loads"
   routes       | '2'       | "Routes"
   needs        | '3'       | "Needs"
+  card         | '4'       | "Card"
 }
 
 // What undo goes back to, and the day on which the user left it.
@@ -279,6 +280,7 @@ pub fn App.submit(edit self, purpose: Purpose, form: Form) -> Text? {
 
   // A new stop is on the row below the cursor. Going there lets the next one follow it.
   if purpose is :new_stop(_, _) { @selected += 1 }
+  if purpose is :new_day { @go_to_day(@day + 1) }
   none
 }
 

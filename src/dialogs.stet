@@ -14,10 +14,39 @@ const dialog_width = ui.Length.fixed(76)
 pub fn show(edit app: App) {
   dialog = app.dialog else return
   match dialog {
+    :help => help(edit app)
     :approval => approval(edit app)
     :advice(advice) => proposals(edit app, advice)
     :form(purpose, form) => entry_form(edit app, purpose, form)
   }
+}
+
+const help_text = """
+  Everywhere                          Loads
+    ← →    another day                  c      add an animal or a person
+    1-4    another page                 a      add a thing, a bag or food
+    ↑ ↓    another row                  m      move it
+    e      edit the row                 n      say when it's needed or eaten
+    x      remove the row               space  fold or unfold
+    u      undo
+    p      propose repackings         Routes
+    A      approve, or withdraw that    a      add a stop below
+    D      add a day after this one     c      add a party like this one
+    X      remove this day
+    T      change the titles          Needs
+    q      quit                         l      repeat on later days
+
+  Days are marked ✓ approved, · draft, ! has warnings, ✗ over a limit.
+  To put a carrier in another party, edit them on the Loads page.
+  Changes are saved as you go, along with a card for each morning.
+  """
+
+fn help(edit app: App) {
+  ui.dialog("help", "Keys", width: :fixed(80), () => {
+    for line in help_text.lines() { ui.label(line) }
+    if ui.is_pressed(:escape, help: "close") or ui.is_pressed(:char('?')) { app.dialog = none }
+    ui.key_help()
+  })
 }
 
 fn approval(edit app: App) {
@@ -126,7 +155,7 @@ fn show_field(edit field: Field) -> Bool {
       show_choice(edit field)
     }
 
-    ui.label(field.hint, style: muted)
+    if not field.hint.is_empty() { ui.label(field.hint, style: muted, width: :fixed(30)) }
   })
 
   is_submitted

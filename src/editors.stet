@@ -19,6 +19,8 @@ pub type Purpose =
   | stop(party: PartyId, index: Size)
   | new_need(ItemId)
   | need(index: Size)
+  | new_day
+  | titles
 
 pub fn form_for(trek: Trek, day: Day, purpose: Purpose) -> Form {
   match purpose {
@@ -35,6 +37,17 @@ pub fn form_for(trek: Trek, day: Day, purpose: Purpose) -> Form {
     :stop(party, index) => stop_form("Edit the stop", day.parties[party].route.stops[index])
     :new_need(item) => need_form(trek, day, item, none)
     :need(index) => need_form(trek, day, day.needs[index].item, day.needs[index])
+    :new_day => Form {
+      title: "Add a day after this one",
+      fields: [Field { label: "Day", hint: "its title" }],
+    }
+    :titles => Form {
+      title: "Titles",
+      fields: [
+        Field { label: "Day", typed: day.title },
+        Field { label: "Trek", typed: trek.title },
+      ],
+    }
   }
 }
 
@@ -81,6 +94,8 @@ pub fn apply(edit trek: Trek, today: Size, purpose: Purpose, form: Form) -> Subj
     }
     :need(index) =>
       trek.days[today].needs[index] = read_need(trek, trek.days[today].needs[index].item, form)
+    :new_day => trek.add_day_after(today, form.name("Day"))
+    :titles => (trek.days[today].title, trek.title) = (form.name("Day"), form.name("Trek"))
   }
 
   none
@@ -89,11 +104,7 @@ pub fn apply(edit trek: Trek, today: Size, purpose: Purpose, form: Form) -> Subj
 fn item_form(title: Str, item: Item?) -> Form {
   fields: List<Field> = [
     Field { label: "Name", typed: item?.name else "" },
-    Field {
-      label: "Weight",
-      typed: shortened(item?.grams),
-      hint: "kg; a bag empty, food before any meal",
-    },
+    Field { label: "Weight", typed: shortened(item?.grams), hint: "kg; bags empty, food uneaten" },
     Field {
       label: "Kind",
       choices: ItemKind.all.map(kind => kind.name),
@@ -134,7 +145,7 @@ fn carrier_form(title: Str, carrier: Carrier?, day: Day, party: PartyId?) -> For
     Field {
       label: "Tolerance",
       typed: short(tolerance),
-      hint: "kg that the sides may differ by",
+      hint: "kg between the two sides",
       only_if: ("Kind", [animal_choice]),
     },
   ]

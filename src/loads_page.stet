@@ -32,7 +32,7 @@ pub fn show(edit app: App) {
   if ui.is_pressed(:char('e'), help: "edit") or ui.is_pressed(:enter) { edit_selected(edit app) }
   if ui.is_pressed(:char('m'), help: "move") { app.pick_up() }
   if ui.is_pressed(:char('n'), help: "need") { add_need(edit app) }
-  if ui.is_pressed(:char('x'), help: "remove") { remove_selected(edit app) }
+  if ui.is_pressed(:char('x')) { remove_selected(edit app) }
 }
 
 fn add_thing(edit app: App) {

@@ -38,7 +38,7 @@ pub fn show(edit app: App) {
     app.open_form(if part is :stop(index) { :stop(party, index) } else { :party(party) })
   }
 
-  if ui.is_pressed(:char('x'), help: "remove") { remove(edit app, party, part) }
+  if ui.is_pressed(:char('x')) { remove(edit app, party, part) }
 }
 
 fn remove(edit app: App, id: PartyId, part: Part) {

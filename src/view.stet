@@ -2,6 +2,7 @@
 import extra/term_ui as ui
 import extra/tui { Run, Style }
 import ./app { App, Page }
+import ./card { card }
 import ./dialogs
 import ./loads_page
 import ./needs_page
@@ -30,6 +31,7 @@ pub fn show(edit app: App) {
     :loads => loads_page.show(edit app)
     :routes => routes_page.show(edit app)
     :needs => needs_page.show(edit app)
+    :card => card_page(app)
   }
 
   ui.separator()
@@ -56,8 +58,22 @@ fn common_keys(edit app: App) {
 
   if ui.is_pressed(:char('p'), help: "propose") { app.advise(0) }
   if ui.is_pressed(:char('A'), help: "approve") { app.toggle_approval() }
-  if ui.is_pressed(:char('u'), help: "undo") { app.undo() }
+  if ui.is_pressed(:char('u')) { app.undo() }
+  if ui.is_pressed(:char('D')) { app.open_form(:new_day) }
+  if ui.is_pressed(:char('T')) { app.open_form(:titles) }
+  if ui.is_pressed(:char('X')) {
+    day = app.day
+    app.remove("day {day + 1}", (edit trek) => _ = trek.days.remove(day))
+  }
+
+  if ui.is_pressed(:char('?'), help: "help") { app.dialog = :help }
   if ui.is_pressed(:char('q'), help: "quit") { ui.quit() }
+}
+
+fn card_page(app: App) {
+  text = card(app.plan.value, app.day)
+  lines = text.lines()
+  ui.scroll_list("card", lines.size, index => ui.text(lines[index]))
 }
 
 table Standing | mark: Str | title: Str       | style: Style {

@@ -1,5 +1,7 @@
+import ./model
 import ./sample { carrier_named, item_named, salkantay }
-import ./screens { Screen, down, escape, left, right }
+import ./screens { Screen, down, erase, escape, left, right }
+import ./trek { Trek }
 
 test "the outline shows each load against its limit, and the day's problems" {
   var screen = Screen.new()
@@ -129,4 +131,90 @@ test "a problem that no repacking helps has a hint, and Enter does nothing" {
   screen.press("p" + left + "\r")
   expect screen.shows("Problem 3 of 3") and screen.shows("Soup runs out, 0.3 kg short.")
   expect screen.shows("No small repacking helps") and screen.app.trek() == trek
+}
+
+test "a day is added, retitled and removed" {
+  var screen = Screen.new()
+  screen.press("DRest\r")
+  expect screen.shows("Salkantay, day 2 of 4: Rest")
+  screen.press("T day\t{erase}June\r")
+  expect screen.shows("June, day 2 of 4: Rest day")
+  screen.press("XXX")
+  expect screen.shows("June, day 1 of 1: Up to Soraypampa")
+  screen.press("X")
+  expect screen.shows("a trek needs at least one day")
+}
+
+test "the card can be read on the screen" {
+  var screen = Screen.new()
+  screen.press("4{right}")
+  expect screen.shows("loading card for day 2") and screen.shows("[ ] Potatoes 5.000 kg")
+}
+
+test "the help and the line of keys fit a small terminal" {
+  var screen = Screen.new(size: (80, 24))
+  screen.press(each("1", "2", "3", "4"))
+  expect screen.frame().text().contains("? help  q quit")
+  screen.press("?")
+  expect screen.shows("needed or eaten") and screen.shows("escape close")
+  screen.press(escape)
+  expect screen.app.dialog is none
+}
+
+// Whole gestures are among these, since single keys would seldom fill in a form.
+const gestures: List<Text> = [
+  "1",
+  "2",
+  "3",
+  "4",
+  "a",
+  "c",
+  "e",
+  "l",
+  "m",
+  "n",
+  "p",
+  "u",
+  "x",
+  "y",
+  "A",
+  "D",
+  "T",
+  "X",
+  "?",
+  " ",
+  "\r",
+  "\t",
+  "7",
+  "7\t7\r",
+  "7\t70\t \r",
+  "Ay",
+  "p\r",
+  erase,
+  escape,
+  left,
+  right,
+  down,
+  down.repeat(3),
+  down.repeat(11),
+  screens.up,
+  screens.home,
+  "\x1b[F",
+]
+
+test "no keys crash the screen, or approve an overload" (choices: List<u8>, is_new: Bool) {
+  var screen = Screen.new(if is_new { Trek.new() } else { salkantay() }, (80, 24))
+  for choice in choices.first_items(60) {
+    screen.press(gestures[choice % gestures.size])
+    trek = screen.app.trek()
+    for day, is_approved in screen.app.plan.approved {
+      if not is_approved { continue }
+      for id, carrier in trek.carriers { expect model.load(trek, day, id) <= carrier.limit }
+    }
+  }
+}
+
+test "a screen of any size can be drawn" (columns: u8, rows: u8) {
+  var screen = Screen.new(size: (Int(columns), Int(rows % 64)))
+  for keys in ["2", "3", "4", "1e", escape, "p", escape, "?"] { screen.press(keys) }
 }
