@@ -1,0 +1,92 @@
+#!/usr/bin/env python3
+"""Works on a trek far larger than a real one, and checks every load on its cards.
+
+It has 30 days, 40 mules, 60 people and 2,000 things.
+"""
+import json
+import random
+import re
+import time
+from pathlib import Path
+
+from terminal import Program
+
+DAYS, MULES, PEOPLE, THINGS = 30, 40, 60, 2000
+PORTION = 20
+random.seed(1)
+
+carriers, items, spots, pockets = [], [], [], []
+
+
+def add(kind, grams, hook, bags):
+    number = len(items) + 1
+    items.append([number, {"name": f"Thing {number}", "kind": kind, "grams": grams}])
+    spots.append([number, {"hook": hook, "bags": bags}])
+    if kind == "bag":
+        pockets.append((hook, bags + [number]))
+    return number
+
+
+for number in range(1, MULES + PEOPLE + 1):
+    is_mule = number <= MULES
+    kind = {"animal": 500} if is_mule else "person"
+    carriers.append([number, {"name": f"Carrier {number}", "kind": kind, "limit": 50_000}])
+    for side in ["left", "right"] if is_mule else ["top"]:
+        hook = {"on": [number, side]}
+        add("bag", 200, hook, [add("bag", 1000, hook, [])])
+
+while len(items) < THINGS:
+    add(random.choice(["gear", "gear", "food"]), random.randint(1000, 1500), *random.choice(pockets))
+
+# Each dinner is in camp, long after everyone has arrived.
+foods = [number for number, item in items if item["kind"] == "food"][:100]
+
+
+def day(number):
+    def party(name, speed):
+        places = [f"Spring {number}", f"Pass {number}", f"Lake {number}", f"Camp {number}"]
+        stops = [{"place": place, "meters": 4000, "pause": 20} for place in places]
+        route = {"from": f"Camp {number - 1}", "start": 420, "speed": speed, "stops": stops}
+        return {"name": name, "route": route}
+
+    dinner = {"at_time": [f"Camp {number}", 1200]}
+    return {
+        "id": number,
+        "title": f"Stage {number}",
+        "packing": {"spots": spots},
+        "parties": [[1, party("Mules", 4000)], [2, party("Walkers", 3000)]],
+        "party_of": [[carrier, 1 if carrier <= MULES else 2] for carrier, _ in carriers],
+        "needs": [{"item": food, "when": dinner, "eaten": PORTION} for food in foods],
+    }
+
+
+trek = {"title": "Large", "carriers": carriers, "items": items}
+trek["days"] = [day(number) for number in range(1, DAYS + 1)]
+Path("trip").mkdir()
+Path("trip/trek.json").write_text(json.dumps({"trek": trek}))
+
+program = Program("trip")
+for name, keys, expected in [
+    ("open", "", "Large"),
+    ("propose", "p", "Problem 1 of 38"),
+    ("repack", "\r", "Problem 1 of 37"),
+    ("undo", "\x1bu", "And 36 more"),
+    ("turn 20 days", "\x1b[C" * 20, "Stage 21"),
+    ("approve", "Ay", "APPROVED"),
+]:
+    began = time.monotonic()
+    program.press(keys, expected)
+    print(f"{name}: {time.monotonic() - began:.2f} s")
+
+program.quit()
+
+for number in range(1, DAYS + 1):
+    loads = {carrier: 0 for carrier, _ in carriers}
+    for (thing, item), (_, spot) in zip(items, spots):
+        eaten = PORTION * (number - 1) if thing in foods else 0
+        loads[spot["hook"]["on"][0]] += item["grams"] - eaten
+
+    card = Path(f"trip/cards/day-{number:02}.txt").read_text()
+    printed = re.findall(r"^Carrier (\d+) +(\d+)\.(\d{3}) kg", card, re.MULTILINE)
+    assert {int(carrier): int(kg + grams) for carrier, kg, grams in printed} == loads
+    assert ("APPROVED" in card) == (number == 21)
