@@ -1,25 +1,36 @@
 // Keeps a trek in a folder: trek.json, and a loading card for each morning in cards/.
+import codec
 import io
 import json { Json }
+import sha256
 import ./card { card }
 import ./day { DayId }
 import ./plan { Plan }
 import ./trek { Flaw, Trek }
 
-data Saved { trek: Trek, approved_days: List<DayId> = [] }
+// The approvals only count for the trek that has this `checksum`, so they don't carry over to a
+// file that was edited by hand.
+data Saved { trek: Trek, approved_days: List<DayId> = [], checksum: Text = "" }
 Saved is Json { is_saved = true }
 
 pub data Damaged { reason: LogLine }
 
+fn checksum_of(trek: Trek) -> Text { codec.hex(sha256.sha256(json.encode(Saved { trek }))) }
+
 pub fn to_json(plan: Plan) -> Text {
-  json.pretty(json.encode(Saved { trek: plan.trek, approved_days: plan.approved_days() })) + "\n"
+  saved = Saved {
+    trek: plan.trek,
+    approved_days: plan.approved_days(),
+    checksum: checksum_of(plan.trek),
+  }
+
+  json.pretty(json.encode(saved)) + "\n"
 }
 
 fn from_json(bytes: [u8]) -> Plan {
   saved = json.decode_saved<Saved>(bytes) catch e { fail Damaged { reason: "{e}" } }
-  Plan.new(saved.trek, saved.approved_days) catch Flaw(flaw) {
-    fail Damaged { reason: "{flaw.message}" }
-  }
+  approved_days = if saved.checksum == checksum_of(saved.trek) { saved.approved_days } else { [] }
+  Plan.new(saved.trek, approved_days) catch Flaw(flaw) { fail Damaged { reason: "{flaw.message}" } }
 }
 
 // Returns none if the folder has no trek yet.

@@ -52,6 +52,25 @@ test "editing the file can't approve an overload" {
   expect from_json(to_json(approved_sample())).approved == [false, true, false]
 }
 
+test "any edit of the trek by hand withdraws its approvals" {
+  edited = to_json(approved_sample()).replace(`"grams": 1400`, `"grams": 1401`)
+  expect from_json(edited).approved == [false, false, false]
+}
+
+test "a file with any number changed is refused, or can be carded" (place: u16, number: Int) {
+  var lines = to_json(approved_sample()).lines().map(line => "{line}")
+  with_numbers = List
+    .filled_by(lines.size, index => index)
+    .filter(index => lines[index].bytes.any(byte => byte.is_digit()))
+  edit line = lines[with_numbers[place % with_numbers.size]]
+  first = line.bytes.find_where(byte => byte.is_digit()) else panic("it has a digit")
+  last = line.bytes.find_last_where(byte => byte.is_digit()) else panic("it has a digit")
+  line = "{line[..first]}{number}{line[last + 1..]}"
+
+  plan = from_json(lines.join("\n")) catch Damaged(_) { return }
+  for day in 0..plan.trek.days.size { expect card(plan, day).contains("loading card") }
+}
+
 test "a damaged file is refused" {
   (right, wrong) = each(
     (`"grams": 900`, `"grams": -900`),
