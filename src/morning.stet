@@ -11,9 +11,14 @@ pub data Meal { item: ItemId, grams: Grams, minute: Int? }
 pub fn meals_of(day: Day) -> List<Meal> {
   claim every meal in result {
     any need in day.needs {
-      need.item == meal.item and need.eaten == meal.grams and day.is_available(need)
+      need.item == meal.item
+        and need.eaten == meal.grams
+        and day.is_available(need)
+        and meal.minute == day.time_of(need.when)
     }
   }
+
+  claim result.size == day.needs.count(need => need.eaten > 0 and day.is_available(need))
 
   day.needs
     .filter(need => need.eaten > 0 and day.is_available(need))

@@ -12,7 +12,7 @@ pub type Plan {
   pub readonly approved: List<Bool>,
 }
   claim @mornings.size == @trek.days.size and @approved.size == @mornings.size
-  claim are_mornings_of(@mornings, @trek)
+  claim are_mornings_of(@mornings, @trek) and @trek.packs_everything()
 
   // No approved day puts a person or an animal over the limit.
   claim every index, morning in @mornings {

@@ -84,6 +84,12 @@ pub fn Route.is_at(self, place: Str, minute: Int) -> Bool {
 // When the party first comes to the place. If it only sets off from there, that's when it starts.
 pub fn Route.time_at(self, place: Str) -> Int? {
   claim if result is some(minute) { @stands_at(place, minute) }
+  claim every index, stop in @stops {
+    if stop.place == place and every earlier in 0..index { @stops[earlier].place != place } {
+      result is some(minute) and minute == @due_at(index)
+    }
+  }
+
   claim (result is none) == (place != @from and every stop in @stops { stop.place != place })
 
   if @stops.find_where(stop => stop.place == place) is some(index) { return @arrival(index) }

@@ -169,8 +169,17 @@ pub table Flaw | message: Str {
   not_food     | "only food can be eaten"
 }
 
+// Each day has a spot for every thing, so none can be left out of a sum.
+pub spec fn Trek.packs_everything(self) -> Bool {
+  every day in @days {
+    every id, _ in @items { day.packing.spots.has(id) }
+  }
+}
+
 // The rest of the program looks ids up freely, so it's only given treks that have passed this.
 pub fn Trek.check(self) {
+  claim if succeeds { @packs_everything() }
+
   if @days.is_empty() { fail Flaw.no_days }
   if Set.of(@days.map(day => day.id)).size != @days.size { fail Flaw.repeated_day }
   for day in @days {
