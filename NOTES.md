@@ -14,3 +14,23 @@
 5. Food gets lighter only by what's really eaten, and never weighs less than nothing.
 6. A proposed repacking helps, and makes nothing else worse that day.
 7. My work isn't lost, and a card says "approved" only for the loading that I approved.
+
+## Other rules
+- A load is weighed as its carrier sets off, so a breakfast that's due by then isn't in it. A snack that's needed all day is carried until the day is over.
+- A load may equal its limit, and two sides may differ by exactly the tolerance. A top load counts toward the limit, but not the balance.
+- Balance is checked when an animal sets off, and again as it leaves each stop.
+- Each stretch of a route is rounded up to a whole minute. A party counts as being at a stop in the minutes when it arrives and leaves, and it stays at its last stop.
+- If a route comes to a place twice, "when someone gets there" is the first time. For a place that they only set off from, it's their start.
+- A meal that asks for more than there is finishes what's left, and gets a warning.
+- There are also warnings for a thing that's loaded somewhere other than where it spent the night, a loaded carrier in no party, and a party that's still out at midnight. The first of those doesn't change a load or what's available.
+- A thing that was left behind can be loaded anywhere on a later day, as a resupply is.
+- A proposal is one move, or two things that trade places. It never leaves a thing behind or takes a person's own pack, and it's judged on that day alone.
+- A new thing goes in the same place on every day. A new carrier joins the chosen party on every day that has it, and a later change of party is for one day.
+- Things and carriers are edited and removed for the whole trek. A removed bag's contents stay where it was. A removed carrier's load is left behind, and the needs that name them go.
+- A new day copies the packing, the parties and the all-day needs of the day before, but no stops or meals. Moving a party's camp also moves the next day's start from it.
+- A place typed with other capitals is the same place. Changing only its capitals in a form respells it everywhere.
+- Every day has a card. One that isn't approved says DRAFT, and a removed day's card is deleted.
+- Editing the trek in trek.json by hand withdraws every approval. Do it while the program is closed, or its next save replaces the edit.
+- Only one copy of the program can have a folder open. If the last save fails, the trek is printed and the exit code is 1.
+- Undo goes back 100 steps, within one run.
+- Weights are whole grams, and distances whole meters. Anything finer is refused, as is a number over a million kilograms or kilometers, or a pause of a day or more.

@@ -1,12 +1,20 @@
 #!/usr/bin/env python3
-"""Types into the built program, and checks the card that it saves."""
+"""Follows the README's tour of the sample in the built program, and checks the cards."""
 from pathlib import Path
 
 from terminal import Program
 
-program = Program("trip", "--sample")
+program = Program("salkantay", "--sample")
 program.press("", "Salkantay")
+program.press("p", "Problem 1 of 2")
+program.press("ll", "No problems today.")
+program.press("A4", "loading card for day 1")
 program.quit()
 
-card = Path("trip/cards/day-01.txt").read_text()
-assert "DRAFT" in card and "Lunch stove won't be" in card, card
+first = Path("salkantay/cards/day-01.txt").read_text()
+assert "APPROVED" in first and "Warnings" not in first, first
+assert "DRAFT" in Path("salkantay/cards/day-02.txt").read_text()
+
+program = Program("salkantay")
+program.press("", "APPROVED")
+program.quit()
