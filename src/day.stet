@@ -42,6 +42,12 @@ pub data Day {
 
 // A carrier who is in no party has no route, and so is never anywhere in time.
 pub fn Day.route_of(self, carrier: CarrierId) -> read Route? {
+  claim if @party_of.get(carrier) is some(id) and @parties.get(id) is some(party) {
+    result is some(route) and route == party.route
+  } else {
+    result is none
+  }
+
   (try @parties.get(try @party_of.get(carrier))).route
 }
 
@@ -58,6 +64,16 @@ pub fn Day.carrier_of(self, item: ItemId) -> CarrierId? {
 
 // Returns none for a need that lasts all day, or that waits for someone who never comes.
 pub fn Day.time_of(self, when: When) -> Int? {
+  claim match when {
+    :at_time(_, minute) => result is some(time) and time == minute
+    :on_arrival(place, who) => if @route_of(who) is some(route) {
+      result == route.time_at(place)
+    } else {
+      result is none
+    }
+    :all_day(_) => result is none
+  }
+
   match when {
     :at_time(_, minute) => minute
     :on_arrival(place, who) => (try @route_of(who)).time_at(place)

@@ -87,7 +87,7 @@ pub fn Morning.load_on(self, hook: Hook, minute: Int) -> Int {
 
 // The carrier's whole load as they set off.
 pub fn Morning.load_of(self, carrier: CarrierId) -> Int {
-  claim result == @carried(carrier, @loading_time(carrier))
+  claim result == @carried(carrier, @start_of(carrier))
 
   @total(@loading_time(carrier), spot => spot.hook.carrier() == carrier)
 }
@@ -101,8 +101,17 @@ inline fn Morning.total(self, minute: Int, is_chosen: fn(Spot) -> Bool) -> Int {
   total
 }
 
+// The start that was entered for the carrier's party. With no party, it's as the day begins.
+pub spec fn Morning.start_of(self, carrier: CarrierId) -> Int {
+  id = @day.party_of.get(carrier) else return 0
+  party = @day.parties.get(id) else return 0
+  party.route.start
+}
+
 // When the carrier's load is picked up. Breakfast has been eaten by then.
 pub fn Morning.loading_time(self, carrier: CarrierId?) -> Int {
+  claim result == if carrier is some(id) { @start_of(id) } else { 0 }
+
   if carrier is some(id) and @day.route_of(id) is some(route) { route.start } else { 0 }
 }
 

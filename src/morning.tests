@@ -44,6 +44,18 @@ test "breakfast isn't carried, and a snack is carried all day" {
   expect mornings(trek)[0].grams_at(bread, 1439) == 1500
 }
 
+test "a meal in the minute of setting off isn't carried, and one a minute later is" {
+  var trek = salkantay()
+  (bread, rosa) = (item_named(trek, "Bread"), carrier_named(trek, "Rosa"))
+  trek.days[0].parties[sample.cook].route.stops[0].meters = 1
+  trek.days[0].needs = [
+    Need { item: bread, when: :at_time("Mollepata", 8 * 60), eaten: 300 },
+    Need { item: bread, when: :at_time("Challacancha", 8 * 60 + 1), eaten: 200 },
+  ]
+  expect mornings(trek)[0].loading_time(rosa) == 8 * 60
+  expect loads(trek, "Rosa")[..2] == [6300, 6100]
+}
+
 test "food that runs out weighs nothing, and no less" {
   var trek = salkantay()
   trek.items[item_named(trek, "Soup")].grams = 1000

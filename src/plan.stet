@@ -21,19 +21,19 @@ pub type Plan {
 
 spec fn is_within_limits(morning: Morning) -> Bool {
   every id, carrier in morning.carriers {
-    morning.carried(id, morning.loading_time(id)) <= carrier.limit
+    morning.carried(id, morning.start_of(id)) <= carrier.limit
   }
 }
 
 // Not at any time after they set off, either.
 pub proof fn nobody_is_overloaded(plan: Plan, day: Size, carrier: CarrierId, minute: Int) {
   require day < plan.mornings.size and plan.approved[day] and plan.trek.carriers.has(carrier)
-  require minute >= plan.mornings[day].loading_time(carrier)
+  require minute >= plan.mornings[day].start_of(carrier)
 
   claim plan.mornings[day].carried(carrier, minute) <= plan.trek.carriers[carrier].limit
 
   morning = plan.mornings[day]
-  a_load_only_gets_lighter(morning, carrier, morning.loading_time(carrier), minute)
+  a_load_only_gets_lighter(morning, carrier, morning.start_of(carrier), minute)
 }
 
 pub fn first_overloaded(morning: Morning) -> CarrierId? {

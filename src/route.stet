@@ -90,6 +90,10 @@ pub fn Route.time_at(self, place: Str) -> Int? {
     }
   }
 
+  claim if every stop in @stops { stop.place != place } {
+    if place == @from { result is some(minute) and minute == @start } else { result is none }
+  }
+
   claim (result is none) == (place != @from and every stop in @stops { stop.place != place })
 
   if @stops.find_where(stop => stop.place == place) is some(index) { return @arrival(index) }
