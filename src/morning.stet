@@ -20,6 +20,24 @@ pub fn meals_of(day: Day) -> List<Meal> {
 
   claim result.size == day.needs.count(need => need.eaten > 0 and day.is_available(need))
 
+  // Each of those needs is served once, so none is dropped and none is counted twice.
+  spec served = day.needs.filter(need => need.eaten > 0 and day.is_available(need))
+  claim every index, need in served {
+    result[index].item == need.item
+      and result[index].grams == need.eaten
+      and result[index].minute == day.time_of(need.when)
+  }
+
+  // So what a day takes from any food is just what the needs that are met ask for.
+  claim every item: ItemId {
+    result.sum(meal => if meal.item == item { meal.grams } else { 0 })
+      == day.needs.sum(need => if need.item == item and day.is_available(need) {
+        need.eaten
+      } else {
+        0
+      })
+  }
+
   day.needs
     .filter(need => need.eaten > 0 and day.is_available(need))
     .map(need => Meal { item: need.item, grams: need.eaten, minute: day.time_of(need.when) })

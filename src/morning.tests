@@ -56,6 +56,15 @@ test "a meal in the minute of setting off isn't carried, and one a minute later 
   expect loads(trek, "Rosa")[..2] == [6300, 6100]
 }
 
+test "each meal is subtracted once, even if two are alike" {
+  var trek = salkantay()
+  (bread, soup) = (item_named(trek, "Bread"), item_named(trek, "Soup"))
+  breakfast = Need { item: bread, when: :at_time("Mollepata", 7 * 60), eaten: 300 }
+  trek.days[0].needs = [breakfast, Need { ..breakfast, item: soup, eaten: 50 }, breakfast]
+  next = copy mornings(trek)[1]
+  expect next.at_dawn[bread] == 1200 and next.at_dawn[soup] == 2350
+}
+
 test "food that runs out weighs nothing, and no less" {
   var trek = salkantay()
   trek.items[item_named(trek, "Soup")].grams = 1000
