@@ -31,6 +31,10 @@ pub table Page | key: Char | title: Str {
 // What undo goes back to, and the day on which the user left it.
 pub data Version { trek: Trek, approved_days: List<DayId>, day: Size }
 
+spec fn Version.is_of(self, plan: Plan) -> Bool {
+  identical(@trek, plan.trek) and @approved_days == plan.approved_days()
+}
+
 // The event loop copies this for every key, so whatever is large is Frozen.
 pub data App {
   plan: Frozen<Plan>,
@@ -119,12 +123,24 @@ fn App.show_plan(edit self, take plan: Plan) {
 }
 
 fn App.record(edit self, take plan: Plan) {
+  claim identical(@plan.value, old plan) and @revision > old @revision
+  claim @past.last() is some(version) and version.is_of(old @plan.value)
+
   if @past.size == undo_steps { @past.remove(0) }
   @past.push(Frozen.of(Version { trek: @trek(), approved_days: @plan.approved_days(), day: @day }))
   @show_plan(plan)
 }
 
 pub fn App.undo(edit self) {
+  // The trek comes back as it was recorded, with the same days approved.
+  claim every was: Plan {
+    if (old @past).last() is some(version) and version.is_of(was) {
+      identical(@plan.trek, was.trek)
+        and @plan.approved == was.approved
+        and @revision > old @revision
+    }
+  }
+
   version = @past.pop() else return @say("There's nothing to undo.")
   plan = Plan.new(version.trek, version.approved_days) catch _ { panic("it was a plan before") }
   @day = version.day

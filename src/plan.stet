@@ -13,6 +13,7 @@ pub type Plan {
 }
   claim @mornings.size == @trek.days.size and @approved.size == @mornings.size
   claim are_mornings_of(@mornings, @trek) and @trek.packs_everything()
+  claim identical(@mornings, mornings(@trek)) and @trek.tells_days_apart()
 
   // No approved day puts a person or an animal over the limit.
   claim every index, morning in @mornings {
@@ -102,6 +103,7 @@ pub fn Plan.approve(edit self, day: Size) {
 
   claim succeeds == is_within_limits((old @mornings)[day])
   claim @approved == if succeeds { (old @approved).with_item_at(day, true) } else { old @approved }
+  claim identical(@trek, old @trek) and identical(@mornings, old @mornings)
 
   if first_overloaded(@mornings[day]) is some(carrier) { fail Overloaded { carrier } }
   @approved[day] = true
@@ -110,14 +112,27 @@ pub fn Plan.approve(edit self, day: Size) {
 pub fn Plan.withdraw(edit self, day: Size) {
   require day < @approved.size
 
+  claim @approved == (old @approved).with_item_at(day, false)
+  claim identical(@trek, old @trek) and identical(@mornings, old @mornings)
+
   @approved[day] = false
 }
 
+// Approvals are saved, and kept for undo, by their days' ids.
 pub fn Plan.approved_days(self) -> List<DayId> {
+  claim every index, day in @trek.days { result.has(day.id) == @approved[index] }
+
   var ids = List<DayId>()
   for index, day in @trek.days {
     if @approved[index] { ids.push(day.id) }
   }
 
   ids
+}
+
+// A plan that's made again from its trek and those ids has the same days approved.
+pub proof fn approvals_come_back(plan: Plan) {
+  claim if Plan.new(plan.trek, plan.approved_days()) returns again {
+    again.approved == plan.approved
+  }
 }

@@ -42,6 +42,24 @@ test "approvals stay with their days when one is added, and the new one has none
   expect all_approved().changed(trek).approved == [true, false, true, true]
 }
 
+test "an approval is kept by its day's id, wherever that day now is" {
+  var trek = salkantay()
+  trek.add_day_after(0, "Rest")
+  var plan = Plan.new(trek)
+  day = each(0..4)
+  plan.approve(day)
+  expect plan.approved_days() == [trek.days[day].id]
+  expect Plan.new(trek, plan.approved_days()).approved == List.filled_by(4, index => index == day)
+}
+
+test "a new day that takes a removed day's id doesn't take its approval" {
+  var trek = salkantay()
+  removed = trek.days.remove(2)
+  plan = all_approved().changed(trek)
+  trek.add_day_after(1, removed.title)
+  expect trek.days[2].id == removed.id and plan.changed(trek).approved == [true, true, false]
+}
+
 test "an approval from elsewhere doesn't cover an overload" {
   var trek = salkantay()
   trek.carriers[carrier_named(trek, "Canela")].limit = 31_000

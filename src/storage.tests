@@ -39,6 +39,19 @@ test "each morning has a card, which follows the plan" {
   expect saved_text("trek/cards/day-02.txt").lines()[1].starts_with("DRAFT")
 }
 
+test "after a day is inserted, only the approved day's card says so" {
+  var trek = salkantay()
+  trek.add_day_after(0, "Rest")
+  save_in_new_folder(approved_sample().changed(trek))
+  found = load("trek") else panic("the trek is lost")
+  expect found.approved == [false, false, true, false]
+
+  save("trek", found)
+  cards = io.list_names("trek/cards").map(name => saved_text("trek/cards/{name}"))
+  expect cards.map(text => text.contains("APPROVED")) == [false, false, true, false]
+  expect cards[2].contains("day 3, Over the pass")
+}
+
 test "a removed day's card goes, and other files stay" {
   save_in_new_folder(approved_sample())
   for name in ["day-9.txt", "notes.txt"] { io.save("trek/cards/{name}", "mine") }

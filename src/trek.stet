@@ -176,9 +176,12 @@ pub spec fn Trek.packs_everything(self) -> Bool {
   }
 }
 
+// An approval is kept by its day's id, so no two days may share one.
+pub spec fn Trek.tells_days_apart(self) -> Bool { @days.all_distinct(day => day.id) }
+
 // The rest of the program looks ids up freely, so it's only given treks that have passed this.
 pub fn Trek.check(self) {
-  claim if succeeds { @packs_everything() }
+  claim if succeeds { @packs_everything() and @tells_days_apart() }
 
   if @days.is_empty() { fail Flaw.no_days }
   if Set.of(@days.map(day => day.id)).size != @days.size { fail Flaw.repeated_day }

@@ -1,4 +1,5 @@
 import ./model
+import ./plan { Plan }
 import ./sample { carrier_named, item_named, salkantay }
 import ./screens { Screen, down, erase, escape, left, right }
 import ./trek { Trek }
@@ -107,6 +108,30 @@ test "undo goes back to the day of the change, and restores its approval" {
   expect screen.app.trek() == salkantay() and screen.shows("day 1 of 3: Up to Soraypampa APPROVED")
   screen.press("uu")
   expect screen.shows("There's nothing to undo.") and not screen.app.plan.approved[0]
+}
+
+test "undo gives an approval back to its own day, after a day was inserted" {
+  var screen = Screen.new()
+  screen.press("DRest\r{right}Ay")
+  expect screen.app.plan.approved == [false, false, true, false]
+  screen.press("Au")
+  expect screen.app.plan.approved == [false, false, true, false]
+  screen.press("{left}X")
+  expect screen.app.plan.approved == [false, true, false]
+  screen.press("u")
+  expect screen.app.plan.approved == [false, false, true, false]
+}
+
+test "undo goes back 100 steps" {
+  var app = App.new(Plan.new(Trek.new()))
+  for step in 1..=102 {
+    app.change(Trek { ..app.trek(), title: "Step {step}" }, "Done.")
+  }
+
+  for _ in 0..100 { app.undo() }
+  expect app.trek().title == "Step 2" and app.notice == "Undone."
+  app.undo()
+  expect app.trek().title == "Step 2" and app.notice == "There's nothing to undo."
 }
 
 test "proposals are taken one after another, until the day is sound" {
