@@ -8,28 +8,35 @@ import ./day { DayId }
 import ./plan { Plan }
 import ./trek { Flaw, Trek }
 
-// The approvals only count for the trek that has this `checksum`, so they don't carry over to a
-// file that was edited by hand.
+// The approvals only count while they and the trek match the `checksum`, so a file that was edited
+// by hand has none.
 data Saved { trek: Trek, approved_days: List<DayId> = [], checksum: Text = "" }
 Saved is Json { is_saved = true }
 
 pub data Damaged { reason: LogLine }
 
-fn checksum_of(trek: Trek) -> Text { codec.hex(sha256.sha256(json.encode(Saved { trek }))) }
+fn digest_of(trek: Trek) -> Text { codec.hex(sha256.sha256(json.encode(Saved { trek }))) }
+
+fn checksum_of(digest: Str, approved_days: [DayId]) -> Text {
+  codec.hex(sha256.sha256("{digest} {approved_days.map(id => "{Int(id)}").join(",")}"))
+}
+
+// The first release saved just the trek's digest. Such a file keeps its approvals, and gets a whole
+// checksum when it's opened.
+fn Saved.is_intact(self) -> Bool {
+  digest = digest_of(@trek)
+  @checksum == checksum_of(digest, @approved_days) or @checksum == digest
+}
 
 pub fn to_json(plan: Plan) -> Text {
-  saved = Saved {
-    trek: plan.trek,
-    approved_days: plan.approved_days(),
-    checksum: checksum_of(plan.trek),
-  }
-
-  json.pretty(json.encode(saved)) + "\n"
+  approved_days = plan.approved_days()
+  checksum = checksum_of(digest_of(plan.trek), approved_days)
+  json.pretty(json.encode(Saved { trek: plan.trek, approved_days, checksum })) + "\n"
 }
 
 fn from_json(bytes: [u8]) -> Plan {
   saved = json.decode_saved<Saved>(bytes) catch e { fail Damaged { reason: "{e}" } }
-  approved_days = if saved.checksum == checksum_of(saved.trek) { saved.approved_days } else { [] }
+  approved_days = if saved.is_intact() { saved.approved_days } else { [] }
   Plan.new(saved.trek, approved_days) catch Flaw(flaw) { fail Damaged { reason: "{flaw.message}" } }
 }
 

@@ -70,6 +70,21 @@ test "any edit of the trek by hand withdraws its approvals" {
   expect from_json(edited).approved == [false, false, false]
 }
 
+test "a changed list of approvals doesn't approve another day" {
+  text = json.encode(json.decode_saved<Saved>(to_json(approved_sample())))
+  expect from_json(text).approved == [false, true, false]
+  edited = text.replace(`"approved_days":[2]`, each(`"approved_days":[3]`, `"approved_days":[1,2]`))
+  expect edited != text and from_json(edited).approved == [false, false, false]
+}
+
+const first_release: [u8] = embed "golden/first-release.json"
+
+test "a file from the first release keeps its approvals" {
+  plan = from_json(first_release)
+  expect plan.approved == [false, true] and from_json(to_json(plan)).approved == [false, true]
+  expect from_json(first_release.replace("900", "901")).approved == [false, false]
+}
+
 test "a file with any number changed is refused, or can be carded" (place: u16, number: Int) {
   var lines = to_json(approved_sample()).lines().map(line => "{line}")
   with_numbers = List
@@ -82,6 +97,7 @@ test "a file with any number changed is refused, or can be carded" (place: u16, 
 
   plan = from_json(lines.join("\n")) catch Damaged(_) { return }
   for day in 0..plan.trek.days.size { expect card(plan, day).contains("loading card") }
+  expect not plan.approved.has(true) or to_json(plan) == to_json(approved_sample())
 }
 
 test "a damaged file is refused" {
