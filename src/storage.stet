@@ -28,7 +28,20 @@ fn Saved.is_intact(self) -> Bool {
   @checksum == checksum_of(digest, @approved_days) or @checksum == digest
 }
 
+// The text is JSON for that trek, and for the ids of just its approved days.
+spec fn holds(text: [u8], plan: Plan) -> Bool {
+  any saved: Saved {
+    json.means_as_saved(text, saved)
+      and identical(saved.trek, plan.trek)
+      and every index, day in plan.trek.days {
+        saved.approved_days.has(day.id) == plan.approved[index]
+      }
+  }
+}
+
 pub fn to_json(plan: Plan) -> Text {
+  claim holds(result, plan)
+
   approved_days = plan.approved_days()
   checksum = checksum_of(digest_of(plan.trek), approved_days)
   json.pretty(json.encode(Saved { trek: plan.trek, approved_days, checksum })) + "\n"
@@ -72,4 +85,14 @@ pub fn card_name(day_number: Int) -> Text { "day-{day_number.zero_pad(2)}.txt" }
 fn day_number(name: Str) -> Int? {
   number = try (try (try name.strip_prefix("day-")).strip_suffix(".txt")).to_int()
   if card_name(number) == name { number } else { none }
+}
+
+// What's saved reads back as the same trek, and no day comes back approved that wasn't.
+pub proof fn a_plan_reads_back(plan: Plan) {
+  claim if from_json(to_json(plan)) returns again { again.trek == plan.trek }
+  claim if from_json(to_json(plan)) returns again {
+    every index, is_approved in again.approved {
+      if is_approved { plan.approved.get(index) == true }
+    }
+  }
 }
