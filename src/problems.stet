@@ -1,7 +1,7 @@
 // What's wrong with one day's loading.
 import ./day { Need, PartyId }
 import ./morning { Morning }
-import ./packing { CarrierId, ItemId }
+import ./packing { CarrierId, ItemId, Side }
 import ./units { minutes_per_day }
 
 pub type Trouble =
@@ -21,15 +21,49 @@ pub data Balance { minute: Int, left: Int, right: Int }
 
 pub fn Balance.difference(self) -> Int { (@left - @right).abs() }
 
+spec fn side_at(morning: Morning, animal: CarrierId, side: Side, minute: Int) -> Int {
+  morning.sum_where(minute, spot => spot.hook == :on(animal, side))
+}
+
+spec fn lean_at(morning: Morning, animal: CarrierId, minute: Int) -> Int {
+  (side_at(morning, animal, :left, minute) - side_at(morning, animal, :right, minute)).abs()
+}
+
+// The animal sets off then, in the morning or from any stop but its last.
+spec fn sets_off(morning: Morning, animal: CarrierId, minute: Int) -> Bool {
+  minute == morning.start_of(animal)
+    or (morning.day.route_of(animal) is some(route)
+      and any index in 0..route.stops.size { minute == route.sets_off_at(index) })
+}
+
 // Lunch comes out of one side, so an animal that starts level may not stay so. Of several moments
 // that are equally bad, this returns the first.
 pub fn worst_balance(morning: Morning, animal: CarrierId) -> Balance {
+  claim sets_off(morning, animal, result.minute)
+  claim result.left == side_at(morning, animal, :left, result.minute)
+  claim result.right == side_at(morning, animal, :right, result.minute)
+
+  // It leans no more than that at any other time that it sets off, however long its route is.
+  claim every minute: Int {
+    if sets_off(morning, animal, minute) {
+      lean_at(morning, animal, minute) <= (result.left - result.right).abs()
+    }
+  }
+
   times = if morning.day.route_of(animal) is some(route) { route.departures() } else { [0] }
   balances = times.map(minute => Balance {
     minute,
     left: morning.load_on(:on(animal, :left), minute),
     right: morning.load_on(:on(animal, :right), minute),
   })
+
+  prove every minute: Int {
+    if sets_off(morning, animal, minute) { times.has(minute) }
+  }
+
+  prove every index, minute in times {
+    lean_at(morning, animal, minute) == (balances[index].left - balances[index].right).abs()
+  }
 
   balances.min_by(balance => -balance.difference()) else panic("every route has a start")
 }
@@ -42,27 +76,114 @@ pub fn stranded_things(morning: Morning, carrier: CarrierId) -> List<ItemId> {
   })
 }
 
+spec fn is_overloaded(morning: Morning, id: CarrierId) -> Bool {
+  morning.carriers.get(id) is some(carrier)
+    and morning.carried(id, morning.start_of(id)) > carrier.limit
+}
+
+spec fn is_unmet(morning: Morning, need: Need) -> Bool {
+  morning.day.needs.has(need) and not morning.day.is_available(need)
+}
+
+spec fn is_lopsided(morning: Morning, id: CarrierId) -> Bool {
+  morning.carriers.get(id) is some(carrier)
+    and carrier.kind is :animal(tolerance)
+    and any minute: Int {
+      sets_off(morning, id, minute) and lean_at(morning, id, minute) > tolerance
+    }
+}
+
+spec fn reports(problems: [Problem], trouble: Trouble) -> Bool {
+  any problem in problems { problem.trouble == trouble }
+}
+
 // Returns them with the most serious kinds first.
 pub fn problems_of(morning: Morning) -> List<Problem> {
+  // No overload, unmet need or lopsided animal goes unreported, and none is a false alarm.
+  claim every id: CarrierId {
+    reports(result, :overloaded(id)) == is_overloaded(morning, id)
+  }
+
+  claim every need: Need { reports(result, :missing(need)) == is_unmet(morning, need) }
+  claim every id: CarrierId { reports(result, :unbalanced(id)) == is_lopsided(morning, id) }
+
+  overloads(morning)
+    + unmet_needs(morning)
+    + strandings(morning)
+    + lopsided_animals(morning)
+    + lesser_problems(morning)
+}
+
+fn overloads(morning: Morning) -> List<Problem> {
+  claim every problem in result {
+    problem.trouble is :overloaded(id) and is_overloaded(morning, id)
+  }
+
+  claim every id, _ in morning.carriers {
+    if is_overloaded(morning, id) { reports(result, :overloaded(id)) }
+  }
+
   var found = List<Problem>()
-  day = morning.day
   for id, carrier in morning.carriers {
     note(edit found, :overloaded(id), morning.load_of(id) - carrier.limit)
   }
 
-  for need in day.needs {
-    if not day.is_available(need) { note(edit found, :missing(need), 1) }
+  found
+}
+
+fn unmet_needs(morning: Morning) -> List<Problem> {
+  claim every problem in result {
+    problem.trouble is :missing(need) and is_unmet(morning, need)
   }
 
+  claim every need in morning.day.needs {
+    if is_unmet(morning, need) { reports(result, :missing(need)) }
+  }
+
+  var found = List<Problem>()
+  for need in morning.day.needs {
+    if not morning.day.is_available(need) { note(edit found, :missing(need), 1) }
+  }
+
+  found
+}
+
+fn strandings(morning: Morning) -> List<Problem> {
+  claim every problem in result { problem.trouble is :stranded(_) }
+
+  var found = List<Problem>()
   for id, _ in morning.carriers {
     note(edit found, :stranded(id), stranded_things(morning, id).size)
   }
 
+  found
+}
+
+fn lopsided_animals(morning: Morning) -> List<Problem> {
+  claim every problem in result {
+    problem.trouble is :unbalanced(id) and is_lopsided(morning, id)
+  }
+
+  claim every id, _ in morning.carriers {
+    if is_lopsided(morning, id) { reports(result, :unbalanced(id)) }
+  }
+
+  var found = List<Problem>()
   for id, carrier in morning.carriers {
     :animal(tolerance) = carrier.kind else continue
     note(edit found, :unbalanced(id), worst_balance(morning, id).difference() - tolerance)
   }
 
+  found
+}
+
+fn lesser_problems(morning: Morning) -> List<Problem> {
+  claim every problem in result {
+    problem.trouble is :runs_out(_) | :no_route(_) | :benighted(_)
+  }
+
+  var found = List<Problem>()
+  day = morning.day
   for id in Set.of(morning.meals.map(meal => meal.item)) {
     note(edit found, :runs_out(id), morning.eaten_all_day(id) - morning.at_dawn[id])
   }

@@ -1,5 +1,6 @@
 import ./model
 import ./morning { mornings }
+import ./route { Stop }
 import ./sample { carrier_named, cook, item_named, mules, salkantay, walkers }
 import ./trek { Trek }
 import ./variations { Change, repack, varied }
@@ -55,6 +56,18 @@ test "a meal on the way can unbalance a mule, but dinner in camp can't" {
   trek.days[0].needs.push(Need { item: fruit, when: :at_time("Challacancha", 660), eaten: 4000 })
   expect warnings(trek, 0)
     == ["Canela is 3.7 kg heavier on the left from 11:00.", "Fruit runs out, 3.5 kg short."]
+}
+
+test "a meal late on a long route unbalances a mule, even at a place that it comes back to" {
+  var trek = sound_trek()
+  trek.days[0].parties[mules].route.stops = ["Lake", "Pass", "Ruins", "Lake", "Soraypampa"].map(
+    place => Stop { place, meters: 4000, pause: 30 }
+  )
+  expect warnings(trek, 0).is_empty()
+
+  fruit = item_named(trek, "Fruit")
+  trek.days[0].needs.push(Need { item: fruit, when: :at_time("Lake", 13 * 60 + 45), eaten: 4000 })
+  expect warnings(trek, 0) == ["Canela is 3.7 kg heavier on the left from 14:00."]
 }
 
 test "it says why a thing won't be there" {

@@ -43,13 +43,29 @@ pub fn Route.arrival(self, index: Size) -> Int {
 pub fn Route.departure(self, index: Size) -> Int? {
   require index < @stops.size
 
+  claim match result {
+    some(minute) => index < @stops.size - 1 and minute == @due_at(index) + @stops[index].pause
+    none => index == @stops.size - 1
+  }
+
   if index == @stops.size - 1 { none } else { @arrival(index) + @stops[index].pause }
+}
+
+// When the party sets off on the stretch that leads to that stop.
+pub spec fn Route.sets_off_at(self, index: Int) -> Int {
+  if 0 < index <= @stops.size { @due_at(index - 1) + @stops[index - 1].pause } else { @start }
 }
 
 // The times at which the party sets off, from its first place and then from each stop on the way.
 pub fn Route.departures(self) -> List<Int> {
+  claim result.size == max(@stops.size, 1)
+  claim every index, minute in result { minute == @sets_off_at(index) }
+
   var times: List<Int> = [@start]
   for index in 0..@stops.size {
+    invariant times.size == min(index + 1, max(@stops.size, 1))
+    invariant every done, minute in times { minute == @sets_off_at(done) }
+
     if @departure(index) is some(minute) { times.push(minute) }
   }
 
