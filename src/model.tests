@@ -1,34 +1,56 @@
 // A slow model, written from the spec's words. It reads a trek's data, and calls none of its rules.
 import ./day { Day, Need }
 import ./packing { CarrierId, Holder, ItemId, Spot }
+import ./route { Route }
 import ./trek { Trek }
 
-// Follows the carrier along the day's route. Returns none while they're on the trail.
-fn place_at(day: Day, carrier: CarrierId, minute: Int) -> Text? {
-  route = day.parties[try day.party_of.get(carrier)].route
-  var place = copy route.from, leaves = route.start
+// A party is at the place from one minute to the other. It never leaves its last place.
+pub data Stay { place: Text, arrives: Int, leaves: Int? }
+
+// Walks the carrier's route a minute at a time. A carrier with no party is never anywhere.
+pub fn stays(day: Day, carrier: CarrierId) -> List<Stay> {
+  route = route_of(day, carrier) else return []
+  var list: List<Stay> = [Stay { place: route.from, arrives: 0, leaves: none }]
+  var now = Int(route.start)
   for stop in route.stops {
-    if minute <= leaves { break }
-    if (minute - leaves) * (stop.speed else route.speed) < stop.meters * 60 { return none }
-    var arrives = leaves
-    while (arrives - leaves) * (stop.speed else route.speed) < stop.meters * 60 { arrives += 1 }
-    (place, leaves) = (stop.place, arrives + stop.pause)
+    list[list.size - 1].leaves = now
+    var walked = 0  // In sixtieths of a meter.
+    while walked < stop.meters * 60 {
+      (walked, now) = (walked + (stop.speed else route.speed), now + 1)
+    }
+
+    list.push(Stay { place: stop.place, arrives: now, leaves: none })
+    now += stop.pause
   }
 
-  place
+  list
 }
 
-// No route in the sample comes back to a place.
+fn route_of(day: Day, carrier: CarrierId) -> read Route? {
+  day.parties[try day.party_of.get(carrier)].route
+}
+
+// Returns none while they're on the trail.
+pub fn place_at(day: Day, carrier: CarrierId, minute: Int) -> Text? {
+  for stay in stays(day, carrier) {
+    if stay.arrives <= minute <= (stay.leaves else minute) { return stay.place }
+  }
+
+  none
+}
+
+fn start_of(day: Day, carrier: CarrierId) -> Int { route_of(day, carrier)?.start else 0 }
+
 fn time_needed(day: Day, need: Need) -> Int? {
   match need.when {
     :at_time(_, minute) => minute
     :on_arrival(place, who) => {
-      start = day.parties[try day.party_of.get(who)].route.start
-      for minute in start..start + 720 {
-        if place_at(day, who, minute) == place { return minute }
+      visits = stays(day, who)
+      for index, stay in visits {
+        if index > 0 and stay.place == place { return stay.arrives }
       }
 
-      none
+      if visits.any(stay => stay.place == place) { start_of(day, who) } else { none }
     }
     :all_day(_) => none
   }
@@ -54,11 +76,12 @@ pub fn is_available(day: Day, need: Need) -> Bool {
       time_needed(day, need) is some(minute) and place_at(day, carrier, minute) == place
     :all_day(who) => {
       if who == carrier { return true }
-      for minute in 0..2200 by 7 {
-        if place_at(day, who, minute) != place_at(day, carrier, minute) { return false }
-      }
 
-      day.party_of.has(who) and day.party_of.has(carrier)
+      // Two paths between the same places aren't the same path, even if they take as long.
+      visits = stays(day, who)
+      not visits.is_empty()
+        and visits == stays(day, carrier)
+        and (visits.size == 1 or route_of(day, who) == route_of(day, carrier))
     }
   }
 }
@@ -92,25 +115,24 @@ pub fn weigh(day: Day, weights: Map<ItemId, Int>, holder: Holder) -> Int {
 // A carrier's load as they set off.
 pub fn load(trek: Trek, today: Int, carrier: CarrierId) -> Int {
   day = trek.days[today]
-  start = if day.party_of.get(carrier) is some(party) { day.parties[party].route.start } else { 0 }
-  weights = weights_at(trek, today, start)
+  weights = weights_at(trek, today, start_of(day, carrier))
   weigh(day, weights, :hook(:on(carrier, :left)))
     + weigh(day, weights, :hook(:on(carrier, :right)))
     + weigh(day, weights, :hook(:on(carrier, :top)))
 }
 
-// The most that an animal's sides differ, as it sets off and on each stretch of the trail.
+pub fn lean_at(trek: Trek, today: Int, animal: CarrierId, minute: Int) -> Int {
+  (day, weights) = (trek.days[today], weights_at(trek, today, minute))
+  left = weigh(day, weights, :hook(:on(animal, :left)))
+  (left - weigh(day, weights, :hook(:on(animal, :right)))).abs()
+}
+
+// The most that an animal's sides differ, as it sets off and as it leaves each place.
 pub fn worst_lean(trek: Trek, today: Int, animal: CarrierId) -> Int {
   day = trek.days[today]
-  start = if day.party_of.get(animal) is some(party) { day.parties[party].route.start } else { 0 }
-  var worst = 0
-  for minute in start..start + 720 {
-    sets_off =
-      place_at(day, animal, minute) is not none and place_at(day, animal, minute + 1) is none
-    if minute > start and not sets_off { continue }
-    weights = weights_at(trek, today, minute)
-    left = weigh(day, weights, :hook(:on(animal, :left)))
-    worst = max(worst, (left - weigh(day, weights, :hook(:on(animal, :right)))).abs())
+  var worst = lean_at(trek, today, animal, start_of(day, animal))
+  for stay in stays(day, animal) {
+    if stay.leaves is some(minute) { worst = max(worst, lean_at(trek, today, animal, minute)) }
   }
 
   worst

@@ -86,3 +86,22 @@ test "loads and availability agree with the model" (changes: List<Change>, minut
     }
   }
 }
+
+test "food is only eaten where its carrier is, and nothing else gets lighter" (
+  changes: List<Change>,
+) {
+  trek = varied(changes)
+  for morning in mornings(trek) {
+    for id, item in trek.items {
+      expect morning.at_dawn[id] <= item.grams
+      expect item.kind is :food or morning.grams_at(id, 100_000) == item.grams
+    }
+
+    for meal in morning.meals {
+      carrier = morning.day.carrier_of(meal.item) else panic("food that's left behind was eaten")
+      if meal.minute is some(minute) {
+        expect model.place_at(morning.day, carrier, minute) is not none
+      }
+    }
+  }
+}

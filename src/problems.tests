@@ -2,8 +2,9 @@ import ./model
 import ./morning { mornings }
 import ./route { Stop }
 import ./sample { carrier_named, cook, item_named, mules, salkantay, walkers }
-import ./trek { Trek }
-import ./variations { Change, repack, varied }
+import ./trek { Carrier, Item, Trek }
+import ./units { Minute }
+import ./variations { Change, Leg, repack, varied }
 import ./wording { describe_problem }
 
 fn warnings(trek: Trek, day: Size) -> List<Text> {
@@ -115,7 +116,42 @@ test "overloads, missing things and lopsided mules agree with the model" (change
     for id, carrier in trek.carriers {
       expect troubles.has(:overloaded(id)) == (model.load(trek, index, id) > carrier.limit)
       :animal(tolerance) = carrier.kind else continue
-      expect troubles.has(:unbalanced(id)) == (model.worst_lean(trek, index, id) > tolerance)
+      lean = model.worst_lean(trek, index, id)
+      expect troubles.has(:unbalanced(id)) == (lean > tolerance)
+      expect worst_balance(morning, id).difference() == lean
     }
+  }
+}
+
+type Portion = Int where 0 <= it <= 3000
+
+// At each stop, something is eaten from one side.
+data Halt { leg: Leg, side: Side, eaten: Portion }
+
+test "on any route, a mule never walks more lopsided than was reported" (halts: List<Halt>) {
+  var trek = Trek.new()
+  mule = trek.add_carrier(Carrier { name: "Luna", kind: :animal(0), limit: 40_000 }, mules)
+  trek.days[0].parties[mules].route.start = 0
+  trek.days[0].parties[mules].route.stops = halts.first_items(8).map(halt => halt.leg.stop())
+  stays = model.stays(trek.days[0], mule)
+  for index, stay in stays[1..] {
+    sack = trek.add_item(
+      Item { name: "Sack", kind: :food, grams: 2000 },
+      :hook(:on(mule, halts[index].side)),
+    )
+    minute = Minute.of(stay.arrives) else continue
+    trek.days[0].needs.push(Need {
+      item: sack,
+      when: :at_time(stay.place, minute),
+      eaten: halts[index].eaten,
+    })
+  }
+
+  reported = worst_balance(mornings(trek)[0], mule).difference()
+  expect reported == model.worst_lean(trek, 0, mule)
+
+  // This is the last minute of each stretch, when any meal on the way would have been eaten.
+  for stay in stays[1..] {
+    expect model.lean_at(trek, 0, mule, stay.arrives - 1) <= reported
   }
 }

@@ -1,11 +1,26 @@
 // Generates treks for other tests, by making changes to the sample.
 import ./day { Need, When }
+import ./model
 import ./packing { Holder }
+import ./route { Stop }
 import ./sample { item_named, salkantay }
-import ./trek { Trek }
-import ./units { Minute }
+import ./trek { Item, ItemKind, Trek }
+import ./units { Minute, Name }
 
 type Weight = Int where 0 <= it <= 15_000
+
+type Distance = Int where 1 <= it <= 12_000
+type Pace = Int where 1000 <= it <= 6000
+type Pause = Int where 0 <= it <= 240
+
+// A stretch of a route, to one of a few places, so that routes often meet and come back.
+pub data Leg { place: u8, meters: Distance, speed: Pace?, pause: Pause }
+
+const places: List<Name> = ["Soraypampa", "Challacancha", "Mollepata", "Chaullay", "Lake"]
+
+pub fn Leg.stop(self) -> Stop {
+  Stop { place: pick(places, @place), meters: @meters, speed: @speed, pause: @pause }
+}
 
 // Each u8 chooses one of whatever there is.
 pub type Change =
@@ -16,6 +31,13 @@ pub type Change =
   | join(day: u8, carrier: u8, party: u8?)
   | need(day: u8, item: u8, when: u8, choice: u8, minute: Minute, eaten: Weight)
   | rest_day(after: u8)
+  | remove_day(day: u8)
+  | detour(day: u8, party: u8, at: u8, legs: List<Leg>)
+  | shortcut(day: u8, party: u8, stop: u8)
+  | follow(day: u8, party: u8, leader: u8)
+  | picnic(day: u8, food: u8, stay: u8, eaten: Weight)
+  | add_item(kind: ItemKind, grams: Weight, holder: u8)
+  | remove_item(item: u8)
 
 fn pick<T: Copy>(list: [T], choice: u8) -> T { list[choice % list.size] }
 
@@ -57,6 +79,42 @@ pub fn apply(edit trek: Trek, change: Change) {
       trek.days[index % days].needs.push(Need { item: id, when: pick(whens, kind), eaten })
     }
     :rest_day(after) => if days < 5 { trek.add_day_after(after % days, "Rest") }
+    :remove_day(day) => if days > 3 { trek.days.remove(day % days) }
+    :detour(day, party, at, legs) => {
+      id = pick(trek.days[day % days].parties.keys(), party)
+      trek.change_route(day % days, id, (edit route) => {
+        for leg in legs.first_items(6) {
+          route.stops.insert(at % (route.stops.size + 1), leg.stop())
+        }
+      })
+    }
+    :shortcut(day, party, stop) => {
+      id = pick(trek.days[day % days].parties.keys(), party)
+      trek.change_route(day % days, id, (edit route) => {
+        if not route.stops.is_empty() { route.stops.remove(stop % route.stops.size) }
+      })
+    }
+    :follow(day, party, leader) => {
+      edit parties = trek.days[day % days].parties
+      route = copy parties.value_at(leader % parties.size).route
+      parties.value_at(party % parties.size).route = route
+    }
+
+    // Unlike a need at any place and time, this meal is sure to be eaten.
+    :picnic(index, food, stay, eaten) => {
+      foods = items.filter(id => trek.items[id].kind is :food)
+      if foods.is_empty() { return }
+      edit day = trek.days[index % days]
+      item = pick(foods, food)
+      stays = model.stays(day, day.carrier_of(item) else return)
+      if stays.is_empty() { return }
+      chosen = pick(stays, stay)
+      minute = Minute.of(chosen.leaves else chosen.arrives) else return
+      day.needs.push(Need { item, when: :at_time(chosen.place, minute), eaten })
+    }
+    :add_item(kind, grams, holder) =>
+      trek.add_item(Item { name: "Extra", kind, grams }, pick(holders(trek), holder))
+    :remove_item(item) => if items.size > 1 { trek.remove_item(pick(items, item)) }
   }
 }
 
