@@ -153,6 +153,9 @@ pub fn App.say(edit self, notice: Str) { @notice = notice }
 // Every edit of the trek comes through here. If the new trek has a flaw, this fails and changes
 // nothing.
 pub fn App.change(edit self, trek: Trek, done: Str) {
+  claim if succeeds { identical(@plan.value, (old @plan.value).changed(trek)) }
+  claim if fails { identical(self, old self) }
+
   plan = @plan.changed(trek)
   was_approved = @plan.approved_days()
   var lapsed = List<Text>()
@@ -235,6 +238,12 @@ pub fn App.toggle_approval(edit self) {
 }
 
 pub fn App.approve(edit self) {
+  // No other day is touched.
+  claim identical(@plan.trek, old @plan.trek)
+  claim every day in 0..@plan.approved.size {
+    day == old @day or @plan.approved[day] == (old @plan.approved)[day]
+  }
+
   @dialog = none
   var plan = copy @plan.value
   plan.approve(@day) catch overloaded {
