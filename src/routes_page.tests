@@ -49,6 +49,22 @@ test "a known place keeps its spelling, unless that's what is being corrected" {
   expect not screen.shows("Soup won't")
 }
 
+test "a stop that's entered again in other capitals still meets its needs" {
+  var trek = salkantay()
+  trek.days[0].needs[2].when = :at_time("Old Hut", 8 * 60 + 15)
+  var screen = routes(trek)
+  expect screen.shows("Lunch stove won't be at Old Hut")
+  screen.press("aold hut\t1\r")
+  expect screen.cursor().contains("Old Hut") and not screen.shows("Lunch stove won't")
+}
+
+test "a stop that's changed to a known place takes its spelling" {
+  var screen = routes()
+  screen.go_to("Challacancha")
+  screen.press("e{erase}WATERFALL\r")
+  expect screen.cursor().contains("Waterfall")
+}
+
 test "a new party copies a route, and a removed one leaves its members with none" {
   var screen = routes()
   screen.press("cHorse\t\t\t{erase}6\r")

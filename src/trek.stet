@@ -126,12 +126,18 @@ pub fn Trek.change_route(edit self, day_index: Size, id: PartyId, change: fn(edi
 }
 
 // Places are compared by name, so one that the trek already has keeps its spelling, however it's
-// capitalized this time.
+// capitalized this time. That includes a place that's only named by a need.
 pub fn Trek.spelling_of(self, place: Name) -> Name {
   key = unicode.name_key(place)
   for day in @days {
     if day.places().first_where(known => unicode.name_key(known) == key) is some(known) {
       return known
+    }
+  }
+
+  for day in @days {
+    for need in day.needs {
+      if need.when.place() is some(known) and unicode.name_key(known) == key { return known }
     }
   }
 

@@ -1,5 +1,5 @@
 import ./day { Need }
-import ./sample { carrier_named, item_named, mules, salkantay }
+import ./sample { carrier_named, cook, item_named, mules, salkantay, walkers }
 
 test "a new trek and the sample are sound" {
   Trek.new().check()
@@ -22,6 +22,37 @@ test "a new day starts from the last camp, with the same packing and no meals" {
   expect added.packing == trek.days[0].packing and added.places() == ["Soraypampa"]
   expect added.needs.map(need => trek.items[need.item].name)
     == ["Ana's rain gear", "Ben's rain gear"]
+}
+
+test "a moved camp carries through rest days, as far as the party next sets off" {
+  var trek = salkantay()
+  trek.add_day_after(0, "Rest")
+  trek.days[1].parties[cook].route.from = "Lodge"
+  trek.remove_party(1, walkers)
+  for party in [mules, cook, walkers] {
+    trek.change_route(0, party, (edit route) => route.stops[1].place = "Pasture")
+  }
+
+  starts = [mules, cook, walkers].map(party => {
+    trek.days.map(day => day.parties.get(party)?.route.from else "-").join(" ")
+  })
+
+  expect starts == [
+    "Mollepata Pasture Pasture Chaullay",
+    "Mollepata Lodge Soraypampa Chaullay",
+    "Mollepata - Soraypampa Chaullay",
+  ]
+}
+
+test "respelling a place changes nothing about what's available" {
+  var trek = salkantay()
+  trek.respell("Soraypampa", "SorayPampa")
+  expect trek.days[1].places()[0] == "SorayPampa" and not trek.days[0].places().has("Soraypampa")
+  for index, day in salkantay().days {
+    respelled = trek.days[index]
+    expect respelled.needs.map(need => respelled.is_available(need))
+      == day.needs.map(need => day.is_available(need))
+  }
 }
 
 test "removing a carrier leaves the load behind" {
