@@ -24,6 +24,11 @@ pub data Move { item: ItemId, to: Holder }
 pub data Spot { hook: Hook, bags: List<ItemId> = [] }
 
 pub fn Spot.holder(self) -> Holder {
+  claim match result {
+    :hook(hook) => @bags.is_empty() and hook == @hook
+    :bag(bag) => not @bags.is_empty() and bag == @bags[@bags.size - 1]
+  }
+
   if @bags.last() is some(bag) { :bag(bag) } else { :hook(@hook) }
 }
 
@@ -63,6 +68,8 @@ pub data InsideItself {}
 
 // The spot of whatever is put straight into the holder.
 pub fn Packing.spot_in(self, holder: Holder) -> Spot {
+  claim result.holder() == holder
+
   match holder {
     :hook(hook) => Spot { hook }
     :bag(bag) => Spot { hook: @spots[bag].hook, bags: @spots[bag].bags + [bag] }
@@ -135,6 +142,14 @@ pub fn Packing.remove(edit self, item: ItemId) {
 // Leaves a carrier's whole load behind, still packed in its bags.
 pub fn Packing.unload(edit self, carrier: CarrierId) {
   claim every _, spot in @spots { spot.hook.carrier() != carrier }
+
+  // Nothing is lost or unpacked, and nobody else's load changes.
+  claim every id, spot in old @spots {
+    @spots.get(id) is some(now)
+      and now.bags == spot.bags
+      and now.hook
+        == if spot.hook is :on(who, _) and who == carrier { :left_behind } else { spot.hook }
+  }
 
   var unloaded = Map<ItemId, Spot>()
   for id, spot in @spots {

@@ -1,5 +1,5 @@
 import ./morning { mornings }
-import ./sample { carrier_named, item_named, salkantay }
+import ./sample { carrier_named, item_named, mules, salkantay }
 import ./variations { Change, repack, varied }
 import ./wording { describe_move }
 
@@ -60,6 +60,27 @@ test "a thing that was left behind is brought along" {
   expect advice(trek, 0, 0)[0] == "Ana's rain gear: Left behind → Ana's daypack (Ana)"
 }
 
+test "a thing that's in the wrong camp goes back to someone who is there" {
+  var trek = salkantay()
+  trek.days[0].parties[mules].route.stops[1].place = "Pasture"
+  trek.days[1].parties[mules].route.from = "Pasture"
+  repack(edit trek, 1, "Mats", "Cook's pack")
+  problems = problems_of(mornings(trek)[1])
+  stranded = problems.find_where(problem => problem.trouble is :stranded(_)) else panic("it is")
+  mended = repacked(trek, 1, proposals(trek, 1, stranded)[0])
+  expect mended.days[1].party_of[
+    mended.days[1].carrier_of(item_named(trek, "Mats")) else panic("it's carried")
+  ] == mules
+}
+
+test "nobody's own pack is taken, even if nothing else would do" {
+  var trek = salkantay()
+  trek.carriers[carrier_named(trek, "Ana")].limit = 0
+  trek.days[0].needs.clear()
+  expect advice(trek, 0, 0).size == 2
+  expect not advice(trek, 0, 0).any(line => line.contains("Ana's daypack:"))
+}
+
 test "there's no proposal if nobody is there" {
   var trek = salkantay()
   trek.days[0].needs[2].when = :at_time("Challacancha", 0)
@@ -75,6 +96,16 @@ test "taking the first proposal each time mends the whole sample" {
   }
 
   expect mornings(trek).all(morning => problems_of(morning).is_empty())
+}
+
+// It's the one bag that a person carries everything in.
+fn is_only_pack(trek: Trek, day: Size, item: ItemId) -> Bool {
+  spots = trek.days[day].packing.spots
+  person = trek.days[day].carrier_of(item) else return false
+  packs = spots.filter(
+    (id, spot) => spot.holder() == :hook(:on(person, :top)) and trek.items[id].kind is :bag
+  )
+  trek.carriers[person].kind is :person and packs.keys() == [item]
 }
 
 test "on the whole day, a proposal helps and makes nothing worse" (
@@ -96,6 +127,7 @@ test "on the whole day, a proposal helps and makes nothing worse" (
         expect before.any(was => was.trouble == problem.trouble and was.size >= problem.size)
       }
 
+      for move in proposal.moves { expect not is_only_pack(trek, day, move.item) }
       for id, _ in trek.items {
         expect changed.days[day].carrier_of(id) is not none or trek.days[day].carrier_of(id) is none
       }
