@@ -112,6 +112,60 @@ test "the last change is saved after SIGTERM, and the terminal is put back" {
   })
 }
 
+table Ending | exit_code: Int {
+  quit       | 0
+  ctrl_c     | 130
+  no_input   | 130
+  hangup     | 129
+  terminated | 143
+}
+
+test "a change that's still waiting is saved, however the program is ended" {
+  on_machine(() => {
+    // The full disk holds the change back until just before the end.
+    program = launch("trip --sample")
+    set_disk_fault(:full)
+    press(program, "Ay", "NOT SAVED")
+    set_disk_fault(:ok)
+    expect not is_approved_on_disk()
+
+    ending = each(Ending.all)
+    match ending {
+      :quit => program.type_text("q")
+      :ctrl_c => program.type_text("\x03")
+      :no_input => program.close_input()
+      :hangup => program.signal(:hup)
+      :terminated => program.signal(:term)
+    }
+
+    expect program.wait_for_exit(2s) == ending.exit_code and is_approved_on_disk()
+  })
+}
+
+test "an undo is saved like any other change" {
+  on_machine(() => {
+    program = launch("trip --sample")
+    press(program, "Ay", "APPROVED")
+    expect becomes_true(1s, is_approved_on_disk)
+    press(program, "u", "Undone.")
+    expect becomes_true(1s, () => not is_approved_on_disk())
+    quit(program)
+  })
+}
+
+test "opening a trek mends a card that's out of date" {
+  on_machine(() => {
+    quit(launch("trip --sample"))
+    for name in ["day-01.txt", "day-04.txt"] { write_file("trip/cards/{name}", "APPROVED") }
+    program = launch("trip")
+    expect becomes_true(
+      1s,
+      () => not is_approved_on_disk() and read_file("trip/cards/day-04.txt") is none,
+    )
+    quit(program)
+  })
+}
+
 test "a full disk is reported until a save succeeds" {
   on_machine(() => {
     program = launch("trip --sample")

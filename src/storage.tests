@@ -131,3 +131,36 @@ test "a crash or a power cut leaves the old trek or the new one" {
   expect to_json(found) == to_json(was) or to_json(found) == to_json(now)
   expect [card(was, 1), card(now, 1)].has(saved_text("trek/cards/day-02.txt"))
 }
+
+fn saved_cards() -> List<Text> {
+  names = io.list_names("trek/cards").filter(name => day_number("{name}") is not none)
+  names.map(name => saved_text("trek/cards/{name}"))
+}
+
+fn cards_of(plan: Plan) -> List<Text> {
+  List.filled_by(plan.trek.days.size, index => card(plan, index))
+}
+
+test "after a crash while days are renumbered, opening the folder puts every card right" {
+  was = from_json(first_release)
+  save_in_new_folder(was)
+  var trek = copy was.trek
+  if each(true, false) { trek.add_day_after(0, "Extra") } else { trek.days.remove(0) }
+  now = Plan.new(trek, was.approved_days())
+  expect now.approved.last() == true
+
+  is_saved = simulate(() => sim.with_crashes(() => {
+    save("trek", now) catch _ { return false }
+    true
+  }))
+
+  Disk.restart(Sim.below(9))
+  found = load("trek") else panic("the trek is lost")
+  expect to_json(found) == to_json(now) or (to_json(found) == to_json(was) and not is_saved)
+
+  // Until then a card may be out of date, but it's never torn or ahead of the trek.
+  for text in saved_cards() { expect cards_of(was).has(text) or cards_of(found).has(text) }
+
+  save("trek", found)
+  expect saved_cards() == cards_of(found)
+}

@@ -89,6 +89,12 @@ test "a day with warnings is only approved after a yes" {
   expect not screen.app.plan.approved[0]
 }
 
+test "the yes is for the day that was asked about, whatever is pressed first" {
+  var screen = Screen.new()
+  screen.press("A" + each(right, "X", "u", "p", "DRest\r", "x") + "y")
+  expect screen.app.plan.approved == [true, false, false] and screen.app.trek() == salkantay()
+}
+
 test "an overload withdraws the approval, and can't be approved" {
   var screen = Screen.new()
   screen.press("Ay")

@@ -18,3 +18,10 @@ assert "DRAFT" in Path("salkantay/cards/day-02.txt").read_text()
 program = Program("salkantay")
 program.press("", "APPROVED")
 program.quit()
+
+# Closing the window doesn't lose a change that's still waiting to be saved.
+program = Program("salkantay")
+program.press("", "APPROVED")
+program.press("A", "DRAFT")
+program.hang_up()
+assert "DRAFT" in Path("salkantay/cards/day-01.txt").read_text()

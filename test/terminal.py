@@ -42,3 +42,8 @@ class Program:
         while self.read():
             pass
         assert self.process.wait() == 0
+
+    def hang_up(self):
+        """Closes the terminal, as closing its window does."""
+        os.close(self.keyboard)
+        self.process.wait(PATIENCE_SECONDS)
