@@ -60,6 +60,14 @@ test "a file that isn't a trek is left alone" {
   })
 }
 
+test "a trek that can't be read isn't taken for a missing one" {
+  on_machine(() => {
+    write_file("trip/trek.json/notes", "mine")
+    result = run_command("trip")
+    expect result.exit_code == 1 and result.stderr.contains("can't read the trek")
+  })
+}
+
 test "a second copy can't open the same trek" {
   on_machine(() => {
     first = launch("trip")

@@ -95,6 +95,25 @@ test "a thing can't change hands between two camps" {
   )
 }
 
+test "a loose thing can't change hands between two camps either, unless it was left behind" {
+  var trek = salkantay()
+  table_id = item_named(trek, "Table")
+  trek.days[0].parties[mules].route.stops[1].place = "Pasture"
+  trek.days[1].parties[mules].route.from = "Pasture"
+  trek.days[1].packing.move(table_id, :hook(:on(carrier_named(trek, "Rosa"), :top)))
+  expect warnings(trek, 1).has("Table spent the night at Pasture, so it can't be loaded on Rosa.")
+  trek.days[0].packing.move(table_id, :hook(:left_behind))
+  expect not warnings(trek, 1).any(line => line.contains("night"))
+}
+
+test "a party has to be in camp by 23:59" {
+  var trek = Trek.new()
+  trek.days[0].parties[mules].route.stops = [Stop { place: "Camp", meters: 959, speed: 60 }]
+  expect warnings(trek, 0).is_empty()
+  trek.days[0].parties[mules].route.stops[0].meters += 1
+  expect warnings(trek, 0) == ["Mules won't reach camp before midnight."]
+}
+
 test "a carrier with no party, and a party that's out all night" {
   var trek = sound_trek()
   trek.days[0].party_of.swap_remove(carrier_named(trek, "Ben"))

@@ -60,6 +60,13 @@ test "a thing that was left behind is brought along" {
   expect advice(trek, 0, 0)[0] == "Ana's rain gear: Left behind → Ana's daypack (Ana)"
 }
 
+test "nothing is left behind to make room for it" {
+  var trek = salkantay()
+  trek.carriers[carrier_named(trek, "Rosa")].limit = 6600
+  trek.days[0].packing.move(item_named(trek, "Lunch stove"), :hook(:left_behind))
+  expect advice(trek, 0, 1).is_empty()
+}
+
 test "a thing that's in the wrong camp goes back to someone who is there" {
   var trek = salkantay()
   trek.days[0].parties[mules].route.stops[1].place = "Pasture"

@@ -94,3 +94,21 @@ test "each kind of flaw is found" {
 
   expect trek.check() fails found and found == flaw
 }
+
+test "each kind of link is checked" {
+  var trek = salkantay()
+  (ana, camera) = (carrier_named(trek, "Ana"), item_named(trek, "Camera"))
+  nobody = CarrierId(99)
+  edit day = trek.days[2]
+  match each(0..7) {
+    0 => day.packing.add(ItemId(99), :hook(:on(ana, :top)))
+    1 => day.packing.remove(camera)
+    2 => day.packing.move(camera, :hook(:on(nobody, :top)))
+    3 => day.needs.push(Need { item: ItemId(99), when: :all_day(ana) })
+    4 => day.needs.push(Need { item: camera, when: :all_day(nobody) })
+    5 => day.party_of[nobody] = mules
+    else => day.party_of[ana] = PartyId(99)
+  }
+
+  expect trek.check() fails Flaw.broken_link
+}
