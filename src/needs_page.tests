@@ -19,6 +19,14 @@ test "a thing is needed all day by its carrier, and then on later days too" {
   expect screen.app.trek().days.map(day => day.needs.size) == [9, 9, 9]
 }
 
+test "a need isn't repeated on earlier days" {
+  var screen = Screen.new()
+  screen.press("{right}{right}3")
+  screen.go_to("Potatoes")
+  screen.press("l")
+  expect screen.app.trek() == salkantay()
+}
+
 test "a meal lightens the next morning's load" {
   var screen = Screen.new()
   screen.go_to("Fruit")

@@ -21,6 +21,23 @@ test "an overload stands out" {
   expect screen.shows("← 1✗ 2✗ 3✗ →")
 }
 
+test "a gram over the limit is shown, and a load at the limit isn't" {
+  var trek = salkantay()
+  trek.carriers[carrier_named(trek, "Ana")].limit = 4800
+  trek.carriers[carrier_named(trek, "Ben")].limit = 3849
+  var screen = Screen.new(trek)
+  expect screen.shows("Ana 4.800 kg ██████████ of 4.8 kg")
+  expect screen.shows("Ben 3.850 kg 0.001 kg OVER 3.849 kg")
+}
+
+test "only an approved day has a tick" {
+  var screen = Screen.new()
+  screen.press("{right}Ay")
+  expect screen.shows("← 1! 2✓ 3! →")
+  screen.press(right)
+  expect screen.shows("← 1! 2✓ 3! →") and not screen.shows("APPROVED")
+}
+
 test "the cursor follows a thing from day to day" {
   var screen = Screen.new()
   screen.go_to("Potatoes")
@@ -64,6 +81,13 @@ test "a thing is moved for today, or from today on" {
   screen.press(right)
   screen.move("Kitchen box", "Left behind", "l")
   expect screen.carriers_of("Pots") == ["Canela", "nobody", "nobody"]
+}
+
+test "a move from today on reaches the last day, and no earlier one" {
+  var screen = Screen.new()
+  screen.press("DRest\rDRest\r{left}")
+  screen.move("Camera", "Ben's daypack", "l")
+  expect screen.carriers_of("Camera") == ["Ana", "Ben", "Ben", "Ben", "Ben"]
 }
 
 test "a move that can't be made keeps the thing in hand" {
