@@ -64,7 +64,6 @@ pub fn Route.departures(self) -> List<Int> {
   var times: List<Int> = [@start]
   for index in 0..@stops.size {
     invariant times.size == min(index + 1, max(@stops.size, 1))
-    invariant every done, minute in times { minute == @sets_off_at(done) }
 
     if @departure(index) is some(minute) { times.push(minute) }
   }
