@@ -5,6 +5,8 @@
 - **Is a plan one day, or the whole trek?** Each day is approved by itself, since each morning has its own card.
 - **Is a meal eaten if the food isn't there?** No. It stays in the load, so that a missed meal can't hide an overload on a later day.
 - **How even is balanced?** The spec gives no figure, so the outfitter enters one for each animal.
+- **Is a thing available if it spent the night at another camp?** Yes, if its carrier is there in time, which is all that the spec asks. It gets a warning of its own, but its meals are still subtracted.
+- **Should renaming a thing withdraw approvals?** It doesn't, and nor does retitling the trek, since no load changes. Renaming a carrier, a party, a place or a day does, on the days that have it.
 
 ## Rules that must always hold
 1. Each load is the exact sum of everything nested in it, including the bags.
@@ -21,6 +23,7 @@
 - Balance is checked when an animal sets off, and again as it leaves each stop.
 - Each stretch of a route is rounded up to a whole minute. A party counts as being at a stop in the minutes when it arrives and leaves, and it stays at its last stop.
 - If a route comes to a place twice, "when someone gets there" is the first time. For a place that they only set off from, it's their start.
+- A thing is with someone all day if they carry it, if its carrier has just the same route, or if both rest in the same camp.
 - A meal that asks for more than there is finishes what's left, and gets a warning.
 - There are also warnings for a thing that's loaded somewhere other than where it spent the night, a loaded carrier in no party, and a party that's still out at midnight. The first of those doesn't change a load or what's available.
 - A thing that was left behind can be loaded anywhere on a later day, as a resupply is.

@@ -31,16 +31,28 @@ The sample has mistakes in it. Press `p` to see the first, `l` to give Ben his r
 A *party* is carriers who keep together, such as the mules, the cook or the walkers. Each day it has its own start, speed and stops, from which its times are worked out. A thing can be needed when someone gets to a place, at a place and a time, or with someone all day.
 
 ## What's proved
-- **Loads.** The weight worked out for a bag, a side or a carrier is the exact sum of everything in it, including the bags. Every thing has one place on each day, what's in a bag is where the bag is, and no bag is inside itself.
-- **Limits.** On an approved day, nobody is over their limit when they set off, or at any time after. A day within the limits can always be approved. An edit leaves a day approved only if its carriers, packing, routes, needs and weights are as they were.
-- **Availability.** A thing is available at a place exactly when its carrier's party has arrived there and hasn't yet left, going by the distances, speeds and pauses. A thing that counts as being with someone all day is at every stop with them.
-- **Food.** Only meals whose food is available are subtracted. Each dawn has what the day before left, and nothing weighs less than zero.
+The proofs are about what's worked out from a trek. They stop before the screen, the cards' text and the disk, and they don't show that the program never panics.
+
+- **Loads.** The weight worked out for a bag, a side or a carrier is the exact sum of everything in it, including the bags. What's in a bag is where the bag is, no bag is inside itself, and a move loses nothing.
+- **Limits.** On an approved day, nobody is over their limit at the start that you entered for their party, or at any time after. For a carrier in no party, that's all day. A day within the limits can always be approved.
+- **Approvals.** Approving a day or withdrawing that touches no other day. An edit leaves a day approved only if its carriers, packing, routes, needs and weights are as they were. Undo brings back the trek that it recorded, with the same days approved. That each change is recorded is only tested.
+- **Saved text.** If the text that's made for trek.json is accepted when it's read back, it gives the same trek, and no day is approved that wasn't. That it's accepted, and keeps its approvals, is only tested.
+- **Availability.** A thing is available at a place exactly when its carrier's party has arrived there and hasn't yet left, going by the distances, speeds and pauses. "When someone gets there" is their first arrival, or their start at a place that they only set off from. A thing that counts as being with someone all day is at every stop with them.
+- **Food.** Each meal whose food is available is subtracted once, and no other is. Each dawn has what the day before left, and nothing weighs less than zero.
+- **Problems.** A day's list of problems has every overload and every unmet need. It has every animal whose sides differ by more than its tolerance as it sets off, in the morning or from any stop. None of those three is ever a false alarm.
+
+## What's checked as it runs
+- On each edit and each load, a trek is refused unless every thing has a place on each day, no two days share an id, and its parts refer to each other rightly. The proofs about limits and approvals rely on the first two. That a sound trek is accepted is only tested.
+- A file is refused if a thing in it isn't where its bag is. Its approvals are dropped if they or the trek don't match its checksum.
+- The search checks that each proposal helps, and makes nothing else worse for the carriers that it touches. It doesn't try every possible repacking.
 
 ## What's only tested
-- Finding the day's problems, including a mule's balance, and all that the screen and the cards show. Loads, balance and availability are compared with a slow model, on generated treks.
-- That a proposal helps, and makes nothing else worse that day. The search also checks that for each proposal as it runs. It doesn't try every possible repacking.
-- Reading what's typed, the forms, and undo.
-- Saving and loading, including crashes, a full disk and damaged files. That a trek's parts refer to each other rightly is checked at run time, on each edit and each load.
+- All that the screen and the cards show, including the amounts in a warning, and that a card says APPROVED only on an approved day. Edits, approvals, undo and reopening are compared with a model, down to the loads on the saved cards.
+- The other warnings: a thing in the wrong camp, food that runs out, a carrier in no party and a party that's out at midnight.
+- That a mule is no more lopsided on the trail than when it set off. Loads, balance and availability are also compared with a slow model, on generated treks whose routes are long, meet and come back.
+- That a proposal helps and makes nothing worse on the whole day, leaves nothing behind, and doesn't take a person's own pack.
+- Reading what's typed, the forms, and the edits that they make.
+- Saving and loading, including crashes, a full disk, damaged files and each way of ending the program. After a crash or a failed save, a card can be out of date until the next save, which opening the folder makes.
 
 ## The code
 | Files in src/ | What they have |
