@@ -24,11 +24,6 @@ pub data Move { item: ItemId, to: Holder }
 pub data Spot { hook: Hook, bags: List<ItemId> = [] }
 
 pub fn Spot.holder(self) -> Holder {
-  claim match result {
-    :hook(hook) => @bags.is_empty() and hook == @hook
-    :bag(bag) => not @bags.is_empty() and bag == @bags[@bags.size - 1]
-  }
-
   if @bags.last() is some(bag) { :bag(bag) } else { :hook(@hook) }
 }
 
@@ -68,12 +63,23 @@ pub data InsideItself {}
 
 // The spot of whatever is put straight into the holder.
 pub fn Packing.spot_in(self, holder: Holder) -> Spot {
-  claim result.holder() == holder
-
   match holder {
     :hook(hook) => Spot { hook }
     :bag(bag) => Spot { hook: @spots[bag].hook, bags: @spots[bag].bags + [bag] }
   }
+}
+
+// These two say what the claims below mean by `holder` and `spot_in`. As claims on those functions,
+// they would slow down the proof of `move`.
+pub proof fn the_innermost_bag_holds_a_thing(spot: Spot) {
+  claim match spot.holder() {
+    :hook(hook) => spot.bags.is_empty() and hook == spot.hook
+    :bag(bag) => not spot.bags.is_empty() and bag == spot.bags[spot.bags.size - 1]
+  }
+}
+
+pub proof fn a_holder_holds_what_is_put_in_it(packing: Packing, holder: Holder) {
+  claim if packing.spot_in(holder) returns spot { spot.holder() == holder }
 }
 
 pub fn Packing.add(edit self, item: ItemId, holder: Holder) {
