@@ -1,6 +1,8 @@
-import ./sample { salkantay }
+import ./day { Need }
+import ./sample { carrier_named, cook, item_named, mules, salkantay }
 import ./screens { Screen, down, erase, left, right }
-import ./trek { Trek }
+import ./trek { Carrier, Trek }
+import ./variations { repack }
 
 test "each need says whether it's met" {
   var screen = Screen.new()
@@ -59,4 +61,63 @@ test "a need can't be entered before there's a carrier" {
   var screen = Screen.new(Trek.new())
   screen.press("aStove\t1\rn")
   expect screen.shows("Add a carrier first.")
+}
+
+// The sample, with the mules spending their first night apart from everyone else.
+fn with_mules_at_pasture() -> Trek {
+  var trek = salkantay()
+  trek.change_route(0, mules, (edit route) => route.stops[1].place = "Pasture")
+  trek
+}
+
+test "a thing that spent the night at another camp isn't there, that day or the next" {
+  var trek = with_mules_at_pasture()
+  for day in 1..3 { repack(edit trek, day, "Lunch stove", "Cook's pack") }
+  var screen = Screen.new(trek)
+  screen.press("3{right}")
+  expect screen.shows(
+    "! Lunch stove at Huayracmachay for Rosa (10:40): it spent the night at Pasture"
+  )
+  screen.press(right)
+  expect screen.shows("! Lunch stove at Waterfall for Rosa (10:00): it spent the night at Pasture")
+}
+
+test "food that spent the night at another camp isn't eaten, so it can't hide an overload" {
+  var trek = with_mules_at_pasture()
+  repack(edit trek, 0, "Soup", "Blue pannier")
+  trek.days[0].needs.clear()
+  trek.carriers[carrier_named(trek, "Rosa")].limit = 5999
+  var screen = Screen.new(trek)
+  screen.press("{right}{right}Ay")
+  expect screen.shows("Rosa 6.000 kg") and not screen.app.plan.approved[2]
+}
+
+test "a thing that was left behind stays in that camp" {
+  var trek = salkantay()
+  repack(edit trek, 2, "Lunch stove", "Cook's pack")
+  trek.days[1].packing.move(item_named(trek, "Lunch stove"), :hook(:left_behind))
+  var screen = Screen.new(trek)
+  screen.press("3{right}{right}")
+  expect screen.shows(
+    "! Lunch stove at Waterfall for Rosa (10:00): it spent the night at Soraypampa"
+  )
+}
+
+test "a thing that's still on yesterday's trail isn't there for breakfast" {
+  var trek = salkantay()
+  trek.days[0].parties[mules].route.stops[1].speed = 300
+  trek.days[1].needs = [Need { item: item_named(trek, "Fruit"), when: :at_time("Soraypampa", 420) }]
+  var screen = Screen.new(trek)
+  screen.press("3{right}")
+  expect screen.shows("! Fruit at Soraypampa at 07:00: it won't reach Soraypampa until 10:20")
+}
+
+test "a spare mule that spent the night at another camp can't bring anything" {
+  var trek = with_mules_at_pasture()
+  luna = trek.add_carrier(Carrier { name: "Luna", kind: :animal(2000), limit: 40_000 }, mules)
+  trek.days[1].party_of[luna] = cook
+  trek.days[1].packing.move(item_named(trek, "Soup"), :hook(:on(luna, :top)))
+  var screen = Screen.new(trek)
+  screen.press("3{right}")
+  expect screen.shows("for Ana (12:21): it's on Luna, who spent the night at Pasture")
 }
