@@ -15,23 +15,11 @@ type Actions = List<Action> where it.size <= 12
 // The model's idea of a plan. It knows days by their positions, and not by their ids.
 data Desk { trek: Trek, approved: List<Bool> }
 
-// Where each thing that was carried the day before spent the night.
-fn camps_before(trek: Trek, index: Size) -> Map<ItemId, Text> {
-  var camps = Map<ItemId, Text>()
-  if index == 0 { return camps }
-  for id, _ in trek.items {
-    carrier = trek.days[index - 1].carrier_of(id) else continue
-    if model.stays(trek.days[index - 1], carrier).last() is some(stay) { camps[id] = stay.place }
-  }
-
-  camps
-}
-
 fn is_same_loading(one: Trek, at: Size, other: Trek, index: Size) -> Bool {
   one.days[at] == other.days[index]
     and one.carriers == other.carriers
     and model.weights_at(one, at, -1) == model.weights_at(other, index, -1)
-    and camps_before(one, at) == camps_before(other, index)
+    and model.ground_at(one, at) == model.ground_at(other, index)
 }
 
 fn Desk.changed(self, trek: Trek) -> Desk {

@@ -69,8 +69,56 @@ fn carrier_of(day: Day, item: ItemId) -> CarrierId? {
   if spot.hook is :on(carrier, _) { carrier } else { none }
 }
 
-pub fn is_available(day: Day, need: Need) -> Bool {
+// Where each thing and each carrier really is as a day begins. `arrives` is by that day's clock.
+// Whatever hasn't joined the trek yet isn't listed, and can join it anywhere.
+pub data Ground { things: Map<ItemId, Stay> = Map(), carriers: Map<CarrierId, Stay> = Map() }
+
+fn can_be_found(stay: Stay?, place: Str, minute: Int) -> Bool {
+  stay is none or (stay is some(found) and found.place == place and found.arrives <= minute)
+}
+
+fn overnight(stay: Stay) -> Stay { Stay { ..stay, arrives: max(stay.arrives - 24 * 60, 0) } }
+
+// Plays the day out. A carrier takes only what's where they are as they set off, and the rest
+// stays.
+fn Ground.after(self, day: Day) -> Ground {
+  var next = Ground {}
+  for id, stay in @things { next.things[id] = overnight(stay) }
+  for carrier, _ in day.party_of {
+    (visits, start) = (stays(day, carrier), start_of(day, carrier))
+    if not can_be_found(@carriers.get(carrier), visits[0].place, start) {
+      next.carriers[carrier] = overnight(@carriers[carrier])
+      continue
+    }
+
+    camp = overnight(visits[visits.size - 1])
+    next.carriers[carrier] = camp
+    for id, _ in day.packing.spots {
+      if carrier_of(day, id) == carrier and can_be_found(@things.get(id), visits[0].place, start) {
+        next.things[id] = camp
+      }
+    }
+  }
+
+  next
+}
+
+pub fn ground_at(trek: Trek, today: Int) -> Ground {
+  var ground = Ground {}
+  for day in trek.days[..today] { ground = ground.after(day) }
+  ground
+}
+
+// The thing and its carrier have to be at the start when they set off, or sooner if it's needed
+// then.
+pub fn is_available(ground: Ground, day: Day, need: Need) -> Bool {
   carrier = carrier_of(day, need.item) else return false
+  if route_of(day, carrier) is some(route) {
+    by = min(time_needed(day, need) else route.start, route.start)
+    if not can_be_found(ground.things.get(need.item), route.from, by) { return false }
+    if not can_be_found(ground.carriers.get(carrier), route.from, by) { return false }
+  }
+
   match need.when {
     :at_time(place, _) | :on_arrival(place, _) =>
       time_needed(day, need) is some(minute) and place_at(day, carrier, minute) == place
@@ -89,11 +137,13 @@ pub fn is_available(day: Day, need: Need) -> Bool {
 // What each thing weighs by itself, after serving every meal up to then.
 pub fn weights_at(trek: Trek, today: Int, minute: Int) -> Map<ItemId, Int> {
   var weights = Map.of_pairs(trek.items.map((id, item) => (id, Int(item.grams))))
+  var ground = Ground {}
   for index, day in trek.days[..today + 1] {
+    if index > 0 { ground = ground.after(trek.days[index - 1]) }
     for need in day.needs {
       if need.eaten == 0 { continue }
       is_past = index < today or (time_needed(day, need) is some(time) and time <= minute)
-      if is_past and is_available(day, need) {
+      if is_past and is_available(ground, day, need) {
         weights[need.item] -= min(need.eaten, weights[need.item])
       }
     }

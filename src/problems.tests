@@ -128,8 +128,9 @@ test "overloads, missing things and lopsided mules agree with the model" (change
     day = morning.day
     troubles = problems_of(morning).map(problem => problem.trouble)
     expect warnings(trek, index).size == troubles.size
+    ground = model.ground_at(trek, index)
     for need in day.needs {
-      expect troubles.has(:missing(need)) != model.is_available(day, need)
+      expect troubles.has(:missing(need)) != model.is_available(ground, day, need)
     }
 
     for id, carrier in trek.carriers {

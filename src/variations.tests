@@ -100,7 +100,7 @@ pub fn apply(edit trek: Trek, change: Change) {
       parties.value_at(party % parties.size).route = route
     }
 
-    // Unlike a need at any place and time, this meal is sure to be eaten.
+    // Unlike a need at any place and time, this meal is on its carrier's route.
     :picnic(index, food, stay, eaten) => {
       foods = items.filter(id => trek.items[id].kind is :food)
       if foods.is_empty() { return }
