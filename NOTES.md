@@ -5,13 +5,13 @@
 - **Is a plan one day, or the whole trek?** Each day is approved by itself, since each morning has its own card.
 - **Is a meal eaten if the food isn't there?** No. It stays in the load, so that a missed meal can't hide an overload on a later day.
 - **How even is balanced?** The spec gives no figure, so the outfitter enters one for each animal.
-- **Is a thing available if it spent the night at another camp?** Yes, if its carrier is there in time, which is all that the spec asks. It gets a warning of its own, but its meals are still subtracted.
+- **What if a day begins somewhere other than where the last one ended?** Nothing travels overnight, so a thing that's in another camp stays there, with a warning on each day that counts on it. A ride by road has to be entered as a stop, or as a carrier with a party. The alternative is to warn once and then trust the plan.
 - **Should renaming a thing withdraw approvals?** It doesn't, and nor does retitling the trek, since no load changes. Renaming a carrier, a party, a place or a day does, on the days that have it.
 
 ## Rules that must always hold
 1. Each load is the exact sum of everything nested in it, including the bags.
 2. No approved plan puts a person or an animal over the limit that I entered.
-3. A thing counts as available only if its carrier is there in time.
+3. A thing counts as available only if its carrier is there in time, and nothing gets anywhere except along a route.
 4. Each thing is in one place each day, and what's in a bag goes where the bag goes.
 5. Food gets lighter only by what's really eaten, and never weighs less than nothing.
 6. A proposed repacking helps, and makes nothing else worse that day.
@@ -25,8 +25,9 @@
 - If a route comes to a place twice, "when someone gets there" is the first time. For a place that they only set off from, it's their start.
 - A thing is with someone all day if they carry it, if its carrier has just the same route, or if both rest in the same camp.
 - A meal that asks for more than there is finishes what's left, and gets a warning.
-- There are also warnings for a thing that's loaded somewhere other than where it spent the night, a loaded carrier in no party, and a party that's still out at midnight. The first of those doesn't change a load or what's available.
-- A thing that was left behind can be loaded anywhere on a later day, as a resupply is.
+- A thing only sets off if it and its carrier are at the party's starting place by its start, even on a rest day. Otherwise it gets a warning, isn't available and isn't eaten, but still counts in the load.
+- There are also warnings for a loaded carrier in no party, and a party that's still out at midnight.
+- A thing that's left behind, or is on a carrier in no party, stays where it last spent the night. One that has never been carried can be loaded anywhere, as a resupply is, and a carrier who was in no party can join anywhere.
 - A proposal is one move, or two things that trade places. It never leaves a thing behind or takes a person's own pack, and it's judged on that day alone.
 - A new thing goes in the same place on every day. A new carrier joins the chosen party on every day that has it, and a later change of party is for one day.
 - Things and carriers are edited and removed for the whole trek. A removed bag's contents stay where it was. A removed carrier's load is left behind, and the needs that name them go.

@@ -1,4 +1,4 @@
-// One day of a trek: who goes where, what they carry, and whether things are there when needed.
+// One day of a trek: who goes where, what they carry, and who is there when a thing is needed.
 import ./packing { CarrierId, ItemId, Packing }
 import ./route { Route }
 import ./units { Grams, Minute, Name }
@@ -93,7 +93,8 @@ fn keep_together(one: Route, other: Route) -> Bool {
   one == other or (one.from == other.from and one.stops.is_empty() and other.stops.is_empty())
 }
 
-// Whether what this carrier holds can be had then.
+// Whether this carrier's route has them there then. `Night.is_available` also asks whether they and
+// the thing ever got to the start of it.
 pub fn Day.is_there(self, carrier: CarrierId, when: When) -> Bool {
   claim match when {
     :at_time(place, minute) =>
@@ -123,12 +124,6 @@ pub fn Day.is_there(self, carrier: CarrierId, when: When) -> Bool {
       @time_of(when) is some(minute) and route.is_at(place, minute)
     :all_day(who) => @route_of(who) is some(theirs) and keep_together(route, theirs)
   }
-}
-
-pub fn Day.is_available(self, need: Need) -> Bool {
-  claim result == (@carrier_of(need.item) is some(carrier) and @is_there(carrier, need.when))
-
-  @is_there(@carrier_of(need.item) else return false, need.when)
 }
 
 // Each place on any of the day's routes, once.

@@ -1,3 +1,4 @@
+import ./night { Night }
 import ./route { Stop }
 
 const ana = CarrierId(1)
@@ -27,7 +28,9 @@ fn by_the_lake(speed: Int, pause: Minute) -> Route {
   Route { from: "Village", start: 480, speed, stops }
 }
 
-fn has_stove(day: Day, when: When) -> Bool { day.is_available(Need { item: stove, when }) }
+fn has_stove(day: Day, when: When) -> Bool {
+  Night {}.is_available(day, Need { item: stove, when })
+}
 
 test "a thing that has already gone past isn't available" {
   expect not has_stove(day_with_stove_on(mule), :on_arrival("Lake", ana))

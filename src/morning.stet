@@ -1,27 +1,28 @@
 // What everything weighs on one day, as its food is eaten.
-import ./day { Day }
+import ./day { Day, Need }
+import ./night { Night }
 import ./packing { CarrierId, Hook, ItemId, Move, Spot }
 import ./trek { Carrier, Trek }
-import ./units { Grams, Name }
+import ./units { Grams }
 
 // Snacks that last all day have no `minute`, and are still carried until the day is over.
 pub data Meal { item: ItemId, grams: Grams, minute: Int? }
 
 // Food is only eaten if it's there. Otherwise a missed meal would hide weight from later days.
-pub fn meals_of(day: Day) -> List<Meal> {
+pub fn meals_of(night: Night, day: Day) -> List<Meal> {
   claim every meal in result {
     any need in day.needs {
       need.item == meal.item
         and need.eaten == meal.grams
-        and day.is_available(need)
+        and night.is_available(day, need)
         and meal.minute == day.time_of(need.when)
     }
   }
 
-  claim result.size == day.needs.count(need => need.eaten > 0 and day.is_available(need))
+  claim result.size == day.needs.count(need => need.eaten > 0 and night.is_available(day, need))
 
   // Each of those needs is served once, so none is dropped and none is counted twice.
-  spec served = day.needs.filter(need => need.eaten > 0 and day.is_available(need))
+  spec served = day.needs.filter(need => need.eaten > 0 and night.is_available(day, need))
   claim every index, need in served {
     result[index].item == need.item
       and result[index].grams == need.eaten
@@ -31,7 +32,7 @@ pub fn meals_of(day: Day) -> List<Meal> {
   // So what a day takes from any food is just what the needs that are met ask for.
   claim every item: ItemId {
     result.sum(meal => if meal.item == item { meal.grams } else { 0 })
-      == day.needs.sum(need => if need.item == item and day.is_available(need) {
+      == day.needs.sum(need => if need.item == item and night.is_available(day, need) {
         need.eaten
       } else {
         0
@@ -39,7 +40,7 @@ pub fn meals_of(day: Day) -> List<Meal> {
   }
 
   day.needs
-    .filter(need => need.eaten > 0 and day.is_available(need))
+    .filter(need => need.eaten > 0 and night.is_available(day, need))
     .map(need => Meal { item: need.item, grams: need.eaten, minute: day.time_of(need.when) })
 }
 
@@ -48,11 +49,12 @@ pub type Morning {
   pub readonly carriers: Map<CarrierId, Carrier>,
   pub readonly day: Day,
   pub readonly at_dawn: Map<ItemId, Grams>,
-  // Where each thing that was carried yesterday spent the night.
-  pub readonly overnight: Map<ItemId, Name>,
+  pub readonly night: Night,
   pub readonly meals: List<Meal>,
 }
-  claim @meals == meals_of(@day)
+  claim @meals == meals_of(@night, @day)
+
+pub fn Morning.is_available(self, need: Need) -> Bool { @night.is_available(@day, need) }
 
 spec fn Morning.eaten_by(self, item: ItemId, minute: Int) -> Int {
   @meals.sum(meal => if meal.item == item and meal.minute is some(time) and time <= minute {
@@ -168,26 +170,18 @@ fn entered_weights(trek: Trek) -> Map<ItemId, Grams> {
   weights
 }
 
-fn camps(day: Day) -> Map<ItemId, Name> {
-  var places = Map<ItemId, Name>()
-  for id, spot in day.packing.spots {
-    if spot.hook is :on(carrier, _) and day.route_of(carrier) is some(route) {
-      places[id] = route.camp()
-    }
-  }
-
-  places
-}
-
 // These are the mornings of that trek, starting from the weights that were entered.
 pub spec fn are_mornings_of(list: [Morning], trek: Trek) -> Bool {
   list.size <= trek.days.size and every index, morning in list {
     identical(morning.day, trek.days[index])
       and identical(morning.carriers, trek.carriers)
       and if index == 0 {
-        every id, item in trek.items { morning.at_dawn.get(id) == item.grams }
+        morning.night.things.is_empty()
+          and morning.night.carriers.is_empty()
+          and every id, item in trek.items { morning.at_dawn.get(id) == item.grams }
       } else {
         follows(list[index - 1], morning.at_dawn)
+          and identical(morning.night, list[index - 1].night.after(list[index - 1].day))
       }
   }
 }
@@ -199,13 +193,13 @@ pub fn mornings(trek: Trek) -> List<Morning> {
   for index, day in trek.days {
     invariant list.size == index and are_mornings_of(list, trek)
 
-    (at_dawn, overnight) = if list.last() is some(last) {
-      (last.at_dusk(), camps(last.day))
+    (at_dawn, night) = if list.last() is some(last) {
+      (last.at_dusk(), last.night.after(last.day))
     } else {
-      (entered_weights(trek), Map<ItemId, Name>())
+      (entered_weights(trek), Night {})
     }
 
-    list.push(Morning { carriers: trek.carriers, day, at_dawn, overnight, meals: meals_of(day) })
+    list.push(Morning { carriers: trek.carriers, day, at_dawn, night, meals: meals_of(night, day) })
   }
 
   list
@@ -224,12 +218,17 @@ pub fn Morning.part_with(self, one: CarrierId?, other: CarrierId) -> Morning {
     needs: @day.needs.filter(need => packing.spots.has(need.item)),
   }
 
+  night = Night {
+    things: @night.things.filter((id, _) => packing.spots.has(id)),
+    carriers: @night.carriers.filter((id, _) => id == one or id == other),
+  }
+
   Morning {
     carriers: @carriers.filter((id, _) => id == one or id == other),
     day,
     at_dawn: @at_dawn.filter((id, _) => packing.spots.has(id)),
-    overnight: @overnight.filter((id, _) => packing.spots.has(id)),
-    meals: meals_of(day),
+    night,
+    meals: meals_of(night, day),
   }
 }
 
@@ -240,7 +239,7 @@ pub fn Morning.after(self, moves: [Move]) -> Morning {
     carriers: @carriers,
     day,
     at_dawn: @at_dawn,
-    overnight: @overnight,
-    meals: meals_of(day),
+    night: @night,
+    meals: meals_of(@night, day),
   }
 }

@@ -83,7 +83,7 @@ test "loads and availability agree with the model" (changes: List<Change>, minut
     for id, _ in trek.carriers { expect morning.load_of(id) == model.load(trek, index, id) }
     ground = model.ground_at(trek, index)
     for need in morning.day.needs {
-      expect morning.day.is_available(need) == model.is_available(ground, morning.day, need)
+      expect morning.is_available(need) == model.is_available(ground, morning.day, need)
     }
   }
 }

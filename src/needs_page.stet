@@ -43,14 +43,14 @@ fn show_need(app: App, need: Need) {
   (trek, day) = (app.trek(), app.today())
   text = describe_need(trek, day, need)
   ui.styled_text(
-    if day.is_available(need) and day.carrier_of(need.item) is some(carrier) {
+    if app.morning().is_available(need) and day.carrier_of(need.item) is some(carrier) {
       [
         Run { text: "✓ ", style: good },
         Run { text },
         Run { text: ": it's on {trek.carriers[carrier].name}", style: muted },
       ]
     } else {
-      [Run { text: "! {text}: {why_missing(trek, day, need)}", style: warning }]
+      [Run { text: "! {text}: {why_missing(trek, app.morning(), need)}", style: warning }]
     }
   )
 }

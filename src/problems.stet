@@ -7,7 +7,7 @@ import ./units { minutes_per_day }
 pub type Trouble =
   | overloaded(CarrierId)
   | missing(Need)
-  | stranded(CarrierId)  // They're to carry things that spent the night somewhere else.
+  | stranded(CarrierId)  // They and the things that they're to carry aren't all at their start.
   | unbalanced(CarrierId)
   | runs_out(ItemId)
   | no_route(CarrierId)
@@ -69,10 +69,10 @@ pub fn worst_balance(morning: Morning, animal: CarrierId) -> Balance {
 }
 
 pub fn stranded_things(morning: Morning, carrier: CarrierId) -> List<ItemId> {
-  route = morning.day.route_of(carrier) else return []
+  if morning.day.route_of(carrier) is none { return [] }
   morning.day.packing.spots.filter_map((id, spot) => {
     if spot.hook.carrier() != carrier { return none }
-    if morning.overnight.get(id) is some(place) and place != route.from { id } else { none }
+    if morning.night.route_taken(morning.day, id) is none { id } else { none }
   })
 }
 
@@ -82,7 +82,7 @@ spec fn is_overloaded(morning: Morning, id: CarrierId) -> Bool {
 }
 
 spec fn is_unmet(morning: Morning, need: Need) -> Bool {
-  morning.day.needs.has(need) and not morning.day.is_available(need)
+  morning.day.needs.has(need) and not morning.is_available(need)
 }
 
 spec fn is_lopsided(morning: Morning, id: CarrierId) -> Bool {
@@ -142,7 +142,7 @@ fn unmet_needs(morning: Morning) -> List<Problem> {
 
   var found = List<Problem>()
   for need in morning.day.needs {
-    if not morning.day.is_available(need) { note(edit found, :missing(need), 1) }
+    if not morning.is_available(need) { note(edit found, :missing(need), 1) }
   }
 
   found
@@ -194,12 +194,7 @@ fn lesser_problems(morning: Morning) -> List<Problem> {
   }
 
   for id, party in day.parties {
-    if party.route.stops.is_empty() { continue }
-    note(
-      edit found,
-      :benighted(id),
-      party.route.arrival(party.route.stops.size - 1) - minutes_per_day + 1,
-    )
+    note(edit found, :benighted(id), party.route.end() - minutes_per_day + 1)
   }
 
   found

@@ -95,7 +95,7 @@ test "a thing can't change hands between two camps" {
   )
 }
 
-test "a loose thing can't change hands between two camps either, unless it was left behind" {
+test "a loose thing can't change hands between two camps either, unless it was never carried" {
   var trek = salkantay()
   table_id = item_named(trek, "Table")
   trek.days[0].parties[mules].route.stops[1].place = "Pasture"
@@ -104,6 +104,21 @@ test "a loose thing can't change hands between two camps either, unless it was l
   expect warnings(trek, 1).has("Table spent the night at Pasture, so it can't be loaded on Rosa.")
   trek.days[0].packing.move(table_id, :hook(:left_behind))
   expect not warnings(trek, 1).any(line => line.contains("night"))
+}
+
+test "it says who is late, or in the wrong camp" {
+  var trek = salkantay()
+  trek.days[0].parties[mules].route.stops[1].speed = 300
+  expect warnings(trek, 1).has(
+    "Red pannier won't reach Soraypampa until 10:20, so it can't be loaded on Canela, and 9 more can't be either."
+  )
+
+  trek = salkantay()
+  trek.days[0].packing.unload(carrier_named(trek, "Rosa"))
+  trek.days[0].parties[cook].route.stops[1].place = "Lodge"
+  expect warnings(trek, 1).has(
+    "Rosa spent the night at Lodge, so Cook's pack can't be loaded, and 3 more can't be either."
+  )
 }
 
 test "a party has to be in camp by 23:59" {

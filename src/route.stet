@@ -72,7 +72,16 @@ pub fn Route.departures(self) -> List<Int> {
 }
 
 pub fn Route.camp(self) -> read Name {
+  claim result == if @stops.is_empty() { @from } else { @stops[@stops.size - 1].place }
+
   if @stops.last() is some(stop) { stop.place } else { @from }
+}
+
+// When the party gets to its camp, which is 0 if it's there all day.
+pub fn Route.end(self) -> Int {
+  claim result == if @stops.is_empty() { 0 } else { @due_at(@stops.size - 1) }
+
+  if @stops.is_empty() { 0 } else { @arrival(@stops.size - 1) }
 }
 
 // The party has reached the place by then, and hasn't left it yet.

@@ -1,4 +1,5 @@
 import ./day { Need }
+import ./morning { mornings }
 import ./sample { carrier_named, cook, item_named, mules, salkantay, walkers }
 
 test "a new trek and the sample are sound" {
@@ -48,10 +49,10 @@ test "respelling a place changes nothing about what's available" {
   var trek = salkantay()
   trek.respell("Soraypampa", "SorayPampa")
   expect trek.days[1].places()[0] == "SorayPampa" and not trek.days[0].places().has("Soraypampa")
-  for index, day in salkantay().days {
-    respelled = trek.days[index]
-    expect respelled.needs.map(need => respelled.is_available(need))
-      == day.needs.map(need => day.is_available(need))
+  for index, morning in mornings(salkantay()) {
+    respelled = copy mornings(trek)[index]
+    expect respelled.day.needs.map(need => respelled.is_available(need))
+      == morning.day.needs.map(need => morning.is_available(need))
   }
 }
 

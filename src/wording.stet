@@ -1,6 +1,7 @@
 // Puts needs and problems into words, for the screen and for the cards.
 import ./day { Day, Need, When }
 import ./morning { Morning }
+import ./night { Camp, due_by, is_at_start }
 import ./packing { CarrierId, Hook, Move }
 import ./problems { Problem, stranded_things, worst_balance }
 import ./route { Route }
@@ -34,12 +35,19 @@ pub fn describe_need(trek: Trek, day: Day, need: Need) -> Text {
 }
 
 // Says where the thing is instead, for a need that isn't met.
-pub fn why_missing(trek: Trek, day: Day, need: Need) -> Text {
+pub fn why_missing(trek: Trek, morning: Morning, need: Need) -> Text {
+  (day, night) = (morning.day, morning.night)
   carrier = day.carrier_of(need.item) else return "it's left behind"
   name = trek.carriers[carrier].name
   route = day.route_of(carrier) else return "it's on {name}, who has no route"
   if need.when.who() is some(who) and day.route_of(who) is none {
     return "{trek.carriers[who].name} has no route"
+  }
+
+  due = due_by(day, need, route)
+  if absence(night.things.get(need.item), route, due) is some(why) { return "it {why}" }
+  if absence(night.carriers.get(carrier), route, due) is some(why) {
+    return "it's on {name}, who {why}"
   }
 
   match need.when {
@@ -50,6 +58,28 @@ pub fn why_missing(trek: Trek, day: Day, need: Need) -> Text {
       "it's on {name}, who {whereabouts(route, place, minute)}"
     }
   }
+}
+
+// Why whatever has that camp isn't at the route's starting place by then. Returns none if it is.
+fn absence(camp: Camp?, route: Route, minute: Int) -> Text? {
+  if is_at_start(camp, route, minute) { return none }
+  known = try camp
+  if known.place != route.from { return "spent the night at {known.place}" }
+  "won't reach {known.place} until {clock(known.arrives)}"
+}
+
+// Names the first of the things that can't be loaded on the carrier, and says why.
+fn why_stranded(trek: Trek, morning: Morning, carrier: CarrierId) -> Text {
+  first = stranded_things(morning, carrier)[0]
+  (thing, name) = (trek.items[first].name, trek.carriers[carrier].name)
+  route = morning.day.route_of(carrier) else panic("only a carrier with a route has this trouble")
+  if absence(morning.night.things.get(first), route, route.start) is some(why) {
+    return "{thing} {why}, so it can't be loaded on {name}"
+  }
+
+  why = absence(morning.night.carriers.get(carrier), route, route.start)
+    else panic("either the thing or its carrier isn't there")
+  "{name} {why}, so {thing} can't be loaded"
 }
 
 fn whereabouts(route: Route, place: Str, minute: Int) -> Text {
@@ -69,14 +99,11 @@ pub fn describe_problem(trek: Trek, morning: Morning, problem: Problem) -> Text 
     :overloaded(id) => "{trek.carriers[id].name} is {kg(problem.size)} over the limit of {kg(trek.carriers[id].limit)}."
     :missing(need) => {
       when = describe_when(trek, day, need.when)
-      "{trek.items[need.item].name} won't be {when}: {why_missing(trek, day, need)}."
+      "{trek.items[need.item].name} won't be {when}: {why_missing(trek, morning, need)}."
     }
     :stranded(id) => {
-      first = stranded_things(morning, id)[0]
       others = if problem.size > 1 { ", and {problem.size - 1} more can't be either" } else { "" }
-      place = morning.overnight[first]
-      "{trek.items[first].name} spent the night at {place}, so it can't be loaded on "
-        + "{trek.carriers[id].name}{others}."
+      "{why_stranded(trek, morning, id)}{others}."
     }
     :unbalanced(id) => {
       balance = worst_balance(morning, id)

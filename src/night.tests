@@ -1,0 +1,44 @@
+import ./day { When }
+import ./morning { mornings }
+import ./route { Stop }
+import ./sample { carrier_named, item_named, mules, salkantay }
+import ./trek { Trek }
+import ./units { Minute }
+
+fn has_fruit(trek: Trek, day: Size, when: When) -> Bool {
+  mornings(trek)[day].is_available(Need { item: item_named(trek, "Fruit"), when })
+}
+
+// The mules reach their first camp at that time on the second day, when they set off at 08:00.
+fn with_mules_in_at(minute: Minute) -> Trek {
+  var trek = salkantay()
+  trek.days[0].parties[mules].route.stops = [
+    Stop { place: "Soraypampa", meters: 16 * 60 + minute, speed: 60 },
+  ]
+  trek
+}
+
+test "a thing that comes in after midnight is there from that minute" {
+  expect has_fruit(with_mules_in_at(420), 1, :at_time("Soraypampa", 420))
+  expect not has_fruit(with_mules_in_at(420), 1, :at_time("Soraypampa", 419))
+}
+
+test "it only goes on if it's in by the start" {
+  expect has_fruit(with_mules_in_at(480), 1, :at_time("Chaullay", 1200))
+  expect not has_fruit(with_mules_in_at(481), 1, :at_time("Chaullay", 1200))
+}
+
+test "a thing that's left in camp on a rest day goes on afterward" {
+  var trek = salkantay()
+  trek.add_day_after(0, "Rest")
+  trek.days[1].packing.unload(carrier_named(trek, "Canela"))
+  expect has_fruit(trek, 2, :at_time("Chaullay", 1200))
+}
+
+test "a fresh mule, and a resupply that was never carried, can join anywhere" {
+  var trek = salkantay()
+  canela = carrier_named(trek, "Canela")
+  trek.days[0].packing.unload(canela)
+  trek.days[0].party_of.swap_remove(canela)
+  expect has_fruit(trek, 1, :at_time("Chaullay", 1200))
+}
