@@ -141,3 +141,13 @@ test "on the whole day, a proposal helps and makes nothing worse" (
     }
   }
 }
+
+test "a person who is given a second bag keeps their own, and the second can be sent back" {
+  var trek = salkantay()
+  ana = carrier_named(trek, "Ana")
+  trek.days[0].packing.move(item_named(trek, "Green duffel"), :hook(:on(ana, :top)))
+  trek.days[0].needs.clear()
+  trek.carriers[ana].limit = 13_500
+  expect advice(trek, 0, 0)[0] == "Green duffel: Ana → Tormenta left"
+  expect not advice(trek, 0, 0).any(line => line.contains("Ana's daypack:"))
+}
