@@ -151,3 +151,34 @@ test "a person who is given a second bag keeps their own, and the second can be 
   expect advice(trek, 0, 0)[0] == "Green duffel: Ana → Tormenta left"
   expect not advice(trek, 0, 0).any(line => line.contains("Ana's daypack:"))
 }
+
+const own_packs: List<(Text, Text)> = [
+  ("Rosa", "Cook's pack"),
+  ("Ana", "Ana's daypack"),
+  ("Ben", "Ben's daypack"),
+]
+
+// Each u8 chooses one of whatever there is.
+data Extra { item: u8, person: u8, is_for_later_days: Bool }
+type Extras = List<Extra> where it.size <= 4
+type Limit = Int where 0 <= it <= 20_000
+
+test "whatever else is hung on people, their own packs stay" (extras: Extras, limit: Limit) {
+  var trek = salkantay()
+  people = own_packs.map(((name, _)) => carrier_named(trek, name))
+  packs = own_packs.map(((_, name)) => item_named(trek, name))
+  others = trek.items.keys().filter(id => not packs.has(id))
+  for extra in extras {
+    (item, person) = (others[extra.item % others.size], people[extra.person % people.size])
+    trek.carriers[person].limit = limit
+    for edit day in trek.days[..if extra.is_for_later_days { 3 } else { 1 }] {
+      day.packing.move(item, :hook(:on(person, :top)))
+    }
+  }
+
+  for index in 0..problems_of(mornings(trek)[0]).size {
+    for proposal in proposals(trek, 0, index) {
+      expect not proposal.moves.any(move => packs.has(move.item))
+    }
+  }
+}
