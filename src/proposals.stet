@@ -56,6 +56,7 @@ type Pair {
   source: CarrierId?,
   other: CarrierId,
   before: List<Problem>,
+  own_packs: List<ItemId>,
 }
 
 fn Pair.new(
@@ -66,7 +67,31 @@ fn Pair.new(
   other: CarrierId,
 ) -> Pair {
   morning = whole.part_with(source, other)
-  Pair { trek, morning, problem, source, other, before: problems_of(morning) }
+  own_packs = morning.carriers.keys().flat_map(id => own_packs_of(trek, morning, id))
+  Pair { trek, morning, problem, source, other, before: problems_of(morning), own_packs }
+}
+
+fn bags_on(trek: Trek, morning: Morning, hook: Hook) -> List<ItemId> {
+  morning.day.packing.spots.filter_map((id, spot) => {
+    if spot.hook == hook and spot.bags.is_empty() and trek.items[id].kind is :bag {
+      id
+    } else {
+      none
+    }
+  })
+}
+
+// Of the bags that hang on a person today, their own is the one that they have on the most days. If
+// several tie, any of those may be.
+fn own_packs_of(trek: Trek, morning: Morning, carrier: CarrierId) -> List<ItemId> {
+  if trek.carriers[carrier].kind is not :person { return [] }
+  bags = bags_on(trek, morning, :on(carrier, :top))
+  most = bags.map(bag => days_with(trek, carrier, bag)).max() else return []
+  bags.filter(bag => days_with(trek, carrier, bag) == most)
+}
+
+fn days_with(trek: Trek, carrier: CarrierId, item: ItemId) -> Size {
+  trek.days.count(day => day.carrier_of(item) == carrier)
 }
 
 fn Pair.single_moves(self) -> List<Candidate> {
@@ -120,30 +145,20 @@ fn Pair.suspects(self) -> List<ItemId> {
     else => return @things_on(@source)
   }
 
-  ids.filter(id => not @is_own_pack(id))
+  ids.filter(id => not @own_packs.has(id))
 }
 
 fn Pair.things_on(self, carrier: CarrierId?) -> List<ItemId> {
   @morning.day.packing.spots.filter_map((id, spot) => {
-    if spot.hook.carrier() == carrier and not @is_own_pack(id) { id } else { none }
+    if spot.hook.carrier() == carrier and not @own_packs.has(id) { id } else { none }
   })
-}
-
-// A person keeps the pack that they carry everything in.
-fn Pair.is_own_pack(self, item: ItemId) -> Bool {
-  hook = @hook_of(item)
-  hook is :on(carrier, _) and @trek.carriers[carrier].kind is :person and @main_bag(hook) == item
 }
 
 fn Pair.hook_of(self, item: ItemId) -> Hook { @morning.day.packing.spots[item].hook }
 
 fn Pair.main_bag(self, hook: Hook, avoiding: ItemId? = none) -> ItemId? {
-  for id, spot in @morning.day.packing.spots {
-    is_outermost = spot.hook == hook and spot.bags.is_empty()
-    if is_outermost and id != avoiding and @trek.items[id].kind is :bag { return id }
-  }
-
-  none
+  bags = bags_on(@trek, @morning, hook).filter(id => id != avoiding)
+  bags.first_where(id => @own_packs.has(id)) else bags.first()
 }
 
 // What was hung straight on a carrier is hung again, and anything else goes in a bag if there is

@@ -152,6 +152,14 @@ test "a person who is given a second bag keeps their own, and the second can be 
   expect not advice(trek, 0, 0).any(line => line.contains("Ana's daypack:"))
 }
 
+test "what a person needs goes in their own pack, and not in a second bag" {
+  var trek = salkantay()
+  ben = carrier_named(trek, "Ben")
+  trek.days[0].packing.move(item_named(trek, "Green duffel"), :hook(:on(ben, :top)))
+  trek.carriers[ben].limit = 20_000
+  expect advice(trek, 0, 0)[0] == "Ben's rain gear: Tormenta right → Ben's daypack (Ben)"
+}
+
 const own_packs: List<(Text, Text)> = [
   ("Rosa", "Cook's pack"),
   ("Ana", "Ana's daypack"),
