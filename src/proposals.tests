@@ -1,5 +1,6 @@
 import ./morning { mornings }
 import ./sample { carrier_named, item_named, mules, salkantay }
+import ./trek { Carrier, Item }
 import ./variations { Change, repack, varied }
 import ./wording { describe_move }
 
@@ -189,4 +190,29 @@ test "whatever else is hung on people, their own packs stay" (extras: Extras, li
       expect not proposal.moves.any(move => packs.has(move.item))
     }
   }
+}
+
+// Nobody has room for any more that day.
+fn fill_up(edit trek: Trek, day: Size) {
+  morning = copy mornings(trek)[day]
+  for id in trek.carriers.keys() { trek.carriers[id].limit = morning.load_of(id) }
+}
+
+test "nothing is traded to someone who is going nowhere" {
+  var trek = salkantay()
+  fill_up(edit trek, 0)
+  trek.carriers[carrier_named(trek, "Ana")].limit = 4000
+  luis = trek.add_carrier(Carrier { name: "Luis", kind: :person, limit: 20_000 }, none)
+  trek.add_item(Item { name: "Hat", kind: :gear, grams: 100 }, :hook(:on(luis, :top)))
+  expect advice(trek, 0, 0) == []
+}
+
+test "one thing in the wrong camp isn't traded for another" {
+  var trek = salkantay()
+  trek.change_route(0, mules, (edit route) => route.stops[1].place = "Pasture")
+  repack(edit trek, 1, "Cook tent", "Cook's pack")
+  fill_up(edit trek, 1)
+  trek.carriers[carrier_named(trek, "Tormenta")].limit += 4000
+  trek.carriers[carrier_named(trek, "Rosa")].limit -= 3000
+  expect advice(trek, 1, 0) == []
 }
