@@ -1,3 +1,5 @@
+import ./day { Need }
+import ./model
 import ./morning { mornings }
 import ./sample { carrier_named, item_named, mules, salkantay }
 import ./trek { Carrier, Item }
@@ -215,4 +217,36 @@ test "one thing in the wrong camp isn't traded for another" {
   trek.carriers[carrier_named(trek, "Tormenta")].limit += 4000
   trek.carriers[carrier_named(trek, "Rosa")].limit -= 3000
   expect advice(trek, 1, 0) == []
+}
+
+// The things that the model says really go with a party that day.
+fn taken_along(trek: Trek, index: Size) -> List<ItemId> {
+  (day, ground) = (trek.days[index], model.ground_at(trek, index))
+  trek.items.keys().filter(item => {
+    carrier = day.carrier_of(item) else return false
+    day.party_of.has(carrier)
+      and model.is_available(ground, day, Need { item, when: :all_day(carrier) })
+  })
+}
+
+test "when room is short, whatever was coming along still does after a proposal" (
+  changes: List<Change>,
+  choice: u8,
+  tired: u8,
+  idle: u8,
+  room: Limit,
+) {
+  var trek = varied(changes)
+  (day, carriers) = (choice % trek.days.size, trek.carriers.keys())
+  spare = carriers[idle % carriers.size]
+  trek.days[day].party_of.swap_remove(spare)
+  fill_up(edit trek, day)
+  trek.carriers[spare].limit += room
+  trek.carriers[carriers[tired % carriers.size]].limit /= 2
+
+  before = taken_along(trek, day)
+  for proposal in proposals(trek, day, 0) {
+    after = taken_along(repacked(trek, day, proposal), day)
+    expect before.all(id => after.has(id))
+  }
 }
