@@ -56,6 +56,9 @@ pub type Morning {
 
 pub fn Morning.is_available(self, need: Need) -> Bool { @night.is_available(@day, need) }
 
+// Whether the thing really sets off with a party.
+pub fn Morning.is_taken(self, item: ItemId) -> Bool { @night.route_taken(@day, item) is not none }
+
 spec fn Morning.eaten_by(self, item: ItemId, minute: Int) -> Int {
   @meals.sum(meal => if meal.item == item and meal.minute is some(time) and time <= minute {
     meal.grams

@@ -71,8 +71,7 @@ pub fn worst_balance(morning: Morning, animal: CarrierId) -> Balance {
 pub fn stranded_things(morning: Morning, carrier: CarrierId) -> List<ItemId> {
   if morning.day.route_of(carrier) is none { return [] }
   morning.day.packing.spots.filter_map((id, spot) => {
-    if spot.hook.carrier() != carrier { return none }
-    if morning.night.route_taken(morning.day, id) is none { id } else { none }
+    if spot.hook.carrier() == carrier and not morning.is_taken(id) { id } else { none }
   })
 }
 

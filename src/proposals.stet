@@ -47,6 +47,11 @@ fn is_nothing_worse(before: [Problem], after: [Problem]) -> Bool {
   after.all(problem => problem.size <= size_of(before, problem.trouble))
 }
 
+// A trade can change which things a warning is about, and leave its size the same.
+fn is_nothing_dropped(before: Morning, after: Morning) -> Bool {
+  before.day.packing.spots.all((id, _) => after.is_taken(id) or not before.is_taken(id))
+}
+
 // The carrier who has the problem, and one to repack with, who may be the same. `source` is none if
 // the problem is about a thing that's left behind.
 type Pair {
@@ -176,9 +181,11 @@ fn Pair.move_to(self, item: ItemId, hook: Hook, avoiding: ItemId? = none) -> Mov
 
 // Returns none unless the moves lessen the problem, and neither cause nor worsen any other.
 fn Pair.judge(self, moves: [Move]) -> Candidate? {
-  after = problems_of(@morning.after(moves) catch _ { panic("a thing only moves to another hook") })
+  repacked = @morning.after(moves) catch _ { panic("a thing only moves to another hook") }
+  after = problems_of(repacked)
   remaining = size_of(after, @problem.trouble)
   if remaining >= @problem.size or not is_nothing_worse(@before, after) { return none }
+  if not is_nothing_dropped(@morning, repacked) { return none }
 
   // It's simplest to level a mule with its own load, and to give a thing to whoever needs it.
   is_natural = if @problem.trouble is :missing(need) {
