@@ -164,3 +164,29 @@ test "after a crash while days are renumbered, opening the folder puts every car
   save("trek", found)
   expect saved_cards() == cards_of(found)
 }
+
+fn overloaded_sample() -> Plan {
+  var trek = salkantay()
+  trek.carriers[carrier_named(trek, "Ana")].limit = 1000
+  approved_sample().changed(trek)
+}
+
+fn says_approved(path: Text) -> Bool {
+  Fs.files.get(path) is some(bytes) and bytes.contains("APPROVED")
+}
+
+test "a card that can't be written doesn't leave another saying APPROVED, or hold up the trek" {
+  save_in_new_folder(approved_sample())
+  io.remove("trek/cards/day-01.txt")
+  io.make_folders("trek/cards/day-01.txt/mine")
+  expect save("trek", overloaded_sample()) fails io.Error { .. }
+  expect saved_text("trek/trek.json") == to_json(overloaded_sample())
+  expect not says_approved("trek/cards/day-02.txt")
+}
+
+test "on a full disk, a card doesn't go on saying APPROVED after its day was changed" {
+  save_in_new_folder(approved_sample())
+  Disk.free_bytes = 0
+  expect save("trek", overloaded_sample()) fails io.Error { reason: :full, .. }
+  expect not says_approved("trek/cards/day-02.txt")
+}
