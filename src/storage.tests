@@ -190,3 +190,56 @@ test "on a full disk, a card doesn't go on saying APPROVED after its day was cha
   expect save("trek", overloaded_sample()) fails io.Error { reason: :full, .. }
   expect not says_approved("trek/cards/day-02.txt")
 }
+
+// Every way that an approved card can go out of date.
+type Lapse = withdrawn | overloaded | renumbered | removed
+
+fn after_lapse(was: Plan, lapse: Lapse) -> Plan {
+  var trek = copy was.trek
+  match lapse {
+    :withdrawn => return Plan.new(trek)
+    :overloaded => trek.carriers.value_at(0).limit = 0
+    :renumbered => trek.add_day_after(0, "Extra")
+    :removed => trek.days.remove(1)
+  }
+
+  Plan.new(trek, was.approved_days())
+}
+
+// Each card that says APPROVED is just the card of the trek that's in the folder.
+fn are_approvals_current() -> Bool {
+  plan = from_json(Fs.files["trek/trek.json"]) catch _ { return false }
+  [1, 2, 3].all(number => {
+    path = "trek/cards/{card_name(number)}"
+    not says_approved(path) or cards_of(plan).get(number - 1) == Fs.files[path].utf8()
+  })
+}
+
+test "wherever the power is cut, a card only says APPROVED for the trek that was saved" {
+  was = from_json(first_release)
+  save_in_new_folder(was)
+  changes = each(0..=40)
+  Disk.power_loss_after = changes
+  is_saved = {
+    save("trek", after_lapse(was, each(Lapse.all)))
+    true
+  } catch _ {
+    false
+  }
+
+  expect is_saved or changes < 40
+  Disk.restart(each(0..4))
+  expect are_approvals_current()
+}
+
+// A disk's errors are left out, since nothing can be done about a card that can't be removed.
+test "nor does it say so at any moment of a save that's killed and tried again" {
+  was = from_json(first_release)
+  save_in_new_folder(was)
+  now = after_lapse(was, each(Lapse.all))
+  always(are_approvals_current, () => {
+    simulate(only: [:crash], () => sim.with_crashes(() => {
+      save("trek", now) catch e { panic("{e}") }
+    }))
+  })
+}
