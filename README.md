@@ -52,7 +52,7 @@ The proofs are about what's worked out from a trek. They stop before the screen,
 - That a mule is no more lopsided on the trail than when it set off. Loads, balance and availability are also compared with a slow model, on generated treks whose routes are long, meet and come back.
 - That a proposal helps and makes nothing worse on the whole day, leaves nothing behind, and doesn't take a person's own pack.
 - Reading what's typed, the forms, and the edits that they make.
-- Saving and loading, including crashes, a full disk, damaged files and each way of ending the program. After a crash or a failed save, a card can be out of date until the next save, which opening the folder makes.
+- Saving and loading, including crashes, a full disk, damaged files and each way of ending the program. After a crash or a failed save, a card can be missing or an old draft until the next save, which opening the folder makes. It only says APPROVED for the trek that was saved, unless the disk wouldn't let it be read or removed.
 
 ## The code
 | Files in src/ | What they have |

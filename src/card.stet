@@ -10,12 +10,13 @@ import ./units { clock, kg, three_places }
 import ./wording { describe_need, describe_problem, hook_name, party_name }
 
 const name_columns = 36
+const approved_mark = "APPROVED"
 
 pub fn card(plan: Plan, index: Size) -> Text {
   (trek, morning) = (plan.trek, plan.mornings[index])
   var lines: List<Text> = [
     "{trek.title}: loading card for day {index + 1}, {morning.day.title}",
-    if plan.approved[index] { "APPROVED" } else { "DRAFT. Don't load by this card." },
+    if plan.approved[index] { approved_mark } else { "DRAFT. Don't load by this card." },
   ]
 
   warnings = problems_of(morning).map(problem => "! {describe_problem(trek, morning, problem)}")
@@ -34,6 +35,8 @@ pub fn card(plan: Plan, index: Size) -> Text {
   add_section(edit lines, "Needed today", needs)
   lines.join("\n") + "\n"
 }
+
+pub fn is_approved_card(text: Str) -> Bool { text.lines().get(1) == approved_mark }
 
 fn add_section(edit lines: List<Text>, title: Str, entries: [Text]) {
   if entries.is_empty() { return }

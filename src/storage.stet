@@ -3,7 +3,7 @@ import codec
 import io
 import json { Json }
 import sha256
-import ./card { card }
+import ./card { card, is_approved_card }
 import ./day { DayId }
 import ./plan { Plan }
 import ./trek { Flaw, Trek }
@@ -58,20 +58,36 @@ pub fn load(folder: Path) -> Plan? {
   from_json(io.read("{folder}/trek.json") catch io.Error { reason: :missing, .. } { return none })
 }
 
-// The cards come last, since they can be made again from the trek, as they are whenever it's
-// opened.
+// A card that says APPROVED is removed before the trek changes under it. The new cards come last,
+// since they can be made again from the trek, as they are whenever it's opened.
 pub fn save(folder: Path, plan: Plan) {
-  save_if_changed("{folder}/trek.json", to_json(plan))
-  io.make_folders("{folder}/cards")
-  for index in 0..plan.trek.days.size {
-    save_if_changed("{folder}/cards/{card_name(index + 1)}", card(plan, index))
+  cards = List.filled_by(plan.trek.days.size, index => card(plan, index))
+
+  // Trouble with a card mustn't keep the trek from being saved. If it lasts, it's met again below.
+  for number in (saved_card_numbers(folder) catch _ { [] }) {
+    withdraw_if_changed("{folder}/cards/{card_name(number)}", cards.get(number - 1)) catch _ {}
   }
 
-  for name in io.list_names("{folder}/cards") {
-    if day_number(name) is some(number) and number > plan.trek.days.size {
-      io.remove("{folder}/cards/{name}")
-    }
+  save_if_changed("{folder}/trek.json", to_json(plan))
+  io.make_folders("{folder}/cards")
+  for index, text in cards {
+    save_if_changed("{folder}/cards/{card_name(index + 1)}", text)
   }
+
+  for number in saved_card_numbers(folder) {
+    if number > cards.size { io.remove("{folder}/cards/{card_name(number)}") }
+  }
+}
+
+fn saved_card_numbers(folder: Path) -> List<Int> {
+  names = io.list_names("{folder}/cards") catch io.Error { reason: :missing, .. } { return [] }
+  names.filter_map(name => day_number(name))
+}
+
+// `text` is what the card should say now, if its day is still there.
+fn withdraw_if_changed(path: Path, text: Str?) {
+  saved = io.read(path).utf8_lossy()
+  if is_approved_card(saved) and saved != text { io.remove(path) }
 }
 
 fn save_if_changed(path: Path, text: Str) {
@@ -84,7 +100,7 @@ pub fn card_name(day_number: Int) -> Text { "day-{day_number.zero_pad(2)}.txt" }
 // Returns none for a file that this program wouldn't have written.
 fn day_number(name: Str) -> Int? {
   number = try (try (try name.strip_prefix("day-")).strip_suffix(".txt")).to_int()
-  if card_name(number) == name { number } else { none }
+  if number > 0 and card_name(number) == name { number } else { none }
 }
 
 // What's saved reads back as the same trek, and no day comes back approved that wasn't.
