@@ -196,3 +196,17 @@ test "a trek that can't be saved is printed at the end" {
     expect program.wait_for_exit(2s) == 1 and program.terminal_output().contains("approved_days")
   })
 }
+
+test "cards that have lost their trek aren't replaced by a new one" {
+  on_machine(() => {
+    for name in ["day-01.txt", "day-02.txt"] { write_file("trip/cards/{name}", "All that's left") }
+    program = start_command("trip", has_terminal: true)
+    program.type_text("q")
+    exit_code = program.wait_for_exit(2s)
+    for name in ["day-01.txt", "day-02.txt"] {
+      expect read_file("trip/cards/{name}") == "All that's left"
+    }
+
+    expect exit_code == 1
+  })
+}
