@@ -36,6 +36,7 @@
 - A place typed with other capitals is the same place. Changing only its capitals in a form respells it everywhere.
 - Every day has a card. One that isn't approved says DRAFT, and a removed day's card is deleted.
 - Editing the trek or its list of approved days in trek.json by hand withdraws every approval. Do it while the program is closed, or its next save replaces the edit.
+- A folder that has cards but no trek.json is refused, so that a new trek can't replace them.
 - Only one copy of the program can have a folder open. If the last save fails, the trek is printed and the exit code is 1.
 - Undo goes back 100 steps, within one run.
 - Weights are whole grams, and distances whole meters. Anything finer is refused, as is a number over a million kilograms or kilometers, or a pause of a day or more.

@@ -10,7 +10,7 @@ import extra/term_ui as ui
 import ./app { App }
 import ./plan { Plan }
 import ./sample
-import ./storage { Damaged }
+import ./storage { Damaged, OnlyCards }
 import ./styles
 import ./trek { Trek }
 import ./view
@@ -37,6 +37,8 @@ fn open(folder: Path, wants_sample: Bool) -> Plan {
     fail Failure {
       message: match e {
         Damaged(damage) => "trek.json doesn't hold a valid trek: {damage.reason}"
+        OnlyCards(_) =>
+          "that folder has cards but no trek.json, so put it back or move the cards away"
         io.Error(error) => "can't read the trek: {error}"
       },
     }

@@ -14,6 +14,7 @@ data Saved { trek: Trek, approved_days: List<DayId> = [], checksum: Text = "" }
 Saved is Json { is_saved = true }
 
 pub data Damaged { reason: LogLine }
+pub data OnlyCards {}
 
 fn digest_of(trek: Trek) -> Text { codec.hex(sha256.sha256(json.encode(Saved { trek }))) }
 
@@ -53,9 +54,15 @@ fn from_json(bytes: [u8]) -> Plan {
   Plan.new(saved.trek, approved_days) catch Flaw(flaw) { fail Damaged { reason: "{flaw.message}" } }
 }
 
-// Returns none if the folder has no trek yet.
+// Returns none if the folder has no trek yet. The trek is always saved before its cards, so cards
+// without one may be all that's left of it.
 pub fn load(folder: Path) -> Plan? {
-  from_json(io.read("{folder}/trek.json") catch io.Error { reason: :missing, .. } { return none })
+  bytes = io.read("{folder}/trek.json") catch io.Error { reason: :missing, .. } {
+    if not saved_card_numbers(folder).is_empty() { fail OnlyCards {} }
+    return none
+  }
+
+  from_json(bytes)
 }
 
 // A card that says APPROVED is removed before the trek changes under it. The new cards come last,
