@@ -121,3 +121,13 @@ test "a spare mule that spent the night at another camp can't bring anything" {
   screen.press("3{right}")
   expect screen.shows("for Ana (12:21): it's on Luna, who spent the night at Pasture")
 }
+
+test "a meal that's corrected and repeated again is still eaten once a day" {
+  var screen = Screen.new()
+  screen.go_to("Bread")
+  screen.press("n{right}{down}{down}0.1\r3")
+  screen.go_to("Bread, 0.1 kg")
+  screen.press("le\t\t{erase}0.15\rl{right}")
+  expect screen.shows("Bread, 0.15 kg, with Rosa all day")
+  expect not screen.shows("Bread, 0.1 kg")
+}
