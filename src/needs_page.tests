@@ -131,3 +131,34 @@ test "a meal that's corrected and repeated again is still eaten once a day" {
   expect screen.shows("Bread, 0.15 kg, with Rosa all day")
   expect not screen.shows("Bread, 0.1 kg")
 }
+
+// A snack of bread or of soup, on one of the sample's days.
+data Snack { day: u8, is_bread: Bool, grams: u8 }
+type Snacks = List<Snack> where it.size <= 6
+
+fn snack_need(trek: Trek, is_bread: Bool, eaten: u8) -> Need {
+  item = item_named(trek, if is_bread { "Bread" } else { "Soup" })
+  Need { item, when: :all_day(carrier_named(trek, "Rosa")), eaten }
+}
+
+test "after a repeat, each later day eats what today does, and nothing else changes" (
+  snacks: Snacks,
+  grams: u8,
+) {
+  var trek = salkantay()
+  repeated = snack_need(trek, is_bread: true, grams)
+  trek.days[0].needs.insert(0, repeated)
+  for snack in snacks {
+    need = snack_need(trek, snack.is_bread, snack.grams)
+    trek.days[snack.day % 3].needs.push(need)
+  }
+
+  var screen = Screen.new(trek)
+  screen.press("3l")
+  todays = trek.days[0].needs.filter(need => need == Need { ..repeated, eaten: need.eaten })
+  for index, day in screen.app.trek().days {
+    expect day.needs.filter(need => need == Need { ..repeated, eaten: need.eaten }) == todays
+    expect day.needs.filter(need => not todays.has(need))
+      == trek.days[index].needs.filter(need => need != Need { ..repeated, eaten: need.eaten })
+  }
+}
