@@ -33,6 +33,7 @@
 - A new thing goes in the same place on every day. A new carrier joins the chosen party on every day that has it, and a later change of party is for one day.
 - Things and carriers are edited and removed for the whole trek. A removed bag's contents stay where it was. A removed carrier's load is left behind, and the needs that name them go.
 - A new day copies the packing, the parties and the all-day needs of the day before, but no stops or meals. Moving a party's camp also moves the next day's start from it.
+- Repeating a need on later days replaces what they had for that thing at that time, with today's amount.
 - A place typed with other capitals is the same place. Changing only its capitals in a form respells it everywhere.
 - Every day has a card. One that isn't approved says DRAFT, and a removed day's card is deleted.
 - Editing the trek or its list of approved days in trek.json by hand withdraws every approval. Do it while the program is closed, or its next save replaces the edit.

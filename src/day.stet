@@ -31,6 +31,9 @@ pub fn When.place(self) -> Name? {
 // A meal is a need for food, of which some is eaten.
 pub data Need { item: ItemId, when: When, eaten: Grams = 0 }
 
+// They differ at most in how much is eaten.
+pub fn Need.is_like(self, other: Need) -> Bool { @item == other.item and @when == other.when }
+
 pub data Day {
   id: DayId,
   title: Name,

@@ -35,7 +35,7 @@ pub fn show(edit app: App) {
 
 fn repeat_on_later_days(edit app: App, need: Need) {
   var trek = copy app.trek()
-  for edit day in trek.days[app.day + 1..] { day.needs.push_unique(need) }
+  trek.repeat_need(app.day, need)
   app.try_change(trek, "It's needed on every later day too.")
 }
 

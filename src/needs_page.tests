@@ -162,3 +162,9 @@ test "after a repeat, each later day eats what today does, and nothing else chan
       == trek.days[index].needs.filter(need => need != Need { ..repeated, eaten: need.eaten })
   }
 }
+
+test "repeating a need that the later days already have changes nothing" {
+  var screen = Screen.new()
+  screen.press("3l")
+  expect screen.shows("It's needed on every later day too.") and screen.app.trek() == salkantay()
+}

@@ -1,6 +1,6 @@
 // All that the outfitter enters about a trek, and the edits that touch several days at once.
 import unicode
-import ./day { Day, DayId, Party, PartyId }
+import ./day { Day, DayId, Need, Party, PartyId }
 import ./packing { CarrierId, Holder, ItemId, Packing, Side }
 import ./route { Route }
 import ./units { Grams, Name }
@@ -94,6 +94,18 @@ pub fn Trek.add_day_after(edit self, index: Size, title: Name) {
   }
 
   @days.insert(index + 1, next)
+}
+
+// Each later day gets this day's needs for that thing at that time, in place of its own, so that
+// repeating a meal again never doubles it.
+pub fn Trek.repeat_need(edit self, day_index: Size, need: Need) {
+  wanted = @days[day_index].needs.filter(other => other.is_like(need))
+  for edit day in @days[day_index + 1..] {
+    // Even a new order would withdraw the day's approval.
+    if day.needs.filter(other => other.is_like(need)) == wanted { continue }
+    day.needs.retain(other => not other.is_like(need))
+    day.needs.extend(wanted)
+  }
 }
 
 pub fn Trek.add_party(edit self, day_index: Size, party: Party) -> ignorable PartyId {
