@@ -5,7 +5,7 @@ import ./form { Form, Invalid }
 import ./morning { Morning }
 import ./outline { Row, Subject, outline }
 import ./packing { Holder, ItemId, Move }
-import ./plan { Plan }
+import ./plan { Plan, is_within_limits }
 import ./problems { Problem, problems_of }
 import ./proposals { Proposal, proposals_for }
 import ./storage { card_name }
@@ -238,6 +238,11 @@ pub fn App.toggle_approval(edit self) {
 }
 
 pub fn App.approve(edit self) {
+  // A day within the limits does get approved, and the change is counted, so that it's saved.
+  claim if is_within_limits((old @plan.mornings)[old @day]) {
+    @plan.approved[old @day] and @revision > old @revision
+  }
+
   // No other day is touched.
   claim identical(@plan.trek, old @plan.trek)
   claim every day in 0..@plan.approved.size {

@@ -130,6 +130,13 @@ pub fn Packing.remove(edit self, item: ItemId) {
     other == item or (@spots.get(other) is some(kept) and kept.hook == spot.hook)
   }
 
+  // What it held goes to whatever held it, and nothing else is unpacked.
+  claim every other, spot in old @spots {
+    other == item
+      or @spots[other].holder()
+        == if spot.holder() == :bag(item) { (old @spots)[item].holder() } else { spot.holder() }
+  }
+
   depth = @spots[item].bags.size
   var kept = Map<ItemId, Spot>()
   for id, spot in @spots {

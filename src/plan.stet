@@ -20,7 +20,7 @@ pub type Plan {
     if @approved.get(index) == true { is_within_limits(morning) }
   }
 
-spec fn is_within_limits(morning: Morning) -> Bool {
+pub spec fn is_within_limits(morning: Morning) -> Bool {
   every id, carrier in morning.carriers {
     morning.carried(id, morning.start_of(id)) <= carrier.limit
   }
