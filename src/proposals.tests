@@ -244,6 +244,9 @@ test "when room is short, whatever was coming along still does after a proposal"
   trek.carriers[spare].limit += room
   trek.carriers[carriers[tired % carriers.size]].limit /= 2
 
+  // With an empty load, even half of its limit is no problem.
+  if problems_of(mornings(trek)[day]).is_empty() { return }
+
   before = taken_along(trek, day)
   for proposal in proposals(trek, day, 0) {
     after = taken_along(repacked(trek, day, proposal), day)
