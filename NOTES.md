@@ -1,15 +1,8 @@
 # Notes
 
 ## Open questions about the spec
-- **What stops an approval?** Only a load over its limit does. An unbalanced mule or a stove that will be late is a warning, which the outfitter has to confirm and which is printed on the card.
-- **Is a plan one day, or the whole trek?** Each day is approved by itself, since each morning has its own card.
-- **Is a meal eaten if the food isn't there?** No. It stays in the load, so that a missed meal can't hide an overload on a later day.
-- **How even is balanced?** The spec gives no figure, so the outfitter enters one for each animal.
-- **What if a day begins somewhere other than where the last one ended?** Nothing travels overnight, so a thing that's in another camp stays there, with a warning on each day that counts on it. A ride by road has to be entered as a stop, or as a carrier with a party. The alternative is to warn once and then trust the plan.
-- **Should renaming a thing withdraw approvals?** It doesn't, and nor does retitling the trek, since no load changes. Renaming a carrier, a party, a place or a day does, on the days that have it. So an approved card can come to name another thing.
 - **When is an all-day snack eaten?** As the day ends. So fodder that's eaten from one side along the way gets no balance warning until the next morning. The alternative is to check the sides with it gone, too.
 - **Should a proposal be judged on later days?** It isn't, even when it's taken for them with `l`. It can then overload a later day, or leave a thing in the wrong camp, which shows as that day's problem.
-- **Should a file from the first release keep its approvals?** It does, though its checksum doesn't cover the list of approved days, so an edit of that list goes unnoticed until the file has been opened once. Limits are still checked.
 
 ## Rules that must always hold
 1. Each load is the exact sum of everything nested in it, including the bags.
@@ -21,13 +14,18 @@
 7. My work isn't lost, and a card says "approved" only for the loading that I approved.
 
 ## Other rules
+- Only a load over its limit stops an approval. Any other problem is a warning, which the outfitter has to confirm and which is printed on the card.
+- Each day is approved by itself.
+- Renaming a thing or retitling the trek keeps approvals. Renaming a carrier, a party, a place or a day withdraws them, on the days that have it.
 - A load is weighed as its carrier sets off, so a breakfast that's due by then isn't in it. A snack that's needed all day is carried until the day is over.
-- A load may equal its limit, and two sides may differ by exactly the tolerance. A top load counts toward the limit, but not the balance.
+- Each animal has its own tolerance. A load may equal its limit, and two sides may differ by exactly the tolerance. A top load counts toward the limit, but not the balance.
 - Balance is checked when an animal sets off, and again as it leaves each stop.
 - Each stretch of a route is rounded up to a whole minute. A party counts as being at a stop in the minutes when it arrives and leaves, and it stays at its last stop.
 - If a route comes to a place twice, "when someone gets there" is the first time. For a place that they only set off from, it's their start.
 - A thing is with someone all day if they carry it, if its carrier has just the same route (down to a pause at the last stop), or if both rest in the same camp.
+- A meal whose food isn't there isn't eaten, and stays in the load.
 - A meal that asks for more than there is finishes what's left, and gets a warning.
+- Nothing travels overnight, so a thing that's in another camp stays there, with a warning on each day that counts on it. A ride by road has to be entered as a stop, or as a carrier with a party.
 - A thing only sets off if it and its carrier are at the party's starting place by its start, even on a rest day. Otherwise it gets a warning, isn't available and isn't eaten, but still counts in the load.
 - There are also warnings for a loaded carrier in no party, and a party that's still out at midnight.
 - A thing that's left behind, or is on a carrier in no party, stays where it last spent the night. One that has never been carried can be loaded anywhere, as a resupply is, and a carrier who was in no party can join anywhere.
@@ -39,7 +37,8 @@
 - Repeating a need on later days replaces what they had for that thing at that time, with today's amount.
 - A place typed with other capitals is the same place. Changing only its capitals in a form respells it everywhere.
 - After each save, every day has a card. One that isn't approved says DRAFT, and a removed day's card is deleted.
-- Editing the trek or its list of approved days in trek.json by hand withdraws every approval, except as the question about the first release says. Do it while the program is closed, or its next save replaces the edit.
+- Editing the trek or its list of approved days in trek.json by hand withdraws every approval. Do it while the program is closed, or its next save replaces the edit.
+- A file from the first release keeps its approvals, within the limits. Its checksum doesn't cover the list of approved days, so an edit of that list goes unnoticed until the file has been opened once.
 - A folder that has cards but no trek.json is refused, so that a new trek can't replace them.
 - Only one copy of the program can have a folder open. If the last save fails, the trek is printed and the exit code is 1.
 - Undo goes back 100 steps, within one run.
