@@ -1,3 +1,4 @@
+import ./camps { ana, camps, on, pack, rosa, with_fodder }
 import ./model
 import ./morning { mornings }
 import ./route { Stop }
@@ -69,6 +70,53 @@ test "a meal late on a long route unbalances a mule, even at a place that it com
   fruit = item_named(trek, "Fruit")
   trek.days[0].needs.push(Need { item: fruit, when: :at_time("Lake", 13 * 60 + 45), eaten: 4000 })
   expect warnings(trek, 0) == ["Canela is 3.7 kg heavier on the left from 14:00."]
+}
+
+test "fodder that's eaten all day unbalances a mule by the end of the walk" {
+  expect warnings(with_fodder(5000), 0)
+    == ["Rosa is 5 kg heavier on the right by the end of the walk."]
+  expect warnings(with_fodder(2000), 0).is_empty()
+  expect warnings(with_fodder(2001), 0)
+    == ["Rosa is 2.001 kg heavier on the right by the end of the walk."]
+}
+
+test "fodder doesn't unbalance a mule that eats it in camp, or that goes nowhere" {
+  var trek = with_fodder(5000)
+  match each(0..2) {
+    0 => trek.days[0].needs[0].when = :on_arrival("Camp 1", rosa)
+    else => trek.days[0].parties[mules].route.stops = []
+  }
+
+  expect warnings(trek, 0).is_empty()
+}
+
+test "only the fodder that's really eaten counts" {
+  expect warnings(with_fodder(12_000), 0) == [
+    "Rosa is 10 kg heavier on the right by the end of the walk.",
+    "Fodder runs out, 2 kg short.",
+  ]
+
+  var trek = with_fodder(5000)
+  trek.days[0].needs[0].when = :all_day(ana)
+  expect warnings(trek, 0) == ["Fodder won't be with Ana all day: it's on Rosa, with Mules."]
+}
+
+test "a mule has one warning, for its worst moment, and the earliest wins a tie" {
+  var trek = camps(1)
+  trek.days[0].parties[mules].route.stops = [
+    Stop { place: "Pass", meters: 6000, pause: 30 },
+    Stop { place: "Camp 1", meters: 6000 },
+  ]
+
+  fodder = pack(edit trek, "Fodder", :food, 10_000, on(rosa, :left))
+  bread = pack(edit trek, "Bread", :food, 10_000, on(rosa, :right))
+  trek.days[0].needs = [
+    Need { item: fodder, when: :all_day(rosa), eaten: 5000 },
+    Need { item: bread, when: :on_arrival("Pass", rosa), eaten: 2000 },
+  ]
+  expect warnings(trek, 0) == ["Rosa is 3 kg heavier on the right by the end of the walk."]
+  trek.days[0].needs[1].eaten = 2500
+  expect warnings(trek, 0) == ["Rosa is 2.5 kg heavier on the left from 10:00."]
 }
 
 test "it says why a thing won't be there" {

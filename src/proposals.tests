@@ -1,3 +1,4 @@
+import ./camps { on, pack, rosa, with_fodder }
 import ./day { Need }
 import ./model
 import ./morning { mornings }
@@ -37,6 +38,13 @@ test "a mule is leveled with the lightest of its own things that will do" {
   stove = item_named(trek, "Lunch stove")
   trek.days[1].needs.retain(need => need.item != stove)
   expect advice(trek, 1, 0)[0] == "Lunch stove: Canela left → Blue pannier (Canela right)"
+}
+
+test "a mule that would end the walk lopsided is given a head start on that side" {
+  var trek = with_fodder(3000)
+  pack(edit trek, "Rope", :gear, 1500, on(rosa))
+  expect advice(trek, 0, 0)[0] == "Rope: Rosa top → Rosa left"
+  expect proposals(trek, 0, 0)[0].remaining == 0
 }
 
 test "an overload is eased without sending off what's needed" {

@@ -1,3 +1,4 @@
+import ./camps { with_fodder }
 import ./model
 import ./plan { Plan }
 import ./sample { carrier_named, item_named, salkantay }
@@ -111,6 +112,17 @@ test "a day with warnings is only approved after a yes" {
   expect screen.shows("APPROVED") and screen.shows("cards/day-01.txt")
   screen.press("A")
   expect not screen.app.plan.approved[0]
+}
+
+test "a mule that ends the walk lopsided is shown, asked about and printed on the card" {
+  warned = "! Rosa is 5 kg heavier on the right by the end of the walk."
+  var screen = Screen.new(with_fodder(5000))
+  expect screen.shows(warned) and screen.shows("Right side 10.000 kg ! 5 kg heavier after a meal")
+  screen.press("A")
+  expect screen.shows("Approve day 1 despite this?")
+  screen.press("y4")
+  expect screen.shows("APPROVED Warnings {warned} Rosa 20.000 kg")
+  expect screen.shows("Left side 10.000 kg") and screen.shows("Right side 10.000 kg")
 }
 
 test "the yes is for the day that was asked about, whatever is pressed first" {
