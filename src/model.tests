@@ -171,18 +171,37 @@ pub fn load(trek: Trek, today: Int, carrier: CarrierId) -> Int {
     + weigh(day, weights, :hook(:on(carrier, :top)))
 }
 
-pub fn lean_at(trek: Trek, today: Int, animal: CarrierId, minute: Int) -> Int {
-  (day, weights) = (trek.days[today], weights_at(trek, today, minute))
+fn lean(day: Day, weights: Map<ItemId, Int>, animal: CarrierId) -> Int {
   left = weigh(day, weights, :hook(:on(animal, :left)))
   (left - weigh(day, weights, :hook(:on(animal, :right)))).abs()
 }
 
-// The most that an animal's sides differ, as it sets off and as it leaves each place.
+pub fn lean_at(trek: Trek, today: Int, animal: CarrierId, minute: Int) -> Int {
+  lean(trek.days[today], weights_at(trek, today, minute), animal)
+}
+
+// The sides that it had at that minute, less the all-day food that's really eaten.
+fn lean_after_snacks(trek: Trek, today: Int, animal: CarrierId, minute: Int) -> Int {
+  (day, ground) = (trek.days[today], ground_at(trek, today))
+  var weights = weights_at(trek, today, minute)
+  for need in day.needs {
+    if need.when is :all_day(_) and is_available(ground, day, need) {
+      weights[need.item] -= min(need.eaten, weights[need.item])
+    }
+  }
+
+  lean(day, weights, animal)
+}
+
+// The most that an animal's sides differ, as it sets off, as it leaves each place and as it reaches
+// its last stop.
 pub fn worst_lean(trek: Trek, today: Int, animal: CarrierId) -> Int {
   day = trek.days[today]
   var worst = lean_at(trek, today, animal, start_of(day, animal))
-  for stay in stays(day, animal) {
-    if stay.leaves is some(minute) { worst = max(worst, lean_at(trek, today, animal, minute)) }
+  departures = stays(day, animal).filter_map(stay => stay.leaves)
+  for minute in departures { worst = max(worst, lean_at(trek, today, animal, minute)) }
+  if departures.last() is some(minute) {
+    worst = max(worst, lean_after_snacks(trek, today, animal, minute))
   }
 
   worst

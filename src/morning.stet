@@ -71,6 +71,19 @@ spec fn Morning.left_at(self, item: ItemId, minute: Int) -> Int {
   max((@at_dawn.get(item) else 0) - @eaten_by(item, minute), 0)
 }
 
+spec fn Morning.snacked(self, item: ItemId) -> Int {
+  @meals.sum(meal => if meal.item == item and meal.minute is none { meal.grams } else { 0 })
+}
+
+// What hangs on the hook at that time, less all that's eaten from it as the day's snacks.
+pub spec fn Morning.sum_after_snacks(self, hook: Hook, minute: Int) -> Int {
+  @day.packing.spots.entry_list().sum(thing => if thing.value.hook == hook {
+    max(@left_at(thing.key, minute) - @snacked(thing.key), 0)
+  } else {
+    0
+  })
+}
+
 // The sum of every thing whose spot is chosen, each counted once.
 pub spec fn Morning.sum_where(self, minute: Int, is_chosen: fn(Spot) -> Bool) -> Int {
   @day.packing.spots.entry_list()

@@ -36,6 +36,20 @@ spec fn sets_off(morning: Morning, animal: CarrierId, minute: Int) -> Bool {
       and any index in 0..route.stops.size { minute == route.sets_off_at(index) })
 }
 
+// A side as the animal reaches its last stop: what it had as it set off on that stretch, less the
+// day's snacks. It's none for an animal that has no stops.
+spec fn side_at_end(morning: Morning, animal: CarrierId, side: Side) -> Int? {
+  route = morning.day.route_of(animal) else return none
+  if route.stops.is_empty() { return none }
+  morning.sum_after_snacks(:on(animal, side), route.sets_off_at(route.stops.size - 1))
+}
+
+spec fn ends_leaning_over(morning: Morning, animal: CarrierId, grams: Int) -> Bool {
+  side_at_end(morning, animal, :left) is some(left)
+    and side_at_end(morning, animal, :right) is some(right)
+    and (left - right).abs() > grams
+}
+
 // Lunch comes out of one side, so an animal that starts level may not stay so. Of several moments
 // that are equally bad, this returns the first.
 pub fn worst_balance(morning: Morning, animal: CarrierId) -> Balance {
@@ -87,9 +101,9 @@ spec fn is_unmet(morning: Morning, need: Need) -> Bool {
 spec fn is_lopsided(morning: Morning, id: CarrierId) -> Bool {
   morning.carriers.get(id) is some(carrier)
     and carrier.kind is :animal(tolerance)
-    and any minute: Int {
+    and (ends_leaning_over(morning, id, tolerance) or any minute: Int {
       sets_off(morning, id, minute) and lean_at(morning, id, minute) > tolerance
-    }
+    })
 }
 
 spec fn reports(problems: [Problem], trouble: Trouble) -> Bool {

@@ -238,3 +238,32 @@ test "on any route, a mule never walks more lopsided than was reported" (halts: 
     expect model.lean_at(trek, 0, mule, stay.arrives - 1) <= reported
   }
 }
+
+// Some is eaten all day, and some at one of the places before camp.
+data Sack { side: Side, grams: Portion, snack: Portion, stay: u8, meal: Portion }
+
+// With no dinner in camp, a mule wakes with just what it walked in with.
+test "a mule that wakes up lopsided was warned about the day before" (
+  sacks: List<Sack>,
+  legs: List<Leg>,
+) {
+  var trek = camps(1)
+  edit route = trek.days[0].parties[mules].route
+  route.start = 0
+  route.stops = legs.first_items(4).map(leg => leg.stop()) + route.stops
+  stays = model.stays(trek.days[0], rosa).filter(stay => stay.leaves is not none)
+  for sack in sacks {
+    item = pack(edit trek, "Sack", :food, sack.grams, on(rosa, sack.side))
+    trek.days[0].needs.push(Need { item, when: :all_day(rosa), eaten: sack.snack })
+    stay = stays[sack.stay % stays.size]
+    minute = Minute.of(stay.arrives) else continue
+    trek.days[0].needs.push(Need { item, when: :at_time(stay.place, minute), eaten: sack.meal })
+  }
+
+  trek.add_day_after(0, "Rest")
+  morning = copy mornings(trek)[0]
+  expect worst_balance(morning, rosa).difference() == model.worst_lean(trek, 0, rosa)
+  if model.lean_at(trek, 1, rosa, 0) > 2000 {
+    expect problems_of(morning).any(problem => problem.trouble == :unbalanced(rosa))
+  }
+}
