@@ -1,7 +1,6 @@
 # Notes
 
 ## Open questions about the spec
-- **When is an all-day snack eaten?** As the day ends. So fodder that's eaten from one side along the way gets no balance warning until the next morning. The alternative is to check the sides with it gone, too.
 - **Should a proposal be judged on later days?** It isn't, even when it's taken for them with `l`. It can then overload a later day, or leave a thing in the wrong camp, which shows as that day's problem.
 
 ## Rules that must always hold
@@ -12,14 +11,16 @@
 5. Food gets lighter only by what's really eaten, and never weighs less than nothing.
 6. A proposed repacking helps, and makes nothing else worse that day.
 7. My work isn't lost, and a card says "approved" only for the loading that I approved.
+8. An animal that would end its walk more lopsided than its tolerance is always reported.
 
 ## Other rules
 - Only a load over its limit stops an approval. Any other problem is a warning, which the outfitter has to confirm and which is printed on the card.
 - Each day is approved by itself.
 - Renaming a thing or retitling the trek keeps approvals. Renaming a carrier, a party, a place or a day withdraws them, on the days that have it.
-- A load is weighed as its carrier sets off, so a breakfast that's due by then isn't in it. A snack that's needed all day is carried until the day is over.
+- A load is weighed as its carrier sets off, so a breakfast that's due by then isn't in it. A snack that's needed all day counts toward the load until the day is over.
 - Each animal has its own tolerance. A load may equal its limit, and two sides may differ by exactly the tolerance. A top load counts toward the limit, but not the balance.
-- Balance is checked when an animal sets off, and again as it leaves each stop.
+- Balance is checked when an animal sets off, as it leaves each stop, and as it reaches its last stop, if it has any. There it has the sides that it set off with on that stretch, less the all-day food that's really eaten. A meal at the last stop isn't counted.
+- An animal has one balance warning at most, for its worst moment, and the earliest wins a tie.
 - Each stretch of a route is rounded up to a whole minute. A party counts as being at a stop in the minutes when it arrives and leaves, and it stays at its last stop.
 - If a route comes to a place twice, "when someone gets there" is the first time. For a place that they only set off from, it's their start.
 - A thing is with someone all day if they carry it, if its carrier has just the same route (down to a pause at the last stop), or if both rest in the same camp.

@@ -39,7 +39,7 @@ The proofs are about what's worked out from a trek. They stop before the screen,
 - **Saved text.** If the text that's made for trek.json is accepted when it's read back, it gives the same trek, and no day is approved that wasn't. That it's accepted, and keeps its approvals, is only tested.
 - **Availability.** A thing is available at a place exactly when it and its carrier were at the party's start in time, and the party has arrived there and hasn't yet left, going by the distances, speeds and pauses. From one night to the next, a thing either goes with its carrier or stays where it was. "When someone gets there" is their first arrival, or their start at a place that they only set off from. A thing that counts as being with someone all day is at every stop with them.
 - **Food.** Each meal whose food is available is subtracted once, and no other is. Each dawn has what the day before left, and nothing weighs less than zero.
-- **Problems.** A day's list of problems has every overload and every unmet need. It has every animal whose sides differ by more than its tolerance as it sets off, in the morning or from any stop. It has none of those three that the rules above don't call for. Whether two parties keep together all day is judged cautiously, as NOTES.md says.
+- **Problems.** A day's list of problems has every overload and every unmet need. It has every animal whose sides differ by more than its tolerance as it sets off, in the morning or from any stop, or as it reaches its last stop with its all-day food eaten. It has none of those three that the rules above don't call for. Whether two parties keep together all day is judged cautiously, as NOTES.md says.
 
 ## What's checked as it runs
 - On each edit and each load, a trek is refused unless every thing has a place on each day, no two days share an id, and its parts refer to each other rightly. The proofs about limits and approvals rely on the first two. That a sound trek is accepted is only tested.
@@ -49,7 +49,7 @@ The proofs are about what's worked out from a trek. They stop before the screen,
 ## What's only tested
 - All that the screen and the cards show, including the amounts in a warning, and that a card says APPROVED only on an approved day. Edits, approvals, undo and reopening are compared with a model, down to the loads on the saved cards.
 - The other warnings: a thing that can't be loaded because it or its carrier isn't at the start, food that runs out, a carrier in no party and a party that's out at midnight.
-- That a mule is no more lopsided on the trail than when it set off. Loads, balance and availability are also compared with a slow model, on generated treks whose routes are long, meet and come back.
+- Which moment a balance warning names in a tie, and that a mule is no more lopsided on the trail than was reported. All-day food counts as eaten only as the walk ends. Loads, balance and availability are also compared with a slow model, on generated treks whose routes are long, meet and come back.
 - That a proposal helps and makes nothing worse on the whole day, leaves nothing behind, and doesn't take a person's own pack.
 - Reading what's typed, the forms, and the edits that they make.
 - Saving and loading, including crashes, a full disk, damaged files and each way of ending the program. After a crash or a failed save, a card can be missing or an old draft until the next save, which opening the folder makes. It only says APPROVED for the trek that was saved, unless the disk wouldn't let it be read or removed.

@@ -121,6 +121,21 @@ pub fn Morning.load_on(self, hook: Hook, minute: Int) -> Int {
   @total(minute, spot => spot.hook == hook)
 }
 
+// What the hook would hold at that time, if the day's snacks had all been eaten by then.
+pub fn Morning.load_after_snacks(self, hook: Hook, minute: Int) -> Int {
+  claim result == @sum_after_snacks(hook, minute)
+
+  var total = 0
+  for id, spot in @day.packing.spots {
+    if spot.hook != hook { continue }
+    snacks =
+      @meals.sum(meal => if meal.item == id and meal.minute is none { meal.grams } else { 0 })
+    total += max(@grams_at(id, minute) - snacks, 0)
+  }
+
+  total
+}
+
 // The carrier's whole load as they set off.
 pub fn Morning.load_of(self, carrier: CarrierId) -> Int {
   claim result == @carried(carrier, @start_of(carrier))

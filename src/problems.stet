@@ -16,8 +16,8 @@ pub type Trouble =
 // `size` says how bad it is, in grams, things or minutes. It only compares troubles of one kind.
 pub data Problem { trouble: Trouble, size: Int }
 
-// An animal's two sides as it sets off, in the morning or after a pause.
-pub data Balance { minute: Int, left: Int, right: Int }
+// An animal's two sides as it sets off, in the morning or after a pause, or as its walk ends.
+pub data Balance { minute: Int, left: Int, right: Int, is_at_end: Bool = false }
 
 pub fn Balance.difference(self) -> Int { (@left - @right).abs() }
 
@@ -50,10 +50,49 @@ spec fn ends_leaning_over(morning: Morning, animal: CarrierId, grams: Int) -> Bo
     and (left - right).abs() > grams
 }
 
-// Lunch comes out of one side, so an animal that starts level may not stay so. Of several moments
-// that are equally bad, this returns the first.
+// Lunch or fodder comes out of one side, so an animal that starts level may not stay so. Of several
+// moments that are equally bad, this returns the first.
 pub fn worst_balance(morning: Morning, animal: CarrierId) -> Balance {
-  claim sets_off(morning, animal, result.minute)
+  claim if result.is_at_end {
+    side_at_end(morning, animal, :left) is some(left)
+      and side_at_end(morning, animal, :right) is some(right)
+      and result.left == left
+      and result.right == right
+  } else {
+    sets_off(morning, animal, result.minute)
+      and result.left == side_at(morning, animal, :left, result.minute)
+      and result.right == side_at(morning, animal, :right, result.minute)
+  }
+
+  // It leans no more than that whenever it sets off, or as its walk ends.
+  claim every minute: Int {
+    if sets_off(morning, animal, minute) {
+      lean_at(morning, animal, minute) <= (result.left - result.right).abs()
+    }
+  }
+
+  claim not ends_leaning_over(morning, animal, (result.left - result.right).abs())
+
+  worst = worst_departure(morning, animal)
+  last = final_balance(morning, animal) else return worst
+  if last.difference() > worst.difference() { last } else { worst }
+}
+
+// A meal at the last stop comes after the walk, so it isn't counted.
+fn final_balance(morning: Morning, animal: CarrierId) -> Balance? {
+  route = try morning.day.route_of(animal)
+  if route.stops.is_empty() { return none }
+  set_off = route.departures()[route.stops.size - 1]
+  Balance {
+    minute: route.end(),
+    left: morning.load_after_snacks(:on(animal, :left), set_off),
+    right: morning.load_after_snacks(:on(animal, :right), set_off),
+    is_at_end: true,
+  }
+}
+
+fn worst_departure(morning: Morning, animal: CarrierId) -> Balance {
+  claim not result.is_at_end and sets_off(morning, animal, result.minute)
   claim result.left == side_at(morning, animal, :left, result.minute)
   claim result.right == side_at(morning, animal, :right, result.minute)
 

@@ -108,13 +108,15 @@ pub fn describe_problem(trek: Trek, morning: Morning, problem: Problem) -> Text 
     :unbalanced(id) => {
       balance = worst_balance(morning, id)
       side = if balance.left > balance.right { "left" } else { "right" }
-      since = if balance.minute > morning.loading_time(id) {
+      when = if balance.is_at_end {
+        " by the end of the walk"
+      } else if balance.minute > morning.loading_time(id) {
         " from {clock(balance.minute)}"
       } else {
         ""
       }
 
-      "{trek.carriers[id].name} is {kg(balance.difference())} heavier on the {side}{since}."
+      "{trek.carriers[id].name} is {kg(balance.difference())} heavier on the {side}{when}."
     }
     :runs_out(id) => "{trek.items[id].name} runs out, {kg(problem.size)} short."
     :no_route(id) => "{trek.carriers[id].name} has a load, but isn't in any party."
