@@ -37,6 +37,11 @@ fn squeezed(text: Str) -> Text { text.words().list().join(" ") }
 // Runs of spaces count as one.
 pub fn Screen.shows(edit self, text: Str) -> Bool { squeezed(@frame().text()).contains(text) }
 
+// What's in view inside the open box, as one line.
+pub fn Screen.box_text(edit self) -> Text {
+  squeezed(@frame().text().lines().filter_map(line => line.split_text("│").get(1)).join(" "))
+}
+
 pub fn Screen.cursor(edit self) -> Text {
   squeezed(ui.highlighted_text(@frame()).lines().last() else "")
 }
