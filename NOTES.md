@@ -1,7 +1,7 @@
 # Notes
 
 ## Open questions about the spec
-- **Should a proposal be judged on later days?** It isn't, even when it's taken for them with `l`. It can then overload a later day, or leave a thing in the wrong camp, which shows as that day's problem.
+None.
 
 ## Rules that must always hold
 1. Each load is the exact sum of everything nested in it, including the bags.
@@ -12,6 +12,7 @@
 6. A proposed repacking helps, and makes nothing else worse that day.
 7. My work isn't lost, and a card says "approved" only for the loading that I approved.
 8. An animal that would end its walk more lopsided than its tolerance is always reported.
+9. A proposal never makes a later day worse unless its box said so for the key that I pressed.
 
 ## Other rules
 - Only a load over its limit stops an approval. Any other problem is a warning, which the outfitter has to confirm and which is printed on the card.
@@ -30,7 +31,9 @@
 - A thing only sets off if it and its carrier are at the party's starting place by its start, even on a rest day. Otherwise it gets a warning, isn't available and isn't eaten, but still counts in the load.
 - There are also warnings for a loaded carrier in no party, and a party that's still out at midnight.
 - A thing that's left behind, or is on a carrier in no party, stays where it last spent the night. One that has never been carried can be loaded anywhere, as a resupply is, and a carrier who was in no party can join anywhere.
-- A proposal is one move, or two things that trade places. It never leaves a thing behind, gives it to someone who can't take it along, or takes a person's own pack, and it's judged on that day alone.
+- A proposal is one move, or two things that trade places. It never leaves a thing behind, gives it to someone who can't take it along, or takes a person's own pack, and it's chosen and ranked on that day alone.
+- Under a proposal, Enter and then `l` each get a line if they would give a later day a new problem or a larger one. It names the earliest day's first overload among those, or else the earliest day's first. A key that would be refused gets no line.
+- Things that can't be loaded on a carrier count as a new problem if any of them is new, even when there are no more of them than before.
 - If a person has several bags, their own pack is the one that they carry on the most days. In a tie, each of those stays with them.
 - A new thing goes in the same place on every day. A new carrier joins the chosen party on every day that has it, and a later change of party is for one day.
 - Things and carriers are edited and removed for the whole trek. A removed bag's contents stay where it was. A removed carrier's load is left behind, and the needs that name them go.

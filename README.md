@@ -1,5 +1,5 @@
 # Mule Loads and Daypacks
-Plans who carries what on a trek, in a full-screen terminal program. You nest gear in bags and hang the bags on animals and people, day by day. It subtracts food as it's eaten, compares each mule's two sides, and notices when the lunch stove or the rain gear will be somewhere else. It proposes small repackings, and saves a loading card for each morning.
+Plans who carries what on a trek, in a full-screen terminal program. You nest gear in bags and hang the bags on animals and people, day by day. It subtracts food as it's eaten, compares each mule's two sides, and notices when the lunch stove or the rain gear will be somewhere else. It proposes small repackings, says if one would spoil a later day, and saves a loading card for each morning.
 
     stet build
     tmp/main salkantay --sample    # begins the folder with a sample trek
@@ -51,6 +51,7 @@ The proofs are about what's worked out from a trek. They stop before the screen,
 - The other warnings: a thing that can't be loaded because it or its carrier isn't at the start, food that runs out, a carrier in no party and a party that's out at midnight.
 - Which moment a balance warning names in a tie, and that a mule is no more lopsided on the trail than was reported. All-day food counts as eaten only as the walk ends. Loads, balance and availability are also compared with a slow model, on generated treks whose routes are long, meet and come back.
 - That a proposal helps and makes nothing worse on the whole day, leaves nothing behind, and doesn't take a person's own pack.
+- What a proposal's box says about later days. On generated treks, that's compared with what those days show after each key.
 - Reading what's typed, the forms, and the edits that they make.
 - Saving and loading, including crashes, a full disk, damaged files and each way of ending the program. After a crash or a failed save, a card can be missing or an old draft until the next save, which opening the folder makes. It only says APPROVED for the trek that was saved, unless the disk wouldn't let it be read or removed.
 
@@ -58,7 +59,7 @@ The proofs are about what's worked out from a trek. They stop before the screen,
 | Files in src/ | What they have |
 |-|-|
 | units, packing, route, day, night, trek | What the outfitter enters, and whether a thing is there in time |
-| morning, problems, proposals, plan | Weights, what's wrong, repackings, and approval |
+| morning, problems, proposals, setbacks, plan | Weights, what's wrong, repackings, what they'd spoil later, and approval |
 | outline, wording, card, storage | The outline, the cards and the files |
 | app, form, editors | The state of the interface, and its forms |
 | view, dialogs, styles and the pages | The screen and its keys |

@@ -8,6 +8,7 @@ import ./packing { Holder, ItemId, Move }
 import ./plan { Plan, is_within_limits }
 import ./problems { Problem, problems_of }
 import ./proposals { Proposal, proposals_for }
+import ./setbacks { Setback, setback_from }
 import ./storage { card_name }
 import ./trek { Flaw, Trek }
 import ./units { kg }
@@ -16,8 +17,11 @@ import ./wording { describe_move }
 // Each step keeps a whole trek.
 const undo_steps = 100
 
+// A proposal, and what it would spoil if it were taken for today only, or from today on.
+pub data Offer { proposal: Proposal, today_only: Setback?, from_today_on: Setback? }
+
 // The proposals for one of today's problems, which is given by its position.
-pub data Advice { problem: Size, proposals: List<Proposal>, selected: Size = 0 }
+pub data Advice { problem: Size, offers: List<Offer>, selected: Size = 0 }
 
 pub type Dialog = help | approval | advice(Advice) | form(Purpose, Form)
 
@@ -204,14 +208,9 @@ pub fn App.put_down(edit self, later_too: Bool) {
 
 // Returns false if the moves can't be made.
 pub fn App.repack(edit self, moves: [Move], later_too: Bool) -> Bool {
-  var trek = copy @trek()
-  for index in @day..(if later_too { trek.days.size } else { @day + 1 }) {
-    for move in moves {
-      trek.days[index].packing.move(move.item, move.to) catch _ {
-        @say("That would put a bag inside itself on day {index + 1}.")
-        return false
-      }
-    }
+  trek = @trek().repacked(@day, moves, later_too) catch tangled {
+    @say("That would put a bag inside itself on day {tangled.day + 1}.")
+    return false
   }
 
   done = moves.map(move => describe_move(@trek(), @today(), move)).join(", and ")
@@ -270,14 +269,19 @@ pub fn App.advise(edit self, position: Int) {
   }
 
   problem = position.floor_mod(problems.size)
-  proposals = proposals_for(@trek(), @morning(), problems[problem])
-  @dialog = :advice(Advice { problem, proposals })
+  offers = proposals_for(@trek(), @morning(), problems[problem]).map(proposal => Offer {
+    proposal,
+    today_only: setback_from(@plan.value, @day, proposal.moves, later_too: false),
+    from_today_on: setback_from(@plan.value, @day, proposal.moves, later_too: true),
+  })
+
+  @dialog = :advice(Advice { problem, offers })
 }
 
 // Makes the selected proposal's moves, and goes on to the next problem.
 pub fn App.take_advice(edit self, advice: Advice, later_too: Bool) {
-  proposal = advice.proposals.get(advice.selected) else return
-  if @repack(proposal.moves, later_too) { @advise(advice.problem) }
+  offer = advice.offers.get(advice.selected) else return
+  if @repack(offer.proposal.moves, later_too) { @advise(advice.problem) }
 }
 
 pub fn App.open_form(edit self, purpose: Purpose) {

@@ -1,10 +1,10 @@
 // The boxes that open over the page.
 import extra/term_ui as ui
-import ./app { Advice, App }
+import ./app { Advice, App, Offer }
 import ./editors { Purpose }
 import ./form { Field, Form }
 import ./problems { Trouble }
-import ./proposals { Proposal }
+import ./setbacks { Setback }
 import ./styles { accent, danger, muted, plain, warning }
 import ./units { kg }
 import ./wording { describe_move, describe_problem }
@@ -74,18 +74,14 @@ fn proposals(edit app: App, advice: Advice) {
   title = "Problem {advice.problem + 1} of {app.todays_problems().size}"
   ui.dialog("advice", title, width: dialog_width, gap: 1, () => {
     ui.text(describe_problem(app.trek(), app.morning(), problem), style: warning)
-    if advice.proposals.is_empty() {
+    if advice.offers.is_empty() {
       ui.text(
         "No small repacking helps without making something else worse. {hint(problem.trouble)}"
       )
     } else {
-      selected = ui.list(
-        "proposals",
-        advice.proposals.size,
-        advice.selected,
-        height: :fit,
-        index => { show_proposal(app, advice.proposals[index]) },
-      )
+      selected = ui.list("proposals", advice.offers.size, advice.selected, height: :fit, index => {
+        show_offer(app, advice.offers[index])
+      })
 
       if selected != advice.selected { app.dialog = :advice(Advice { ..advice, selected }) }
       if ui.is_pressed(:enter, help: "do it today") { app.take_advice(advice, later_too: false) }
@@ -101,7 +97,8 @@ fn proposals(edit app: App, advice: Advice) {
   })
 }
 
-fn show_proposal(app: App, proposal: Proposal) {
+fn show_offer(app: App, offer: Offer) {
+  proposal = offer.proposal
   for move in proposal.moves { ui.text(describe_move(app.trek(), app.today(), move)) }
   effect = match proposal.problem.trouble {
     _ if proposal.remaining == 0 => "solves it"
@@ -110,6 +107,16 @@ fn show_proposal(app: App, proposal: Proposal) {
   }
 
   ui.label("  This {effect}.", style: muted)
+  show_setback("enter", offer.today_only)
+  show_setback("l", offer.from_today_on)
+}
+
+fn show_setback(key: Str, setback: Setback?) {
+  some(Setback { day, words }) = setback else return
+  ui.row(() => {
+    ui.label("", width: :fixed(2))
+    ui.text("With {key}, on day {day + 1}: {words}", style: warning, width: :fill)
+  })
 }
 
 table hint(trouble: Trouble) -> Str {

@@ -80,6 +80,56 @@ test "a proposal names an overload before an earlier day's lesser problem" {
   expect proposed(trek) == "{rain_gear_solved} {line}"
 }
 
+test "a later day's problem is named if it grows, and not if it stays as it is" {
+  var trek = with_rain_gear(2, rope: 5000)
+  give_ana_the_rope(edit trek, 1)
+  expect proposed(trek)
+    == "{rain_gear_solved} With l, on day 2: Ana is 1.6 kg over the limit of 7 kg."
+  repack(edit trek, 1, "Rain gear", "Daypack")
+  expect proposed(trek) == rain_gear_solved
+}
+
+test "Enter's line comes before l's, and a key that would be refused has none" {
+  var trek = with_rain_gear(2)
+  walk_to_the_lodge(edit trek)
+  pack(edit trek, "Book", :gear, 3800, :hook(:left_behind))
+  repack(edit trek, 1, "Book", "Daypack")
+  with_enter = "{rain_gear_solved} With enter, on day 2: {at_the_lodge}"
+  expect proposed(trek) == "{with_enter} With l, on day 2: Ana is 0.4 kg over the limit of 7 kg."
+
+  // The rain gear is a bag, which comes out of a heavy sack and has the daypack in it on day 2.
+  trek.items[item_named(trek, "Rain gear")].kind = :bag
+  pack(edit trek, "Sack", :bag, 5000, on(rosa))
+  repack(edit trek, 0, "Rain gear", "Sack")
+  repack(edit trek, 1, "Daypack", "Rain gear")
+  expect proposed(trek)
+    == "Rain gear: Rosa top → Daypack (Ana) This solves it. With enter, on day 2: Daypack spent the night at Lodge, so it can't be loaded on Rosa, and 2 more can't be either."
+  var screen = Screen.new(trek)
+  screen.press("pl")
+  expect screen.app.trek() == trek and screen.shows("a bag inside itself on day 2")
+}
+
+test "a meal that's no longer missed can leave a later day short" {
+  var trek = camps(3)
+  nuts = pack(edit trek, "Nuts", :food, 500, on(rosa))
+  trek.days[0].needs.push(Need { item: nuts, when: :all_day(ana), eaten: 300 })
+  trek.days[2].needs.push(Need { item: nuts, when: :at_time("Camp 3", 1200), eaten: 400 })
+  short = "on day 3: Nuts runs out, 0.2 kg short."
+  expect proposed(trek)
+    == "Nuts: Rosa top → Ana This solves it. With enter, {short} With l, {short}"
+}
+
+test "a trade that strands another thing is named, though just as many are stranded" {
+  var trek = camps(2)
+  walk_to_the_lodge(edit trek)
+  rain_gear = pack(edit trek, "Rain gear", :gear, 600, on(rosa))
+  book = pack(edit trek, "Book", :gear, 7000, on(ana))
+  trek.days[0].needs.push(Need { item: rain_gear, when: :all_day(ana) })
+  trek.days[1].packing.move(book, on(rosa))
+  expect proposed(trek)
+    == "Rain gear: Rosa top → Ana Book: Ana → Rosa top This solves it. With enter, on day 2: {at_the_lodge}"
+}
+
 // The things that the model says can't be loaded on the carrier that day.
 fn stuck_things(trek: Trek, index: Size, carrier: CarrierId) -> List<ItemId> {
   (day, ground) = (trek.days[index], model.ground_at(trek, index))
@@ -115,6 +165,23 @@ fn line_for(before: App, advice: Advice, key: Str) -> Text? {
   (overloads + lines).first()
 }
 
+fn expect_true_lines(trek: Trek, day: Size) {
+  var screen = Screen.new(trek)
+  screen.press(right.repeat(day) + "p")
+  for _ in screen.app.todays_problems().first_items(3) {
+    some(:advice(advice)) = copy screen.app.dialog else panic("the box is open")
+    effects = screen.box_text().split_text(" This ").list()[1..].map(text => copy text)
+    expect effects.size == advice.offers.size
+    for selected, effect in effects {
+      lines =
+        ["enter", "l"].filter_map(key => line_for(screen.app, Advice { ..advice, selected }, key))
+      expect effect.contains(lines.join(" ")) and effect.count("With ") == lines.size
+    }
+
+    screen.press(right)
+  }
+}
+
 type Room = Int where 0 <= it <= 3000
 
 test "the box says just what each key does to the later days" (
@@ -137,18 +204,30 @@ test "the box says just what each key does to the later days" (
     for id in trek.carriers.keys() { trek.carriers[id].limit = today.load_of(id) + grams }
   }
 
-  var screen = Screen.new(trek)
-  screen.press(right.repeat(day) + "p")
-  for _ in screen.app.todays_problems().first_items(3) {
-    some(:advice(advice)) = copy screen.app.dialog else panic("the box is open")
-    effects = screen.box_text().split_text(" This ").list()[1..].map(text => copy text)
-    expect effects.size == advice.proposals.size
-    for selected, effect in effects {
-      lines =
-        ["enter", "l"].filter_map(key => line_for(screen.app, Advice { ..advice, selected }, key))
-      expect effect.contains(lines.join(" ")) and effect.count("With ") == lines.size
-    }
+  expect_true_lines(trek, day)
+}
 
-    screen.press(right)
+// For each day, where the food is, and whether Ana eats a kilogram of it on the way.
+data Ration { size: u8, holders: [u8; 3], is_eaten: [Bool; 3] }
+
+test "the box is right when each day is packed differently" (
+  rations: [Ration; 5],
+  camps_apart: Bool,
+) {
+  var trek = camps(3)
+  if camps_apart { walk_to_the_lodge(edit trek) }
+  daypack = pack(edit trek, "Daypack", :bag, 1000, on(ana))
+  holders = [on(rosa, :left), on(rosa, :right), on(rosa), :bag(daypack), :hook(:left_behind)]
+  for index, ration in rations {
+    grams = 500 * Int(ration.size % 10)
+    item = pack(edit trek, "Ration {index}", :food, grams, on(rosa))
+    for number, edit day in trek.days {
+      day.packing.move(item, holders[ration.holders[number] % holders.size])
+      if ration.is_eaten[number] {
+        day.needs.push(Need { item, when: :all_day(ana), eaten: 1000 })
+      }
+    }
   }
+
+  expect_true_lines(trek, 0)
 }

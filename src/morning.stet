@@ -236,10 +236,10 @@ pub fn mornings(trek: Trek) -> List<Morning> {
   list
 }
 
-// The same morning with only two carriers in it, where none stands for what's left behind. A move
+// The same morning with only these carriers in it, where none stands for what's left behind. A move
 // between them can't affect anyone else that day, so it can be judged on this much smaller value.
-pub fn Morning.part_with(self, one: CarrierId?, other: CarrierId) -> Morning {
-  packing = @day.packing.part_with(one, other)
+pub fn Morning.part_with(self, chosen: [CarrierId?]) -> Morning {
+  packing = @day.packing.part_with(chosen)
   day = Day {
     id: @day.id,
     title: @day.title,
@@ -251,11 +251,11 @@ pub fn Morning.part_with(self, one: CarrierId?, other: CarrierId) -> Morning {
 
   night = Night {
     things: @night.things.filter((id, _) => packing.spots.has(id)),
-    carriers: @night.carriers.filter((id, _) => id == one or id == other),
+    carriers: @night.carriers.filter((id, _) => chosen.has(id)),
   }
 
   Morning {
-    carriers: @carriers.filter((id, _) => id == one or id == other),
+    carriers: @carriers.filter((id, _) => chosen.has(id)),
     day,
     at_dawn: @at_dawn.filter((id, _) => packing.spots.has(id)),
     night,

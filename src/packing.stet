@@ -178,9 +178,7 @@ pub fn Packing.unload(edit self, carrier: CarrierId) {
   @spots = unloaded
 }
 
-// Just what these two carry, where none stands for what's left behind.
-pub fn Packing.part_with(self, one: CarrierId?, other: CarrierId) -> Packing {
-  Packing {
-    spots: @spots.filter((_, spot) => spot.hook.carrier() == one or spot.hook.carrier() == other),
-  }
+// Just what these carry, where none stands for what's left behind.
+pub fn Packing.part_with(self, chosen: [CarrierId?]) -> Packing {
+  Packing { spots: @spots.filter((_, spot) => chosen.has(spot.hook.carrier())) }
 }

@@ -16,6 +16,11 @@ pub type Trouble =
 // `size` says how bad it is, in grams, things or minutes. It only compares troubles of one kind.
 pub data Problem { trouble: Trouble, size: Int }
 
+// It's 0 for a trouble that isn't among them.
+pub fn size_of(problems: [Problem], trouble: Trouble) -> Int {
+  problems.first_where(problem => problem.trouble == trouble)?.size else 0
+}
+
 // An animal's two sides as it sets off, in the morning or after a pause, or as its walk ends.
 pub data Balance { minute: Int, left: Int, right: Int, is_at_end: Bool = false }
 

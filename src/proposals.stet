@@ -1,7 +1,7 @@
 // Proposes small repackings for one day: a single move, or two things that trade places.
 import ./morning { Morning }
 import ./packing { CarrierId, Holder, Hook, ItemId, Move }
-import ./problems { Problem, Trouble, problems_of, stranded_things }
+import ./problems { Problem, problems_of, size_of, stranded_things }
 import ./trek { Trek }
 
 // A choice of two is enough to get around something that the outfitter would rather not move.
@@ -39,10 +39,6 @@ pub fn proposals_for(trek: Trek, morning: Morning, problem: Problem) -> List<Pro
   found.first_items(proposals_per_problem).map(candidate => candidate.proposal)
 }
 
-fn size_of(problems: [Problem], trouble: Trouble) -> Int {
-  problems.first_where(problem => problem.trouble == trouble)?.size else 0
-}
-
 fn is_nothing_worse(before: [Problem], after: [Problem]) -> Bool {
   after.all(problem => problem.size <= size_of(before, problem.trouble))
 }
@@ -71,7 +67,7 @@ fn Pair.new(
   source: CarrierId?,
   other: CarrierId,
 ) -> Pair {
-  morning = whole.part_with(source, other)
+  morning = whole.part_with([source, other])
   own_packs = morning.carriers.keys().flat_map(id => own_packs_of(trek, morning, id))
   Pair { trek, morning, problem, source, other, before: problems_of(morning), own_packs }
 }

@@ -1,7 +1,7 @@
 // All that the outfitter enters about a trek, and the edits that touch several days at once.
 import unicode
 import ./day { Day, DayId, Need, Party, PartyId }
-import ./packing { CarrierId, Holder, ItemId, Packing, Side }
+import ./packing { CarrierId, Holder, ItemId, Move, Packing, Side }
 import ./route { Route }
 import ./units { Grams, Name }
 
@@ -78,6 +78,21 @@ pub fn Trek.remove_item(edit self, id: ItemId) {
     day.packing.remove(id)
     day.needs.retain(need => need.item != id)
   }
+}
+
+// A move would put a bag inside itself on that day.
+pub data Tangled { day: Size }
+
+// The trek with those moves made on that day, and perhaps on each later one.
+pub fn Trek.repacked(self, day_index: Size, moves: [Move], later_too: Bool) -> Trek {
+  var trek = copy self
+  for day in day_index..(if later_too { @days.size } else { day_index + 1 }) {
+    for move in moves {
+      trek.days[day].packing.move(move.item, move.to) catch _ { fail Tangled { day } }
+    }
+  }
+
+  trek
 }
 
 // The new day is packed like the one before it, and each party starts from where it camped. Needs

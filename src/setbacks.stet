@@ -1,0 +1,55 @@
+// What a repacking would spoil on the days after it.
+import ./morning { Morning, mornings }
+import ./packing { CarrierId, Move }
+import ./plan { Plan }
+import ./problems { Problem, problems_of, size_of, stranded_things }
+import ./wording { describe_problem }
+
+// A problem that a later day would gain, or that would grow, in the words that the day would show.
+pub data Setback { day: Size, words: Text }
+
+// Returns the earliest overload that the moves would cause or add to, or else the earliest problem
+// of any kind. Moves that would be refused spoil nothing.
+pub fn setback_from(plan: Plan, today: Size, moves: [Move], later_too: Bool) -> Setback? {
+  trek = plan.trek.repacked(today, moves, later_too) catch _ { return none }
+  after = mornings(trek)
+  var earliest: Setback? = none
+  for day in today + 1..after.size {
+    touched = touched_carriers(plan.mornings[day], after[day])
+    if touched.is_empty() { continue }
+    (was, now) = (plan.mornings[day].part_with(touched), after[day].part_with(touched))
+    problem = first_worsened(was, now) else continue
+    setback = Setback { day, words: describe_problem(trek, now, problem) }
+    if problem.trouble is :overloaded(_) { return setback }
+    if earliest is none { earliest = setback }
+  }
+
+  earliest
+}
+
+// Whoever has or had a thing whose hook, weight or camp has changed, where none stands for what's
+// left behind. Nobody else's problems can differ, and on a large trek they'd be slow to work out.
+fn touched_carriers(was: Morning, now: Morning) -> List<CarrierId?> {
+  var touched = List<CarrierId?>()
+  for id, spot in now.day.packing.spots {
+    old_hook = was.day.packing.spots[id].hook
+    if spot.hook != old_hook
+        or now.at_dawn[id] != was.at_dawn[id]
+        or now.night.things.get(id) != was.night.things.get(id) {
+      touched.push_unique(old_hook.carrier())
+      touched.push_unique(spot.hook.carrier())
+    }
+  }
+
+  touched
+}
+
+// A day lists its overloads first, so this is one of those if any has got worse.
+fn first_worsened(was: Morning, now: Morning) -> Problem? {
+  had = problems_of(was)
+  problems_of(now).first_where(problem => match problem.trouble {
+    // A trade can change which things can't be loaded, and leave their number the same.
+    :stranded(id) => not Set.of(stranded_things(was, id)).has_all(Set.of(stranded_things(now, id)))
+    else => problem.size > size_of(had, problem.trouble)
+  })
+}
