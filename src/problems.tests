@@ -1,7 +1,8 @@
 import ./camps { ana, camps, on, pack, rosa, with_fodder }
+import ./day { Party }
 import ./model
 import ./morning { mornings }
-import ./route { Stop }
+import ./route { Route, Stop }
 import ./sample { carrier_named, cook, item_named, mules, salkantay, walkers }
 import ./trek { Carrier, Item, Trek }
 import ./units { Minute }
@@ -117,6 +118,26 @@ test "a mule has one warning, for its worst moment, and the earliest wins a tie"
   expect warnings(trek, 0) == ["Rosa is 3 kg heavier on the right by the end of the walk."]
   trek.days[0].needs[1].eaten = 2500
   expect warnings(trek, 0) == ["Rosa is 2.5 kg heavier on the left from 10:00."]
+}
+
+// The guide walks as Ana does, with the first aid kit that she needs, and pauses in camp.
+fn with_guide(change: fn(edit Route)) -> Trek {
+  var trek = camps(1), route = copy trek.days[0].parties[walkers].route
+  route.stops[0].pause = 30
+  change(edit route)
+  guides = trek.add_party(0, Party { name: "Guides", route })
+  guide = trek.add_carrier(Carrier { name: "Guide", kind: :person, limit: 10_000 }, guides)
+  kit = pack(edit trek, "First aid", :gear, 1000, on(guide))
+  trek.days[0].needs.push(Need { item: kit, when: :all_day(ana) })
+  trek
+}
+
+test "parties keep together if their times are the same, however those were entered" {
+  expect warnings(with_guide((edit _route) => {}), 0).is_empty()
+  expect warnings(with_guide((edit route) => (route.speed, route.stops[0].speed) = (4000, 3000)), 0)
+    .is_empty()
+  expect warnings(with_guide((edit route) => route.start += 1), 0)
+    == ["First aid won't be with Ana all day: it's on Guide, with Guides."]
 }
 
 test "it says why a thing won't be there" {
