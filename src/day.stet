@@ -108,7 +108,10 @@ pub fn Day.is_there(self, carrier: CarrierId, when: When) -> Bool {
         and theirs.time_at(place) is some(minute)
         and route.stands_at(place, minute))
     :all_day(who) => result
-      or (carrier != who and (@route_of(who) is none or @route_of(who) != @route_of(carrier)))
+      == (carrier == who
+        or (@route_of(carrier) is some(route)
+          and @route_of(who) is some(theirs)
+          and route.coincides_with(theirs)))
   }
 
   // Nobody is ever somewhere without a thing that they need all day.

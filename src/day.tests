@@ -1,5 +1,7 @@
+import ./model
 import ./night { Night }
 import ./route { Stop }
+import ./variations { Leg }
 
 const ana = CarrierId(1)
 const guide = CarrierId(2)
@@ -55,6 +57,36 @@ test "a thing on another path isn't available" {
 test "a thing that's needed all day has to travel with whoever needs it" {
   expect has_stove(day_with_stove_on(each(ana, guide)), :all_day(ana))
   expect not has_stove(day_with_stove_on(each(mule, stray)), :all_day(ana))
+}
+
+// A small change to a route, which may or may not change its times. Each u8 chooses a stop.
+type Tweak = start | speed | spell_out_speeds | place(u8) | meters(u8) | pace(u8) | pause(u8)
+
+test "routes that are nearly alike keep together just when the model says" (
+  first: Leg,
+  more: List<Leg>,
+  tweaks: List<Tweak>,
+) {
+  var day = day_with_stove_on(mule)
+  day.parties[walkers].route.stops = [first.stop()] + more.first_items(3).map(leg => leg.stop())
+  var route = copy day.parties[walkers].route
+  size = route.stops.size
+  for tweak in tweaks.first_items(3) {
+    match tweak {
+      :start => route.start += 1
+      :speed => route.speed += 1
+      :spell_out_speeds => for edit stop in route.stops { stop.speed = stop.speed else route.speed }
+      :place(at) => route.stops[at % size].place = "Elsewhere"
+      :meters(at) => route.stops[at % size].meters += 1
+      :pace(at) =>
+        route.stops[at % size].speed = (route.stops[at % size].speed else route.speed) + 40
+      :pause(at) => route.stops[at % size].pause += 1
+    }
+
+    day.parties[mules].route = route
+    expect has_stove(day, :all_day(ana))
+      == model.is_available(model.Ground {}, day, Need { item: stove, when: :all_day(ana) })
+  }
 }
 
 test "parties that rest in the same camp are together" {

@@ -30,6 +30,11 @@ fn route_of(day: Day, carrier: CarrierId) -> read Route? {
   day.parties[try day.party_of.get(carrier)].route
 }
 
+fn distances(day: Day, carrier: CarrierId) -> List<Int> {
+  route = route_of(day, carrier) else return []
+  route.stops.map(stop => Int(stop.meters))
+}
+
 // Returns none while they're on the trail.
 pub fn place_at(day: Day, carrier: CarrierId, minute: Int) -> Text? {
   for stay in stays(day, carrier) {
@@ -129,7 +134,7 @@ pub fn is_available(ground: Ground, day: Day, need: Need) -> Bool {
       visits = stays(day, who)
       not visits.is_empty()
         and visits == stays(day, carrier)
-        and (visits.size == 1 or route_of(day, who) == route_of(day, carrier))
+        and distances(day, who) == distances(day, carrier)
     }
   }
 }

@@ -105,6 +105,16 @@ pub fn Route.is_at(self, place: Str, minute: Int) -> Bool {
   false
 }
 
+// They start from one place, and walk the same stretches at the same times, if they walk at all.
+pub spec fn Route.coincides_with(self, other: Route) -> Bool {
+  @from == other.from and @stops.size == other.stops.size and every index, stop in @stops {
+    stop.place == other.stops[index].place
+      and stop.meters == other.stops[index].meters
+      and @sets_off_at(index) == other.sets_off_at(index)
+      and @due_at(index) == other.due_at(index)
+  }
+}
+
 // When the party first comes to the place. If it only sets off from there, that's when it starts.
 pub fn Route.time_at(self, place: Str) -> Int? {
   claim if result is some(minute) { @stands_at(place, minute) }
