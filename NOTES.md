@@ -1,7 +1,7 @@
 # Notes
 
 ## Open questions about the spec
-None.
+- **Should a saved approval outlast a change in the program's rules?** It does, if the loads still fit. So its card can gain a warning that nobody confirmed. And all-day food that an earlier release counted as missed, on a party that does keep together, is now eaten, so later cards show less of it. The packing is the same, and no load gets heavier.
 
 ## Rules that must always hold
 1. Each load is the exact sum of everything nested in it, including the bags.
@@ -24,7 +24,8 @@ None.
 - An animal has one balance warning at most, for its worst moment, and the earliest wins a tie.
 - Each stretch of a route is rounded up to a whole minute. A party counts as being at a stop in the minutes when it arrives and leaves, and it stays at its last stop.
 - If a route comes to a place twice, "when someone gets there" is the first time. For a place that they only set off from, it's their start.
-- A thing is with someone all day if they carry it, if its carrier has just the same route (down to a pause at the last stop), or if both rest in the same camp.
+- A thing is with someone all day if they carry it, or if its carrier's party keeps together with theirs.
+- Two parties keep together if both rest in the same camp. They also do if they set off from the same place at the same minute, have the same stops and distances, reach each stop at the same minute, and leave each but the last at the same minute.
 - A meal whose food isn't there isn't eaten, and stays in the load.
 - A meal that asks for more than there is finishes what's left, and gets a warning.
 - Nothing travels overnight, so a thing that's in another camp stays there, with a warning on each day that counts on it. A ride by road has to be entered as a stop, or as a carrier with a party.

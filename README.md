@@ -37,9 +37,9 @@ The proofs are about what's worked out from a trek. They stop before the screen,
 - **Limits.** On an approved day, nobody is over their limit at the start that you entered for their party, or at any time after. For a carrier in no party, that's all day. A day within the limits can always be approved.
 - **Approvals.** Approving a day or withdrawing that touches no other day. An edit leaves a day approved only if its carriers, packing, routes, needs and weights are as they were. Undo brings back the trek that it recorded, with the same days approved. That each change is recorded is only tested.
 - **Saved text.** If the text that's made for trek.json is accepted when it's read back, it gives the same trek, and no day is approved that wasn't. That it's accepted, and keeps its approvals, is only tested.
-- **Availability.** A thing is available at a place exactly when it and its carrier were at the party's start in time, and the party has arrived there and hasn't yet left, going by the distances, speeds and pauses. From one night to the next, a thing either goes with its carrier or stays where it was. "When someone gets there" is their first arrival, or their start at a place that they only set off from. A thing that counts as being with someone all day is at every stop with them.
+- **Availability.** A thing is available at a place exactly when it and its carrier were at the party's start in time, and the party has arrived there and hasn't yet left, going by the distances, speeds and pauses. From one night to the next, a thing either goes with its carrier or stays where it was. "When someone gets there" is their first arrival, or their start at a place that they only set off from. A thing that sets off is with someone all day exactly when they carry it, or its carrier has the same start, stops, distances and times, or both rest in the same camp. It's then at every stop with them.
 - **Food.** Each meal whose food is available is subtracted once, and no other is. Each dawn has what the day before left, and nothing weighs less than zero.
-- **Problems.** A day's list of problems has every overload and every unmet need. It has every animal whose sides differ by more than its tolerance as it sets off, in the morning or from any stop, or as it reaches its last stop with its all-day food eaten. It has none of those three that the rules above don't call for. Whether two parties keep together all day is judged cautiously, as NOTES.md says.
+- **Problems.** A day's list of problems has every overload and every unmet need. It has every animal whose sides differ by more than its tolerance as it sets off, in the morning or from any stop, or as it reaches its last stop with its all-day food eaten. It has none of those three that the rules above don't call for.
 
 ## What's checked as it runs
 - On each edit and each load, a trek is refused unless every thing has a place on each day, no two days share an id, and its parts refer to each other rightly. The proofs about limits and approvals rely on the first two. That a sound trek is accepted is only tested.

@@ -1,6 +1,6 @@
 // One day of a trek: who goes where, what they carry, and who is there when a thing is needed.
 import ./packing { CarrierId, ItemId, Packing }
-import ./route { Route }
+import ./route { Route, keep_together }
 import ./units { Grams, Minute, Name }
 
 pub type DayId = distinct Int
@@ -82,18 +82,6 @@ pub fn Day.time_of(self, when: When) -> Int? {
     :on_arrival(place, who) => (try @route_of(who)).time_at(place)
     :all_day(_) => none
   }
-}
-
-fn keep_together(one: Route, other: Route) -> Bool {
-  claim if result {
-    every place: Name {
-      every minute: Int {
-        one.stands_at(place, minute) == other.stands_at(place, minute)
-      }
-    }
-  }
-
-  one == other or (one.from == other.from and one.stops.is_empty() and other.stops.is_empty())
 }
 
 // Whether this carrier's route has them there then. `Night.is_available` also asks whether they and

@@ -115,6 +115,34 @@ pub spec fn Route.coincides_with(self, other: Route) -> Bool {
   }
 }
 
+// Only the times matter, and not the speeds that gave them, or a pause at the last stop.
+pub fn keep_together(one: Route, other: Route) -> Bool {
+  claim result == one.coincides_with(other)
+  claim if result {
+    every place: Name {
+      every minute: Int {
+        one.stands_at(place, minute) == other.stands_at(place, minute)
+      }
+    }
+  }
+
+  if one.from != other.from or one.stops.size != other.stops.size { return false }
+  var mine = Int(one.start), theirs = Int(other.start)
+  for index, stop in one.stops {
+    invariant mine == one.sets_off_at(index) and theirs == other.sets_off_at(index)
+
+    twin = other.stops[index]
+    if stop.place != twin.place or stop.meters != twin.meters or mine != theirs { return false }
+    mine += walking_minutes(stop, one.speed)
+    theirs += walking_minutes(twin, other.speed)
+    if mine != theirs { return false }
+    mine += stop.pause
+    theirs += twin.pause
+  }
+
+  true
+}
+
 // When the party first comes to the place. If it only sets off from there, that's when it starts.
 pub fn Route.time_at(self, place: Str) -> Int? {
   claim if result is some(minute) { @stands_at(place, minute) }
