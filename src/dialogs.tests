@@ -1,4 +1,5 @@
 import ./camps { ana, camps, on, pack, rosa }
+import ./card { card }
 import ./day { Need }
 import ./model
 import ./morning { mornings }
@@ -6,9 +7,9 @@ import ./problems { Problem }
 import ./route { Stop }
 import ./packing { CarrierId, ItemId }
 import ./sample { item_named, walkers }
-import ./screens { Screen, right }
+import ./screens { Screen, down, right, up }
 import ./trek { Trek }
-import ./units { Grams }
+import ./units { Grams, Name }
 import ./variations { Change, repack, varied }
 
 // Ana needs her rain gear on day 1, but it's on Rosa every day, as the rope is.
@@ -230,4 +231,31 @@ test "the box is right when each day is packed differently" (
   }
 
   expect_true_lines(trek, 0)
+}
+
+// Each thing is on Rosa, and is needed with Ana.
+fn with_missing(names: [Name]) -> Trek {
+  var trek = camps(1)
+  for name in names {
+    item = pack(edit trek, name, :gear, 100, on(rosa))
+    trek.days[0].needs.push(Need { item, when: :all_day(ana) })
+  }
+
+  trek
+}
+
+const approval_keys = "y approve, with warnings on the card escape go back"
+
+test "thirty warnings scroll in the approval box, above its keys" {
+  var screen = Screen.new(with_missing(List.filled_by(30, index => "Thing {index + 1}")), (80, 24))
+  (forward, back) = each((down.repeat(40), up.repeat(40)), ("\x1b[6~", "\x1b[5~"))
+  screen.press("A")
+  expect screen.box_text().starts_with("! Thing 1 won't") and screen.shows(approval_keys)
+  screen.press(forward)
+  expect screen.box_text().contains("! Thing 30 won't") and screen.shows(approval_keys)
+  expect not screen.box_text().contains("! Thing 1 won't")
+  screen.press(back)
+  expect screen.box_text().starts_with("! Thing 1 won't")
+  screen.press("y")
+  expect screen.shows("APPROVED") and card(screen.app.plan.value, 0).count("! Thing") == 30
 }
