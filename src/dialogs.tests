@@ -259,3 +259,26 @@ test "thirty warnings scroll in the approval box, above its keys" {
   screen.press("y")
   expect screen.shows("APPROVED") and card(screen.app.plan.value, 0).count("! Thing") == 30
 }
+
+type Columns = Int where 60 <= it <= 120
+type Rows = Int where 12 <= it <= 40
+type Words = Int where 0 <= it <= 8
+
+test "each box keeps its keys in view, and the arrows reach the end of it" (
+  lengths: List<Words>,
+  columns: Columns,
+  rows: Rows,
+) {
+  names: List<Name> = lengths.map(words => "Thing" + " word".repeat(words))
+  var screen = Screen.new(with_missing(names + ["Last"]), (columns, rows))
+  (opener, keys, ending) = each(
+    ("A", approval_keys, "Last won't be with Ana all day: it's on Rosa, with Mules."),
+    ("p", "enter do it today l and later days", "This solves it."),
+    ("?", "escape close", "Changes are saved"),
+  )
+
+  screen.press(opener)
+  expect screen.box_text().contains(keys)
+  screen.press(down.repeat(3 * names.size + 20))
+  expect screen.box_text().contains(keys) and screen.box_text().contains(ending)
+}
