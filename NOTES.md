@@ -17,6 +17,7 @@
 ## Other rules
 - Only a load over its limit stops an approval. Any other problem is a warning, which the outfitter has to confirm and which is printed on the card.
 - Each day is approved by itself.
+- The approval box and the list of keys keep their last line, of keys, in view. ↑, ↓, PgUp and PgDn scroll the rest.
 - Renaming a thing or retitling the trek keeps approvals. Renaming a carrier, a party, a place or a day withdraws them, on the days that have it.
 - A load is weighed as its carrier sets off, so a breakfast that's due by then isn't in it. A snack that's needed all day counts toward the load until the day is over.
 - Each animal has its own tolerance. A load may equal its limit, and two sides may differ by exactly the tolerance. A top load counts toward the limit, but not the balance.

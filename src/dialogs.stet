@@ -43,7 +43,8 @@ const help_text = """
 
 fn help(edit app: App) {
   ui.dialog("help", "Keys", width: :fixed(80), () => {
-    for line in help_text.lines() { ui.label(line) }
+    lines = help_text.lines()
+    ui.scroll_list("keys", lines.size, height: :fit, index => ui.label(lines[index]))
     if ui.is_pressed(:escape, help: "close") or ui.is_pressed(:char('?')) { app.dialog = none }
     ui.key_help()
   })
@@ -56,11 +57,10 @@ fn approval(edit app: App) {
     width: dialog_width,
     gap: 1,
     () => {
-      ui.column(
-        () => for problem in app.todays_problems() {
-          ui.text("! {describe_problem(app.trek(), app.morning(), problem)}", style: warning)
-        }
-      )
+      problems = app.todays_problems()
+      ui.scroll_list("warnings", problems.size, height: :fit, index => {
+        ui.text("! {describe_problem(app.trek(), app.morning(), problems[index])}", style: warning)
+      })
 
       if ui.is_pressed(:char('y'), help: "approve, with warnings on the card") { app.approve() }
       if ui.is_pressed(:escape, help: "go back") { app.dialog = none }

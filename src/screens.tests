@@ -37,9 +37,10 @@ fn squeezed(text: Str) -> Text { text.words().list().join(" ") }
 // Runs of spaces count as one.
 pub fn Screen.shows(edit self, text: Str) -> Bool { squeezed(@frame().text()).contains(text) }
 
-// What's in view inside the open box, as one line.
+// What's in view inside the open box, as one line and without any scroll bar.
 pub fn Screen.box_text(edit self) -> Text {
-  squeezed(@frame().text().lines().filter_map(line => line.split_text("│").get(1)).join(" "))
+  text = @frame().text().replace("┃", " ")
+  squeezed(text.lines().filter_map(line => line.split_text("│").get(1)).join(" "))
 }
 
 pub fn Screen.cursor(edit self) -> Text {
