@@ -2,6 +2,7 @@
 
 ## Open questions about the spec
 - **Should a saved approval outlast a change in the program's rules?** It does, if the loads still fit. So its card can gain a warning that nobody confirmed. And all-day food that an earlier release counted as missed, on a party that does keep together, is now eaten, so later cards show less of it. The packing is the same, and no load gets heavier.
+- **Should Enter and `l` wait until a proposal's lines can be read?** They don't. The box keeps the chosen proposal in view, but one that's taller than the box is cut off at the bottom, as a trade with both lines is on a terminal of 11 rows. Its keys still work.
 
 ## Rules that must always hold
 1. Each load is the exact sum of everything nested in it, including the bags.
