@@ -1,8 +1,7 @@
 # Notes
 
 ## Open questions about the spec
-- **Should a saved approval outlast a change in the program's rules?** It does, if the loads still fit. So its card can gain a warning that nobody confirmed. And all-day food that an earlier release counted as missed, on a party that does keep together, is now eaten, so later cards show less of it. The packing is the same, and no load gets heavier.
-- **Should Enter and `l` wait until a proposal's lines can be read?** They don't. The box keeps the chosen proposal in view, but one that's taller than the box is cut off at the bottom, as a trade with both lines is on a terminal of 11 rows. Its keys still work.
+- **Should a meal that follows someone's route go when they're removed from the trek?** It does, like any need that names them, even if it feeds everyone. So removing Ana also removes the dinners at her evening camp, and the Food page plans that much less. `u` brings them back.
 
 ## Rules that must always hold
 1. Each load is the exact sum of everything nested in it, including the bags.
@@ -14,10 +13,15 @@
 7. My work isn't lost, and a card says "approved" only for the loading that I approved.
 8. An animal that would end its walk more lopsided than its tolerance is always reported.
 9. A proposal never makes a later day worse unless its box said so for the key that I pressed.
+10. A ration is eaten once for each one who is really there, and for nobody else.
+11. A need that follows the route is met just when one that named that day's place and minute would be.
+12. Right after `b` sets a food's weight, it runs out on no day.
 
 ## Other rules
 - Only a load over its limit stops an approval. Any other problem is a warning, which the outfitter has to confirm and which is printed on the card.
 - Each day is approved by itself.
+- A saved approval outlasts a change in the program's rules, if the loads still fit. So its card can gain a warning that nobody confirmed.
+- The box of proposals keeps the chosen one in view. One that's taller than the box is cut off at the bottom, and its keys still work.
 - The approval box and the list of keys keep their last line, of keys, in view. ↑, ↓, PgUp and PgDn scroll the rest.
 - Renaming a thing or retitling the trek keeps approvals. Renaming a carrier, a party, a place or a day withdraws them, on the days that have it.
 - A load is weighed as its carrier sets off, so a breakfast that's due by then isn't in it. A snack that's needed all day counts toward the load until the day is over.
@@ -25,9 +29,14 @@
 - Balance is checked when an animal sets off, as it leaves each stop, and as it reaches its last stop, if it has any. There it has the sides that it set off with on that stretch, less the all-day food that's really eaten. A meal at the last stop isn't counted.
 - An animal has one balance warning at most, for its worst moment, and the earliest wins a tie.
 - Each stretch of a route is rounded up to a whole minute. A party counts as being at a stop in the minutes when it arrives and leaves, and it stays at its last stop.
-- If a route comes to a place twice, "when someone gets there" is the first time. For a place that they only set off from, it's their start.
+- If a route comes to a named place twice, "when someone gets there" is the first time. For a place that they only set off from, it's their start.
+- Someone's morning camp is where they start, and their evening camp is their last stop. Their lunch stop is the other stop with the longest pause, the earliest in a tie, or the last stop if no other has a pause. With no stops, all three are where they rest.
+- For those three, "when they get there" is their arrival at that very stop. For the morning camp, or with no stops, it's their start. If they have no route, the need isn't met.
 - A thing is with someone all day if they carry it, or if its carrier's party keeps together with theirs.
 - Two parties keep together if both rest in the same camp. They also do if they set off from the same place at the same minute, have the same stops and distances, reach each stop at the same minute, and leave each but the last at the same minute.
+- A ration is multiplied by the people, or the animals, whose party is at its place in its minute, loaded or not. For an all-day ration, it's those whose party keeps together with Who's.
+- Nobody counts who is in no party, or isn't at their party's start in time. Nor does someone who is still on yesterday's trail at the meal's minute.
+- If nobody is there for a ration, nothing is eaten, and it gets a warning besides any other. That includes one whose Who has no route. A ration of 0 kg isn't a meal, and gets none.
 - A meal whose food isn't there isn't eaten, and stays in the load.
 - A meal that asks for more than there is finishes what's left, and gets a warning.
 - Nothing travels overnight, so a thing that's in another camp stays there, with a warning on each day that counts on it. A ride by road has to be entered as a stop, or as a carrier with a party.
@@ -40,13 +49,15 @@
 - If a person has several bags, their own pack is the one that they carry on the most days. In a tie, each of those stays with them.
 - A new thing goes in the same place on every day. A new carrier joins the chosen party on every day that has it, and a later change of party is for one day.
 - Things and carriers are edited and removed for the whole trek. A removed bag's contents stay where it was. A removed carrier's load is left behind, and the needs that name them go.
-- A new day copies the packing, the parties and the all-day needs of the day before, but no stops or meals. Moving a party's camp also moves the next day's start from it.
-- Repeating a need on later days replaces what they had for that thing at that time, with today's amount.
+- A new day copies the packing and the parties of the day before, but no stops. It copies the needs that follow the route, meals included, and the all-day needs, except for meals whose amount is "in all". Moving a party's camp also moves the next day's start from it.
+- Repeating a need on later days replaces what they had for that thing at that time, with today's amount. One that follows the route is repeated as that choice, and only replaces those with the same choice and the same Who.
+- On the Food page, what's planned is all that a food's meals ask for, even those whose food won't be there. It's short from the first day by which they've asked for more than is packed.
+- `b` changes nothing if nothing is planned, or if it's more than a weight can be, and says so.
 - A place typed with other capitals is the same place. Changing only its capitals in a form respells it everywhere.
-- After each save, every day has a card. One that isn't approved says DRAFT, and a removed day's card is deleted.
+- After each save, every day has a card. One that isn't approved says DRAFT, and a removed day's card is deleted. cards/food.txt has the Food page's lines, and is empty if there's no food.
 - Editing the trek or its list of approved days in trek.json by hand withdraws every approval. Do it while the program is closed, or its next save replaces the edit.
 - A file from the first release keeps its approvals, within the limits. Its checksum doesn't cover the list of approved days, so an edit of that list goes unnoticed until the file has been opened once.
-- A folder that has cards but no trek.json is refused, so that a new trek can't replace them.
+- A folder that has cards but no trek.json is refused, so that a new trek can't replace them. cards/food.txt counts as one.
 - Only one copy of the program can have a folder open. If the last save fails, the trek is printed and the exit code is 1.
 - Undo goes back 100 steps, within one run.
 - Weights are whole grams, and distances whole meters. Anything finer is refused, as is a number over a million kilograms or kilometers, or a pause of a day or more.
