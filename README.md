@@ -6,6 +6,8 @@ Plans who carries what on a trek, in a full-screen terminal program. You nest ge
     tmp/main salkantay             # opens it again
     tmp/main my-trek               # begins an empty trek
 
+It needs a terminal of at least 80 columns by 24 rows.
+
 Changes are saved as you go, in the folder's trek.json. The cards are plain text, in cards/day-01.txt and so on.
 
 The sample has mistakes in it. Press `p` to see the first, `l` to give Ben his rain gear from today on, and `l` again to give the cook the stove. Then press `A` to approve the day, and `4` to read its card.

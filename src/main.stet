@@ -15,7 +15,8 @@ import ./styles
 import ./trek { Trek }
 import ./view
 
-// Plans who carries what on a trek, and keeps the plan and its loading cards in FOLDER.
+// Plans who carries what on a trek, and keeps the plan and its loading cards in FOLDER. It needs a
+// terminal of at least 80 by 24.
 data Options {
   folder: cli.File,
   sample: Bool,  // begin a new folder with a sample trek

@@ -92,6 +92,13 @@ test "it says so if there's no terminal" {
   })
 }
 
+test "--help says how large a terminal it needs" {
+  on_machine(() => {
+    help = run_command("--help").stdout
+    expect help.words().list().join(" ").contains("a terminal of at least 80 by 24")
+  })
+}
+
 fn is_approved_on_disk() -> Bool {
   read_file("trip/cards/day-01.txt") is some(card) and card.contains("APPROVED")
 }
