@@ -86,6 +86,20 @@ test "a file from the first release keeps its approvals" {
   expect from_json(first_release.replace("900", "901")).approved == [false, false]
 }
 
+const before_rations: [u8] = embed "golden/before-rations.json"
+
+// The checksum is of the trek as this release writes it, so a new field mustn't show in an old one.
+test "a file with each older kind of need keeps its approvals and its answers" {
+  plan = from_json(before_rations)
+  expect plan.approved == [true, false] and to_json(plan) == before_rations
+  expect plan.mornings[1].at_dawn.values() == [650]
+  expect card(plan, 0).lines().last_items(3) == [
+    "  Rice, 0.3 kg, at Lake at 19:00",
+    "  Rice at Lake for Ana (10:00)",
+    "  Rice, 0.05 kg, with Ana all day",
+  ]
+}
+
 test "a file with any number changed is refused, or can be carded" (place: u16, number: Int) {
   var lines = to_json(approved_sample()).lines().map(line => "{line}")
   with_numbers = List
