@@ -161,3 +161,60 @@ pub fn Route.time_at(self, place: Str) -> Int? {
   if @stops.find_where(stop => stop.place == place) is some(index) { return @arrival(index) }
   if place == @from { @start } else { none }
 }
+
+// A place that's worked out from each day's route.
+pub table Waypoint | title: Str {
+  morning_camp     | "morning camp"
+  lunch_stop       | "lunch stop"
+  evening_camp     | "evening camp"
+}
+
+// Of the stops before the last, it has the longest pause, and is the earliest in a tie. If none of
+// those has a pause, it's the last.
+spec fn Route.lunches_at(self, index: Int) -> Bool {
+  last = @stops.size - 1
+  if index == last {
+    return every other in 0..last { @stops[other].pause == 0 }
+  }
+
+  0 <= index < last
+    and @stops[index].pause > 0
+    and (every other in 0..last { @stops[other].pause <= @stops[index].pause })
+    and every earlier in 0..index { @stops[earlier].pause < @stops[index].pause }
+}
+
+// Returns none if the waypoint is where the route starts.
+fn Route.stop_for(self, waypoint: Waypoint) -> Size? {
+  claim match result {
+    none => waypoint is :morning_camp or @stops.is_empty()
+    some(index) => index < @stops.size and match waypoint {
+      :morning_camp => false
+      :lunch_stop => @lunches_at(index)
+      :evening_camp => index == @stops.size - 1
+    }
+  }
+
+  if waypoint is :morning_camp or @stops.is_empty() { return none }
+  last = @stops.size - 1
+  if waypoint is :lunch_stop
+      and @stops[..last].find_max_by(stop => stop.pause) is some(longest)
+      and @stops[longest].pause > 0 {
+    return longest
+  }
+
+  last
+}
+
+pub fn Route.place_of(self, waypoint: Waypoint) -> read Name {
+  claim result == if @stop_for(waypoint) is some(index) { @stops[index].place } else { @from }
+
+  if @stop_for(waypoint) is some(index) { @stops[index].place } else { @from }
+}
+
+// When the party gets to that very stop, even if it has been to the place before.
+pub fn Route.time_of(self, waypoint: Waypoint) -> Int {
+  claim result == if @stop_for(waypoint) is some(index) { @due_at(index) } else { @start }
+  claim @stands_at(@place_of(waypoint), result)
+
+  if @stop_for(waypoint) is some(index) { @arrival(index) } else { @start }
+}

@@ -52,3 +52,32 @@ test "nobody is in two places at once" (route: Route) {
     }
   }
 }
+
+fn visit(route: Route, waypoint: Waypoint) -> Text {
+  "{route.place_of(waypoint)} {clock(route.time_of(waypoint))}"
+}
+
+fn by_the_bridge(at_bridge: Minute, at_meadow: Minute) -> Route {
+  stops: List<Stop> = [
+    Stop { place: "Bridge", meters: 3000, pause: at_bridge },
+    Stop { place: "Meadow", meters: 3000, pause: at_meadow },
+    Stop { place: "Camp", meters: 6000, pause: 90 },
+  ]
+  Route { from: "Trailhead", start: 480, speed: 3000, stops }
+}
+
+test "lunch is at the longest pause before camp, the earliest in a tie, or else in camp" {
+  expect visit(by_the_bridge(20, 20), :lunch_stop) == "Bridge 09:00"
+  expect visit(by_the_bridge(20, 21), :lunch_stop) == "Meadow 10:20"
+  expect visit(by_the_bridge(0, 0), :lunch_stop) == "Camp 12:00"
+}
+
+test "the camps are the start and the last stop, even if the route has been there before" {
+  stops: List<Stop> = ["Lake", "Camp", "Hill", "Camp"].map(place => Stop { place, meters: 3000 })
+  route = Route { from: "Camp", start: 480, speed: 3000, stops }
+  expect visit(route, :morning_camp) == "Camp 08:00" and visit(route, :evening_camp) == "Camp 12:00"
+}
+
+test "with no stops, every waypoint is where the party rests, at its start" {
+  expect visit(Route { from: "Camp", start: 420, speed: 3000 }, each(Waypoint.all)) == "Camp 07:00"
+}
