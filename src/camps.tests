@@ -1,8 +1,8 @@
-// A trek of one mule and one walker, for tests that follow a single thing.
+// Small treks, for tests that follow a single thing.
 import ./day { Need }
 import ./packing { CarrierId, Holder, ItemId, Side }
 import ./route { Stop }
-import ./sample { mules, walkers }
+import ./sample { cook, mules, walkers }
 import ./trek { Carrier, Item, ItemKind, Trek }
 import ./units { Grams, Name }
 
@@ -42,5 +42,32 @@ pub fn with_fodder(eaten: Grams) -> Trek {
   fodder = pack(edit trek, "Fodder", :food, 10_000, on(rosa, :left))
   pack(edit trek, "Tent", :gear, 10_000, on(rosa, :right))
   trek.days[0].needs.push(Need { item: fodder, when: :all_day(rosa), eaten })
+  trek
+}
+
+pub const ben = CarrierId(3)
+pub const luis = CarrierId(4)
+pub const rice = ItemId(1)
+pub const bread = ItemId(2)
+
+// Three days of 6 km to a meadow and 6 km to camp. The mules pass the meadow at 09:30, the kitchen
+// is there from then to 11:30, and the walkers from 10:00 to 11:00. All the people are in at 13:00.
+pub fn meadows() -> Trek {
+  var trek = camps(3)
+  trek.add_carrier(Carrier { name: "Ben", kind: :person, limit: 7000 }, walkers)
+  trek.add_carrier(Carrier { name: "Luis", kind: :person, limit: 12_000 }, cook)
+  pack(edit trek, "Rice", :food, 1000, on(rosa))
+  pack(edit trek, "Bread", :food, 2000, on(luis))
+  for index, edit day in trek.days {
+    day.parties[cook].name = "Kitchen"
+    day.parties[cook].route.speed = 4000
+    for (party, pause) in [(mules, 0), (cook, 120), (walkers, 60)] {
+      day.parties[party].route.stops = [
+        Stop { place: "Meadow {index + 1}", meters: 6000, pause },
+        Stop { place: "Camp {index + 1}", meters: 6000 },
+      ]
+    }
+  }
+
   trek
 }

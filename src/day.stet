@@ -1,6 +1,6 @@
 // One day of a trek: who goes where, what they carry, and who is there when a thing is needed.
 import ./packing { CarrierId, ItemId, Packing }
-import ./route { Route, keep_together }
+import ./route { Route, Waypoint, keep_together }
 import ./units { Grams, Minute, Name }
 
 pub type DayId = distinct Int
@@ -13,18 +13,19 @@ pub type When =
   | at_time(place: Name, minute: Minute)
   | on_arrival(place: Name, who: CarrierId)
   | all_day(who: CarrierId)
+  | on_route(waypoint: Waypoint, who: CarrierId, minute: Minute?)  // With none, as they get there.
 
 pub fn When.who(self) -> CarrierId? {
   match self {
     :at_time(_, _) => none
-    :on_arrival(_, who) | :all_day(who) => who
+    :on_arrival(_, who) | :all_day(who) | :on_route(_, who, _) => who
   }
 }
 
-pub fn When.place(self) -> Name? {
+pub fn When.named_place(self) -> Name? {
   match self {
     :at_time(place, _) | :on_arrival(place, _) => place
-    :all_day(_) => none
+    :all_day(_) | :on_route(_, _, _) => none
   }
 }
 
@@ -65,12 +66,26 @@ pub fn Day.carrier_of(self, item: ItemId) -> CarrierId? {
   (try @packing.spots.get(item)).hook.carrier()
 }
 
+// Returns none for a need that lasts all day, or that follows someone who has no route.
+pub fn Day.place_of(self, when: When) -> read Name? {
+  match when {
+    :at_time(place, _) | :on_arrival(place, _) => place
+    :all_day(_) => none
+    :on_route(waypoint, who, _) => (try @route_of(who)).place_of(waypoint)
+  }
+}
+
 // Returns none for a need that lasts all day, or that waits for someone who never comes.
 pub fn Day.time_of(self, when: When) -> Int? {
   claim match when {
-    :at_time(_, minute) => result is some(time) and time == minute
+    :at_time(_, minute) | :on_route(_, _, some(minute)) => result is some(time) and time == minute
     :on_arrival(place, who) => if @route_of(who) is some(route) {
       result == route.time_at(place)
+    } else {
+      result is none
+    }
+    :on_route(waypoint, who, none) => if @route_of(who) is some(route) {
+      result is some(time) and time == route.time_of(waypoint)
     } else {
       result is none
     }
@@ -78,8 +93,9 @@ pub fn Day.time_of(self, when: When) -> Int? {
   }
 
   match when {
-    :at_time(_, minute) => minute
+    :at_time(_, minute) | :on_route(_, _, some(minute)) => minute
     :on_arrival(place, who) => (try @route_of(who)).time_at(place)
+    :on_route(waypoint, who, none) => (try @route_of(who)).time_of(waypoint)
     :all_day(_) => none
   }
 }
@@ -95,6 +111,10 @@ pub fn Day.is_there(self, carrier: CarrierId, when: When) -> Bool {
         and @route_of(who) is some(theirs)
         and theirs.time_at(place) is some(minute)
         and route.stands_at(place, minute))
+    :on_route(waypoint, who, minute) => result
+      == (@route_of(carrier) is some(route)
+        and @route_of(who) is some(theirs)
+        and route.stands_at(theirs.place_of(waypoint), minute else theirs.time_of(waypoint)))
     :all_day(who) => result
       == (carrier == who
         or (@route_of(carrier) is some(route)
@@ -114,8 +134,9 @@ pub fn Day.is_there(self, carrier: CarrierId, when: When) -> Bool {
   if when is :all_day(who) and who == carrier { return true }
   route = @route_of(carrier) else return false
   match when {
-    :at_time(place, _) | :on_arrival(place, _) =>
-      @time_of(when) is some(minute) and route.is_at(place, minute)
+    :at_time(_, _) | :on_arrival(_, _) | :on_route(_, _, _) => @place_of(when) is some(place)
+      and @time_of(when) is some(minute)
+      and route.is_at(place, minute)
     :all_day(who) => @route_of(who) is some(theirs) and keep_together(route, theirs)
   }
 }

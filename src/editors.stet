@@ -1,10 +1,10 @@
 // For each thing that can be entered or edited, its form, and what that does to the trek.
 import unicode
 import ./day { Day, Need, Party, PartyId, When }
-import ./form { Field, Form }
+import ./form { Condition, Field, Form }
 import ./outline { Subject }
 import ./packing { CarrierId, Holder, ItemId }
-import ./route { Route, Stop }
+import ./route { Route, Stop, Waypoint }
 import ./trek { Carrier, CarrierKind, Item, ItemKind, Trek }
 import ./units { Name, clock, short }
 
@@ -146,7 +146,7 @@ fn carrier_form(title: Str, carrier: Carrier?, day: Day, party: PartyId?) -> For
       label: "Tolerance",
       typed: short(tolerance),
       hint: "kg between the two sides",
-      only_if: ("Kind", [animal_choice]),
+      only_if: [Condition { label: "Kind", chosen: [animal_choice] }],
     },
   ]
   Form { title, fields }
@@ -222,22 +222,30 @@ table Timing | title: Str {
   at_time    | "at a place and a time"
 }
 
-fn only_for(timings: [Timing]) -> (Text, List<Size>) {
-  ("When", timings.map(timing => Size(Int(timing))))
+fn only_for(timings: [Timing]) -> Condition {
+  Condition { label: "When", chosen: timings.map(timing => Size(Int(timing))) }
 }
 
 // The trek has to have a carrier to choose.
 fn need_form(trek: Trek, day: Day, item: ItemId, need: Need?) -> Form {
   (timing, time) = match need?.when {
-    none | some(:on_arrival(_, _)) => (Timing.on_arrival, "")
+    none | some(:on_arrival(_, _) | :on_route(_, _, none)) => (Timing.on_arrival, "")
     some(:all_day(_)) => (Timing.all_day, "")
-    some(:at_time(_, minute)) => (Timing.at_time, clock(minute))
+    some(:at_time(_, minute) | :on_route(_, _, some(minute))) => (Timing.at_time, clock(minute))
   }
 
   // A need may be for a place that no route goes to any longer.
-  place = need?.when.place()
+  place = need?.when.named_place()
   var places = day.places()
   if place is some(at) { places.push_unique(at) }
+
+  // The waypoints come after the named places.
+  waypoints = Waypoint.all.map(waypoint => Size(places.size + Int(waypoint)))
+  chosen_place = if need?.when is some(:on_route(waypoint, _, _)) {
+    waypoints[Int(waypoint)]
+  } else {
+    places.find_where(name => name == place) else 0
+  }
 
   who = if need is some(known) { known.when.who() } else { likely_user(trek, day, item) }
   var fields: List<Field> = [
@@ -246,15 +254,15 @@ fn need_form(trek: Trek, day: Day, item: ItemId, need: Need?) -> Form {
       label: "Who",
       choices: trek.carriers.map((_, carrier) => carrier.name),
       chosen: trek.carriers.keys().find_where(id => id == who) else 0,
-      only_if: only_for([:on_arrival, :all_day]),
+      only_if: [only_for([:on_arrival, :all_day]), Condition { label: "Place", chosen: waypoints }],
     },
     Field {
       label: "Place",
-      choices: places.map(name => name),
-      chosen: places.find_where(name => name == place) else 0,
-      only_if: only_for([:on_arrival, :at_time]),
+      choices: places.map(name => name) + Waypoint.all.map(waypoint => waypoint.title),
+      chosen: chosen_place,
+      only_if: [only_for([:on_arrival, :at_time])],
     },
-    Field { label: "Time", typed: time, only_if: only_for([:at_time]) },
+    Field { label: "Time", typed: time, only_if: [only_for([:at_time])] },
   ]
 
   if trek.items[item].kind is :food {
@@ -270,12 +278,20 @@ fn likely_user(trek: Trek, day: Day, item: ItemId) -> CarrierId? {
   people.first_where(id => id == day.carrier_of(item)) else people.first()
 }
 
+// This goes by the choice's position, since a place may itself be named "lunch stop".
+fn read_waypoint(form: Form) -> Waypoint? {
+  named_places = form.choices("Place").size - Waypoint.all.size
+  Waypoint.all.get(form.chosen("Place") - named_places)
+}
+
 fn read_need(trek: Trek, item: ItemId, form: Form) -> Need {
   who = trek.carriers.key_at(form.chosen("Who"))
-  when: When = match Timing.all[form.chosen("When")] {
-    :on_arrival => :on_arrival(form.choice("Place"), who)
-    :all_day => :all_day(who)
-    :at_time => :at_time(form.choice("Place"), form.clock("Time"))
+  when: When = match (Timing.all[form.chosen("When")], read_waypoint(form)) {
+    (:on_arrival, none) => :on_arrival(form.choice("Place"), who)
+    (:on_arrival, some(waypoint)) => :on_route(waypoint, who, none)
+    (:all_day, _) => :all_day(who)
+    (:at_time, none) => :at_time(form.choice("Place"), form.clock("Time"))
+    (:at_time, some(waypoint)) => :on_route(waypoint, who, form.clock("Time"))
   }
 
   Need { item, when, eaten: if trek.items[item].kind is :food { form.weight("Eaten") } else { 0 } }

@@ -1,6 +1,9 @@
 // The fields of a form, and how what's typed in them becomes checked values.
 import ./units { Grams, Meters, MetersPerHour, Minute, Name }
 
+// The field with that label has one of these chosen.
+pub data Condition { label: Text, chosen: List<Size> }
+
 // A field with `choices` has one of those chosen. Any other holds what's typed.
 pub data Field {
   label: Text,
@@ -8,8 +11,8 @@ pub data Field {
   hint: Text = "",
   choices: List<Text> = [],
   chosen: Size = 0,
-  // The field is only shown while the choice with that label is one of these.
-  only_if: (Text, List<Size>)? = none,
+  // If it has any of these, the field is only shown while one of them holds.
+  only_if: List<Condition> = [],
 }
 
 pub data Form { title: Text, fields: List<Field>, error: Text = "" }
@@ -21,8 +24,8 @@ pub fn Field.choose_next(edit self, step: Int) {
 }
 
 pub fn Form.is_shown(self, field: Field) -> Bool {
-  (label, values) = field.only_if else return true
-  values.has(@chosen(label))
+  field.only_if.is_empty()
+    or field.only_if.any(condition => condition.chosen.has(@chosen(condition.label)))
 }
 
 fn Form.field(self, label: Str) -> read Field {
@@ -32,6 +35,8 @@ fn Form.field(self, label: Str) -> read Field {
 pub fn Form.chosen(self, label: Str) -> Size { @field(label).chosen }
 
 pub fn Form.choice(self, label: Str) -> Text { @field(label).choices[@chosen(label)] }
+
+pub fn Form.choices(self, label: Str) -> [Text] { @field(label).choices }
 
 pub fn Form.is_blank(self, label: Str) -> Bool { @field(label).typed.is_blank() }
 

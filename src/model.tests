@@ -1,7 +1,7 @@
 // A slow model, written from the spec's words. It reads a trek's data, and calls none of its rules.
 import ./day { Day, Need }
 import ./packing { CarrierId, Holder, ItemId, Spot }
-import ./route { Route }
+import ./route { Route, Waypoint }
 import ./trek { Trek }
 
 // A party is at the place from one minute to the other. It never leaves its last place.
@@ -46,9 +46,38 @@ pub fn place_at(day: Day, carrier: CarrierId, minute: Int) -> Text? {
 
 fn start_of(day: Day, carrier: CarrierId) -> Int { route_of(day, carrier)?.start else 0 }
 
+// Their stay at the waypoint, counting their start as their arrival at the first place.
+pub fn stay_at(day: Day, who: CarrierId, waypoint: Waypoint) -> Stay? {
+  var visits = stays(day, who)
+  if visits.is_empty() { return none }
+  visits[0].arrives = start_of(day, who)
+
+  var lunch = visits.size - 1, longest = 0
+  for index, stay in visits {
+    if stay.leaves is some(leaves) and leaves - stay.arrives > longest {
+      (lunch, longest) = (index, leaves - stay.arrives)
+    }
+  }
+
+  match waypoint {
+    :morning_camp => visits[0]
+    :lunch_stop => visits[lunch]
+    :evening_camp => visits[visits.size - 1]
+  }
+}
+
+fn place_needed(day: Day, need: Need) -> Text? {
+  match need.when {
+    :at_time(place, _) | :on_arrival(place, _) => place
+    :on_route(waypoint, who, _) => (try stay_at(day, who, waypoint)).place
+    :all_day(_) => none
+  }
+}
+
 fn time_needed(day: Day, need: Need) -> Int? {
   match need.when {
-    :at_time(_, minute) => minute
+    :at_time(_, minute) | :on_route(_, _, some(minute)) => minute
+    :on_route(waypoint, who, none) => (try stay_at(day, who, waypoint)).arrives
     :on_arrival(place, who) => {
       visits = stays(day, who)
       for index, stay in visits {
@@ -125,8 +154,10 @@ pub fn is_available(ground: Ground, day: Day, need: Need) -> Bool {
   }
 
   match need.when {
-    :at_time(place, _) | :on_arrival(place, _) =>
-      time_needed(day, need) is some(minute) and place_at(day, carrier, minute) == place
+    :at_time(_, _) | :on_arrival(_, _) | :on_route(_, _, _) => place_needed(day, need)
+        is some(place)
+      and time_needed(day, need) is some(minute)
+      and place_at(day, carrier, minute) == place
     :all_day(who) => {
       if who == carrier { return true }
 

@@ -1,6 +1,8 @@
-import ./day { Need }
-import ./sample { carrier_named, cook, item_named, mules, salkantay }
-import ./screens { Screen, down, erase, left, right }
+import ./camps { ana, meadows, on, pack, rice }
+import ./day { Need, When }
+import ./route { Stop }
+import ./sample { carrier_named, cook, item_named, mules, salkantay, walkers }
+import ./screens { Screen, down, erase, left, right, up }
 import ./trek { Carrier, Trek }
 import ./variations { repack }
 
@@ -32,7 +34,7 @@ test "a need isn't repeated on earlier days" {
 test "a meal lightens the next morning's load" {
   var screen = Screen.new()
   screen.go_to("Fruit")
-  screen.press("n{left}{down}{left}{down}18:30{down}1.5\r{right}")
+  screen.press("n{left}{down}{right}{right}{down}18:30{down}1.5\r{right}")
   expect screen.cursor().starts_with("Fruit 3.000 kg")
   screen.press("{left}3")
   expect screen.shows("✓ Fruit, 1.5 kg, at Soraypampa at 18:30")
@@ -167,4 +169,69 @@ test "repeating a need that the later days already have changes nothing" {
   var screen = Screen.new()
   screen.press("3l")
   expect screen.shows("It's needed on every later day too.") and screen.app.trek() == salkantay()
+}
+
+test "a place that follows the route takes a Who, even with a time" {
+  var screen = Screen.new(meadows())
+  screen.go_to("Rice")
+  screen.press("n{left}{down}")
+  expect not screen.box_text().contains("Who")
+  screen.press(left)
+  expect screen.box_text().contains("Who ‹ Ana › Place ‹ evening camp › Time")
+  screen.press("{down}19:00{down}0.3\r3")
+  expect screen.cursor() == "✓ Rice, 0.3 kg, at Camp 1 (evening camp) at 19:00: it's on Rosa"
+  screen.press("e{down}{down}{left}{up}{right}\r")
+  expect screen.app.today().needs[0].when == :on_route(:lunch_stop, camps.ben, 19 * 60)
+  expect screen.shows("at Meadow 1 (lunch stop) at 19:00: it's on Rosa, who left at 09:30")
+}
+
+// What the Needs page says of a stove that Ana carries, when her party has those stops.
+fn stove_row(stops: [Stop], when: When) -> Text {
+  var trek = meadows()
+  item = pack(edit trek, "Stove", :gear, 1000, on(ana))
+  trek.days[0].parties[walkers].route.stops = stops
+  trek.days[0].needs.push(Need { item, when })
+  var screen = Screen.new(trek)
+  screen.press("3")
+  screen.cursor()
+}
+
+test "a need at the lunch stop moves with the pauses" {
+  (at_bridge, at_meadow, stop_count, expected) = each(
+    (20, 20, 3, "Bridge (lunch stop) for Ana (09:00)"),
+    (20, 21, 3, "Meadow 1 (lunch stop) for Ana (10:20)"),
+    (0, 0, 3, "Camp 1 (lunch stop) for Ana (12:00)"),
+    (0, 0, 0, "Trailhead (lunch stop) for Ana (08:00)"),
+  )
+
+  stops = [
+    Stop { place: "Bridge", meters: 3000, pause: at_bridge },
+    Stop { place: "Meadow 1", meters: 3000, pause: at_meadow },
+    Stop { place: "Camp 1", meters: 6000, pause: 90 },
+  ]
+  expect stove_row(stops[..stop_count], :on_route(:lunch_stop, ana, none))
+    == "✓ Stove at {expected}: it's on Ana"
+}
+
+test "on a round trip, each camp has its own time, and the named place has the first arrival" {
+  (when, expected) = each(
+    (When.on_route(:morning_camp, ana, none), "Trailhead (morning camp) for Ana (08:00)"),
+    (When.on_route(:evening_camp, ana, none), "Trailhead (evening camp) for Ana (12:00)"),
+    (When.on_arrival("Trailhead", ana), "Trailhead for Ana (10:00)"),
+  )
+
+  stops = ["Lake", "Trailhead", "Hill", "Trailhead"].map(place => Stop { place, meters: 3000 })
+  expect stove_row(stops, when) == "✓ Stove at {expected}: it's on Ana"
+}
+
+test "a place that's named like a waypoint is still a named place" {
+  var trek = meadows()
+  trek.respell("Meadow 1", "evening camp")
+  trek.days[0].needs = [
+    Need { item: rice, when: :on_arrival("evening camp", ana) },
+    Need { item: rice, when: :on_route(:evening_camp, ana, none) },
+  ]
+  var screen = Screen.new(trek)
+  screen.press("3e\r{down}e\r")
+  expect screen.app.trek() == trek
 }

@@ -1,9 +1,11 @@
 import ./day { When }
+import ./model
 import ./morning { mornings }
-import ./route { Stop }
+import ./route { Stop, Waypoint }
 import ./sample { carrier_named, item_named, mules, salkantay }
 import ./trek { Trek }
 import ./units { Minute }
+import ./variations { Change, varied }
 
 fn has_fruit(trek: Trek, day: Size, when: When) -> Bool {
   mornings(trek)[day].is_available(Need { item: item_named(trek, "Fruit"), when })
@@ -41,4 +43,25 @@ test "a fresh mule, and a resupply that was never carried, can join anywhere" {
   trek.days[0].packing.unload(canela)
   trek.days[0].party_of.swap_remove(canela)
   expect has_fruit(trek, 1, :at_time("Chaullay", 1200))
+}
+
+test "a need that follows the route is met just when one at that place and minute is" (
+  changes: List<Change>,
+  waypoint: Waypoint,
+  time: Minute?,
+) {
+  for morning in mornings(varied(changes)) {
+    for who, _ in morning.carriers {
+      for item, _ in morning.at_dawn {
+        is_met = morning.is_available(Need { item, when: :on_route(waypoint, who, time) })
+        if model.stay_at(morning.day, who, waypoint) is some(stay) {
+          // A named place can't be given a time after midnight.
+          minute = Minute.of(time else stay.arrives) else continue
+          expect is_met == morning.is_available(Need { item, when: :at_time(stay.place, minute) })
+        } else {
+          expect not is_met
+        }
+      }
+    }
+  }
 }

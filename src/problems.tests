@@ -1,4 +1,4 @@
-import ./camps { ana, camps, on, pack, rosa, with_fodder }
+import ./camps { ana, camps, meadows, on, pack, rice, rosa, with_fodder }
 import ./day { Party }
 import ./model
 import ./morning { mornings }
@@ -151,6 +151,15 @@ test "it says why a thing won't be there" {
     "Walkers' tent won't be at Soraypampa for Ana: Ana doesn't go there.",
     "Quinoa won't be at Soraypampa at 19:00: it's left behind.",
   ]
+}
+
+test "a need that follows someone with no route isn't met" {
+  var trek = meadows()
+  trek.days[0].party_of.swap_remove(ana)
+  trek.days[0].needs = [Need { item: rice, when: :on_route(:evening_camp, ana, 1140), eaten: 300 }]
+  expect warnings(trek, 0) == ["Rice won't be at the evening camp at 19:00: Ana has no route."]
+  trek.days[0].needs[0].when = :on_route(:morning_camp, ana, none)
+  expect warnings(trek, 0) == ["Rice won't be at the morning camp for Ana: Ana has no route."]
 }
 
 test "a thing can't change hands between two camps" {

@@ -164,7 +164,7 @@ pub fn Trek.spelling_of(self, place: Name) -> Name {
 
   for day in @days {
     for need in day.needs {
-      if need.when.place() is some(known) and unicode.name_key(known) == key { return known }
+      if need.when.named_place() is some(known) and unicode.name_key(known) == key { return known }
     }
   }
 

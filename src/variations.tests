@@ -2,7 +2,7 @@
 import ./day { Need, When }
 import ./model
 import ./packing { Holder }
-import ./route { Stop }
+import ./route { Stop, Waypoint }
 import ./sample { item_named, salkantay }
 import ./trek { Item, ItemKind, Trek }
 import ./units { Minute, Name }
@@ -30,6 +30,7 @@ pub type Change =
   | start(day: u8, party: u8, minute: Minute)
   | join(day: u8, carrier: u8, party: u8?)
   | need(day: u8, item: u8, when: u8, choice: u8, minute: Minute, eaten: Weight)
+  | follow_route(day: u8, need: u8, waypoint: Waypoint, who: u8, minute: Minute?)
   | rest_day(after: u8)
   | remove_day(day: u8)
   | detour(day: u8, party: u8, at: u8, legs: List<Leg>)
@@ -77,6 +78,11 @@ pub fn apply(edit trek: Trek, change: Change) {
       whens: List<When> = [:at_time(place, minute), :on_arrival(place, who), :all_day(who)]
       eaten = if trek.items[id].kind is :food { grams } else { 0 }
       trek.days[index % days].needs.push(Need { item: id, when: pick(whens, kind), eaten })
+    }
+    :follow_route(day, need, waypoint, who, minute) => {
+      edit needs = trek.days[day % days].needs
+      if needs.is_empty() { return }
+      needs[need % needs.size].when = :on_route(waypoint, pick(carriers, who), minute)
     }
     :rest_day(after) => if days < 5 { trek.add_day_after(after % days, "Rest") }
     :remove_day(day) => if days > 3 { trek.days.remove(day % days) }

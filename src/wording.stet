@@ -21,12 +21,29 @@ pub fn party_name(day: Day, carrier: CarrierId) -> Text {
 pub fn describe_when(trek: Trek, day: Day, when: When) -> Text {
   match when {
     :at_time(place, minute) => "at {place} at {clock(minute)}"
-    :on_arrival(place, who) => {
-      time = if day.time_of(when) is some(minute) { " ({clock(minute)})" } else { "" }
-      "at {place} for {trek.carriers[who].name}{time}"
-    }
+    :on_arrival(place, who) => "at {place} {for_arrival(trek, day, when, who)}"
     :all_day(who) => "with {trek.carriers[who].name} all day"
+    :on_route(waypoint, who, minute) => {
+      place = if day.place_of(when) is some(name) {
+        "{name} ({waypoint.title})"
+      } else {
+        "the {waypoint.title}"
+      }
+
+      time = if minute is some(given) {
+        "at {clock(given)}"
+      } else {
+        for_arrival(trek, day, when, who)
+      }
+
+      "at {place} {time}"
+    }
   }
+}
+
+fn for_arrival(trek: Trek, day: Day, when: When, who: CarrierId) -> Text {
+  time = if day.time_of(when) is some(minute) { " ({clock(minute)})" } else { "" }
+  "for {trek.carriers[who].name}{time}"
 }
 
 pub fn describe_need(trek: Trek, day: Day, need: Need) -> Text {
@@ -55,6 +72,11 @@ pub fn why_missing(trek: Trek, morning: Morning, need: Need) -> Text {
     :at_time(place, minute) => "it's on {name}, who {whereabouts(route, place, minute)}"
     :on_arrival(place, who) => {
       minute = day.time_of(need.when) else return "{trek.carriers[who].name} doesn't go there"
+      "it's on {name}, who {whereabouts(route, place, minute)}"
+    }
+    :on_route(_, _, _) => {
+      (some(place), some(minute)) =
+        (day.place_of(need.when), day.time_of(need.when)) else panic("a route has every waypoint")
       "it's on {name}, who {whereabouts(route, place, minute)}"
     }
   }
