@@ -95,14 +95,22 @@ pub fn Trek.repacked(self, day_index: Size, moves: [Move], later_too: Bool) -> T
   trek
 }
 
-// The new day is packed like the one before it, and each party starts from where it camped. Needs
-// that last all day carry on, except for meals, since nobody has said that those will be eaten.
+// A named place belongs to its day, and nobody has said that a snack will be eaten again.
+fn is_daily(need: Need) -> Bool {
+  match need.when {
+    :at_time(_, _) | :on_arrival(_, _) => false
+    :all_day(_) => need.eaten == 0
+    :on_route(_, _, _) => true
+  }
+}
+
+// The new day is packed like the one before it, and each party starts from where it camped.
 pub fn Trek.add_day_after(edit self, index: Size, title: Name) {
   require index < @days.size
 
   id = DayId(first_unused(number => @days.any(day => day.id == DayId(number))))
   var next = Day { ..@days[index], id, title }
-  next.needs.retain(need => need.when is :all_day(_) and need.eaten == 0)
+  next.needs.retain(is_daily)
   for party in next.parties.keys() {
     edit route = next.parties[party].route
     route = Route { from: route.camp(), start: route.start, speed: route.speed }

@@ -1,3 +1,4 @@
+import ./camps { meadows, rice }
 import ./day { Need }
 import ./morning { mornings }
 import ./sample { carrier_named, cook, item_named, mules, salkantay, walkers }
@@ -23,6 +24,37 @@ test "a new day starts from the last camp, with the same packing and no meals" {
   expect added.packing == trek.days[0].packing and added.places() == ["Soraypampa"]
   expect added.needs.map(need => trek.items[need.item].name)
     == ["Ana's rain gear", "Ben's rain gear"]
+}
+
+test "a new day has the needs that follow the route, meals included" {
+  var trek = meadows()
+  daily: List<Need> = [
+    Need { item: rice, when: :on_route(:lunch_stop, camps.ana, none) },
+    Need { item: rice, when: :on_route(:evening_camp, camps.ana, 1140), eaten: 300 },
+  ]
+  trek.days[0].needs = daily + [Need { item: rice, when: :at_time("Camp 1", 1140), eaten: 300 }]
+  trek.add_day_after(0, "Rest")
+  expect trek.days[1].needs == daily
+}
+
+test "a repeated need follows each day's route, and leaves needs at named places alone" {
+  var trek = meadows()
+  dinner = Need { item: rice, when: :on_route(:evening_camp, camps.ana, 1140), eaten: 300 }
+  named = Need { item: rice, when: :at_time("Camp 2", 1140), eaten: 100 }
+  trek.days[0].needs = [dinner]
+  trek.days[1].needs = [Need { ..dinner, eaten: 200 }, named]
+  trek.repeat_need(0, dinner)
+  expect trek.days[1].needs == [named, dinner] and trek.days[2].needs == [dinner]
+  expect trek.days[2].place_of(dinner.when) == "Camp 3"
+}
+
+test "a need that follows someone's route goes when they do" {
+  var trek = meadows()
+  trek.days[0].needs = [
+    Need { item: rice, when: :on_route(:evening_camp, camps.ana, 1140), eaten: 300 },
+  ]
+  trek.remove_carrier(camps.ana)
+  expect trek.days[0].needs.is_empty()
 }
 
 test "a moved camp carries through rest days, as far as the party next sets off" {
