@@ -31,7 +31,7 @@ pub fn card(plan: Plan, index: Size) -> Text {
     add_section(edit lines, "Route for {party.name}", timetable(party.route))
   }
 
-  needs = morning.day.needs.map(need => describe_need(trek, morning.day, need))
+  needs = morning.day.needs.map(need => describe_need(trek, morning, need))
   add_section(edit lines, "Needed today", needs)
   lines.join("\n") + "\n"
 }

@@ -29,8 +29,11 @@ pub fn When.named_place(self) -> Name? {
   }
 }
 
-// A meal is a need for food, of which some is eaten.
-pub data Need { item: ItemId, when: When, eaten: Grams = 0 }
+pub type Eater = person | animal
+
+// A meal is a need for food, of which some is eaten. That's in all, unless it's a ration `per`
+// person or animal. A none isn't saved, so treks from before rations still match their checksums.
+pub data Need { item: ItemId, when: When, eaten: Grams = 0, per: Eater? = none }
 
 // They differ at most in how much is eaten.
 pub fn Need.is_like(self, other: Need) -> Bool { @item == other.item and @when == other.when }

@@ -170,6 +170,28 @@ pub fn is_available(ground: Ground, day: Day, need: Need) -> Bool {
   }
 }
 
+// Everyone of the ration's kind who set off with their party, and is where it's eaten.
+pub fn eaters(trek: Trek, ground: Ground, day: Day, need: Need) -> List<CarrierId> {
+  trek.carriers.keys().filter(id => {
+    if (trek.carriers[id].kind is :person) != (need.per == :person) { return false }
+    route = route_of(day, id) else return false
+    if not can_be_found(ground.carriers.get(id), route.from, route.start) { return false }
+    if need.when is :all_day(who) {
+      return stays(day, who) == stays(day, id) and distances(day, who) == distances(day, id)
+    }
+
+    place_needed(day, need) is some(place)
+      and time_needed(day, need) is some(minute)
+      and place_at(day, id, minute) == place
+      and can_be_found(ground.carriers.get(id), route.from, minute)
+  })
+}
+
+// What the need asks for, whether or not its food is there.
+pub fn asked(trek: Trek, ground: Ground, day: Day, need: Need) -> Int {
+  if need.per is none { need.eaten } else { eaters(trek, ground, day, need).sum(_ => need.eaten) }
+}
+
 // What each thing weighs by itself, after serving every meal up to then.
 pub fn weights_at(trek: Trek, today: Int, minute: Int) -> Map<ItemId, Int> {
   var weights = Map.of_pairs(trek.items.map((id, item) => (id, Int(item.grams))))
@@ -180,7 +202,7 @@ pub fn weights_at(trek: Trek, today: Int, minute: Int) -> Map<ItemId, Int> {
       if need.eaten == 0 { continue }
       is_past = index < today or (time_needed(day, need) is some(time) and time <= minute)
       if is_past and is_available(ground, day, need) {
-        weights[need.item] -= min(need.eaten, weights[need.item])
+        weights[need.item] -= min(asked(trek, ground, day, need), weights[need.item])
       }
     }
   }
@@ -222,7 +244,7 @@ fn lean_after_snacks(trek: Trek, today: Int, animal: CarrierId, minute: Int) -> 
   var weights = weights_at(trek, today, minute)
   for need in day.needs {
     if need.when is :all_day(_) and is_available(ground, day, need) {
-      weights[need.item] -= min(need.eaten, weights[need.item])
+      weights[need.item] -= min(asked(trek, ground, day, need), weights[need.item])
     }
   }
 

@@ -2,18 +2,19 @@
 import ./day { Day, Need }
 import ./night { Night }
 import ./packing { CarrierId, Hook, ItemId, Move, Spot }
+import ./rations { Heads, Helping, are_heads_of, asked_by, count_heads, helping_for }
 import ./trek { Carrier, Trek }
 import ./units { Grams }
 
 // Snacks that last all day have no `minute`, and are still carried until the day is over.
-pub data Meal { item: ItemId, grams: Grams, minute: Int? }
+pub data Meal { item: ItemId, grams: Helping, minute: Int? }
 
 // Food is only eaten if it's there. Otherwise a missed meal would hide weight from later days.
-pub fn meals_of(night: Night, day: Day) -> List<Meal> {
+pub fn meals_of(night: Night, day: Day, heads: Heads) -> List<Meal> {
   claim every meal in result {
     any need in day.needs {
       need.item == meal.item
-        and need.eaten == meal.grams
+        and asked_by(need, heads) == meal.grams
         and night.is_available(day, need)
         and meal.minute == day.time_of(need.when)
     }
@@ -25,7 +26,7 @@ pub fn meals_of(night: Night, day: Day) -> List<Meal> {
   spec served = day.needs.filter(need => need.eaten > 0 and night.is_available(day, need))
   claim every index, need in served {
     result[index].item == need.item
-      and result[index].grams == need.eaten
+      and result[index].grams == asked_by(need, heads)
       and result[index].minute == day.time_of(need.when)
   }
 
@@ -33,15 +34,17 @@ pub fn meals_of(night: Night, day: Day) -> List<Meal> {
   claim every item: ItemId {
     result.sum(meal => if meal.item == item { meal.grams } else { 0 })
       == day.needs.sum(need => if need.item == item and night.is_available(day, need) {
-        need.eaten
+        asked_by(need, heads)
       } else {
         0
       })
   }
 
-  day.needs
-    .filter(need => need.eaten > 0 and night.is_available(day, need))
-    .map(need => Meal { item: need.item, grams: need.eaten, minute: day.time_of(need.when) })
+  day.needs.filter(need => need.eaten > 0 and night.is_available(day, need)).map(need => Meal {
+    item: need.item,
+    grams: helping_for(need, heads),
+    minute: day.time_of(need.when),
+  })
 }
 
 // A day, with all that it inherits from the days before. Nothing else is needed to judge it.
@@ -50,9 +53,10 @@ pub type Morning {
   pub readonly day: Day,
   pub readonly at_dawn: Map<ItemId, Grams>,
   pub readonly night: Night,
+  pub readonly heads: Heads,
   pub readonly meals: List<Meal>,
 }
-  claim @meals == meals_of(@night, @day)
+  claim @meals == meals_of(@night, @day, @heads)
 
 pub fn Morning.is_available(self, need: Need) -> Bool { @night.is_available(@day, need) }
 
@@ -206,6 +210,7 @@ pub spec fn are_mornings_of(list: [Morning], trek: Trek) -> Bool {
   list.size <= trek.days.size and every index, morning in list {
     identical(morning.day, trek.days[index])
       and identical(morning.carriers, trek.carriers)
+      and are_heads_of(morning.heads, trek.carriers, morning.night, morning.day)
       and if index == 0 {
         morning.night.things.is_empty()
           and morning.night.carriers.is_empty()
@@ -230,7 +235,9 @@ pub fn mornings(trek: Trek) -> List<Morning> {
       (entered_weights(trek), Night {})
     }
 
-    list.push(Morning { carriers: trek.carriers, day, at_dawn, night, meals: meals_of(night, day) })
+    heads = count_heads(trek.carriers, night, day)
+    meals = meals_of(night, day, heads)
+    list.push(Morning { carriers: trek.carriers, day, at_dawn, night, heads, meals })
   }
 
   list
@@ -254,12 +261,15 @@ pub fn Morning.part_with(self, chosen: [CarrierId?]) -> Morning {
     carriers: @night.carriers.filter((id, _) => chosen.has(id)),
   }
 
+  // Those who are left out still eat, so the heads aren't counted again.
+  heads = @heads.filter((need, _) => packing.spots.has(need.item))
   Morning {
     carriers: @carriers.filter((id, _) => chosen.has(id)),
     day,
     at_dawn: @at_dawn.filter((id, _) => packing.spots.has(id)),
     night,
-    meals: meals_of(night, day),
+    heads,
+    meals: meals_of(night, day, heads),
   }
 }
 
@@ -271,6 +281,7 @@ pub fn Morning.after(self, moves: [Move]) -> Morning {
     day,
     at_dawn: @at_dawn,
     night: @night,
-    meals: meals_of(@night, day),
+    heads: @heads,
+    meals: meals_of(@night, day, @heads),
   }
 }

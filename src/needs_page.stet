@@ -41,7 +41,7 @@ fn repeat_on_later_days(edit app: App, need: Need) {
 
 fn show_need(app: App, need: Need) {
   (trek, day) = (app.trek(), app.today())
-  text = describe_need(trek, day, need)
+  text = describe_need(trek, app.morning(), need)
   ui.styled_text(
     if app.morning().is_available(need) and day.carrier_of(need.item) is some(carrier) {
       [

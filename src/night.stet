@@ -62,6 +62,18 @@ pub fn Night.is_available(self, day: Day, need: Need) -> Bool {
   @can_load(need.item, carrier, route, due_by(day, need, route))
 }
 
+// Whether the carrier is really there for the need, whatever they carry.
+pub fn Night.is_present(self, day: Day, carrier: CarrierId, need: Need) -> Bool {
+  claim result
+    == (day.route_of(carrier) is some(route)
+      and day.is_there(carrier, need.when)
+      and is_in_time(@carriers.get(carrier), route, day.time_of(need.when)))
+
+  route = day.route_of(carrier) else return false
+  day.is_there(carrier, need.when)
+    and is_at_start(@carriers.get(carrier), route, due_by(day, need, route))
+}
+
 fn camp_reached(place: Name, minute: Int) -> Camp {
   Camp { place, arrives: max(minute - minutes_per_day, 0) }
 }

@@ -4,6 +4,7 @@ import ./morning { Morning }
 import ./night { Camp, due_by, is_at_start }
 import ./packing { CarrierId, Hook, Move }
 import ./problems { Problem, stranded_things, worst_balance }
+import ./rations { helping_for }
 import ./route { Route }
 import ./trek { Trek }
 import ./units { clock, kg }
@@ -46,9 +47,10 @@ fn for_arrival(trek: Trek, day: Day, when: When, who: CarrierId) -> Text {
   "for {trek.carriers[who].name}{time}"
 }
 
-pub fn describe_need(trek: Trek, day: Day, need: Need) -> Text {
-  meal = if need.eaten > 0 { ", {kg(need.eaten)}," } else { "" }
-  "{trek.items[need.item].name}{meal} {describe_when(trek, day, need.when)}"
+pub fn describe_need(trek: Trek, morning: Morning, need: Need) -> Text {
+  ration = if need.per is none { "" } else { " ({morning.heads[need]} × {kg(need.eaten)})" }
+  meal = if need.eaten > 0 { ", {kg(helping_for(need, morning.heads))}{ration}," } else { "" }
+  "{trek.items[need.item].name}{meal} {describe_when(trek, morning.day, need.when)}"
 }
 
 // Says where the thing is instead, for a need that isn't met.
