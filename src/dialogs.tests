@@ -120,6 +120,17 @@ test "a meal that's no longer missed can leave a later day short" {
     == "Nuts: Rosa top → Ana This solves it. With enter, {short} With l, {short}"
 }
 
+test "a ration that's no longer missed can leave a later day short, by what everyone eats" {
+  var trek = camps.meadows()
+  trek.days[0].needs = [Need { item: camps.rice, when: :all_day(ana), eaten: 200, per: :person }]
+  trek.days[2].needs = [
+    Need { item: camps.rice, when: :on_route(:evening_camp, ana, none), eaten: 250, per: :person },
+  ]
+  short = "on day 3: Rice runs out, 0.15 kg short."
+  expect proposed(trek)
+    .starts_with("Rice: Rosa top → Ana This solves it. With enter, {short} With l, {short}")
+}
+
 test "a trade that strands another thing is named, though just as many are stranded" {
   var trek = camps(2)
   walk_to_the_lodge(edit trek)

@@ -1,6 +1,6 @@
 // For each thing that can be entered or edited, its form, and what that does to the trek.
 import unicode
-import ./day { Day, Need, Party, PartyId, When }
+import ./day { Day, Eater, Need, Party, PartyId, When }
 import ./form { Condition, Field, Form }
 import ./outline { Subject }
 import ./packing { CarrierId, Holder, ItemId }
@@ -222,6 +222,12 @@ table Timing | title: Str {
   at_time    | "at a place and a time"
 }
 
+table Amount | title: Str   | per: Eater? {
+  in_all     | "in all"     | none
+  per_person | "per person" | some(:person)
+  per_animal | "per animal" | some(:animal)
+}
+
 fn only_for(timings: [Timing]) -> Condition {
   Condition { label: "When", chosen: timings.map(timing => Size(Int(timing))) }
 }
@@ -267,6 +273,11 @@ fn need_form(trek: Trek, day: Day, item: ItemId, need: Need?) -> Form {
 
   if trek.items[item].kind is :food {
     fields.push(Field { label: "Eaten", typed: shortened(need?.eaten), hint: "kg" })
+    fields.push(Field {
+      label: "Amount",
+      choices: Amount.all.map(amount => amount.title),
+      chosen: Amount.all.find_where(amount => amount.per == need?.per) else panic("each has a row"),
+    })
   }
 
   Form { title: "When is {trek.items[item].name} needed today?", fields }
@@ -294,7 +305,8 @@ fn read_need(trek: Trek, item: ItemId, form: Form) -> Need {
     (:at_time, some(waypoint)) => :on_route(waypoint, who, form.clock("Time"))
   }
 
-  Need { item, when, eaten: if trek.items[item].kind is :food { form.weight("Eaten") } else { 0 } }
+  if trek.items[item].kind is not :food { return Need { item, when } }
+  Need { item, when, eaten: form.weight("Eaten"), per: Amount.all[form.chosen("Amount")].per }
 }
 
 fn shortened(thousandths: Int?) -> Text {

@@ -1,4 +1,5 @@
 import ./camps { ana, meadows, on, pack, rice }
+import ./card { card }
 import ./day { Need, When }
 import ./route { Stop }
 import ./sample { carrier_named, cook, item_named, mules, salkantay, walkers }
@@ -234,4 +235,29 @@ test "a place that's named like a waypoint is still a named place" {
   var screen = Screen.new(trek)
   screen.press("3e\r{down}e\r")
   expect screen.app.trek() == trek
+}
+
+test "a ration is entered once, and repeated to each evening's camp" {
+  var screen = Screen.new(meadows())
+  screen.go_to("Rice")
+  screen.press("n{left}{down}{left}{down}19:00{down}0.1{down}{right}")
+  expect screen.box_text().contains("Amount ‹ per person ›")
+  screen.press("\r3l")
+  expect screen.app.problems.value.all(problems => problems.is_empty())
+
+  cards = [0, 1, 2].map(day => card(screen.app.plan.value, day).words().list().join(" "))
+  expect cards[1].contains("Rice, 0.3 kg (3 × 0.1 kg), at Camp 2 (evening camp) at 19:00")
+  for day, weight in ["1.000", "0.700", "0.400"] { expect cards[day].contains("Rice {weight} kg") }
+}
+
+test "a meal that's changed to a ration and repeated replaces the later days' amounts" {
+  var trek = meadows()
+  for edit day in trek.days {
+    day.needs = [Need { item: rice, when: :all_day(camps.rosa), eaten: 100 }]
+  }
+
+  var screen = Screen.new(trek)
+  screen.press("3e{down}{down}{down}{left}\rl{right}")
+  expect screen.app.today().needs.size == 1
+  expect screen.shows("Rice, 0.1 kg (1 × 0.1 kg), with Rosa all day")
 }

@@ -1,5 +1,5 @@
-import ./camps { on, pack, rosa, with_fodder }
-import ./day { Need }
+import ./camps { meadows, on, pack, rosa, with_fodder }
+import ./day { Need, When }
 import ./model
 import ./morning { mornings }
 import ./sample { carrier_named, item_named, mules, salkantay }
@@ -114,6 +114,14 @@ test "taking the first proposal each time mends the whole sample" {
   }
 
   expect mornings(trek).all(morning => problems_of(morning).is_empty())
+}
+
+test "a proposal counts everyone who eats, and not just the two who repack" {
+  (ration, proposed) = each((333, 2), (334, 0))
+  var trek = meadows()
+  when = When.on_route(:lunch_stop, camps.ana, none)
+  trek.days[0].needs = [Need { item: camps.rice, when, eaten: ration, per: :person }]
+  expect advice(trek, 0, 0).size == proposed
 }
 
 // It's the one bag that a person carries everything in.

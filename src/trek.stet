@@ -95,11 +95,11 @@ pub fn Trek.repacked(self, day_index: Size, moves: [Move], later_too: Bool) -> T
   trek
 }
 
-// A named place belongs to its day, and nobody has said that a snack will be eaten again.
+// A named place belongs to its day, and so does a snack, unless it's a ration.
 fn is_daily(need: Need) -> Bool {
   match need.when {
     :at_time(_, _) | :on_arrival(_, _) => false
-    :all_day(_) => need.eaten == 0
+    :all_day(_) => need.eaten == 0 or need.per is not none
     :on_route(_, _, _) => true
   }
 }

@@ -26,13 +26,17 @@ test "a new day starts from the last camp, with the same packing and no meals" {
     == ["Ana's rain gear", "Ben's rain gear"]
 }
 
-test "a new day has the needs that follow the route, meals included" {
+test "a new day has the needs that follow the route, meals included, and all-day rations" {
   var trek = meadows()
   daily: List<Need> = [
     Need { item: rice, when: :on_route(:lunch_stop, camps.ana, none) },
     Need { item: rice, when: :on_route(:evening_camp, camps.ana, 1140), eaten: 300 },
+    Need { item: rice, when: :all_day(camps.rosa), eaten: 100, per: :animal },
   ]
-  trek.days[0].needs = daily + [Need { item: rice, when: :at_time("Camp 1", 1140), eaten: 300 }]
+  trek.days[0].needs = daily + [
+    Need { item: rice, when: :at_time("Camp 1", 1140), eaten: 300 },
+    Need { item: rice, when: :at_time("Camp 1", 1140), eaten: 100, per: :person },
+  ]
   trek.add_day_after(0, "Rest")
   expect trek.days[1].needs == daily
 }

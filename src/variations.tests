@@ -1,5 +1,5 @@
 // Generates treks for other tests, by making changes to the sample.
-import ./day { Need, When }
+import ./day { Eater, Need, When }
 import ./model
 import ./packing { Holder }
 import ./route { Stop, Waypoint }
@@ -8,6 +8,7 @@ import ./trek { Item, ItemKind, Trek }
 import ./units { Minute, Name }
 
 type Weight = Int where 0 <= it <= 15_000
+type Portion = Int where 0 <= it <= 1500
 
 type Distance = Int where 1 <= it <= 12_000
 type Pace = Int where 1000 <= it <= 6000
@@ -31,6 +32,8 @@ pub type Change =
   | join(day: u8, carrier: u8, party: u8?)
   | need(day: u8, item: u8, when: u8, choice: u8, minute: Minute, eaten: Weight)
   | follow_route(day: u8, need: u8, waypoint: Waypoint, who: u8, minute: Minute?)
+  | ration(day: u8, meal: u8, per: Eater)
+  | dinners(food: u8, who: u8, minute: Minute?, eaten: Portion, per: Eater)
   | rest_day(after: u8)
   | remove_day(day: u8)
   | detour(day: u8, party: u8, at: u8, legs: List<Leg>)
@@ -53,6 +56,7 @@ fn holders(trek: Trek) -> List<Holder> {
 
 pub fn apply(edit trek: Trek, change: Change) {
   (items, carriers, days) = (trek.items.keys(), trek.carriers.keys(), trek.days.size)
+  foods = items.filter(id => trek.items[id].kind is :food)
   match change {
     :move(day, item, holder) => {
       target = pick(holders(trek), holder)
@@ -84,6 +88,18 @@ pub fn apply(edit trek: Trek, change: Change) {
       if needs.is_empty() { return }
       needs[need % needs.size].when = :on_route(waypoint, pick(carriers, who), minute)
     }
+    :ration(day, meal, per) => {
+      edit needs = trek.days[day % days].needs
+      meals = List.filled_by(needs.size, index => index).filter(index => needs[index].eaten > 0)
+      if not meals.is_empty() { needs[pick(meals, meal)].per = per }
+    }
+    :dinners(food, who, minute, eaten, per) => {
+      if foods.is_empty() { return }
+      when = When.on_route(:evening_camp, pick(carriers, who), minute)
+      for edit day in trek.days {
+        day.needs.push(Need { item: pick(foods, food), when, eaten, per })
+      }
+    }
     :rest_day(after) => if days < 5 { trek.add_day_after(after % days, "Rest") }
     :remove_day(day) => if days > 3 { trek.days.remove(day % days) }
     :detour(day, party, at, legs) => {
@@ -108,7 +124,6 @@ pub fn apply(edit trek: Trek, change: Change) {
 
     // Unlike a need at any place and time, this meal is on its carrier's route.
     :picnic(index, food, stay, eaten) => {
-      foods = items.filter(id => trek.items[id].kind is :food)
       if foods.is_empty() { return }
       edit day = trek.days[index % days]
       item = pick(foods, food)
