@@ -125,6 +125,7 @@ table hint(trouble: Trouble) -> Str {
   :stranded(_)   => "Check where the routes begin and end."
   :unbalanced(_) => "Split a heavy thing in two."
   :runs_out(_)   => "Pack more of it, or eat less."
+  :no_eaters(_)  => "Change the meal's place or time, or whom it's for."
   :no_route(_)   => "Put them in a party."
   :benighted(_)  => "Start earlier, or camp sooner."
 }

@@ -10,6 +10,7 @@ pub type Trouble =
   | stranded(CarrierId)  // They and the things that they're to carry aren't all at their start.
   | unbalanced(CarrierId)
   | runs_out(ItemId)
+  | no_eaters(Need)  // Nobody is there for a ration.
   | no_route(CarrierId)
   | benighted(PartyId)
 
@@ -142,6 +143,13 @@ spec fn is_unmet(morning: Morning, need: Need) -> Bool {
   morning.day.needs.has(need) and not morning.is_available(need)
 }
 
+spec fn feeds_nobody(morning: Morning, need: Need) -> Bool {
+  morning.day.needs.has(need)
+    and need.eaten > 0
+    and need.per is not none
+    and morning.heads.get(need) == 0
+}
+
 spec fn is_lopsided(morning: Morning, id: CarrierId) -> Bool {
   morning.carriers.get(id) is some(carrier)
     and carrier.kind is :animal(tolerance)
@@ -164,10 +172,16 @@ pub fn problems_of(morning: Morning) -> List<Problem> {
   claim every need: Need { reports(result, :missing(need)) == is_unmet(morning, need) }
   claim every id: CarrierId { reports(result, :unbalanced(id)) == is_lopsided(morning, id) }
 
+  // The same goes for a ration that nobody is there to eat.
+  claim every need: Need {
+    reports(result, :no_eaters(need)) == feeds_nobody(morning, need)
+  }
+
   overloads(morning)
     + unmet_needs(morning)
     + strandings(morning)
     + lopsided_animals(morning)
+    + uneaten_rations(morning)
     + lesser_problems(morning)
 }
 
@@ -229,6 +243,25 @@ fn lopsided_animals(morning: Morning) -> List<Problem> {
   for id, carrier in morning.carriers {
     :animal(tolerance) = carrier.kind else continue
     note(edit found, :unbalanced(id), worst_balance(morning, id).difference() - tolerance)
+  }
+
+  found
+}
+
+fn uneaten_rations(morning: Morning) -> List<Problem> {
+  claim every problem in result {
+    problem.trouble is :no_eaters(need) and feeds_nobody(morning, need)
+  }
+
+  claim every need in morning.day.needs {
+    if feeds_nobody(morning, need) { reports(result, :no_eaters(need)) }
+  }
+
+  var found = List<Problem>()
+  for need in morning.day.needs {
+    if need.eaten > 0 and need.per is not none and morning.heads[need] == 0 {
+      note(edit found, :no_eaters(need), 1)
+    }
   }
 
   found

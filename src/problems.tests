@@ -5,7 +5,7 @@ import ./morning { mornings }
 import ./route { Route, Stop }
 import ./sample { carrier_named, cook, item_named, mules, salkantay, walkers }
 import ./trek { Carrier, Item, Trek }
-import ./units { Minute }
+import ./units { Grams, Minute }
 import ./variations { Change, Leg, repack, varied }
 import ./wording { describe_problem }
 
@@ -162,6 +162,43 @@ test "a need that follows someone with no route isn't met" {
   expect warnings(trek, 0) == ["Rice won't be at the morning camp for Ana: Ana has no route."]
 }
 
+fn with_dinner(minute: Minute, eaten: Grams = 100) -> Trek {
+  var trek = meadows()
+  trek.days[0].needs = [
+    Need { item: rice, when: :on_route(:evening_camp, ana, minute), eaten, per: :person },
+  ]
+  trek
+}
+
+test "a ration that nobody is there to eat gets a warning, unless it's of nothing" {
+  expect warnings(with_dinner(12 * 60 + 59), 0)
+    == ["Nobody is there to eat Rice at Camp 1 (evening camp) at 12:59."]
+  expect warnings(with_dinner(13 * 60), 0).is_empty()
+  expect warnings(with_dinner(12 * 60 + 59, eaten: 0), 0).is_empty()
+}
+
+test "that warning comes besides any other" {
+  var trek = with_dinner(19 * 60)
+  trek.days[0].party_of.swap_remove(ana)
+  expect warnings(trek, 0) == [
+    "Rice won't be at the evening camp at 19:00: Ana has no route.",
+    "Nobody is there to eat Rice at the evening camp at 19:00.",
+  ]
+}
+
+test "a ration of fodder unbalances a mule by what all its animals eat" {
+  var trek = meadows()
+  pinta = trek.add_carrier(Carrier { name: "Pinta", kind: :animal(2000), limit: 40_000 }, mules)
+  item = pack(edit trek, "Fodder", :food, 10_000, on(rosa, :left))
+  pack(edit trek, "Tent", :gear, 10_000, on(rosa, :right))
+  trek.days[0].needs = [Need { item, when: :all_day(rosa), eaten: 1500, per: :animal }]
+  expect warnings(trek, 0) == ["Rosa is 3 kg heavier on the right by the end of the walk."]
+  trek.days[0].party_of[pinta] = walkers
+  expect warnings(trek, 0).is_empty()
+  trek.days[0].needs[0].per = :person
+  expect warnings(trek, 0) == ["Nobody is there to eat Fodder with Rosa all day."]
+}
+
 test "a thing can't change hands between two camps" {
   var trek = salkantay()
   trek.days[0].parties[mules].route.stops[1].place = "Pasture"
@@ -224,6 +261,8 @@ test "overloads, missing things and lopsided mules agree with the model" (change
     ground = model.ground_at(trek, index)
     for need in day.needs {
       expect troubles.has(:missing(need)) != model.is_available(ground, day, need)
+      expect troubles.has(:no_eaters(need))
+        == (need.eaten > 0 and model.asked(trek, ground, day, need) == 0)
     }
 
     for id, carrier in trek.carriers {

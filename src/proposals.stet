@@ -18,7 +18,8 @@ pub fn proposals_for(trek: Trek, morning: Morning, problem: Problem) -> List<Pro
   source = match problem.trouble {
     :overloaded(id) | :unbalanced(id) | :stranded(id) => some(id)
     :missing(need) => morning.day.carrier_of(need.item)
-    :runs_out(_) | :no_route(_) | :benighted(_) => return []  // No repacking helps these.
+    // No repacking helps these.
+    :runs_out(_) | :no_eaters(_) | :no_route(_) | :benighted(_) => return []
   }
 
   pairs = morning.carriers.keys().map(other => Pair.new(trek, morning, problem, source, other))

@@ -1,4 +1,5 @@
-import ./camps { with_fodder }
+import ./camps { meadows, rice, rosa, with_fodder }
+import ./day { Need }
 import ./model
 import ./plan { Plan }
 import ./sample { carrier_named, item_named, salkantay }
@@ -198,6 +199,17 @@ test "a problem that no repacking helps has a hint, and Enter does nothing" {
   screen.press("p" + left + "\r")
   expect screen.shows("Problem 3 of 3") and screen.shows("Soup runs out, 0.3 kg short.")
   expect screen.shows("No small repacking helps") and screen.app.trek() == trek
+}
+
+test "a ration that nobody is there to eat has a hint, and is asked about before approval" {
+  var trek = meadows()
+  trek.days[0].needs = [Need { item: rice, when: :all_day(rosa), eaten: 100, per: :person }]
+  var screen = Screen.new(trek)
+  screen.press("p")
+  expect screen.box_text().contains("Change the meal's place or time, or whom it's for.")
+  screen.press(escape)
+  screen.press("A")
+  expect screen.box_text().starts_with("! Nobody is there to eat Rice with Rosa all day.")
 }
 
 test "a day is added, retitled and removed" {

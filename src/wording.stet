@@ -143,6 +143,8 @@ pub fn describe_problem(trek: Trek, morning: Morning, problem: Problem) -> Text 
       "{trek.carriers[id].name} is {kg(balance.difference())} heavier on the {side}{when}."
     }
     :runs_out(id) => "{trek.items[id].name} runs out, {kg(problem.size)} short."
+    :no_eaters(need) =>
+      "Nobody is there to eat {trek.items[need.item].name} {describe_when(trek, day, need.when)}."
     :no_route(id) => "{trek.carriers[id].name} has a load, but isn't in any party."
     :benighted(id) => "{day.parties[id].name} won't reach camp before midnight."
   }
