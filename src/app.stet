@@ -30,6 +30,7 @@ pub table Page | key: Char | title: Str {
   routes       | '2'       | "Routes"
   needs        | '3'       | "Needs"
   card         | '4'       | "Card"
+  food         | '5'       | "Food"
 }
 
 // What undo goes back to, and the day on which the user left it.

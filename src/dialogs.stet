@@ -24,7 +24,7 @@ pub fn show(edit app: App) {
 const help_text = """
   Everywhere                          Loads
     ← →    another day                  c      add an animal or a person
-    1-4    another page                 a      add a thing, a bag or food
+    1-5    another page                 a      add a thing, a bag or food
     ↑ ↓    another row                  m      move it
     e      edit the row                 n      say when it's needed or eaten
     x      remove the row               space  fold or unfold

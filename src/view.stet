@@ -4,13 +4,14 @@ import extra/tui { Run, Style }
 import ./app { App, Page }
 import ./card { card }
 import ./dialogs
+import ./food_page
 import ./loads_page
 import ./needs_page
 import ./routes_page
 import ./styles { accent, danger, good, muted, plain, strong, warning }
 import ./wording { describe_problem }
 
-const days_in_strip = 9
+const most_days_in_strip = 9
 const problems_in_summary = 2
 
 // This runs again after every key, so the state changes only inside a handler.
@@ -23,7 +24,7 @@ pub fn show(edit app: App) {
   heading(app)
   ui.row(() => {
     page_tabs(app)
-    day_strip(app)
+    ui.with_size(height: :fixed(1), (columns, _) => day_strip(app, columns))
   })
 
   ui.separator()
@@ -32,6 +33,7 @@ pub fn show(edit app: App) {
     :routes => routes_page.show(edit app)
     :needs => needs_page.show(edit app)
     :card => card_page(app)
+    :food => food_page.show(edit app)
   }
 
   ui.separator()
@@ -108,12 +110,14 @@ fn page_tabs(app: App) {
   ui.styled_text(runs, wraps: false)
 }
 
-// Shows how the days around this one stand.
-fn day_strip(app: App) {
+// Shows how the days around this one stand, as many as there's room for.
+fn day_strip(app: App, columns: Size) {
   count = app.trek().days.size
-  first = max(min(app.day - days_in_strip / 2, count - days_in_strip), 0)
+  room = (columns - "← →".char_count()) / " {count}!".size
+  shown = room.clamp(1, most_days_in_strip)
+  first = max(min(app.day - shown / 2, count - shown), 0)
   var runs: List<Run> = [Run { text: "←", style: muted }]
-  for day in first..min(first + days_in_strip, count) {
+  for day in first..min(first + shown, count) {
     status = standing(app, day)
     runs.push(Run { text: " " })
     runs.push(Run {

@@ -232,12 +232,19 @@ test "the card can be read on the screen" {
 
 test "the help and the line of keys fit a small terminal" {
   var screen = Screen.new(size: (80, 24))
-  screen.press(each("1", "2", "3", "4"))
+  screen.press(each("1", "2", "3", "4", "5"))
   expect screen.frame().text().contains("? help  q quit")
   screen.press("?")
   expect screen.shows("needed or eaten") and screen.shows("escape close")
   screen.press(escape)
   expect screen.app.dialog is none
+}
+
+test "the tabs and the strip of days share a line on a long trek" {
+  (columns, first) = each((80, "23·"), (100, "22· 23·"))
+  var screen = Screen.new(camps.camps(30), (columns, 24))
+  screen.press(right.repeat(29))
+  expect screen.shows("4 Card 5 Food ← {first} 24· 25· 26· 27· 28· 29· 30· →")
 }
 
 // Whole gestures are among these, since single keys would seldom fill in a form.
@@ -246,6 +253,7 @@ const gestures: List<Text> = [
   "2",
   "3",
   "4",
+  "5",
   "a",
   "c",
   "e",
@@ -295,5 +303,5 @@ test "no keys crash the screen, or approve an overload" (choices: List<u8>, is_n
 
 test "a screen of any size can be drawn" (columns: u8, rows: u8) {
   var screen = Screen.new(size: (Int(columns), Int(rows % 64)))
-  for keys in ["2", "3", "4", "1e", escape, "p", escape, "?"] { screen.press(keys) }
+  for keys in ["2", "3", "4", "5", "1e", escape, "p", escape, "?"] { screen.press(keys) }
 }

@@ -1,11 +1,12 @@
-// Puts needs and problems into words, for the screen and for the cards.
+// Puts needs, problems and supplies into words, for the screen and for the cards.
 import ./day { Day, Need, When }
 import ./morning { Morning }
 import ./night { Camp, due_by, is_at_start }
-import ./packing { CarrierId, Hook, Move }
+import ./packing { CarrierId, Hook, ItemId, Move }
 import ./problems { Problem, stranded_things, worst_balance }
 import ./rations { helping_for }
 import ./route { Route }
+import ./supplies { Supply }
 import ./trek { Trek }
 import ./units { clock, kg }
 
@@ -158,4 +159,14 @@ pub fn describe_move(trek: Trek, day: Day, move: Move) -> Text {
   }
 
   "{trek.items[move.item].name}: {from} → {to}"
+}
+
+pub fn describe_supply(trek: Trek, food: ItemId, supply: Supply) -> Text {
+  rest = if supply.short_from is some(day) {
+    "{kg(supply.planned - supply.packed)} short from day {day + 1}"
+  } else {
+    "{kg(supply.packed - supply.planned)} spare"
+  }
+
+  "{trek.items[food].name}: {kg(supply.packed)} packed, {kg(supply.planned)} planned, {rest}"
 }

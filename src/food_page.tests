@@ -1,0 +1,68 @@
+import ./camps { ana, bread, meadows, on, pack, rice, rosa }
+import ./day { Need }
+import ./screens { Screen, right }
+import ./trek { Trek }
+
+// Each evening, the three people have 0.1 kg of rice each.
+fn with_dinners() -> Trek {
+  var trek = meadows()
+  dinner = Need { item: rice, when: :on_route(:evening_camp, ana, 1140), eaten: 100, per: :person }
+  for edit day in trek.days { day.needs = [dinner] }
+  trek
+}
+
+fn food_page(trek: Trek) -> Screen {
+  var screen = Screen.new(trek, (80, 24))
+  screen.press("5")
+  screen
+}
+
+test "each food says what's packed, planned and spare, whichever day it is" {
+  var screen = food_page(with_dinners())
+  screen.press(each("", right))
+  expect screen.shows("Rice: 1 kg packed, 0.9 kg planned, 0.1 kg spare")
+  expect screen.shows("Bread: 2 kg packed, 0 kg planned, 2 kg spare")
+}
+
+test "a food is short from the first day that asks for more than is packed" {
+  (grams, ending) = each(
+    (900, "0 kg spare"),
+    (899, "0.001 kg short from day 3"),
+    (600, "0.3 kg short from day 3"),
+    (599, "0.301 kg short from day 2"),
+    (0, "0.9 kg short from day 1"),
+  )
+
+  var trek = with_dinners()
+  trek.items[rice].grams = grams
+  var screen = food_page(trek)
+  expect screen.cursor().ends_with("0.9 kg planned, {ending}")
+}
+
+test "a meal whose food won't be there is still planned" {
+  var trek = meadows()
+  for edit day in trek.days { day.packing.move(bread, on(rosa)) }
+  trek.days[0].needs = [
+    Need { item: bread, when: :on_route(:lunch_stop, ana, none), eaten: 200, per: :person },
+  ]
+  var screen = food_page(trek)
+  expect screen.shows(
+    "! Bread won't be at Meadow 1 (lunch stop) for Ana (10:00): it's on Rosa, who left at 09:30."
+  )
+  expect screen.shows("Bread: 2 kg packed, 0.6 kg planned, 1.4 kg spare")
+  expect screen.app.plan.mornings[1].at_dawn[bread] == 2000
+}
+
+test "only food is listed, in the order that it was added" {
+  var trek = meadows()
+  trek.remove_item(rice)
+  pack(edit trek, "Apples", :food, 500, on(ana))
+  pack(edit trek, "Stove", :gear, 1000, on(ana))
+  var screen = food_page(trek)
+  expect screen.shows("2 kg spare Apples: 0.5 kg packed") and not screen.shows("Stove")
+}
+
+test "a trek with no food says so" {
+  var screen = food_page(Trek.new())
+  expect screen.shows("There's no food yet.")
+}
