@@ -36,6 +36,9 @@ const help_text = """
     T      change the titles          Needs
     q      quit                         l      repeat on later days
 
+                                      Food
+                                        b      buy just what's planned
+
   Days are marked ✓ approved, · draft, ! has warnings, ✗ over a limit.
   To put a carrier in another party, edit them on the Loads page.
   Changes are saved as you go, along with a card for each morning.

@@ -1,6 +1,6 @@
 import ./camps { ana, bread, meadows, on, pack, rice, rosa }
 import ./day { Need }
-import ./screens { Screen, right }
+import ./screens { Screen, down, left, right }
 import ./trek { Trek }
 
 // Each evening, the three people have 0.1 kg of rice each.
@@ -64,5 +64,45 @@ test "only food is listed, in the order that it was added" {
 
 test "a trek with no food says so" {
   var screen = food_page(Trek.new())
+  screen.press("b")
   expect screen.shows("There's no food yet.")
+}
+
+test "b buys what a new day needs, as an edit that withdraws approvals and can be undone" {
+  var screen = Screen.new(with_dinners())
+  screen.press("A{right}{right}DRest\r3")
+  expect screen.shows("Rice, 0.3 kg (3 × 0.1 kg), at Camp 3 (evening camp) at 19:00")
+  expect screen.shows("! Rice runs out, 0.2 kg short.")
+  screen.press("5")
+  short = "Rice: 1 kg packed, 1.2 kg planned, 0.2 kg short from day 4"
+  expect screen.cursor() == short and screen.app.plan.approved[0]
+
+  screen.press("b")
+  expect screen.cursor() == "Rice: 1.2 kg packed, 1.2 kg planned, 0 kg spare"
+  expect screen.shows("No problems today. Rice now weighs 1.2 kg. Day 1 needs approving again.")
+  screen.press(left.repeat(3))
+  expect screen.shows("day 1 of 4: First day DRAFT")
+
+  screen.press("u")
+  expect screen.cursor() == short and screen.app.plan.approved[0]
+}
+
+test "b takes away what's spare, from just the chosen food" {
+  var trek = with_dinners()
+  trek.days[1].needs.push(Need { item: bread, when: :all_day(ana), eaten: 500 })
+  var screen = food_page(trek)
+  screen.press("{down}b")
+  trek.items[bread].grams = 500
+  expect screen.app.trek() == trek
+}
+
+test "b says so and changes nothing if nothing is planned, or too much is" {
+  var trek = with_dinners()
+  trek.days[0].needs[0].eaten = 1_000_000_000
+  var screen = food_page(trek)
+  screen.press("b")
+  expect screen.shows("Rice would weigh over a million kilograms.")
+  screen.press("{down}b")
+  expect screen.shows("Nothing is planned for Bread")
+  expect screen.app.trek() == trek and screen.app.past.is_empty()
 }

@@ -54,3 +54,19 @@ pub fn supply_of(plan: Plan, food: ItemId) -> Supply {
 
   supply
 }
+
+pub type CantStock = nothing_planned | too_heavy
+
+// The trek with just as much of the food as is planned.
+pub fn stocked(plan: Plan, food: ItemId) -> Trek {
+  require plan.trek.items.has(food)
+
+  claim succeeds == (0 < asked_over(plan.mornings, food) <= 1_000_000_000)
+  claim if succeeds { result.items[food].grams == asked_over(plan.mornings, food) }
+
+  planned = supply_of(plan, food).planned
+  if planned == 0 { fail CantStock.nothing_planned }
+  var trek = copy plan.trek
+  trek.items[food].grams = Grams.of(planned) else fail CantStock.too_heavy
+  trek
+}

@@ -255,6 +255,7 @@ const gestures: List<Text> = [
   "4",
   "5",
   "a",
+  "b",
   "c",
   "e",
   "l",
