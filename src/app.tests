@@ -48,8 +48,8 @@ fn edited(trek: Trek, action: Action) -> Trek {
 fn expect_cards(plan: Plan, desk: Desk) {
   storage.save("trek", plan)
   names = io.list_names("trek/cards")
-  expect names.size == desk.trek.days.size
-  for index, name in names {
+  expect names.size == desk.trek.days.size + 1 and names.last() == "food.txt"
+  for index, name in names[..desk.trek.days.size] {
     lines = io.read_text("trek/cards/{name}").lines().map(line => line.words().list().join(" "))
     expect lines[0].ends_with("day {index + 1}, {desk.trek.days[index].title}")
     expect (lines[1] == "APPROVED") == desk.approved[index]

@@ -1,4 +1,4 @@
-// The loading card for one morning, as plain text to print.
+// The loading card for one morning, and the list of food for the market, as plain text to print.
 import unicode
 import ./day { Day }
 import ./outline { Row, outline, title_of }
@@ -6,8 +6,9 @@ import ./packing { CarrierId, Holder, ItemId }
 import ./plan { Plan }
 import ./problems { problems_of }
 import ./route { Route }
+import ./supplies { foods_of, supply_of }
 import ./units { clock, kg, three_places }
-import ./wording { describe_need, describe_problem, hook_name, party_name }
+import ./wording { describe_need, describe_problem, describe_supply, hook_name, party_name }
 
 const name_columns = 36
 const approved_mark = "APPROVED"
@@ -34,6 +35,10 @@ pub fn card(plan: Plan, index: Size) -> Text {
   needs = morning.day.needs.map(need => describe_need(trek, morning, need))
   add_section(edit lines, "Needed today", needs)
   lines.join("\n") + "\n"
+}
+
+pub fn food_card(plan: Plan) -> Text {
+  foods_of(plan.trek).map(id => describe_supply(plan.trek, id, supply_of(plan, id)) + "\n").join("")
 }
 
 pub fn is_approved_card(text: Str) -> Bool { text.lines().get(1) == approved_mark }

@@ -222,7 +222,8 @@ test "whatever a folder with no sound trek holds, starting in it changes none of
   on_machine(() => {
     var files = List<Text>()
     for name in [
-      "trek.json", "notes.txt", "cards/day-01.txt", "cards/day-07.txt", "cards/map.txt",
+      "trek.json", "notes.txt", "cards/day-01.txt", "cards/day-07.txt", "cards/food.txt",
+      "cards/map.txt",
     ] {
       if each(false, true) { files.push(name) }
     }
@@ -230,7 +231,8 @@ test "whatever a folder with no sound trek holds, starting in it changes none of
     for name in files { write_file("trip/{name}", "mine") }
     program = start_command(each("trip", "trip --sample"), has_terminal: true)
     program.type_text("q")
-    is_refused = files.any(name => name == "trek.json" or name.starts_with("cards/day-"))
+    is_refused =
+      files.any(name => name is "trek.json" | "cards/food.txt" or name.starts_with("cards/day-"))
     exit_code = program.wait_for_exit(2s)
     for name in files { expect read_file("trip/{name}") == "mine" }
     expect exit_code == if is_refused { 1 } else { 0 }

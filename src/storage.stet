@@ -1,9 +1,9 @@
-// Keeps a trek in a folder: trek.json, and a loading card for each morning in cards/.
+// Keeps a trek in a folder: trek.json, and in cards/ a loading card for each morning and food.txt.
 import codec
 import io
 import json { Json }
 import sha256
-import ./card { card, is_approved_card }
+import ./card { card, food_card, is_approved_card }
 import ./day { DayId }
 import ./plan { Plan }
 import ./trek { Flaw, Trek }
@@ -12,6 +12,8 @@ import ./trek { Flaw, Trek }
 // by hand has none.
 data Saved { trek: Trek, approved_days: List<DayId> = [], checksum: Text = "" }
 Saved is Json { is_saved = true }
+
+const food_card_name = "food.txt"
 
 pub data Damaged { reason: LogLine }
 pub data OnlyCards {}
@@ -58,7 +60,10 @@ fn from_json(bytes: [u8]) -> Plan {
 // without one may be all that's left of it.
 pub fn load(folder: Path) -> Plan? {
   bytes = io.read("{folder}/trek.json") catch io.Error { reason: :missing, .. } {
-    if not saved_card_numbers(folder).is_empty() { fail OnlyCards {} }
+    if not saved_card_numbers(folder).is_empty() or io.exists("{folder}/cards/{food_card_name}") {
+      fail OnlyCards {}
+    }
+
     return none
   }
 
@@ -84,6 +89,8 @@ pub fn save(folder: Path, plan: Plan) {
   for number in saved_card_numbers(folder) {
     if number > cards.size { io.remove("{folder}/cards/{card_name(number)}") }
   }
+
+  save_if_changed("{folder}/cards/{food_card_name}", food_card(plan))
 }
 
 fn saved_card_numbers(folder: Path) -> List<Int> {

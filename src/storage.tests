@@ -1,5 +1,7 @@
 import sim
 import system { FakeDisk }
+import ./camps { meadows, rice }
+import ./day { Need, When }
 import ./sample { carrier_named, salkantay }
 import ./variations { Change, repack, varied }
 
@@ -30,13 +32,31 @@ test "each morning has a card, which follows the plan" {
   expect load("trek") is none
   plan = approved_sample()
   save_in_new_folder(plan)
-  expect io.list_names("trek/cards") == ["day-01.txt", "day-02.txt", "day-03.txt"]
+  expect io.list_names("trek/cards") == ["day-01.txt", "day-02.txt", "day-03.txt", "food.txt"]
   expect saved_text("trek/cards/day-02.txt").lines()[1] == "APPROVED"
 
   var trek = salkantay()
   repack(edit trek, 1, "Camera", "Ben's daypack")
   save("trek", plan.changed(trek))
   expect saved_text("trek/cards/day-02.txt").lines()[1].starts_with("DRAFT")
+}
+
+test "each save writes the Food page's lines for the market" {
+  var trek = meadows()
+  when = When.on_route(:evening_camp, camps.ana, 1140)
+  for edit day in trek.days {
+    day.needs = [Need { item: rice, when, eaten: 100, per: :person }]
+  }
+
+  save_in_new_folder(Plan.new(trek))
+  expect saved_text("trek/cards/food.txt") == """
+    Rice: 1 kg packed, 0.9 kg planned, 0.1 kg spare
+    Bread: 2 kg packed, 0 kg planned, 2 kg spare
+
+    """
+
+  save("trek", Plan.new(Trek.new()))
+  expect saved_text("trek/cards/food.txt") == ""
 }
 
 test "after a day is inserted, only the approved day's card says so" {
@@ -47,7 +67,7 @@ test "after a day is inserted, only the approved day's card says so" {
   expect found.approved == [false, false, true, false]
 
   save("trek", found)
-  cards = io.list_names("trek/cards").map(name => saved_text("trek/cards/{name}"))
+  cards = saved_cards()
   expect cards.map(text => text.contains("APPROVED")) == [false, false, true, false]
   expect cards[2].contains("day 3, Over the pass")
 }
@@ -57,7 +77,8 @@ test "a removed day's card goes, and other files stay" {
   for name in ["day-9.txt", "notes.txt"] { io.save("trek/cards/{name}", "mine") }
   io.save("trek/cards/day-00.txt", "mine\nAPPROVED")
   save("trek", Plan.new(Trek.new()))
-  expect io.list_names("trek/cards") == ["day-00.txt", "day-01.txt", "day-9.txt", "notes.txt"]
+  expect io.list_names("trek/cards")
+    == ["day-00.txt", "day-01.txt", "day-9.txt", "food.txt", "notes.txt"]
 }
 
 test "editing the file can't approve an overload" {
@@ -183,6 +204,7 @@ test "after a crash while days are renumbered, opening the folder puts every car
 
   save("trek", found)
   expect saved_cards() == cards_of(found)
+  expect saved_text("trek/cards/food.txt") == food_card(found)
 }
 
 fn overloaded_sample() -> Plan {
