@@ -1,7 +1,7 @@
 #!/usr/bin/env python3
 """Works on a trek far larger than a real one, and checks every load on its cards.
 
-It has 30 days, 40 mules, 60 people and 2,000 things.
+It has 30 days, 40 mules, 60 people and 2,000 things, and a dozen rations a day.
 """
 import json
 import random
@@ -41,6 +41,22 @@ while len(items) < THINGS:
 # Each dinner is in camp, long after everyone has arrived.
 foods = [number for number, item in items if item["kind"] == "food"][:100]
 
+# Each ration is a gram a head, from food that people carry. All the people walk together, and the
+# mules are in camp before them.
+WALKER = MULES + 1
+RATIONS = [
+    ({"on_route": ["morning_camp", WALKER, 360]}, "animal", MULES),
+    ({"on_route": ["lunch_stop", WALKER, None]}, "person", PEOPLE),
+    ({"on_route": ["evening_camp", WALKER, 1140]}, "person", PEOPLE),
+    ({"all_day": WALKER}, "person", PEOPLE),
+] * 3
+rationed = [
+    number
+    for (number, item), (_, spot) in zip(items, spots)
+    if item["kind"] == "food" and number not in foods and spot["hook"]["on"][0] > MULES
+]
+rations = dict(zip(rationed, RATIONS))
+
 
 def day(number):
     def party(name, speed):
@@ -56,7 +72,11 @@ def day(number):
         "packing": {"spots": spots},
         "parties": [[1, party("Mules", 4000)], [2, party("Walkers", 3000)]],
         "party_of": [[carrier, 1 if carrier <= MULES else 2] for carrier, _ in carriers],
-        "needs": [{"item": food, "when": dinner, "eaten": PORTION} for food in foods],
+        "needs": [{"item": food, "when": dinner, "eaten": PORTION} for food in foods]
+        + [
+            {"item": food, "when": when, "eaten": 1, "per": per}
+            for food, (when, per, _) in rations.items()
+        ],
     }
 
 
@@ -71,6 +91,9 @@ for name, keys, expected in [
     ("propose", "p", "Problem 1 of 38"),
     ("repack", "\r", "Problem 1 of 37"),
     ("undo", "\x1bu", "And 36 more"),
+    ("food page", "5", "kg spare"),
+    ("buy", "b", "0.6 kg packed, 0.6 kg planned, 0 kg spare"),
+    ("undo that", "u1", "Carrier 1"),
     ("turn 20 days", "\x1b[C" * 20, "Stage 21"),
     ("approve", "Ay", "APPROVED"),
 ]:
@@ -84,9 +107,21 @@ for number in range(1, DAYS + 1):
     loads = {carrier: 0 for carrier, _ in carriers}
     for (thing, item), (_, spot) in zip(items, spots):
         eaten = PORTION * (number - 1) if thing in foods else 0
+        if thing in rations:
+            _, per, heads = rations[thing]
+            # The animals' is eaten before anyone sets off.
+            eaten = min(heads * (number if per == "animal" else number - 1), item["grams"])
         loads[spot["hook"]["on"][0]] += item["grams"] - eaten
 
     card = Path(f"trip/cards/day-{number:02}.txt").read_text()
     printed = re.findall(r"^Carrier (\d+) +(\d+)\.(\d{3}) kg", card, re.MULTILINE)
     assert {int(carrier): int(kg + grams) for carrier, kg, grams in printed} == loads
     assert ("APPROVED" in card) == (number == 21)
+
+market = Path("trip/cards/food.txt").read_text()
+assert len(market.splitlines()) == sum(item["kind"] == "food" for _, item in items)
+for food, (_, _, heads) in rations.items():
+    packed, planned = items[food - 1][1]["grams"], heads * DAYS
+    rest = f"{abs(planned - packed) / 1000:g} kg "
+    rest += f"short from day {packed // heads + 1}" if planned > packed else "spare"
+    assert f"Thing {food}: {packed / 1000:g} kg packed, {planned / 1000:g} kg planned, {rest}\n" in market
