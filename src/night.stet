@@ -74,6 +74,22 @@ pub fn Night.is_present(self, day: Day, carrier: CarrierId, need: Need) -> Bool 
     and is_at_start(@carriers.get(carrier), route, due_by(day, need, route))
 }
 
+// A need that follows the route is met just when one that named that day's place and minute would
+// be, and just the same carriers are there for it.
+pub proof fn a_waypoint_is_like_its_place(night: Night, day: Day, need: Need, named: Need) {
+  require need.when is :on_route(waypoint, who, given)
+    and day.route_of(who) is some(route)
+    and named.item == need.item
+    and named.when is :at_time(place, minute)
+    and place == route.place_of(waypoint)
+    and minute == (if given is some(time) { Int(time) } else { route.time_of(waypoint) })
+
+  claim night.is_available(day, need) == night.is_available(day, named)
+  claim every carrier: CarrierId {
+    night.is_present(day, carrier, need) == night.is_present(day, carrier, named)
+  }
+}
+
 fn camp_reached(place: Name, minute: Int) -> Camp {
   Camp { place, arrives: max(minute - minutes_per_day, 0) }
 }

@@ -206,7 +206,13 @@ fn Route.stop_for(self, waypoint: Waypoint) -> Size? {
 }
 
 pub fn Route.place_of(self, waypoint: Waypoint) -> read Name {
-  claim result == if @stop_for(waypoint) is some(index) { @stops[index].place } else { @from }
+  claim if waypoint is :morning_camp or @stops.is_empty() {
+    result == @from
+  } else if waypoint is :evening_camp {
+    result == @camp()
+  } else {
+    any index, stop in @stops { @lunches_at(index) and result == stop.place }
+  }
 
   if @stop_for(waypoint) is some(index) { @stops[index].place } else { @from }
 }
