@@ -212,8 +212,7 @@ pub spec fn are_mornings_of(list: [Morning], trek: Trek) -> Bool {
       and identical(morning.carriers, trek.carriers)
       and are_heads_of(morning.heads, trek.carriers, morning.night, morning.day)
       and if index == 0 {
-        morning.night.things.is_empty()
-          and morning.night.carriers.is_empty()
+        identical(morning.night, Night {})
           and every id, item in trek.items { morning.at_dawn.get(id) == item.grams }
       } else {
         follows(list[index - 1], morning.at_dawn)

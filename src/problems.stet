@@ -158,7 +158,13 @@ spec fn is_lopsided(morning: Morning, id: CarrierId) -> Bool {
     })
 }
 
-spec fn reports(problems: [Problem], trouble: Trouble) -> Bool {
+// The meals that are served that day ask for more than there was at dawn.
+pub spec fn is_used_up(morning: Morning, food: ItemId) -> Bool {
+  morning.meals.sum(meal => if meal.item == food { meal.grams } else { 0 })
+    > (morning.at_dawn.get(food) else 0)
+}
+
+pub spec fn reports(problems: [Problem], trouble: Trouble) -> Bool {
   any problem in problems { problem.trouble == trouble }
 }
 
@@ -175,6 +181,11 @@ pub fn problems_of(morning: Morning) -> List<Problem> {
   // The same goes for a ration that nobody is there to eat.
   claim every need: Need {
     reports(result, :no_eaters(need)) == feeds_nobody(morning, need)
+  }
+
+  // Food is only said to run out if it does.
+  claim every id: ItemId {
+    if reports(result, :runs_out(id)) { is_used_up(morning, id) }
   }
 
   overloads(morning)
@@ -269,7 +280,8 @@ fn uneaten_rations(morning: Morning) -> List<Problem> {
 
 fn lesser_problems(morning: Morning) -> List<Problem> {
   claim every problem in result {
-    problem.trouble is :runs_out(_) | :no_route(_) | :benighted(_)
+    problem.trouble is :no_route(_) | :benighted(_)
+      or (problem.trouble is :runs_out(id) and is_used_up(morning, id))
   }
 
   var found = List<Problem>()

@@ -2,7 +2,8 @@
 import ./morning { Morning }
 import ./packing { ItemId }
 import ./plan { Plan }
-import ./rations { asked_by, helping_for }
+import ./problems { is_used_up, problems_of, reports }
+import ./rations { are_heads_of, asked_by, helping_for }
 import ./trek { Trek }
 import ./units { Grams }
 
@@ -16,6 +17,8 @@ pub fn foods_of(trek: Trek) -> List<ItemId> {
 
 // What the day's meals ask for, even those whose food won't be there.
 spec fn asked_on(morning: Morning, food: ItemId) -> Int {
+  claim result >= 0
+
   morning.day.needs.sum(need => if need.item == food { asked_by(need, morning.heads) } else { 0 })
 }
 
@@ -24,7 +27,7 @@ spec fn asked_over(days: [Morning], food: ItemId) -> Int {
 }
 
 fn planned_on(morning: Morning, food: ItemId) -> Int {
-  claim result == asked_on(morning, food) and result >= 0
+  claim result == asked_on(morning, food)
 
   var total = 0
   for need in morning.day.needs {
@@ -63,10 +66,70 @@ pub fn stocked(plan: Plan, food: ItemId) -> Trek {
 
   claim succeeds == (0 < asked_over(plan.mornings, food) <= 1_000_000_000)
   claim if succeeds { result.items[food].grams == asked_over(plan.mornings, food) }
+  claim if succeeds {
+    identical(result.days, plan.trek.days) and identical(result.carriers, plan.trek.carriers)
+  }
 
   planned = supply_of(plan, food).planned
   if planned == 0 { fail CantStock.nothing_planned }
   var trek = copy plan.trek
   trek.items[food].grams = Grams.of(planned) else fail CantStock.too_heavy
   trek
+}
+
+// Right after a food is stocked, no day warns that it runs out.
+pub proof fn stocked_food_lasts(plan: Plan, food: ItemId, after: Plan, day: Size) {
+  require plan.trek.items.has(food) and day < after.mornings.size
+  require stocked(plan, food) returns trek and identical(after.trek, trek)
+
+  claim not reports(problems_of(after.mornings[day]), :runs_out(food))
+
+  weights_change_no_meal(plan, after, food, plan.mornings.size)
+  enough_food_lasts(after, food, day)
+}
+
+// Who is there for a meal doesn't depend on what anything weighs.
+proof fn weights_change_no_meal(one: Plan, other: Plan, food: ItemId, days: Size) {
+  require identical(one.trek.days, other.trek.days) and days <= one.mornings.size
+  require identical(one.trek.carriers, other.trek.carriers)
+
+  claim asked_over(one.mornings[..days], food) == asked_over(other.mornings[..days], food)
+
+  if days == 0 { return }
+  weights_change_no_meal(one, other, food, days - 1)
+  weights_change_no_camp(one, other, days - 1)
+  (mine, theirs) = (one.mornings[days - 1], other.mornings[days - 1])
+  prove identical(mine.day, theirs.day)
+  prove are_heads_of(mine.heads, one.trek.carriers, mine.night, mine.day)
+  prove are_heads_of(theirs.heads, one.trek.carriers, mine.night, mine.day)
+  prove every need in mine.day.needs { asked_by(need, mine.heads) == asked_by(need, theirs.heads) }
+  prove asked_on(mine, food) == asked_on(theirs, food)
+}
+
+proof fn weights_change_no_camp(one: Plan, other: Plan, day: Size) {
+  require identical(one.trek.days, other.trek.days) and day < one.mornings.size
+
+  claim identical(one.mornings[day].night, other.mornings[day].night)
+
+  if day > 0 { weights_change_no_camp(one, other, day - 1) }
+}
+
+proof fn enough_food_lasts(plan: Plan, food: ItemId, day: Size) {
+  require plan.trek.items.has(food) and day < plan.mornings.size
+  require plan.trek.items[food].grams >= asked_over(plan.mornings, food)
+
+  claim plan.mornings[day].at_dawn.get(food) is some(left)
+    and left >= asked_over(plan.mornings[day..], food)
+  claim not is_used_up(plan.mornings[day], food)
+
+  no_more_is_eaten_than_asked(plan.mornings[day], food)
+  if day > 0 {
+    enough_food_lasts(plan, food, day - 1)
+    no_more_is_eaten_than_asked(plan.mornings[day - 1], food)
+  }
+}
+
+proof fn no_more_is_eaten_than_asked(morning: Morning, food: ItemId) {
+  claim morning.meals.sum(meal => if meal.item == food { meal.grams } else { 0 })
+    <= asked_on(morning, food)
 }
