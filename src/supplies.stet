@@ -101,9 +101,7 @@ proof fn weights_change_no_meal(one: Plan, other: Plan, food: ItemId, days: Size
   (mine, theirs) = (one.mornings[days - 1], other.mornings[days - 1])
   prove identical(mine.day, theirs.day)
   prove are_heads_of(mine.heads, one.trek.carriers, mine.night, mine.day)
-  prove are_heads_of(theirs.heads, one.trek.carriers, mine.night, mine.day)
   prove every need in mine.day.needs { asked_by(need, mine.heads) == asked_by(need, theirs.heads) }
-  prove asked_on(mine, food) == asked_on(theirs, food)
 }
 
 proof fn weights_change_no_camp(one: Plan, other: Plan, day: Size) {
@@ -123,10 +121,7 @@ proof fn enough_food_lasts(plan: Plan, food: ItemId, day: Size) {
   claim not is_used_up(plan.mornings[day], food)
 
   no_more_is_eaten_than_asked(plan.mornings[day], food)
-  if day > 0 {
-    enough_food_lasts(plan, food, day - 1)
-    no_more_is_eaten_than_asked(plan.mornings[day - 1], food)
-  }
+  if day > 0 { enough_food_lasts(plan, food, day - 1) }
 }
 
 proof fn no_more_is_eaten_than_asked(morning: Morning, food: ItemId) {
