@@ -1,5 +1,5 @@
 # Mule Loads and Daypacks
-Plans who carries what on a trek, in a full-screen terminal program. You nest gear in bags and hang the bags on animals and people, day by day. It subtracts food as it's eaten, compares each mule's two sides, and notices when the lunch stove or the rain gear will be somewhere else. It proposes small repackings, says if one would spoil a later day, and saves a loading card for each morning.
+Plans who carries what on a trek, in a full-screen terminal program. You nest gear in bags and hang the bags on animals and people, day by day. It subtracts food as it's eaten, compares each mule's two sides, and notices when the lunch stove or the rain gear will be somewhere else. It proposes small repackings, says if one would spoil a later day, saves a loading card for each morning, and says how much food to buy.
 
     stet build
     tmp/main salkantay --sample    # begins the folder with a sample trek
@@ -8,7 +8,7 @@ Plans who carries what on a trek, in a full-screen terminal program. You nest ge
 
 It needs a terminal of at least 80 columns by 24 rows.
 
-Changes are saved as you go, in the folder's trek.json. The cards are plain text, in cards/day-01.txt and so on.
+Changes are saved as you go, in the folder's trek.json. The cards are plain text, in cards/day-01.txt and so on, and cards/food.txt has the Food page's lines for the market.
 
 The sample has mistakes in it. Press `p` to see the first, `l` to give Ben his rain gear from today on, and `l` again to give the cook the stove. Then press `A` to approve the day, and `4` to read its card.
 
@@ -16,8 +16,8 @@ The sample has mistakes in it. Press `p` to see the first, `l` to give Ben his r
 | Where | Key | What it does |
 |-|-|-|
 | Everywhere | ← → | Goes to another day |
-| | `1` `2` `3` `4` | Goes to Loads, Routes, Needs or Card |
-| | ↑ ↓, `e`, `x` | Chooses a row, edits it, or removes it |
+| | `1` `2` `3` `4` `5` | Goes to Loads, Routes, Needs, Card or Food |
+| | ↑ ↓, `e`, `x` | Chooses a row, edits it, or removes it. Card and Food have no `e` or `x` |
 | | `p` | Goes through the day's problems, with proposals for each |
 | | `A` | Approves the day, or withdraws that |
 | | `D`, `X`, `T` | Adds a day after this one, removes this one, or changes the titles |
@@ -29,8 +29,19 @@ The sample has mistakes in it. Press `p` to see the first, `l` to give Ben his r
 | | Space | Folds or unfolds |
 | Routes | `a`, `c` | Adds a stop below the row, or a party with a copy of this route |
 | Needs | `l` | Repeats the need on later days |
+| Food | `b` | Sets the food's weight to what's planned |
 
 A *party* is carriers who keep together, such as the mules, the cook or the walkers. Each day it has its own start, speed and stops, from which its times are worked out. A thing can be needed when someone gets to a place, at a place and a time, or with someone all day.
+
+## Planning meals once
+A need's place can be someone's *morning camp*, *lunch stop* or *evening camp*, which are worked out from their route each day. The lunch stop is their longest pause before camp. A meal's amount is in all, or a *ration* per person or per animal, which is multiplied by those who are there. So enter a dinner once, and press `l` on the Needs page:
+
+    Rice, 0.3 kg (3 × 0.1 kg), at Camp 2 (evening camp) at 19:00
+
+A new day copies such needs, and all-day rations too. The Food page adds up what each food's meals ask for, over the whole trek:
+
+    Rice: 1 kg packed, 1.2 kg planned, 0.2 kg short from day 4
+    Bread: 2 kg packed, 0.6 kg planned, 1.4 kg spare
 
 ## What's proved
 The proofs are about what's worked out from a trek. They stop before the screen, the cards' text and the disk, and they don't show that the program never panics.
@@ -39,9 +50,12 @@ The proofs are about what's worked out from a trek. They stop before the screen,
 - **Limits.** On an approved day, nobody is over their limit at the start that you entered for their party, or at any time after. For a carrier in no party, that's all day. A day within the limits can always be approved.
 - **Approvals.** Approving a day or withdrawing that touches no other day. An edit leaves a day approved only if its carriers, packing, routes, needs and weights are as they were. Undo brings back the trek that it recorded, with the same days approved. That each change is recorded is only tested.
 - **Saved text.** If the text that's made for trek.json is accepted when it's read back, it gives the same trek, and no day is approved that wasn't. That it's accepted, and keeps its approvals, is only tested.
-- **Availability.** A thing is available at a place exactly when it and its carrier were at the party's start in time, and the party has arrived there and hasn't yet left, going by the distances, speeds and pauses. From one night to the next, a thing either goes with its carrier or stays where it was. "When someone gets there" is their first arrival, or their start at a place that they only set off from. A thing that sets off is with someone all day exactly when they carry it, or its carrier has the same start, stops, distances and times, or both rest in the same camp. It's then at every stop with them.
+- **Availability.** A thing is available at a place exactly when it and its carrier were at the party's start in time, and the party has arrived there and hasn't yet left, going by the distances, speeds and pauses. From one night to the next, a thing either goes with its carrier or stays where it was. At a named place, "when someone gets there" is their first arrival, or their start at a place that they only set off from. A thing that sets off is with someone all day exactly when they carry it, or its carrier has the same start, stops, distances and times, or both rest in the same camp. It's then at every stop with them.
+- **Places that follow the route.** The morning camp is the start, and the evening camp is the last stop. The lunch stop is the earliest of the others with the longest pause, or the last if none of them has one. A need at one of those is met exactly when one that named that day's place and minute would be, and never if Who has no route.
 - **Food.** Each meal whose food is available is subtracted once, and no other is. Each dawn has what the day before left, and nothing weighs less than zero.
-- **Problems.** A day's list of problems has every overload and every unmet need. It has every animal whose sides differ by more than its tolerance as it sets off, in the morning or from any stop, or as it reaches its last stop with its all-day food eaten. It has none of those three that the rules above don't call for.
+- **Rations.** A ration is multiplied by exactly the carriers of its kind who are in a party, were at its start in time, and are at the meal's place in its minute, or keep together with Who for an all-day meal.
+- **Buying.** What's planned is the sum of all that a food's meals ask for, and it's short from the first day by which that's more than is packed. `b`'s new weight is what's planned, and is refused only if that's nothing or over a million kilograms. With that weight, no day warns that the food runs out.
+- **Problems.** A day's list of problems has every overload, every unmet need and every ration that nobody is there to eat. It has every animal whose sides differ by more than its tolerance as it sets off, in the morning or from any stop, or as it reaches its last stop with its all-day food eaten. It has none of those four that the rules above don't call for, and only says that food runs out if it does.
 
 ## What's checked as it runs
 - On each edit and each load, a trek is refused unless every thing has a place on each day, no two days share an id, and its parts refer to each other rightly. The proofs about limits and approvals rely on the first two. That a sound trek is accepted is only tested.
@@ -50,21 +64,21 @@ The proofs are about what's worked out from a trek. They stop before the screen,
 
 ## What's only tested
 - All that the screen and the cards show, including the amounts in a warning, and that a card says APPROVED only on an approved day. Edits, approvals, undo and reopening are compared with a model, down to the loads on the saved cards.
-- The other warnings: a thing that can't be loaded because it or its carrier isn't at the start, food that runs out, a carrier in no party and a party that's out at midnight.
-- Which moment a balance warning names in a tie, and that a mule is no more lopsided on the trail than was reported. All-day food counts as eaten only as the walk ends. Loads, balance and availability are also compared with a slow model, on generated treks whose routes are long, meet and come back.
-- That a proposal helps and makes nothing worse on the whole day, leaves nothing behind, and doesn't take a person's own pack.
+- The other warnings: a thing that can't be loaded because it or its carrier isn't at the start, a carrier in no party and a party that's out at midnight. So is that food which runs out always gets its warning.
+- Which moment a balance warning names in a tie, and that a mule is no more lopsided on the trail than was reported. All-day food counts as eaten only as the walk ends. Loads, balance, availability, head counts and planned food are also compared with a slow model, on generated treks whose routes are long, meet and come back.
+- That a proposal helps and makes nothing worse on the whole day, leaves nothing behind, and doesn't take a person's own pack. So is that it counts everyone who eats a ration.
 - What a proposal's box says about later days. On generated treks, that's compared with what those days show after each key.
-- Reading what's typed, the forms, and the edits that they make.
-- Saving and loading, including crashes, a full disk, damaged files and each way of ending the program. After a crash or a failed save, a card can be missing or an old draft until the next save, which opening the folder makes. It only says APPROVED for the trek that was saved, unless the disk wouldn't let it be read or removed.
+- Reading what's typed, the forms, and the edits that they make, including what `l` repeats and what a new day copies. That `b` applies its weight to the chosen food, and what cards/food.txt says.
+- Saving and loading, including crashes, a full disk, damaged files and each way of ending the program. After a crash or a failed save, a card can be missing or an old draft, and cards/food.txt can be out of date, until the next save, which opening the folder makes. A card only says APPROVED for the trek that was saved, unless the disk wouldn't let it be read or removed.
 
 ## The code
 | Files in src/ | What they have |
 |-|-|
 | units, packing, route, day, night, trek | What the outfitter enters, and whether a thing is there in time |
-| morning, problems, proposals, setbacks, plan | Weights, what's wrong, repackings, what they'd spoil later, and approval |
+| rations, morning, problems, proposals, setbacks, plan, supplies | Who eats, weights, what's wrong, repackings, what they'd spoil later, approval, and the food to buy |
 | outline, wording, card, storage | The outline, the cards and the files |
 | app, form, editors | The state of the interface, and its forms |
 | view, dialogs, styles and the pages | The screen and its keys |
 | sample, main | The sample trek, and starting and saving |
 
-The scripts in test/ type into the built program, once with a trek of 30 days, 100 carriers and 2,000 things.
+The scripts in test/ type into the built program, once with a trek of 30 days, 100 carriers, 2,000 things and a dozen rations a day.
