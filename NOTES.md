@@ -1,7 +1,7 @@
 # Notes
 
 ## Open questions about the spec
-- **Should a meal that follows someone's route go when they're removed from the trek?** It does, like any need that names them, even if it feeds everyone. So removing Ana also removes the dinners at her evening camp, and the Food page plans that much less. `u` brings them back.
+- **Should copying a carrier repeat a ration that they carry and whose Who they are?** The ticket's words say so, but it isn't repeated, because of rule 10. A ration already feeds everyone who's there, newcomer included, so with a second one they'd all eat it twice. The newcomer eats from the original food, which warns if it runs out, and their copy of it is spare.
 
 ## Rules that must always hold
 1. Each load is the exact sum of everything nested in it, including the bags.
@@ -16,6 +16,8 @@
 10. A ration is eaten once for each one who is really there, and for nobody else.
 11. A need that follows the route is met just when one that named that day's place and minute would be.
 12. Right after `b` sets a food's weight, it runs out on no day.
+13. Copying a carrier leaves everyone else's packing as it was, and a copy can be moved, edited or removed without changing its original.
+14. A ration that passes to someone else keeps its place and its time.
 
 ## Other rules
 - Only a load over its limit stops an approval. Any other problem is a warning, which the outfitter has to confirm and which is printed on the card.
@@ -48,7 +50,11 @@
 - Things that can't be loaded on a carrier count as a new problem if any of them is new, even when there are no more of them than before.
 - If a person has several bags, their own pack is the one that they carry on the most days. In a tie, each of those stays with them.
 - A new thing goes in the same place on every day. A new carrier joins the chosen party on every day that has it, and a later change of party is for one day.
-- Things and carriers are edited and removed for the whole trek. A removed bag's contents stay where it was. A removed carrier's load is left behind, and the needs that name them go.
+- Things and carriers are edited and removed for the whole trek. A removed bag's contents stay where it was. A removed carrier's load is left behind.
+- Each ration whose Who was a removed carrier passes to the first carrier listed, person or animal, who is left in their party that day. If there's nobody, it goes, as their other needs do. The message counts the meals that go, over the whole trek, and a need of which nothing is eaten isn't one.
+- A copy of a carrier is listed last, with the same kind, limit and tolerance, and is in the carrier's party on each day, if any. On every day, they have a copy of what the carrier has on the day of the copying, with the entered weights, and nested, hung and ordered as it is then.
+- With Ana copied as Cleo, a name that begins with exactly "Ana's " begins "Cleo's " instead. Any other gains " (Cleo)".
+- On each day, a need for a copied thing whose Who is the carrier is repeated for the newcomer, with the copy, after the day's other needs. A ration isn't, unless it's of 0 kg.
 - A new day copies the packing and the parties of the day before, but no stops. It copies the needs that follow the route, meals included, and the all-day needs, except for meals whose amount is "in all". Moving a party's camp also moves the next day's start from it.
 - Repeating a need on later days replaces what they had for that thing at that time, with today's amount. One that follows the route is repeated as that choice, and only replaces those with the same choice and the same Who.
 - On the Food page, what's planned is all that a food's meals ask for, even those whose food won't be there. It's short from the first day by which they've asked for more than is packed.
