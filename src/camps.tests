@@ -71,3 +71,26 @@ pub fn meadows() -> Trek {
 
   trek
 }
+
+// Those three days, with a packed mule, a daypack for Ana, and four needs on each.
+pub fn booked() -> Trek {
+  var trek = meadows()
+  for food in [rice, bread] { trek.remove_item(food) }
+  pannier = pack(edit trek, "Pannier", :bag, 1500, on(rosa, :left))
+  tent = pack(edit trek, "Tent", :gear, 4000, :bag(pannier))
+  pack(edit trek, "Gas", :gear, 5000, on(rosa, :right))
+  dinner = pack(edit trek, "Rice", :food, 1000, on(rosa))
+  daypack = pack(edit trek, "Ana's daypack", :bag, 800, on(ana))
+  rain_gear = pack(edit trek, "Ana's rain gear", :gear, 600, :bag(daypack))
+  nuts = pack(edit trek, "Nuts", :food, 500, :bag(daypack))
+  for edit day in trek.days {
+    day.needs = [
+      Need { item: dinner, when: :on_route(:evening_camp, ana, 1140), eaten: 100, per: :person },
+      Need { item: tent, when: :on_route(:evening_camp, ana, none) },
+      Need { item: rain_gear, when: :all_day(ana) },
+      Need { item: nuts, when: :all_day(ana), eaten: 100 },
+    ]
+  }
+
+  trek
+}

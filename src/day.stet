@@ -22,6 +22,16 @@ pub fn When.who(self) -> CarrierId? {
   }
 }
 
+// The same, for someone else. One that names nobody stays as it is.
+pub fn When.with_who(self, who: CarrierId) -> When {
+  match self {
+    :at_time(_, _) => self
+    :on_arrival(place, _) => :on_arrival(place, who)
+    :all_day(_) => :all_day(who)
+    :on_route(waypoint, _, minute) => :on_route(waypoint, who, minute)
+  }
+}
+
 pub fn When.named_place(self) -> Name? {
   match self {
     :at_time(place, _) | :on_arrival(place, _) => place

@@ -54,13 +54,29 @@ pub fn Trek.add_carrier(edit self, carrier: Carrier, party: PartyId?) -> ignorab
   id
 }
 
-// The carrier's load is left behind, and their own needs go.
+// The first of those listed who is left in the leaver's party that day.
+fn heir_of(leaver: CarrierId, listed: [CarrierId], day: Day) -> CarrierId? {
+  party = try day.party_of.get(leaver)
+  listed.first_where(id => id != leaver and day.party_of.get(id) == party)
+}
+
+// What becomes of a need once the leaver is gone. Returns none if it goes too.
+fn passed_on(need: Need, leaver: CarrierId, heir: CarrierId?) -> Need? {
+  if need.when.who() != leaver { return need }
+  if need.per is none { return none }
+  Need { ..need, when: need.when.with_who(try heir) }
+}
+
+// The carrier's load is left behind. Their rations pass to someone in their party, if there's
+// anyone, and their other needs go.
 pub fn Trek.remove_carrier(edit self, id: CarrierId) {
+  listed = @carriers.keys()
   @carriers.retain((other, _) => other != id)
   for edit day in @days {
+    heir = heir_of(id, listed, day)
     day.packing.unload(id)
     day.party_of.retain((other, _) => other != id)
-    day.needs.retain(need => need.when.who() != id)
+    day.needs = day.needs.filter_map(need => passed_on(need, id, heir))
   }
 }
 

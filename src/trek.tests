@@ -1,5 +1,5 @@
-import ./camps { meadows, rice }
-import ./day { Need }
+import ./camps { ben, booked, luis, meadows, rice }
+import ./day { Need, When }
 import ./morning { mornings }
 import ./sample { carrier_named, cook, item_named, mules, salkantay, walkers }
 
@@ -59,6 +59,40 @@ test "a need that follows someone's route goes when they do" {
   ]
   trek.remove_carrier(camps.ana)
   expect trek.days[0].needs.is_empty()
+}
+
+test "a ration of any kind passes to someone in the party, and keeps its turn in the list" {
+  (hers, his) = each(
+    (When.all_day(camps.ana), When.all_day(ben)),
+    (When.on_arrival("Meadow 1", camps.ana), When.on_arrival("Meadow 1", ben)),
+    (When.on_route(:lunch_stop, camps.ana, none), When.on_route(:lunch_stop, ben, none)),
+    (When.on_route(:morning_camp, camps.ana, 420), When.on_route(:morning_camp, ben, 420)),
+  )
+
+  var trek = meadows()
+  ration = Need { item: rice, when: hers, eaten: each(0, 100), per: each(:person, :animal) }
+  others: List<Need> = [
+    Need { ..ration, when: :at_time("Camp 1", 1140) },
+    Need { ..ration, when: :all_day(luis) },
+  ]
+  trek.days[0].needs = [ration] + others
+  trek.remove_carrier(camps.ana)
+  expect trek.days[0].needs == [Need { ..ration, when: his }] + others
+}
+
+test "each day's rations pass to the first carrier listed in that day's party, or else go" {
+  var trek = booked()
+
+  // Rosa is the last to join the walkers, but is listed first.
+  trek.days[0].party_of.retain((id, _) => id != camps.rosa)
+  trek.days[0].party_of[camps.rosa] = walkers
+  trek.days[1].party_of[camps.ana] = cook
+
+  // Those who are in no party aren't in the same one.
+  trek.days[2].party_of.retain((id, _) => id != camps.ana and id != ben)
+  trek.remove_carrier(camps.ana)
+  expect trek.days.map(day => day.needs.filter_map(need => need.when.who()))
+    == [[camps.rosa], [luis], []]
 }
 
 test "a moved camp carries through rest days, as far as the party next sets off" {
