@@ -58,7 +58,11 @@ fn remove_selected(edit app: App) {
   what = "{title_of(app.trek(), subject)} from every day"
   match subject {
     :item(id) => app.remove(what, (edit trek) => trek.remove_item(id))
-    :carrier(id) => app.remove(what, (edit trek) => trek.remove_carrier(id))
+    :carrier(id) => {
+      meals = app.trek().meals_lost_with(id)
+      also = if meals == 0 { "" } else { ", and {meals.with_noun("meal")}" }
+      app.remove(what + also, (edit trek) => trek.remove_carrier(id))
+    }
     :hook(_) => app.say("Choose a thing or a carrier to remove.")
   }
 }

@@ -1,6 +1,8 @@
-import ./sample { carrier_named, item_named, salkantay }
+import ./camps { ben, booked }
+import ./sample { carrier_named, cook, item_named, salkantay }
 import ./screens { Screen, down, erase, escape, right }
 import ./trek { Carrier, Trek }
+import ./wording { describe_need }
 
 test "a mule is entered and packed from nothing" {
   var screen = Screen.new(Trek.new())
@@ -78,4 +80,51 @@ test "a removed bag leaves its contents, and a removed carrier leaves the load b
   expect screen.shows("Left behind 32.000 kg")
   screen.press("uu")
   expect screen.app.trek() == salkantay()
+}
+
+fn Screen.remove(edit self, row: Str) {
+  @go_to(row)
+  @press("x")
+}
+
+// Each day's needs, as the Needs page words them.
+fn Screen.needs(self) -> List<List<Text>> {
+  @app.plan.mornings.map(morning => {
+    morning.day.needs.map(need => describe_need(@app.trek(), morning, need))
+  })
+}
+
+test "a walker who cancels passes on the dinners, and their own meals are counted as they go" {
+  var screen = Screen.new(booked())
+  screen.remove("Ana")
+  expect screen.shows("Removed Ana from every day, and 3 meals. Press u to undo that.")
+  for day in 0..3 {
+    expect screen.needs()[day]
+      == ["Rice, 0.2 kg (2 × 0.1 kg), at Camp {day + 1} (evening camp) at 19:00"]
+    expect screen.app.trek().days[day].needs[0].when.who() == ben
+  }
+
+  screen.press("5")
+  expect screen.shows("Rice: 1 kg packed, 0.6 kg planned, 0.4 kg spare")
+  expect screen.shows("Nuts: 0.5 kg packed, 0 kg planned, 0.5 kg spare")
+
+  screen.press("u1")
+  expect screen.app.trek() == booked()
+  screen.remove("Ben")
+  expect screen.shows("Removed Ben from every day. Press u to undo that.")
+}
+
+test "a ration with nobody to pass to goes, and is counted" {
+  (has_nuts, meals) = each((true, "4 meals"), (false, "1 meal"))
+  var trek = booked()
+  trek.days[1].party_of[ben] = cook
+  nuts = item_named(trek, "Nuts")
+  for edit day in trek.days { day.needs.retain(need => has_nuts or need.item != nuts) }
+
+  var screen = Screen.new(trek)
+  screen.remove("Ana")
+  expect screen.shows("Removed Ana from every day, and {meals}. Press u to undo that.")
+  expect screen.needs().map(needs => needs.size) == [1, 0, 1]
+  screen.press("5")
+  expect screen.shows("Rice: 1 kg packed, 0.4 kg planned, 0.6 kg spare")
 }

@@ -80,6 +80,15 @@ pub fn Trek.remove_carrier(edit self, id: CarrierId) {
   }
 }
 
+// How many meals would go with the carrier, over the whole trek.
+pub fn Trek.meals_lost_with(self, id: CarrierId) -> Int {
+  listed = @carriers.keys()
+  @days.sum(day => {
+    heir = heir_of(id, listed, day)
+    day.needs.count(need => need.eaten > 0 and passed_on(need, id, heir) is none)
+  })
+}
+
 // A new thing is in the same holder on every day, so that no day forgets its weight.
 pub fn Trek.add_item(edit self, item: Item, holder: Holder) -> ignorable ItemId {
   id = ItemId(first_unused(number => @items.has(ItemId(number))))
