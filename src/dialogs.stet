@@ -24,17 +24,18 @@ pub fn show(edit app: App) {
 const help_text = """
   Everywhere                          Loads
     ← →    another day                  c      add an animal or a person
-    1-5    another page                 a      add a thing, a bag or food
-    ↑ ↓    another row                  m      move it
-    e      edit the row                 n      say when it's needed or eaten
-    x      remove the row               space  fold or unfold
-    u      undo
-    p      propose repackings         Routes
-    A      approve, or withdraw that    a      add a stop below
-    D      add a day after this one     c      add a party like this one
-    X      remove this day
-    T      change the titles          Needs
-    q      quit                         l      repeat on later days
+    1-5    another page                 C      copy one, with their things
+    ↑ ↓    another row                  a      add a thing, a bag or food
+    e      edit the row                 m      move it
+    x      remove the row               n      say when it's needed or eaten
+    u      undo                         space  fold or unfold
+    p      propose repackings
+    A      approve, or withdraw that  Routes
+    D      add a day after this one     a      add a stop below
+    X      remove this day              c      add a party like this one
+    T      change the titles
+    q      quit                       Needs
+                                        l      repeat on later days
 
                                       Food
                                         b      buy just what's planned

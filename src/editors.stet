@@ -12,6 +12,7 @@ pub type Purpose =
   | new_item(Holder)
   | item(ItemId)
   | new_carrier
+  | copy_of(CarrierId)
   | carrier(CarrierId)
   | new_party(like: PartyId)
   | party(PartyId)
@@ -27,6 +28,10 @@ pub fn form_for(trek: Trek, day: Day, purpose: Purpose) -> Form {
     :new_item(_) => item_form("Add a thing, a bag or food", none)
     :item(id) => item_form("Edit {trek.items[id].name}", trek.items[id])
     :new_carrier => carrier_form("Add an animal or a person", none, day, day.parties.keys().first())
+    :copy_of(id) => Form {
+      title: "Add a newcomer like {trek.carriers[id].name}",
+      fields: [Field { label: "Name" }],
+    }
     :carrier(id) =>
       carrier_form("Edit {trek.carriers[id].name}", trek.carriers[id], day, day.party_of.get(id))
     :new_party(like) =>
@@ -60,6 +65,7 @@ pub fn apply(edit trek: Trek, today: Size, purpose: Purpose, form: Form) -> Subj
       party = read_party_choice(trek.days[today], form)
       return :carrier(trek.add_carrier(read_carrier(form), party))
     }
+    :copy_of(id) => return :carrier(trek.copy_carrier(today, id, form.name("Name")))
     :carrier(id) => {
       trek.carriers[id] = read_carrier(form)
       edit day = trek.days[today]

@@ -29,6 +29,7 @@ pub fn show(edit app: App) {
 
   if ui.is_pressed(:char('a'), help: "add") { add_thing(edit app) }
   if ui.is_pressed(:char('c')) { app.open_form(:new_carrier) }
+  if ui.is_pressed(:char('C')) { copy_selected(edit app) }
   if ui.is_pressed(:char('e'), help: "edit") or ui.is_pressed(:enter) { edit_selected(edit app) }
   if ui.is_pressed(:char('m'), help: "move") { app.pick_up() }
   if ui.is_pressed(:char('n'), help: "need") { add_need(edit app) }
@@ -43,6 +44,11 @@ fn add_thing(edit app: App) {
 fn add_need(edit app: App) {
   :item(id) = app.subject() else return app.say("Choose the thing that's needed.")
   app.open_need_form(:new_need(id))
+}
+
+fn copy_selected(edit app: App) {
+  :carrier(id) = app.subject() else return app.say("Choose an animal or a person to copy.")
+  app.open_form(:copy_of(id))
 }
 
 fn edit_selected(edit app: App) {

@@ -1,5 +1,6 @@
-import ./camps { ben, booked }
-import ./sample { carrier_named, cook, item_named, salkantay }
+import ./camps { ana, ben, booked, on, pack }
+import ./outline { outline, title_of }
+import ./sample { carrier_named, cook, item_named, mules, salkantay }
 import ./screens { Screen, down, erase, escape, right }
 import ./trek { Carrier, Trek }
 import ./wording { describe_need }
@@ -127,4 +128,88 @@ test "a ration with nobody to pass to goes, and is counted" {
   expect screen.needs().map(needs => needs.size) == [1, 0, 1]
   screen.press("5")
   expect screen.shows("Rice: 1 kg packed, 0.4 kg planned, 0.6 kg spare")
+}
+
+fn Screen.copy_as(edit self, row: Str, name: Str) -> ignorable CarrierId {
+  @go_to(row)
+  @press("C{name}\r")
+  carrier_named(@app.trek(), name)
+}
+
+// The rows below the carrier's own on that day, with a dash for each level of nesting.
+fn Screen.things_of(self, carrier: CarrierId, day: Size) -> List<Text> {
+  rows = outline(@app.trek(), @app.plan.mornings[day])
+  own = rows.find_where(row => row.subject == :carrier(carrier)) else panic("they have a row")
+  below = rows[own + 1..]
+  next = below.find_where(row => row.depth == 0) else panic("what's left behind is last")
+  below[..next].map(row => "-".repeat(row.depth - 1) + title_of(@app.trek(), row.subject))
+}
+
+fn Screen.loads_of(self, carrier: CarrierId) -> List<Int> {
+  @app.plan.mornings.map(morning => morning.load_of(carrier))
+}
+
+test "a copy of a mule is loaded as she is, and a copy of someone with nothing has nothing" {
+  var screen = Screen.new(booked())
+  pinta = screen.copy_as("Rosa", "Pinta")
+  expect screen.cursor() == "▾ Pinta 11.500 kg ██░░░░░░░░ of 40 kg, Mules"
+  expect screen.app.trek().carriers.keys().last() == pinta
+  expect screen.app.trek().carriers[pinta]
+    == Carrier { name: "Pinta", kind: :animal(2000), limit: 40_000 }
+  expect screen.loads_of(pinta) == [11_500, 11_500, 11_500]
+  for index, day in screen.app.trek().days {
+    expect screen.things_of(pinta, index).join(", ")
+      == "Left side, -Pannier (Pinta), --Tent (Pinta), Right side, -Gas (Pinta), "
+        + "On top, -Rice (Pinta)"
+    expect day.party_of[pinta] == mules and day.needs.size == 4
+    expect screen.app.problems.value[index].is_empty()
+  }
+
+  screen.press("5\x1b[F")
+  expect screen.cursor() == "Rice (Pinta): 1 kg packed, 0 kg planned, 1 kg spare"
+
+  screen.press("1")
+  dan = screen.copy_as("Ben", "Dan")
+  expect screen.things_of(dan, 0).is_empty() and screen.loads_of(dan) == [0, 0, 0]
+}
+
+test "copying needs a carrier's own row and a name, withdraws approvals, and is undone at once" {
+  var screen = Screen.new(booked())
+  screen.press("A")
+  for row in ["Ana's daypack", "Left side", "Left behind"] {
+    screen.go_to(row)
+    screen.press("C")
+    expect screen.shows("Choose an animal or a person to copy.") and screen.app.dialog is none
+  }
+
+  screen.go_to("Ana")
+  screen.press("C" + each("", " ") + "\r")
+  expect screen.shows("Name should be a line of text.")
+  screen.press(escape)
+  expect screen.app.dialog is none and screen.app.trek() == booked() and screen.app.plan.approved[0]
+
+  screen.copy_as("Ana", "Cleo")
+  expect screen.shows("First day DRAFT") and screen.shows("Day 1 needs approving again.")
+  screen.press("u")
+  expect screen.app.trek() == booked() and screen.shows("First day APPROVED")
+}
+
+test "copies keep their order, even where a thing is older than its bag" {
+  var trek = booked()
+  sack = pack(edit trek, "Sack", :bag, 100, on(ana))
+  pack(edit trek, "Figs", :food, 200, :bag(item_named(trek, "Ana's daypack")))
+  trek.days[0].packing.move(item_named(trek, "Rice"), :bag(sack))
+
+  var screen = Screen.new(trek)
+  cleo = screen.copy_as("Ana", "Cleo")
+  expect screen.things_of(cleo, 2).join(", ")
+    == "Cleo's daypack, -Cleo's rain gear, -Nuts (Cleo), -Figs (Cleo), Sack (Cleo), -Rice (Cleo)"
+  expect screen.app.trek().items.values().filter(item => item.kind is :food).map(item => item.name)
+    == ["Rice", "Nuts", "Figs", "Rice (Cleo)", "Nuts (Cleo)", "Figs (Cleo)"]
+}
+
+test "the list of keys has C" {
+  var screen = Screen.new(size: (80, 24))
+  screen.press("?")
+  expect screen.shows("C copy one, with their things")
 }

@@ -36,6 +36,14 @@ fn Spot.off(self, carrier: CarrierId) -> Spot {
   Spot { hook: if @hook.carrier() == carrier { :left_behind } else { @hook }, bags: @bags }
 }
 
+// The like spot on that carrier, inside the copies of the same bags.
+fn Spot.copied(self, carrier: CarrierId, copies: Map<ItemId, ItemId>) -> Spot {
+  Spot {
+    hook: if @hook is :on(_, side) { :on(carrier, side) } else { :left_behind },
+    bags: @bags.map(bag => copies[bag]),
+  }
+}
+
 pub type Packing { pub readonly spots: Map<ItemId, Spot> = Map() }
   // Each bag around a thing is on the same hook, and inside the bags that are listed before it. So
   // what's in a bag is where the bag is, and no bag is inside itself.
@@ -91,6 +99,16 @@ pub fn Packing.add(edit self, item: ItemId, holder: Holder) {
   }
 
   @spots[item] = @spot_in(holder)
+}
+
+// Gives the carrier a copy of that load, in the same order. `copies` has a new id for each thing.
+pub fn Packing.add_copies(
+  edit self,
+  load: Packing,
+  carrier: CarrierId,
+  copies: Map<ItemId, ItemId>,
+) {
+  for id, spot in load.spots { @spots[copies[id]] = spot.copied(carrier, copies) }
 }
 
 // Moves a thing, along with all that's in it.

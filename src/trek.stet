@@ -89,9 +89,13 @@ pub fn Trek.meals_lost_with(self, id: CarrierId) -> Int {
   })
 }
 
+fn Trek.unused_item_id(self) -> ItemId {
+  ItemId(first_unused(number => @items.has(ItemId(number))))
+}
+
 // A new thing is in the same holder on every day, so that no day forgets its weight.
 pub fn Trek.add_item(edit self, item: Item, holder: Holder) -> ignorable ItemId {
-  id = ItemId(first_unused(number => @items.has(ItemId(number))))
+  id = @unused_item_id()
   @items[id] = item
   for edit day in @days { day.packing.add(id, holder) }
   id
@@ -103,6 +107,42 @@ pub fn Trek.remove_item(edit self, id: ItemId) {
     day.packing.remove(id)
     day.needs.retain(need => need.item != id)
   }
+}
+
+fn name_of_copy(thing: Name, owner: Name, newcomer: Name) -> Name {
+  if thing.strip_prefix("{owner}'s ") is some(rest) {
+    "{newcomer}'s {rest}"
+  } else {
+    "{thing} ({newcomer})"
+  }
+}
+
+// Adds a newcomer who keeps with the original, and has on every day what the original has today.
+pub fn Trek.copy_carrier(
+  edit self,
+  today: Size,
+  original: CarrierId,
+  name: Name,
+) -> ignorable CarrierId {
+  carrier = copy @carriers[original]
+  load = @days[today].packing.part_with([original])
+  newcomer = @add_carrier(Carrier { ..carrier, name }, none)
+
+  var copies = Map<ItemId, ItemId>()
+  for id, _ in load.spots {
+    copies[id] = @unused_item_id()
+    @items[copies[id]] = Item {
+      ..@items[id],
+      name: name_of_copy(@items[id].name, carrier.name, name),
+    }
+  }
+
+  for edit day in @days {
+    if day.party_of.get(original) is some(party) { day.party_of[newcomer] = party }
+    day.packing.add_copies(load, newcomer, copies)
+  }
+
+  newcomer
 }
 
 // A move would put a bag inside itself on that day.

@@ -183,3 +183,17 @@ test "each kind of link is checked" {
 
   expect trek.check() fails Flaw.broken_link
 }
+
+test "a copy's name swaps only the owner's name at its very start" {
+  (thing, copied) = each(
+    ("Ana's hat", "Cleo's hat"),
+    ("Ana's Ana's hat", "Cleo's Ana's hat"),
+    ("Ana's", "Ana's (Cleo)"),
+    ("ana's hat", "ana's hat (Cleo)"),
+    ("Anabel's hat", "Anabel's hat (Cleo)"),
+    ("Ben's hat", "Ben's hat (Cleo)"),
+    ("Rope for Ana's tent", "Rope for Ana's tent (Cleo)"),
+  )
+
+  expect name_of_copy(thing, "Ana", "Cleo") == copied
+}

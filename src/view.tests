@@ -266,6 +266,8 @@ const gestures: List<Text> = [
   "x",
   "y",
   "A",
+  "C",
+  "CCleo\r",
   "D",
   "T",
   "X",
