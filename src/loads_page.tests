@@ -1,9 +1,11 @@
-import ./camps { ana, ben, booked, on, pack }
+import ./camps { ana, ben, booked, luis, on, pack, rosa }
+import ./card { card }
+import ./day { Need }
 import ./outline { outline, title_of }
-import ./sample { carrier_named, cook, item_named, mules, salkantay }
+import ./sample { carrier_named, cook, item_named, mules, salkantay, walkers }
 import ./screens { Screen, down, erase, escape, right }
 import ./trek { Carrier, Trek }
-import ./wording { describe_need }
+import ./wording { describe_need, describe_problem }
 
 test "a mule is entered and packed from nothing" {
   var screen = Screen.new(Trek.new())
@@ -130,8 +132,8 @@ test "a ration with nobody to pass to goes, and is counted" {
   expect screen.shows("Rice: 1 kg packed, 0.4 kg planned, 0.6 kg spare")
 }
 
-fn Screen.copy_as(edit self, row: Str, name: Str) -> ignorable CarrierId {
-  @go_to(row)
+fn Screen.copy_as(edit self, carrier: Str, name: Str) -> ignorable CarrierId {
+  @go_to("▾ {carrier} ")
   @press("C{name}\r")
   carrier_named(@app.trek(), name)
 }
@@ -147,6 +149,84 @@ fn Screen.things_of(self, carrier: CarrierId, day: Size) -> List<Text> {
 
 fn Screen.loads_of(self, carrier: CarrierId) -> List<Int> {
   @app.plan.mornings.map(morning => morning.load_of(carrier))
+}
+
+fn Screen.warnings(self, day: Size) -> List<Text> {
+  @app.problems.value[day].map(problem => {
+    describe_problem(@app.trek(), @app.plan.mornings[day], problem)
+  })
+}
+
+test "a copy of a walker carries, needs and eats what she does" {
+  var screen = Screen.new(booked())
+  cleo = screen.copy_as("Ana", "Cleo")
+  expect screen.app.trek().carriers[cleo] == Carrier { name: "Cleo", kind: :person, limit: 7000 }
+  expect screen.loads_of(cleo) == [1900, 1800, 1700]
+  for day, load in ["1.900", "1.800", "1.700"] {
+    expect screen.app.trek().days[day].party_of[cleo] == walkers
+    expect screen.things_of(cleo, day) == ["Cleo's daypack", "-Cleo's rain gear", "-Nuts (Cleo)"]
+    expect screen.needs()[day] == [
+      "Rice, 0.4 kg (4 × 0.1 kg), at Camp {day + 1} (evening camp) at 19:00",
+      "Tent at Camp {day + 1} (evening camp) for Ana (13:00)",
+      "Ana's rain gear with Ana all day",
+      "Nuts, 0.1 kg, with Ana all day",
+      "Cleo's rain gear with Cleo all day",
+      "Nuts (Cleo), 0.1 kg, with Cleo all day",
+    ]
+    expect card(screen.app.plan.value, day).words().list().join(" ").contains("Cleo {load} kg")
+  }
+
+  expect screen.warnings(0).is_empty() and screen.warnings(1).is_empty()
+  expect screen.warnings(2) == ["Rice runs out, 0.2 kg short."]
+  screen.press("5\x1b[F")
+  expect screen.cursor() == "Nuts (Cleo): 0.5 kg packed, 0.3 kg planned, 0.2 kg spare"
+}
+
+// On day 2 only, Ana is in the kitchen party, and Rosa has her rain gear.
+fn with_odd_second_day() -> Trek {
+  var trek = booked()
+  trek.days[1].party_of[ana] = cook
+  trek.days[1].packing.move(item_named(trek, "Ana's rain gear"), on(rosa))
+  trek
+}
+
+test "a copy is in each day's party, with today's packing and the entered weights" {
+  var screen = Screen.new(with_odd_second_day())
+  screen.press(right + right)
+  cleo = screen.copy_as("Ana", "Cleo")
+  expect screen.app.trek().days.map(day => day.party_of[cleo]) == [walkers, cook, walkers]
+  expect screen.loads_of(cleo) == [1900, 1800, 1700]
+  expect screen.warnings(1)
+    == ["Ana's rain gear won't be with Ana all day: it's on Rosa, with Mules."]
+  screen.press("5")
+  expect screen.shows("Nuts (Cleo): 0.5 kg packed")
+}
+
+test "what someone else has today isn't copied, and nor are the needs for it" {
+  var screen = Screen.new(with_odd_second_day())
+  screen.press(right)
+  cleo = screen.copy_as("Ana", "Cleo")
+  expect not screen.app.trek().items.any((_, item) => item.name == "Cleo's rain gear")
+  expect screen.needs().map(needs => needs.size) == [5, 5, 5]
+  expect screen.loads_of(cleo) == [1300, 1200, 1100]
+}
+
+test "a ration isn't repeated for a copy, so everyone still eats it once" {
+  var trek = booked()
+  bread = pack(edit trek, "Bread", :food, 2000, on(luis))
+  lunch = Need { item: bread, when: :on_route(:lunch_stop, luis, 600), eaten: 100, per: :person }
+  for edit day in trek.days { day.needs = [lunch] }
+  trek.days[2].needs[0].eaten = 0
+
+  var screen = Screen.new(trek)
+  screen.copy_as("Luis", "Mario")
+  expect screen.needs() == [
+    ["Bread, 0.4 kg (4 × 0.1 kg), at Meadow 1 (lunch stop) at 10:00"],
+    ["Bread, 0.4 kg (4 × 0.1 kg), at Meadow 2 (lunch stop) at 10:00"],
+    ["Bread at Meadow 3 (lunch stop) at 10:00", "Bread (Mario) at Meadow 3 (lunch stop) at 10:00"],
+  ]
+  screen.press("5")
+  expect screen.shows("Bread (Mario): 2 kg packed, 0 kg planned, 2 kg spare")
 }
 
 test "a copy of a mule is loaded as she is, and a copy of someone with nothing has nothing" {

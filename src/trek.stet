@@ -117,6 +117,11 @@ fn name_of_copy(thing: Name, owner: Name, newcomer: Name) -> Name {
   }
 }
 
+// A ration already feeds everyone who's there, so with a second one they'd all eat it twice.
+fn is_repeated_for_copy(need: Need, original: CarrierId) -> Bool {
+  need.when.who() == original and (need.per is none or need.eaten == 0)
+}
+
 // Adds a newcomer who keeps with the original, and has on every day what the original has today.
 pub fn Trek.copy_carrier(
   edit self,
@@ -140,6 +145,10 @@ pub fn Trek.copy_carrier(
   for edit day in @days {
     if day.party_of.get(original) is some(party) { day.party_of[newcomer] = party }
     day.packing.add_copies(load, newcomer, copies)
+    day.needs += day.needs.filter_map(need => {
+      if not is_repeated_for_copy(need, original) { return none }
+      Need { ..need, item: try copies.get(need.item), when: need.when.with_who(newcomer) }
+    })
   }
 
   newcomer
