@@ -66,7 +66,7 @@ pub fn stay_at(day: Day, who: CarrierId, waypoint: Waypoint) -> Stay? {
   }
 }
 
-fn place_needed(day: Day, need: Need) -> Text? {
+pub fn place_needed(day: Day, need: Need) -> Text? {
   match need.when {
     :at_time(place, _) | :on_arrival(place, _) => place
     :on_route(waypoint, who, _) => (try stay_at(day, who, waypoint)).place
@@ -74,7 +74,7 @@ fn place_needed(day: Day, need: Need) -> Text? {
   }
 }
 
-fn time_needed(day: Day, need: Need) -> Int? {
+pub fn time_needed(day: Day, need: Need) -> Int? {
   match need.when {
     :at_time(_, minute) | :on_route(_, _, some(minute)) => minute
     :on_route(waypoint, who, none) => (try stay_at(day, who, waypoint)).arrives
@@ -97,7 +97,7 @@ fn is_held_by(spot: Spot, holder: Holder) -> Bool {
   }
 }
 
-fn carrier_of(day: Day, item: ItemId) -> CarrierId? {
+pub fn carrier_of(day: Day, item: ItemId) -> CarrierId? {
   spot = day.packing.spots[item]
   if spot.bags.last() is some(bag) { return carrier_of(day, bag) }
   if spot.hook is :on(carrier, _) { carrier } else { none }

@@ -1,7 +1,9 @@
 import ./camps { ben, booked, luis, meadows, rice }
 import ./day { Need, When }
+import ./model
 import ./morning { mornings }
 import ./sample { carrier_named, cook, item_named, mules, salkantay, walkers }
+import ./variations { Change, pick, varied }
 
 test "a new trek and the sample are sound" {
   Trek.new().check()
@@ -196,4 +198,99 @@ test "a copy's name swaps only the owner's name at its very start" {
   )
 
   expect name_of_copy(thing, "Ana", "Cleo") == copied
+}
+
+test "on any trek, a copy is packed like today's load, and needs what the carrier does" (
+  changes: List<Change>,
+  day_choice: u8,
+  carrier_choice: u8,
+) {
+  was = varied(changes)
+  (today, original) = (day_choice % was.days.size, pick(was.carriers.keys(), carrier_choice))
+  var trek = copy was
+  newcomer = trek.copy_carrier(today, original, "Cleo")
+  trek.check()
+
+  things = was.items.keys().filter(id => model.carrier_of(was.days[today], id) == original)
+  copies = copy trek.items.keys()[was.items.size..]
+  expect copies.size == things.size
+  copy_of = Map.of_pairs(List.filled_by(things.size, index => (things[index], copies[index])))
+
+  for index, day in trek.days {
+    expect day.party_of.get(newcomer) == day.party_of.get(original)
+    for thing, twin in copy_of {
+      expect trek.items[twin] == Item { ..was.items[thing], name: trek.items[twin].name }
+      expect day.packing.spots[twin].holder()
+        == match was.days[today].packing.spots[thing].holder() {
+          :bag(bag) => Holder.bag(copy_of[bag])
+          :hook(:on(_, side)) => camps.on(newcomer, side)
+          :hook(:left_behind) => panic("it's carried")
+        }
+    }
+
+    var needs = copy was.days[index].needs
+    for need in was.days[index].needs {
+      item = copy_of.get(need.item) else continue
+      if need.per is not none and need.eaten > 0 { continue }
+      when: When = match need.when {
+        :all_day(who) if who == original => :all_day(newcomer)
+        :on_arrival(place, who) if who == original => :on_arrival(place, newcomer)
+        :on_route(stop, who, minute) if who == original => :on_route(stop, newcomer, minute)
+        else => continue
+      }
+
+      needs.push(Need { ..need, item, when })
+    }
+
+    expect day.needs == needs
+  }
+
+  // Whatever is done to the copies, the trek is as it was once they and the newcomer are gone.
+  for twin in copies {
+    trek = trek.repacked(0, [Move { item: twin, to: :hook(:left_behind) }], later_too: true)
+    trek.items[twin].grams = 0
+    trek.remove_item(twin)
+  }
+
+  trek.remove_carrier(newcomer)
+  expect trek == was
+}
+
+// Where and when each of the day's rations is eaten, and by whom, apart from the leaver.
+fn sittings(trek: Trek, index: Size, leaver: CarrierId) -> List<(Text?, Int?, List<CarrierId>)> {
+  (day, ground) = (trek.days[index], model.ground_at(trek, index))
+  day.needs.filter(need => need.per is not none).map(need => {
+    eaters = model.eaters(trek, ground, day, need).filter(id => id != leaver)
+    (model.place_needed(day, need), model.time_needed(day, need), eaters)
+  })
+}
+
+fn meal_count(trek: Trek) -> Int {
+  trek.days.sum(day => day.needs.count(need => need.eaten > 0))
+}
+
+test "on any trek, a removal leaves the party's rations as they were, and counts what goes" (
+  changes: List<Change>,
+  choice: u8,
+  are_all_rations: Bool,
+) {
+  var was = varied(changes)
+  for edit day in was.days {
+    for edit need in day.needs {
+      if are_all_rations { need.per = :person }
+    }
+  }
+
+  leaver = pick(was.carriers.keys(), choice)
+  var trek = copy was
+  trek.remove_carrier(leaver)
+  trek.check()
+  expect was.meals_lost_with(leaver) == meal_count(was) - meal_count(trek)
+
+  for index in 0..was.days.size {
+    edit day = was.days[index]
+    is_alone = day.party_of.count((_, party) => party == day.party_of.get(leaver)) <= 1
+    if is_alone { day.needs.retain(need => need.when.who() != leaver) }
+    expect sittings(trek, index, leaver) == sittings(was, index, leaver)
+  }
 }

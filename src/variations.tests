@@ -42,8 +42,10 @@ pub type Change =
   | picnic(day: u8, food: u8, stay: u8, eaten: Weight)
   | add_item(kind: ItemKind, grams: Weight, holder: u8)
   | remove_item(item: u8)
+  | copy_carrier(day: u8, carrier: u8)
+  | remove_carrier(carrier: u8)
 
-fn pick<T: Copy>(list: [T], choice: u8) -> T { list[choice % list.size] }
+pub fn pick<T: Copy>(list: [T], choice: u8) -> T { list[choice % list.size] }
 
 fn holders(trek: Trek) -> List<Holder> {
   var list: List<Holder> = [:hook(:left_behind)]
@@ -136,6 +138,12 @@ pub fn apply(edit trek: Trek, change: Change) {
     :add_item(kind, grams, holder) =>
       trek.add_item(Item { name: "Extra", kind, grams }, pick(holders(trek), holder))
     :remove_item(item) => if items.size > 1 { trek.remove_item(pick(items, item)) }
+    :copy_carrier(day, carrier) => if carriers.size < 7 {
+      trek.copy_carrier(day % days, pick(carriers, carrier), "Extra {carriers.size}")
+    }
+    :remove_carrier(carrier) => if carriers.size > 4 {
+      trek.remove_carrier(pick(carriers, carrier))
+    }
   }
 }
 

@@ -85,8 +85,17 @@ trek["days"] = [day(number) for number in range(1, DAYS + 1)]
 Path("trip").mkdir()
 Path("trip/trek.json").write_text(json.dumps({"trek": trek}))
 
-program = Program("trip")
-for name, keys, expected in [
+
+def work(steps):
+    program = Program("trip")
+    for name, keys, expected in steps:
+        began = time.monotonic()
+        program.press(keys, expected)
+        print(f"{name}: {time.monotonic() - began:.2f} s")
+    program.quit()
+
+
+work([
     ("open", "", "Large"),
     ("propose", "p", "Problem 1 of 38"),
     ("repack", "\r", "Problem 1 of 37"),
@@ -96,12 +105,7 @@ for name, keys, expected in [
     ("undo that", "u1", "Carrier 1"),
     ("turn 20 days", "\x1b[C" * 20, "Stage 21"),
     ("approve", "Ay", "APPROVED"),
-]:
-    began = time.monotonic()
-    program.press(keys, expected)
-    print(f"{name}: {time.monotonic() - began:.2f} s")
-
-program.quit()
+])
 
 for number in range(1, DAYS + 1):
     loads = {carrier: 0 for carrier, _ in carriers}
@@ -125,3 +129,24 @@ for food, (_, _, heads) in rations.items():
     rest = f"{abs(planned - packed) / 1000:g} kg "
     rest += f"short from day {packed // heads + 1}" if planned > packed else "spare"
     assert f"Thing {food}: {packed / 1000:g} kg packed, {planned / 1000:g} kg planned, {rest}\n" in market
+
+# The walker whose route the rations follow cancels, and a mule is added like the first.
+work([
+    ("open again", "", "Large"),
+    ("fold the mules", " \x1b[B" * MULES, f"Carrier {WALKER}"),
+    ("remove a walker", "x5", "kg spare"),
+    ("copy a mule", "1CPinta\r", "▾ Pinta"),
+])
+
+first_load = [item for (_, item), (_, spot) in zip(items, spots) if spot["hook"]["on"][0] == 1]
+saved = json.loads(Path("trip/trek.json").read_text())["trek"]
+assert [item for _, item in saved["items"][THINGS:]] == [
+    {**item, "name": item["name"] + " (Pinta)"} for item in first_load
+]
+
+grams = sum(item["grams"] for item in first_load)
+for number, saved_day in enumerate(saved["days"], 1):
+    whens = [need["when"] for need in saved_day["needs"][len(foods):]]
+    assert [when.get("all_day") or when["on_route"][1] for when in whens] == [WALKER + 1] * len(RATIONS)
+    card = Path(f"trip/cards/day-{number:02}.txt").read_text()
+    assert re.search(rf"^Pinta +{grams // 1000}\.{grams % 1000:03} kg", card, re.MULTILINE)
