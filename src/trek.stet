@@ -67,9 +67,40 @@ fn passed_on(need: Need, leaver: CarrierId, heir: CarrierId?) -> Need? {
   Need { ..need, when: need.when.with_who(try heir) }
 }
 
+// It's the same food and amount, at the same place and time, and its Who has the same route.
+spec fn is_same_meal(was: Day, need: Need, now: Day, passed: Need) -> Bool {
+  passed == Need { ..need, when: passed.when }
+    and now.place_of(passed.when) == was.place_of(need.when)
+    and now.time_of(passed.when) == was.time_of(need.when)
+    and (passed.when is :all_day(_)) == (need.when is :all_day(_))
+    and need.when.who() is some(leaver)
+    and passed.when.who() is some(heir)
+    and heir != leaver
+    and now.route_of(heir) == was.route_of(leaver)
+}
+
+// If anyone is left in the leaver's party, each of the leaver's rations is still there.
+spec fn keeps_rations(was: Day, now: Day, leaver: CarrierId, listed: [CarrierId]) -> Bool {
+  if was.party_of.get(leaver) is some(party)
+      and any id in listed { id != leaver and was.party_of.get(id) == party } {
+    every need in was.needs {
+      if need.per is not none and need.when.who() == leaver {
+        any passed in now.needs { is_same_meal(was, need, now, passed) }
+      }
+    }
+  } else {
+    true
+  }
+}
+
 // The carrier's load is left behind. Their rations pass to someone in their party, if there's
 // anyone, and their other needs go.
 pub fn Trek.remove_carrier(edit self, id: CarrierId) {
+  claim @days.size == (old @days).size
+  claim every index, was in old @days {
+    keeps_rations(was, @days[index], id, (old @carriers).keys())
+  }
+
   listed = @carriers.keys()
   @carriers.retain((other, _) => other != id)
   for edit day in @days {
