@@ -36,8 +36,21 @@ fn Spot.off(self, carrier: CarrierId) -> Spot {
   Spot { hook: if @hook.carrier() == carrier { :left_behind } else { @hook }, bags: @bags }
 }
 
-// The like spot on that carrier, inside the copies of the same bags.
+// It's on the same side of that carrier, inside the copies of the same bags.
+spec fn is_copy_of(
+  twin: Spot,
+  spot: Spot,
+  carrier: CarrierId,
+  copies: Map<ItemId, ItemId>,
+) -> Bool {
+  twin.hook == (if spot.hook is :on(_, side) { Hook.on(carrier, side) } else { spot.hook })
+    and twin.bags.size == spot.bags.size
+    and every depth, bag in spot.bags { copies.get(bag) == twin.bags[depth] }
+}
+
 fn Spot.copied(self, carrier: CarrierId, copies: Map<ItemId, ItemId>) -> Spot {
+  claim is_copy_of(result, self, carrier, copies)
+
   Spot {
     hook: if @hook is :on(_, side) { :on(carrier, side) } else { :left_behind },
     bags: @bags.map(bag => copies[bag]),
@@ -101,6 +114,12 @@ pub fn Packing.add(edit self, item: ItemId, holder: Holder) {
   @spots[item] = @spot_in(holder)
 }
 
+pub spec fn are_distinct(copies: Map<ItemId, ItemId>) -> Bool {
+  every one, twin in copies {
+    every other, its_twin in copies { one == other or twin != its_twin }
+  }
+}
+
 // Gives the carrier a copy of that load, in the same order. `copies` has a new id for each thing.
 pub fn Packing.add_copies(
   edit self,
@@ -108,7 +127,61 @@ pub fn Packing.add_copies(
   carrier: CarrierId,
   copies: Map<ItemId, ItemId>,
 ) {
-  for id, spot in load.spots { @spots[copies[id]] = spot.copied(carrier, copies) }
+  require load.spots.all((id, _) => copies.get(id) is some(twin) and not @spots.has(twin))
+  proved require are_distinct(copies)
+
+  claim every id, spot in old @spots { @spots.get(id) == spot }
+  claim every id, spot in load.spots {
+    @spots.get(copies[id]) is some(twin) and is_copy_of(twin, spot, carrier, copies)
+  }
+
+  claim every twin, _ in @spots {
+    (old @spots).has(twin) or any id, _ in load.spots { copies[id] == twin }
+  }
+
+  for id, spot in load.spots {
+    invariant every key, was in old @spots { @spots.get(key) == was }
+    invariant every key, done in load.spots {
+      _rest.has(key)
+        or (@spots.get(copies[key]) is some(twin) and is_copy_of(twin, done, carrier, copies))
+    }
+
+    invariant every twin, _ in @spots {
+      (old @spots).has(twin)
+        or any key, _ in load.spots { not _rest.has(key) and copies[key] == twin }
+    }
+
+    @spots[copies[id]] = spot.copied(carrier, copies)
+  }
+
+  prove every id, spot in load.spots {
+    every depth in 0..spot.bags.size { is_listed_rightly(@spots, @spots[copies[id]], depth) }
+  } by {
+    a_copy_is_in_its_bag(load, id, depth, @spots, carrier, copies)
+  }
+}
+
+proof fn a_copy_is_in_its_bag(
+  load: Packing,
+  id: ItemId,
+  depth: Int,
+  spots: Map<ItemId, Spot>,
+  carrier: CarrierId,
+  copies: Map<ItemId, ItemId>,
+) {
+  require load.spots.has(id) and 0 <= depth < load.spots[id].bags.size
+  require every key, spot in load.spots {
+    copies.get(key) is some(twin)
+      and spots.get(twin) is some(now)
+      and is_copy_of(now, spot, carrier, copies)
+  }
+
+  claim is_listed_rightly(spots, spots[copies[id]], depth)
+
+  bag = load.spots[id].bags[depth]
+  prove is_listed_rightly(load.spots, load.spots[id], depth)
+  prove is_copy_of(spots[copies[id]], load.spots[id], carrier, copies)
+  prove is_copy_of(spots[copies[bag]], load.spots[bag], carrier, copies)
 }
 
 // Moves a thing, along with all that's in it.

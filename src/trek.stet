@@ -1,7 +1,7 @@
 // All that the outfitter enters about a trek, and the edits that touch several days at once.
 import unicode
 import ./day { Day, DayId, Need, Party, PartyId }
-import ./packing { CarrierId, Holder, ItemId, Move, Packing, Side }
+import ./packing { CarrierId, Holder, ItemId, Move, Packing, Side, are_distinct }
 import ./route { Route }
 import ./units { Grams, Name }
 
@@ -38,6 +38,8 @@ pub fn Trek.new() -> Trek {
 }
 
 fn first_unused(is_used: fn(Int) -> Bool) -> Int {
+  claim not is_used(result)
+
   var number = 1
   while is_used(number) { number += 1 }
   number
@@ -153,6 +155,14 @@ fn is_repeated_for_copy(need: Need, original: CarrierId) -> Bool {
   need.when.who() == original and (need.per is none or need.eaten == 0)
 }
 
+// Nothing has moved. All that's new is on the newcomer, and in no bag that was there before.
+spec fn only_adds_to(newcomer: CarrierId, was: Packing, now: Packing) -> Bool {
+  (every id, spot in was.spots { now.spots.get(id) == spot }) and every id, spot in now.spots {
+    was.spots.has(id)
+      or (spot.hook.carrier() == newcomer and every bag in spot.bags { not was.spots.has(bag) })
+  }
+}
+
 // Adds a newcomer who keeps with the original, and has on every day what the original has today.
 pub fn Trek.copy_carrier(
   edit self,
@@ -160,29 +170,55 @@ pub fn Trek.copy_carrier(
   original: CarrierId,
   name: Name,
 ) -> ignorable CarrierId {
+  claim not (old @carriers).has(result) and @days.size == (old @days).size
+  claim every id, was in old @carriers { @carriers.get(id) == was }
+  claim every id, was in old @items { @items.get(id) == was }
+  claim every index, was in old @days { only_adds_to(result, was.packing, @days[index].packing) }
+
   carrier = copy @carriers[original]
   load = @days[today].packing.part_with([original])
   newcomer = @add_carrier(Carrier { ..carrier, name }, none)
+  copies = @copy_items(load, carrier.name, name)
+  for edit day in @days { add_newcomer(edit day, original, newcomer, load, copies) }
+  newcomer
+}
+
+// Returns the id of each thing's copy, which has yet to be packed.
+fn Trek.copy_items(edit self, load: Packing, owner: Name, newcomer: Name) -> Map<ItemId, ItemId> {
+  claim are_distinct(result)
+  claim every id, was in old @items { @items.get(id) == was }
 
   var copies = Map<ItemId, ItemId>()
   for id, _ in load.spots {
-    copies[id] = @unused_item_id()
-    @items[copies[id]] = Item {
-      ..@items[id],
-      name: name_of_copy(@items[id].name, carrier.name, name),
-    }
+    invariant are_distinct(copies) and every _, twin in copies { @items.has(twin) }
+    invariant every key, was in old @items { @items.get(key) == was }
+
+    twin = @unused_item_id()
+    @items[twin] = Item { ..@items[id], name: name_of_copy(@items[id].name, owner, newcomer) }
+    copies[id] = twin
   }
 
-  for edit day in @days {
-    if day.party_of.get(original) is some(party) { day.party_of[newcomer] = party }
-    day.packing.add_copies(load, newcomer, copies)
-    day.needs += day.needs.filter_map(need => {
-      if not is_repeated_for_copy(need, original) { return none }
-      Need { ..need, item: try copies.get(need.item), when: need.when.with_who(newcomer) }
-    })
-  }
+  copies
+}
 
-  newcomer
+fn add_newcomer(
+  edit day: Day,
+  original: CarrierId,
+  newcomer: CarrierId,
+  load: Packing,
+  copies: Map<ItemId, ItemId>,
+) {
+  proved require are_distinct(copies)
+  proved require every _, spot in load.spots { spot.hook.carrier() == original }
+
+  claim only_adds_to(newcomer, (old day).packing, day.packing)
+
+  if day.party_of.get(original) is some(party) { day.party_of[newcomer] = party }
+  day.packing.add_copies(load, newcomer, copies)
+  day.needs += day.needs.filter_map(need => {
+    if not is_repeated_for_copy(need, original) { return none }
+    Need { ..need, item: try copies.get(need.item), when: need.when.with_who(newcomer) }
+  })
 }
 
 // A move would put a bag inside itself on that day.
