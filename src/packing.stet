@@ -177,11 +177,6 @@ proof fn a_copy_is_in_its_bag(
   }
 
   claim is_listed_rightly(spots, spots[copies[id]], depth)
-
-  bag = load.spots[id].bags[depth]
-  prove is_listed_rightly(load.spots, load.spots[id], depth)
-  prove is_copy_of(spots[copies[id]], load.spots[id], carrier, copies)
-  prove is_copy_of(spots[copies[bag]], load.spots[bag], carrier, copies)
 }
 
 // Moves a thing, along with all that's in it.
