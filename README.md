@@ -23,6 +23,7 @@ The sample has mistakes in it. Press `p` to see the first, `l` to give Ben his r
 | | `D`, `X`, `T` | Adds a day after this one, removes this one, or changes the titles |
 | | `u`, `?`, `q` | Undoes, lists the keys, or quits |
 | Loads | `c` | Adds an animal or a person, with a limit and a party |
+| | `C` | Adds a newcomer like the chosen animal or person, with copies of their things and needs |
 | | `a` | Adds a thing, a bag or food, in the chosen bag or on the chosen side |
 | | `m` | Picks a thing up. Go to where it belongs, and press Enter for today, or `l` for later days too |
 | | `n` | Says when a thing is needed, and how much of it is eaten |
@@ -43,6 +44,13 @@ A new day copies such needs, and all-day rations too. The Food page adds up what
     Rice: 1 kg packed, 1.2 kg planned, 0.2 kg short from day 4
     Bread: 2 kg packed, 0.6 kg planned, 1.4 kg spare
 
+## Late bookings and cancellations
+Press `C` on Ana's own row and type Cleo. Cleo gets Ana's limit and parties, and on every day a copy of what Ana has today: "Ana's daypack" becomes "Cleo's daypack", and "Nuts" becomes "Nuts (Cleo)". Ana's own needs for those things are repeated for Cleo. A ration isn't, since it already counts everyone who's there: Cleo eats it from the same food as the rest.
+
+When you remove someone with `x`, each ration whose Who they were passes to the first carrier listed who is left in their party that day. If there's nobody, it goes with their other needs, and the message counts the meals:
+
+    Removed Ana from every day, and 3 meals. Press u to undo that.
+
 ## What's proved
 The proofs are about what's worked out from a trek. They stop before the screen, the cards' text and the disk, and they don't show that the program never panics.
 
@@ -54,6 +62,8 @@ The proofs are about what's worked out from a trek. They stop before the screen,
 - **Places that follow the route.** The morning camp is the start, and the evening camp is the last stop. The lunch stop is the earliest of the others with the longest pause, or the last if none of them has one. A need at one of those is met exactly when one that named that day's place and minute would be, and never if Who has no route.
 - **Food.** Each meal whose food is available is subtracted once, and no other is. Each dawn has what the day before left, and nothing weighs less than zero.
 - **Rations.** A ration is multiplied by exactly the carriers of its kind who are in a party, were at its start in time, and are at the meal's place in its minute, or keep together with Who for an all-day meal.
+- **Copies.** Copying a carrier changes no carrier or thing that was there, and moves nothing on any day. All that it packs is new, is on the newcomer and is in no bag that was there before. Moving or removing a thing leaves everything else in the bag or on the side that held it, except what a removed bag held. That the copies match their originals, and that editing one changes only that one, is only tested.
+- **Cancellations.** On each day when anyone is left in a removed carrier's party, each ration whose Who they were is still there, with the same food, amount, place and time, and a Who with the same route. Who that is, which needs go and the count of meals are only tested.
 - **Buying.** What's planned is the sum of all that a food's meals ask for, and it's short from the first day by which that's more than is packed. `b`'s new weight is what's planned, and is refused only if that's nothing or over a million kilograms. With that weight, no day warns that the food runs out.
 - **Problems.** A day's list of problems has every overload, every unmet need and every ration that nobody is there to eat. It has every animal whose sides differ by more than its tolerance as it sets off, in the morning or from any stop, or as it reaches its last stop with its all-day food eaten. It has none of those four that the rules above don't call for, and only says that food runs out if it does.
 
@@ -68,7 +78,7 @@ The proofs are about what's worked out from a trek. They stop before the screen,
 - Which moment a balance warning names in a tie, and that a mule is no more lopsided on the trail than was reported. All-day food counts as eaten only as the walk ends. Loads, balance, availability, head counts and planned food are also compared with a slow model, on generated treks whose routes are long, meet and come back.
 - That a proposal helps and makes nothing worse on the whole day, leaves nothing behind, and doesn't take a person's own pack. So is that it counts everyone who eats a ration.
 - What a proposal's box says about later days. On generated treks, that's compared with what those days show after each key.
-- Reading what's typed, the forms, and the edits that they make, including what `l` repeats and what a new day copies. That `b` applies its weight to the chosen food, and what cards/food.txt says.
+- Reading what's typed, the forms, and the edits that they make, including what `l` repeats, what a new day copies, and the names, parties and needs that `C` gives a newcomer. That `b` applies its weight to the chosen food, and what cards/food.txt says.
 - Saving and loading, including crashes, a full disk, damaged files and each way of ending the program. After a crash or a failed save, a card can be missing or an old draft, and cards/food.txt can be out of date, until the next save, which opening the folder makes. A card only says APPROVED for the trek that was saved, unless the disk wouldn't let it be read or removed.
 
 ## The code
