@@ -1,4 +1,5 @@
 // These tests run the real main on a simulated machine.
+import io
 import extra/tui
 import server/scenarios {
   HostProcess, becomes_true, read_file, set_disk_fault, run_command, start_command, write_file,
@@ -236,5 +237,66 @@ test "whatever a folder with no sound trek holds, starting in it changes none of
     exit_code = program.wait_for_exit(2s)
     for name in files { expect read_file("trip/{name}") == "mine" }
     expect exit_code == if is_refused { 1 } else { 0 }
+  })
+}
+
+// Each file below the folder, and what it holds.
+fn files_in(folder: Path) -> List<(Text, Text)> {
+  io.walk(folder, _ => true).filter(entry => entry.stat.kind is :file).map(entry => {
+    (entry.name, io.read_text(folder.inside(entry.name) else panic("it was listed")))
+  })
+}
+
+fn is_saved_in(folder: Str, text: Str) -> Bool {
+  read_file("{folder}/trek.json") is some(saved) and saved.contains(text)
+}
+
+// Leaves it open, with a mule in it.
+fn begin_ausangate(folder: Str) -> HostProcess {
+  program = launch(folder)
+  press(program, "T\t\x15Ausangate\r", "Ausangate")
+  press(program, "cPinta\t40\r", "Pinta")
+  expect becomes_true(
+    1s,
+    () => read_file("{folder}/cards/day-01.txt") is some(card)
+      and card.contains("Pinta")
+      and read_file("{folder}/cards/food.txt") is not none,
+  )
+  program
+}
+
+fn open_sample(folder: Str) -> HostProcess {
+  program = launch("{folder} --sample")
+  expect becomes_true(1s, () => read_file("{folder}/cards/food.txt") is not none)
+  program
+}
+
+test "a trek that has taken the folder's name isn't saved over" {
+  on_machine(() => {
+    first = open_sample("trek")
+    io.rename("trek", "trek-old")
+    second = begin_ausangate("trek")
+    is_open = each(false, true)
+    if not is_open { quit(second) }
+    theirs = files_in("trek")
+
+    press(first, "T\x15Retitled\r", "NOT SAVED")
+    expect files_in("trek") == theirs and not is_saved_in("trek-old", "Retitled")
+    if each(false, true) {
+      first.type_text("q")
+      expect first.wait_for_exit(2s) == 1 and first.terminal_output().contains(`"Retitled"`)
+      expect files_in("trek") == theirs
+    } else {
+      io.rename("trek", "trek-new")
+      io.rename("trek-old", "trek")
+      expect becomes_true(
+        1s,
+        () => is_saved_in("trek", "Retitled") and not screen(first).contains("NOT SAVED"),
+      )
+      quit(first)
+      expect files_in("trek-new") == theirs
+    }
+
+    if is_open { quit(second) }
   })
 }
