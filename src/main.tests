@@ -1,5 +1,7 @@
 // These tests run the real main on a simulated machine.
+import file_details
 import io
+import sim
 import extra/tui
 import server/scenarios {
   HostProcess, becomes_true, read_file, set_disk_fault, run_command, start_command, write_file,
@@ -298,5 +300,62 @@ test "a trek that has taken the folder's name isn't saved over" {
     }
 
     if is_open { quit(second) }
+  })
+}
+
+// What can be in the place of the trek that a window opened.
+type Usurper = other_folder | link_to_other | other_files | same_sample | empty_folder
+
+// Ausangate is in the folder "other", and a second sample is in "twin".
+fn usurp(usurper: Usurper) {
+  if usurper is not :other_files { io.rename("trek", "trek-old") }
+  match usurper {
+    :other_folder => io.rename("other", "trek")
+    :link_to_other => file_details.make_symlink("other", "trek")
+    :other_files => for (name, text) in files_in("other") { write_file("trek/{name}", text) }
+    :same_sample => io.rename("twin", "trek")
+    :empty_folder => io.make_folders("trek")
+  }
+}
+
+test "whatever takes a trek's place, its window changes none of it, and prints its own" {
+  on_machine(() => {
+    quit(begin_ausangate("other"))
+    quit(open_sample("twin"))
+    program = open_sample("trek")
+    usurp(each(Usurper.all))
+    theirs = files_in("trek/")
+
+    press(program, each("Ay", "X", "DRest\r"), "NOT SAVED")
+    program.type_text("q")
+    expect program.wait_for_exit(2s) == 1 and program.terminal_output().contains(`"Salkantay"`)
+    expect files_in("trek/") == theirs
+  })
+}
+
+const most_file_operations = 120
+
+test "nor does it matter at what point of a save the folder's name is taken" {
+  on_machine(() => {
+    other = begin_ausangate("other")
+    press(other, "DTwo\rDThree\rA", "APPROVED")
+    quit(other)
+    theirs = files_in("other")
+    program = open_sample("trek")
+
+    operation = each(1..=most_file_operations)
+    (_, usurped) = sim.pause_at_file_operation(
+      operation,
+      1m,
+      () => {
+        program.type_text("Xq")
+        program.wait_for_exit(2m)
+      },
+      _ => usurp(:other_folder),
+    )
+
+    if usurped is not none {
+      expect operation < most_file_operations and files_in("trek") == theirs
+    }
   })
 }
