@@ -18,6 +18,7 @@
 12. Right after `b` sets a food's weight, it runs out on no day.
 13. Copying a carrier leaves everyone else's packing as it was, and a copy can be moved, edited or removed without changing its original.
 14. A ration that passes to someone else keeps its place and its time.
+15. A window never saves over a trek that it didn't open.
 
 ## Other rules
 - Only a load over its limit stops an approval. Any other problem is a warning, which the outfitter has to confirm and which is printed on the card.
@@ -65,5 +66,7 @@
 - A file from the first release keeps its approvals, within the limits. Its checksum doesn't cover the list of approved days, so an edit of that list goes unnoticed until the file has been opened once.
 - A folder that has cards but no trek.json is refused, so that a new trek can't replace them. cards/food.txt counts as one.
 - Only one copy of the program can have a folder open. If the last save fails, the trek is printed and the exit code is 1.
+- A window only saves to the very folder that it opened, and only while that has its name. Otherwise it says NOT SAVED, until the folder is back. A copy of the folder, or an empty one, isn't its own.
+- It also says NOT SAVED, and changes nothing, while its folder holds a trek.json with a checksum that it has neither opened nor saved.
 - Undo goes back 100 steps, within one run.
 - Weights are whole grams, and distances whole meters. Anything finer is refused, as is a number over a million kilograms or kilometers, or a pause of a day or more.

@@ -1,8 +1,9 @@
 import io
 import system { FakeDisk }
+import ./held_folder { HeldFolder }
 import ./model
 import ./sample { salkantay }
-import ./storage
+import ./storage { OwnFiles }
 import ./units { three_places }
 import ./variations { Change, apply }
 
@@ -45,8 +46,7 @@ fn edited(trek: Trek, action: Action) -> Trek {
   changed
 }
 
-fn expect_cards(plan: Plan, desk: Desk) {
-  storage.save("trek", plan)
+fn expect_cards(desk: Desk) {
   names = io.list_names("trek/cards")
   expect names.size == desk.trek.days.size + 1 and names.last() == "food.txt"
   for index, name in names[..desk.trek.days.size] {
@@ -62,7 +62,8 @@ fn expect_cards(plan: Plan, desk: Desk) {
 }
 
 test "through edits, undo and reopening, just the approved loadings say so" (actions: Actions) {
-  io.make_folders("trek")
+  folder = HeldFolder.new("trek")
+  var own = OwnFiles.new()
   var desk = Desk { trek: salkantay(), approved: [false, true, true] }, past = List<Desk>()
   var app = App.new(Plan.new(desk.trek, desk.trek.days[1..].map(day => day.id)))
   for action in actions {
@@ -85,8 +86,8 @@ test "through edits, undo and reopening, just the approved loadings say so" (act
         if past.pop() is some(earlier) { desk = earlier }
       }
       :reopen => {
-        storage.save("trek", app.plan.value)
-        app = App.new(storage.load("trek") else panic("the trek is lost"))
+        storage.save(folder, edit own, app.plan.value)
+        app = App.new(storage.load(folder, edit own) else panic("the trek is lost"))
         past.clear()
       }
       :change(_) | :insert_day(_) | :remove_day(_) => {
@@ -103,5 +104,6 @@ test "through edits, undo and reopening, just the approved loadings say so" (act
     expect desk == was or app.revision > revision
   }
 
-  expect_cards(app.plan.value, desk)
+  storage.save(folder, edit own, app.plan.value)
+  expect_cards(desk)
 }

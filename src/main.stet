@@ -8,9 +8,10 @@ import screen_io { ScreenIo }
 import terminal
 import extra/term_ui as ui
 import ./app { App }
+import ./held_folder { HeldFolder, MovedAway }
 import ./plan { Plan }
 import ./sample
-import ./storage { Damaged, OnlyCards }
+import ./storage { Damaged, OnlyCards, OwnFiles }
 import ./styles
 import ./trek { Trek }
 import ./view
@@ -31,16 +32,16 @@ const time_to_stop = 5s
 
 type Failure { message: LogLine }
 
-type State { app: App, saved_revision: Int? = none, save_error: Text? = none }
+type State { app: App, own: OwnFiles, saved_revision: Int? = none, save_error: Text? = none }
 
-fn open(folder: Path, wants_sample: Bool) -> Plan {
-  found = storage.load(folder) catch e {
+fn open(folder: HeldFolder, edit own: OwnFiles, wants_sample: Bool) -> Plan {
+  found = storage.load(folder, edit own) catch e {
     fail Failure {
       message: match e {
         Damaged(damage) => "trek.json doesn't hold a valid trek: {damage.reason}"
         OnlyCards(_) =>
           "that folder has cards but no trek.json, so put it back or move the cards away"
-        io.Error(error) => "can't read the trek: {error}"
+        io.Error(_) | MovedAway(_) => "can't read the trek: {e}"
       },
     }
   }
@@ -56,14 +57,14 @@ fn open(folder: Path, wants_sample: Bool) -> Plan {
   plan
 }
 
-fn save_changes(folder: Path, edit state: State) {
+fn save_changes(folder: HeldFolder, edit state: State) {
   if state.saved_revision == state.app.revision { return }
-  storage.save(folder, state.app.plan.value)
+  storage.save(folder, edit state.own, state.app.plan.value)
   (state.saved_revision, state.save_error) = (state.app.revision, none)
 }
 
 // Planning goes on after a failure, which stays on the screen until a later try succeeds.
-fn autosave(folder: Path, edit state: State) {
+fn autosave(folder: HeldFolder, edit state: State) {
   if state.saved_revision != state.app.revision and ui.every("save", save_interval) {
     save_changes(folder, edit state) catch e { state.save_error = "{e}" }
   }
@@ -71,12 +72,8 @@ fn autosave(folder: Path, edit state: State) {
   if state.save_error is some(error) { ui.text("NOT SAVED: {error}", style: styles.danger) }
 }
 
-fn run(folder: Path, wants_sample: Bool) -> ui.Ending {
-  // Two copies would save over each other's changes.
-  _lock = {
-    io.make_folders(folder)
-    io.lock("{folder}/", 0s)
-  } catch e {
+fn run(path: Path, wants_sample: Bool) -> ui.Ending {
+  folder = HeldFolder.new(path) catch e {
     if e.reason is :busy {
       fail Failure { message: "that trek is already open in another window" }
     }
@@ -84,8 +81,11 @@ fn run(folder: Path, wants_sample: Bool) -> ui.Ending {
     fail Failure { message: "can't use the folder: {e}" }
   }
 
+  var own = OwnFiles.new()
+  plan = open(folder, edit own, wants_sample)
+
   // The first save makes a new trek's files, and mends any card that's out of date.
-  var state = State { app: App.new(open(folder, wants_sample)) }
+  var state = State { app: App.new(plan), own }
   (ending, received) = terminal.full_screen(time_to_stop, screen => with ScreenIo = screen.io() {
     ui.run(
       edit state,

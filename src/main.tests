@@ -333,7 +333,7 @@ test "whatever takes a trek's place, its window changes none of it, and prints i
   })
 }
 
-const most_file_operations = 120
+const most_file_operations = 300
 
 test "nor does it matter at what point of a save the folder's name is taken" {
   on_machine(() => {

@@ -1,10 +1,10 @@
 // Keeps a trek in a folder: trek.json, and in cards/ a loading card for each morning and food.txt.
 import codec
-import io
 import json { Json }
 import sha256
 import ./card { card, food_card, is_approved_card }
 import ./day { DayId }
+import ./held_folder { HeldFolder }
 import ./plan { Plan }
 import ./trek { Flaw, Trek }
 
@@ -17,6 +17,11 @@ const food_card_name = "food.txt"
 
 pub data Damaged { reason: LogLine }
 pub data OnlyCards {}
+pub data OtherTrek {}
+
+pub OtherTrek is Shown {
+  fn text(self) -> LogLine { "another trek has been put in this one's folder" }
+}
 
 fn digest_of(trek: Trek) -> Text { codec.hex(sha256.sha256(json.encode(Saved { trek }))) }
 
@@ -56,57 +61,83 @@ fn from_json(bytes: [u8]) -> Plan {
   Plan.new(saved.trek, approved_days) catch Flaw(flaw) { fail Damaged { reason: "{flaw.message}" } }
 }
 
+// Just enough of trek.json to tell whose it is. An edit by hand leaves it as it was.
+data Stamp { checksum: Text = "" }
+Stamp is Json
+
+// Returns none for a file that's damaged.
+fn stamp_of(text: [u8]) -> Stamp? { json.try_decode<Stamp>(try text.utf8()) }
+
+// Each trek.json that a window has opened or saved.
+pub type OwnFiles { stamps: Set<Stamp> }
+
+pub fn OwnFiles.new() -> OwnFiles { OwnFiles { stamps: Set() } }
+
+fn OwnFiles.add(edit self, text: [u8]) {
+  @stamps.add(stamp_of(text) else panic("it's a sound trek's text"))
+}
+
+fn OwnFiles.is_other_trek(self, text: [u8]) -> Bool {
+  stamp_of(text) is some(stamp) and not @stamps.has(stamp)
+}
+
 // Returns none if the folder has no trek yet. The trek is always saved before its cards, so cards
 // without one may be all that's left of it.
-pub fn load(folder: Path) -> Plan? {
-  bytes = io.read("{folder}/trek.json") catch io.Error { reason: :missing, .. } {
-    if not saved_card_numbers(folder).is_empty() or io.exists("{folder}/cards/{food_card_name}") {
+pub fn load(folder: HeldFolder, edit own: OwnFiles) -> Plan? {
+  bytes = folder.read("trek.json") else {
+    if not saved_card_numbers(folder).is_empty() or folder.list_names("cards").has(food_card_name) {
       fail OnlyCards {}
     }
 
     return none
   }
 
-  from_json(bytes)
+  plan = from_json(bytes)
+  own.add(bytes)
+  plan
 }
 
 // A card that says APPROVED is removed before the trek changes under it. The new cards come last,
 // since they can be made again from the trek, as they are whenever it's opened.
-pub fn save(folder: Path, plan: Plan) {
+pub fn save(folder: HeldFolder, edit own: OwnFiles, plan: Plan) {
   cards = List.filled_by(plan.trek.days.size, index => card(plan, index))
+  trek_text = to_json(plan)
+  if folder.read("trek.json") is some(saved) and own.is_other_trek(saved) { fail OtherTrek {} }
+
+  // Even a save that fails may have replaced the file.
+  own.add(trek_text)
 
   // Trouble with a card mustn't keep the trek from being saved. If it lasts, it's met again below.
   for number in (saved_card_numbers(folder) catch _ { [] }) {
-    withdraw_if_changed("{folder}/cards/{card_name(number)}", cards.get(number - 1)) catch _ {}
+    withdraw_if_changed(folder, "cards/{card_name(number)}", cards.get(number - 1)) catch _ {}
   }
 
-  save_if_changed("{folder}/trek.json", to_json(plan))
-  io.make_folders("{folder}/cards")
+  save_if_changed(folder, "trek.json", trek_text)
+  folder.make_folders("cards")
   for index, text in cards {
-    save_if_changed("{folder}/cards/{card_name(index + 1)}", text)
+    save_if_changed(folder, "cards/{card_name(index + 1)}", text)
   }
 
   for number in saved_card_numbers(folder) {
-    if number > cards.size { io.remove("{folder}/cards/{card_name(number)}") }
+    if number > cards.size { folder.remove("cards/{card_name(number)}") }
   }
 
-  save_if_changed("{folder}/cards/{food_card_name}", food_card(plan))
+  save_if_changed(folder, "cards/{food_card_name}", food_card(plan))
 }
 
-fn saved_card_numbers(folder: Path) -> List<Int> {
-  names = io.list_names("{folder}/cards") catch io.Error { reason: :missing, .. } { return [] }
-  names.filter_map(name => day_number(name))
+fn saved_card_numbers(folder: HeldFolder) -> List<Int> {
+  folder.list_names("cards").filter_map(name => day_number(name))
 }
 
 // `text` is what the card should say now, if its day is still there.
-fn withdraw_if_changed(path: Path, text: Str?) {
-  saved = io.read(path).utf8_lossy()
-  if is_approved_card(saved) and saved != text { io.remove(path) }
+fn withdraw_if_changed(folder: HeldFolder, name: Str, text: Str?) {
+  saved = (folder.read(name) else return).utf8_lossy()
+  if is_approved_card(saved) and saved != text { folder.remove(name) }
 }
 
-fn save_if_changed(path: Path, text: Str) {
-  if io.exists(path) and io.read(path) == text { return }
-  io.save(path, text)
+fn save_if_changed(folder: HeldFolder, name: Str, text: Str) {
+  if folder.read(name) is some(saved) and saved == text { return }
+  folder.save(name, text)
 }
 
 pub fn card_name(day_number: Int) -> Text { "day-{day_number.zero_pad(2)}.txt" }

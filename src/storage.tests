@@ -1,3 +1,5 @@
+import file_details
+import io
 import sim
 import system { FakeDisk }
 import ./camps { meadows, rice }
@@ -15,9 +17,17 @@ fn approved_sample() -> Plan {
 
 fn saved_text(path: Path) -> Text { io.read_text(path) }
 
-fn save_in_new_folder(plan: Plan) {
-  io.make_folders("trek")
-  save("trek", plan)
+fn reopened() -> Plan? {
+  var own = OwnFiles.new()
+  load(HeldFolder.new("trek"), edit own)
+}
+
+// Opens the folder afresh, as a new window would.
+fn open_and_save(plan: Plan) {
+  folder = HeldFolder.new("trek")
+  var own = OwnFiles.new()
+  _ = load(folder, edit own)
+  save(folder, edit own, plan)
 }
 
 test "a trek reads back as it was, in the same order" (changes: List<Change>) {
@@ -29,15 +39,15 @@ test "a trek reads back as it was, in the same order" (changes: List<Change>) {
 }
 
 test "each morning has a card, which follows the plan" {
-  expect load("trek") is none
+  expect reopened() is none
   plan = approved_sample()
-  save_in_new_folder(plan)
+  open_and_save(plan)
   expect io.list_names("trek/cards") == ["day-01.txt", "day-02.txt", "day-03.txt", "food.txt"]
   expect saved_text("trek/cards/day-02.txt").lines()[1] == "APPROVED"
 
   var trek = salkantay()
   repack(edit trek, 1, "Camera", "Ben's daypack")
-  save("trek", plan.changed(trek))
+  open_and_save(plan.changed(trek))
   expect saved_text("trek/cards/day-02.txt").lines()[1].starts_with("DRAFT")
 }
 
@@ -48,37 +58,74 @@ test "each save writes the Food page's lines for the market" {
     day.needs = [Need { item: rice, when, eaten: 100, per: :person }]
   }
 
-  save_in_new_folder(Plan.new(trek))
+  open_and_save(Plan.new(trek))
   expect saved_text("trek/cards/food.txt") == """
     Rice: 1 kg packed, 0.9 kg planned, 0.1 kg spare
     Bread: 2 kg packed, 0 kg planned, 2 kg spare
 
     """
 
-  save("trek", Plan.new(Trek.new()))
+  open_and_save(Plan.new(Trek.new()))
   expect saved_text("trek/cards/food.txt") == ""
 }
 
 test "after a day is inserted, only the approved day's card says so" {
   var trek = salkantay()
   trek.add_day_after(0, "Rest")
-  save_in_new_folder(approved_sample().changed(trek))
-  found = load("trek") else panic("the trek is lost")
+  open_and_save(approved_sample().changed(trek))
+  found = reopened() else panic("the trek is lost")
   expect found.approved == [false, false, true, false]
 
-  save("trek", found)
+  open_and_save(found)
   cards = saved_cards()
   expect cards.map(text => text.contains("APPROVED")) == [false, false, true, false]
   expect cards[2].contains("day 3, Over the pass")
 }
 
 test "a removed day's card goes, and other files stay" {
-  save_in_new_folder(approved_sample())
+  open_and_save(approved_sample())
   for name in ["day-9.txt", "notes.txt"] { io.save("trek/cards/{name}", "mine") }
   io.save("trek/cards/day-00.txt", "mine\nAPPROVED")
-  save("trek", Plan.new(Trek.new()))
+  open_and_save(Plan.new(Trek.new()))
   expect io.list_names("trek/cards")
     == ["day-00.txt", "day-01.txt", "day-9.txt", "food.txt", "notes.txt"]
+}
+
+test "links that stay inside the folder are followed" {
+  open_and_save(approved_sample())
+  io.rename("trek/trek.json", "trek/june.json")
+  file_details.make_symlink("june.json", "trek/trek.json")
+  io.rename("trek/cards", "trek/print")
+  file_details.make_symlink("print", "trek/cards")
+
+  open_and_save(Plan.new(Trek.new()))
+  expect saved_text("trek/june.json").contains("New trek")
+  expect io.list_names("trek/print") == ["day-01.txt", "food.txt"]
+}
+
+test "a save replaces the window's own file, even if that was edited, damaged or removed" {
+  folder = HeldFolder.new("trek")
+  var own = OwnFiles.new()
+  save(folder, edit own, approved_sample())
+  match each(0..3) {
+    0 => io.save("trek/trek.json", to_json(approved_sample()).replace("Salkantay", "Mine"))
+    1 => io.save("trek/trek.json", "")
+    else => io.remove("trek/trek.json")
+  }
+
+  save(folder, edit own, overloaded_sample())
+  expect saved_text("trek/trek.json") == to_json(overloaded_sample())
+}
+
+test "a window still knows its own file after a save that failed at any point" {
+  folder = HeldFolder.new("trek")
+  var own = OwnFiles.new()
+  save(folder, edit own, approved_sample())
+  Fs.failing_changes = [each(0..20)]
+  save(folder, edit own, overloaded_sample()) catch io.Error(_) {}
+  Fs.failing_changes = []
+  save(folder, edit own, Plan.new(Trek.new()))
+  expect saved_text("trek/trek.json").contains("New trek")
 }
 
 test "editing the file can't approve an overload" {
@@ -153,18 +200,18 @@ test "a damaged file is refused" {
 
 test "a crash or a power cut leaves the old trek or the new one" {
   was = approved_sample()
-  save_in_new_folder(was)
+  open_and_save(was)
   var trek = salkantay()
   trek.carriers[carrier_named(salkantay(), "Ana")].limit = 1000
   now = was.changed(trek)
 
   is_saved = simulate(() => sim.with_crashes(() => {
-    save("trek", now) catch _ { return false }
+    open_and_save(now) catch _ { return false }
     true
   }))
 
   Disk.restart(Sim.below(9))
-  found = load("trek") else panic("the trek is lost")
+  found = reopened() else panic("the trek is lost")
   expect to_json(found) == to_json(was) or to_json(found) == to_json(now)
 
   // The approved card is removed first, so a save that failed may leave none.
@@ -184,25 +231,25 @@ fn cards_of(plan: Plan) -> List<Text> {
 
 test "after a crash while days are renumbered, opening the folder puts every card right" {
   was = from_json(first_release)
-  save_in_new_folder(was)
+  open_and_save(was)
   var trek = copy was.trek
   if each(true, false) { trek.add_day_after(0, "Extra") } else { trek.days.remove(0) }
   now = Plan.new(trek, was.approved_days())
   expect now.approved.last() == true
 
   is_saved = simulate(() => sim.with_crashes(() => {
-    save("trek", now) catch _ { return false }
+    open_and_save(now) catch _ { return false }
     true
   }))
 
   Disk.restart(Sim.below(9))
-  found = load("trek") else panic("the trek is lost")
+  found = reopened() else panic("the trek is lost")
   expect to_json(found) == to_json(now) or (to_json(found) == to_json(was) and not is_saved)
 
   // Until then a card may be out of date, but it's never torn or ahead of the trek.
   for text in saved_cards() { expect cards_of(was).has(text) or cards_of(found).has(text) }
 
-  save("trek", found)
+  open_and_save(found)
   expect saved_cards() == cards_of(found)
   expect saved_text("trek/cards/food.txt") == food_card(found)
 }
@@ -218,18 +265,18 @@ fn says_approved(path: Text) -> Bool {
 }
 
 test "a card that can't be written doesn't leave another saying APPROVED, or hold up the trek" {
-  save_in_new_folder(approved_sample())
+  open_and_save(approved_sample())
   io.remove("trek/cards/day-01.txt")
   io.make_folders("trek/cards/day-01.txt/mine")
-  expect save("trek", overloaded_sample()) fails io.Error { .. }
+  expect open_and_save(overloaded_sample()) fails io.Error { .. }
   expect saved_text("trek/trek.json") == to_json(overloaded_sample())
   expect not says_approved("trek/cards/day-02.txt")
 }
 
 test "on a full disk, a card doesn't go on saying APPROVED after its day was changed" {
-  save_in_new_folder(approved_sample())
+  open_and_save(approved_sample())
   Disk.free_bytes = 0
-  expect save("trek", overloaded_sample()) fails io.Error { reason: :full, .. }
+  expect open_and_save(overloaded_sample()) fails io.Error { reason: :full, .. }
   expect not says_approved("trek/cards/day-02.txt")
 }
 
@@ -259,11 +306,11 @@ fn are_approvals_current() -> Bool {
 
 test "wherever the power is cut, a card only says APPROVED for the trek that was saved" {
   was = from_json(first_release)
-  save_in_new_folder(was)
+  open_and_save(was)
   changes = each(0..=40)
   Disk.power_loss_after = changes
   is_saved = {
-    save("trek", after_lapse(was, each(Lapse.all)))
+    open_and_save(after_lapse(was, each(Lapse.all)))
     true
   } catch _ {
     false
@@ -277,11 +324,11 @@ test "wherever the power is cut, a card only says APPROVED for the trek that was
 // A disk's errors are left out, since nothing can be done about a card that can't be removed.
 test "nor does it say so at any moment of a save that's killed and tried again" {
   was = from_json(first_release)
-  save_in_new_folder(was)
+  open_and_save(was)
   now = after_lapse(was, each(Lapse.all))
   always(are_approvals_current, () => {
     simulate(only: [:crash], () => sim.with_crashes(() => {
-      save("trek", now) catch e { panic("{e}") }
+      open_and_save(now) catch e { panic("{e}") }
     }))
   })
 }
