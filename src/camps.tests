@@ -1,7 +1,7 @@
 // Small treks, for tests that follow a single thing.
 import ./day { Need }
 import ./packing { CarrierId, Holder, ItemId, Side }
-import ./route { Stop }
+import ./route { Route, Stop }
 import ./sample { cook, mules, walkers }
 import ./trek { Carrier, Item, ItemKind, Trek }
 import ./units { Grams, Name }
@@ -92,5 +92,26 @@ pub fn booked() -> Trek {
     ]
   }
 
+  trek
+}
+
+// Three days of 6 km for Ana and Ben, while Luis goes to Village and rests there. Each evening, the
+// people in Ana's camp have 0.1 kg of her rice each.
+pub fn village() -> Trek {
+  var trek = camps(3)
+  trek.add_carrier(Carrier { name: "Ben", kind: :person, limit: 7000 }, walkers)
+  trek.add_carrier(Carrier { name: "Luis", kind: :person, limit: 12_000 }, cook)
+  trek.remove_carrier(rosa)
+  pack(edit trek, "Rice", :food, 1000, on(ana))
+  for index, edit day in trek.days {
+    day.parties[walkers].route.stops[0].meters = 6000
+    day.parties[cook].route = Route { from: "Village", start: 8 * 60, speed: 3000 }
+    day.needs = [
+      Need { item: rice, when: :on_route(:evening_camp, ana, 1140), eaten: 100, per: :person },
+    ]
+  }
+
+  edit route = trek.days[0].parties[cook].route
+  (route.from, route.stops) = ("Trailhead", [Stop { place: "Village", meters: 6000 }])
   trek
 }

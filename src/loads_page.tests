@@ -5,7 +5,7 @@ import ./outline { outline, title_of }
 import ./sample { carrier_named, cook, item_named, mules, salkantay, walkers }
 import ./screens { Screen, down, erase, escape, right }
 import ./trek { Carrier, Trek }
-import ./wording { describe_need, describe_problem }
+import ./wording { describe_need }
 
 test "a mule is entered and packed from nothing" {
   var screen = Screen.new(Trek.new())
@@ -149,12 +149,6 @@ fn Screen.things_of(self, carrier: CarrierId, day: Size) -> List<Text> {
 
 fn Screen.loads_of(self, carrier: CarrierId) -> List<Int> {
   @app.plan.mornings.map(morning => morning.load_of(carrier))
-}
-
-fn Screen.warnings(self, day: Size) -> List<Text> {
-  @app.problems.value[day].map(problem => {
-    describe_problem(@app.trek(), @app.plan.mornings[day], problem)
-  })
 }
 
 test "a copy of a walker carries, needs and eats what she does" {

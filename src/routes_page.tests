@@ -1,6 +1,8 @@
-import ./sample { salkantay }
-import ./screens { Screen, erase, right }
+import ./camps { village }
+import ./sample { carrier_named, salkantay }
+import ./screens { Screen, erase, left, right }
 import ./trek { Trek }
+import ./wording { party_name }
 
 fn routes(trek: Trek = salkantay()) -> Screen {
   var screen = Screen.new(trek)
@@ -73,4 +75,50 @@ test "a new party copies a route, and a removed one leaves its members with none
   expect screen.shows("In no party: Canela, Tormenta")
   screen.press("xxx")
   expect screen.shows("a day needs at least one party")
+}
+
+// Adds a person to the party that's in that position today. Returns their party on each day.
+fn Screen.hire(edit self, name: Str, party: Size) -> List<Text> {
+  @press("1c{name}\t20\t \t{right.repeat(party)}\r")
+  trek = @app.trek()
+  trek.days.map(day => party_name(day, carrier_named(trek, name)))
+}
+
+// Porters are added on each day, with the walkers' route. Then the trek is opened afresh.
+fn with_porters() -> Screen {
+  var screen = routes(village())
+  for name in ["Porters", "Porters", "porters"] {
+    screen.go_to("Walkers")
+    screen.press("c{name}\r{right}")
+  }
+
+  Screen.new(screen.app.trek())
+}
+
+test "a new carrier joins a party that was added day by day, on every day" {
+  var screen = with_porters()
+  expect screen.hire("Pedro", party: 3) == ["Porters", "Porters", "porters"]
+  screen.press("5")
+  expect screen.shows("Rice: 1 kg packed, 0.9 kg planned, 0.1 kg spare")
+}
+
+test "such a party starts from wherever its camp is moved to" {
+  var screen = with_porters()
+  _ = screen.hire("Pedro", party: 3)
+  screen.press("2")
+  screen.go_to("Porters")
+  screen.press("{screens.down.repeat(2)}e{erase}Lodge\r{right}")
+  expect screen.shows("Porters (Pedro) 08:00 Lodge")
+  expect screen.shows("Walkers (Ana, Ben) 08:00 Camp 1")
+  screen.press("5")
+  expect screen.shows("0.8 kg planned") and screen.warnings_by_day() == [[], [], []]
+}
+
+test "a party that's renamed for a day is still itself, though another has its name" {
+  var screen = routes(village())
+  screen.press(right)
+  screen.go_to("Walkers")
+  screen.press("e{erase}Clients\rcWalkers\r{left}")
+  expect screen.shows("day 1 of 3") and screen.app.trek().days[1].parties.size == 4
+  expect screen.hire("Cleo", party: 2) == ["Walkers", "Clients", "Walkers"]
 }

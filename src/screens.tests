@@ -6,6 +6,7 @@ import ./plan { Plan }
 import ./sample { salkantay }
 import ./trek { Trek }
 import ./view
+import ./wording { describe_problem }
 
 pub const up = "\x1b[A"
 pub const down = "\x1b[B"
@@ -45,6 +46,16 @@ pub fn Screen.box_text(edit self) -> Text {
 
 pub fn Screen.cursor(edit self) -> Text {
   squeezed(ui.highlighted_text(@frame()).lines().last() else "")
+}
+
+pub fn Screen.warnings(self, day: Size) -> List<Text> {
+  @app.problems.value[day].map(problem => {
+    describe_problem(@app.trek(), @app.plan.mornings[day], problem)
+  })
+}
+
+pub fn Screen.warnings_by_day(self) -> List<List<Text>> {
+  List.filled_by(@app.trek().days.size, day => @warnings(day))
 }
 
 // Moves the cursor to the first row that has the text.
