@@ -51,6 +51,7 @@
 - Things that can't be loaded on a carrier count as a new problem if any of them is new, even when there are no more of them than before.
 - If a person has several bags, their own pack is the one that they carry on the most days. In a tie, each of those stays with them.
 - A new thing goes in the same place on every day. A new carrier joins the chosen party on every day that has it, and a later change of party is for one day.
+- For a new carrier, and for moving a camp, the first party with the same name, in any capitals, counts as the party on a day that doesn't have the party itself. That's the name that it has on the day of the edit. A party that's renamed for a day is still itself, and opening a trek moves nobody.
 - Things and carriers are edited and removed for the whole trek. A removed bag's contents stay where it was. A removed carrier's load is left behind.
 - Each ration whose Who was a removed carrier passes to the first carrier listed, person or animal, who is left in their party that day. If there's nobody, it goes, as their other needs do. The message counts the meals that go, over the whole trek, and a need of which nothing is eaten isn't one.
 - A copy of a carrier is listed last, with the same kind, limit and tolerance, and is in the carrier's party on each day, if any. On every day, they have a copy of what the carrier has on the day of the copying, with the entered weights, and nested, hung and ordered as it is then.

@@ -1,4 +1,5 @@
 // One day of a trek: who goes where, what they carry, and who is there when a thing is needed.
+import unicode
 import ./packing { CarrierId, ItemId, Packing }
 import ./route { Route, Waypoint, keep_together }
 import ./units { Grams, Minute, Name }
@@ -55,6 +56,14 @@ pub data Day {
   parties: Map<PartyId, Party> = Map(),
   party_of: Map<CarrierId, PartyId> = Map(),
   needs: List<Need> = [],
+}
+
+// Finds another day's party among this day's. One that was added day by day has a different id on
+// each, so if the party itself isn't here, the first with its name counts as it.
+pub fn Day.party_like(self, id: PartyId, name: Name) -> PartyId? {
+  if @parties.has(id) { return id }
+  key = unicode.name_key(name)
+  @parties.keys().first_where(other => unicode.name_key(@parties[other].name) == key)
 }
 
 // A carrier who is in no party has no route, and so is never anywhere in time.

@@ -63,7 +63,7 @@ pub fn apply(edit trek: Trek, today: Size, purpose: Purpose, form: Form) -> Subj
     :item(id) => trek.items[id] = read_item(form)
     :new_carrier => {
       party = read_party_choice(trek.days[today], form)
-      return :carrier(trek.add_carrier(read_carrier(form), party))
+      return :carrier(trek.add_carrier(read_carrier(form), party, today))
     }
     :copy_of(id) => return :carrier(trek.copy_carrier(today, id, form.name("Name")))
     :carrier(id) => {

@@ -45,12 +45,19 @@ fn first_unused(is_used: fn(Int) -> Bool) -> Int {
   number
 }
 
-// The carrier joins that party on each day that has it.
-pub fn Trek.add_carrier(edit self, carrier: Carrier, party: PartyId?) -> ignorable CarrierId {
+// The party is one of today's, and the carrier joins it on each day that has it.
+pub fn Trek.add_carrier(
+  edit self,
+  carrier: Carrier,
+  party: PartyId?,
+  today: Size = 0,
+) -> ignorable CarrierId {
   id = CarrierId(first_unused(number => @carriers.has(CarrierId(number))))
   @carriers[id] = carrier
+  chosen = party else return id
+  name = copy @days[today].parties[chosen].name
   for edit day in @days {
-    if party is some(joined) and day.parties.has(joined) { day.party_of[id] = joined }
+    if day.party_like(chosen, name) is some(joined) { day.party_of[id] = joined }
   }
 
   id
@@ -293,8 +300,12 @@ pub fn Trek.change_route(edit self, day_index: Size, id: PartyId, change: fn(edi
   change(edit changed)
   new_camp = copy changed.camp()
 
+  name = copy @days[day_index].parties[id].name
+  var follower = id
   for edit day in @days[day_index + 1..] {
-    edit party = day.parties.get(id) else return
+    // After a rest day, the party that counted as this one may have been renamed.
+    follower = day.party_like(id, name) else follower
+    edit party = day.parties.get(follower) else return
     if party.route.from != old_camp { return }
     party.route.from = new_camp
     if not party.route.stops.is_empty() { return }

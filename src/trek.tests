@@ -117,6 +117,17 @@ test "a moved camp carries through rest days, as far as the party next sets off"
   ]
 }
 
+test "it does so for a party that was added day by day, and then renamed" {
+  var trek = camps.camps(2)
+  porters = trek.add_party(0, Party { ..trek.days[0].parties[walkers], name: "Porters" })
+  route = Route { from: "Camp 1", start: 480, speed: 3000 }
+  resting = trek.add_party(1, Party { name: "Porters", route })
+  trek.add_day_after(1, "Onward")
+  trek.days[2].parties[resting].name = each("Porters", "Crew")
+  trek.change_route(0, porters, (edit moved) => moved.stops[0].place = "Lodge")
+  expect trek.days[1..].all(day => day.parties[resting].route.from == "Lodge")
+}
+
 test "respelling a place changes nothing about what's available" {
   var trek = salkantay()
   trek.respell("Soraypampa", "SorayPampa")
