@@ -1,8 +1,9 @@
-import ./camps { meadows, rice, rosa, with_fodder }
+import ./camps { ben, meadows, on, pack, rice, rosa, village, with_fodder }
 import ./day { Need }
 import ./model
 import ./plan { Plan }
-import ./sample { carrier_named, item_named, salkantay }
+import ./route { Stop }
+import ./sample { carrier_named, cook, item_named, salkantay }
 import ./screens { Screen, down, erase, escape, left, right }
 import ./trek { Trek }
 
@@ -210,6 +211,61 @@ test "a ration that nobody is there to eat has a hint, and is asked about before
   screen.press(escape)
   screen.press("A")
   expect screen.box_text().starts_with("! Nobody is there to eat Rice with Rosa all day.")
+}
+
+// Ben spends day 1 with the cook, and is listed in Walkers after that.
+fn with_ben_astray() -> Trek {
+  var trek = village()
+  trek.days[0].party_of[ben] = cook
+  trek
+}
+
+const ben_is_away = "Ben spent the night at Village, so isn't with Walkers."
+
+test "someone who misses their party's start gets a warning, though they carry nothing" {
+  var screen = Screen.new(village())
+  expect screen.warnings_by_day() == [[], [], []]
+  screen = Screen.new(with_ben_astray())
+  expect screen.warnings_by_day() == [[], [ben_is_away], [ben_is_away]]
+  screen.press("5")
+  expect screen.shows("Rice: 1 kg packed, 0.3 kg planned, 0.7 kg spare")
+}
+
+test "that warning has no proposals, is asked about before approval, and is on the card" {
+  var screen = Screen.new(with_ben_astray())
+  screen.press("{right}p")
+  expect screen.box_text().starts_with("{ben_is_away} No small repacking helps")
+  screen.press(escape)
+  screen.press("A")
+  expect screen.box_text().starts_with("! {ben_is_away}") and not screen.app.plan.approved[1]
+  screen.press("y4")
+  expect screen.shows("APPROVED Warnings ! {ben_is_away}")
+}
+
+test "it comes after the warning about what they carry, and isn't for someone in no party" {
+  var trek = with_ben_astray()
+  pack(edit trek, "Book", :gear, 300, on(ben))
+  both: List<Text> = ["Book spent the night at Village, so it can't be loaded on Ben.", ben_is_away]
+  expect Screen.new(trek).warnings_by_day() == [[], both, both]
+
+  trek = with_ben_astray()
+  for edit day in trek.days[1..] { day.party_of.swap_remove(ben) }
+  expect Screen.new(trek).warnings_by_day() == [[], [], []]
+}
+
+test "someone who comes in after their party's start gets one too, even on a rest day" {
+  var trek = with_ben_astray()
+  trek.change_route(0, cook, (edit route) => route.stops[0] = Stop {
+    place: "Camp 1",
+    meters: 75_000,
+  })
+
+  screen = Screen.new(trek)
+  expect screen.warnings(1) == [
+    "Ben won't reach Camp 1 until 09:00, so isn't with Walkers.",
+    "Luis won't reach Camp 1 until 09:00, so isn't with Cook.",
+  ]
+  expect screen.warnings(2) == ["Ben spent the night at Camp 1, so isn't with Walkers."]
 }
 
 test "a day is added, retitled and removed" {
