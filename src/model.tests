@@ -143,6 +143,12 @@ pub fn ground_at(trek: Trek, today: Int) -> Ground {
   ground
 }
 
+// They're in a party, and it sets off without them.
+pub fn misses_start(ground: Ground, day: Day, carrier: CarrierId) -> Bool {
+  route = route_of(day, carrier) else return false
+  not can_be_found(ground.carriers.get(carrier), route.from, route.start)
+}
+
 // The thing and its carrier have to be at the start when they set off, or sooner if it's needed
 // then.
 pub fn is_available(ground: Ground, day: Day, need: Need) -> Bool {

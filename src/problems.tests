@@ -275,6 +275,31 @@ test "overloads, missing things and lopsided mules agree with the model" (change
   }
 }
 
+test "the warnings end with just those who miss their party's start, loaded or not" (
+  changes: List<Change>,
+  are_unloaded: Bool,
+) {
+  var trek = varied(changes)
+  for edit day in trek.days {
+    for id, _ in trek.carriers {
+      if are_unloaded { day.packing.unload(id) }
+    }
+  }
+
+  for index, day in trek.days {
+    ground = model.ground_at(trek, index)
+    absent = trek.carriers.keys().filter(id => model.misses_start(ground, day, id))
+    lines = warnings(trek, index)
+    expect lines.count(line => line.contains(", so isn't with ")) == absent.size
+    for position, line in lines.last_items(absent.size) {
+      id = absent[position]
+      expect line.starts_with("{trek.carriers[id].name} ")
+      expect line.contains(ground.carriers[id].place)
+      expect line.ends_with(", so isn't with {day.parties[day.party_of[id]].name}.")
+    }
+  }
+}
+
 type Portion = Int where 0 <= it <= 3000
 
 // At each stop, something is eaten from one side.
