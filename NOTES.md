@@ -19,6 +19,7 @@
 13. Copying a carrier leaves everyone else's packing as it was, and a copy can be moved, edited or removed without changing its original.
 14. A ration that passes to someone else keeps its place and its time.
 15. A window never saves over a trek that it didn't open.
+16. Anyone who misses their party's start is reported.
 
 ## Other rules
 - Only a load over its limit stops an approval. Any other problem is a warning, which the outfitter has to confirm and which is printed on the card.
@@ -44,6 +45,7 @@
 - A meal that asks for more than there is finishes what's left, and gets a warning.
 - Nothing travels overnight, so a thing that's in another camp stays there, with a warning on each day that counts on it. A ride by road has to be entered as a stop, or as a carrier with a party.
 - A thing only sets off if it and its carrier are at the party's starting place by its start, even on a rest day. Otherwise it gets a warning, isn't available and isn't eaten, but still counts in the load.
+- Each person or animal who is in a party, but isn't at its start in time, gets a warning, whatever they carry and even on a rest day. These come after the day's other warnings, in the carriers' order, and have no proposals.
 - There are also warnings for a loaded carrier in no party, and a party that's still out at midnight.
 - A thing that's left behind, or is on a carrier in no party, stays where it last spent the night. One that has never been carried can be loaded anywhere, as a resupply is, and a carrier who was in no party can join anywhere.
 - A proposal is one move, or two things that trade places. It never leaves a thing behind, gives it to someone who can't take it along, or takes a person's own pack, and it's chosen and ranked on that day alone.

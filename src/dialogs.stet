@@ -132,6 +132,7 @@ table hint(trouble: Trouble) -> Str {
   :no_eaters(_)  => "Change the meal's place or time, or whom it's for."
   :no_route(_)   => "Put them in a party."
   :benighted(_)  => "Start earlier, or camp sooner."
+  :absent(_)     => "Change their party, or where and when it starts."
 }
 
 fn entry_form(edit app: App, purpose: Purpose, shown: Form) {

@@ -1,6 +1,7 @@
 // What's wrong with one day's loading.
 import ./day { Need, PartyId }
 import ./morning { Morning }
+import ./night { is_at_start }
 import ./packing { CarrierId, ItemId, Side }
 import ./units { minutes_per_day }
 
@@ -13,6 +14,7 @@ pub type Trouble =
   | no_eaters(Need)  // Nobody is there for a ration.
   | no_route(CarrierId)
   | benighted(PartyId)
+  | absent(CarrierId)  // They aren't at their party's start in time, whatever they carry.
 
 // `size` says how bad it is, in grams, things or minutes. It only compares troubles of one kind.
 pub data Problem { trouble: Trouble, size: Int }
@@ -150,6 +152,14 @@ spec fn feeds_nobody(morning: Morning, need: Need) -> Bool {
     and morning.heads.get(need) == 0
 }
 
+// They're in a party, and either spent the night somewhere else or come in after it sets off.
+spec fn misses_start(morning: Morning, id: CarrierId) -> Bool {
+  morning.carriers.has(id)
+    and morning.day.route_of(id) is some(route)
+    and morning.night.carriers.get(id) is some(camp)
+    and (camp.place != route.from or camp.arrives > route.start)
+}
+
 spec fn is_lopsided(morning: Morning, id: CarrierId) -> Bool {
   morning.carriers.get(id) is some(carrier)
     and carrier.kind is :animal(tolerance)
@@ -183,6 +193,9 @@ pub fn problems_of(morning: Morning) -> List<Problem> {
     reports(result, :no_eaters(need)) == feeds_nobody(morning, need)
   }
 
+  // And for anyone who misses their party's start.
+  claim every id: CarrierId { reports(result, :absent(id)) == misses_start(morning, id) }
+
   // Food is only said to run out if it does.
   claim every id: ItemId {
     if reports(result, :runs_out(id)) { is_used_up(morning, id) }
@@ -194,6 +207,19 @@ pub fn problems_of(morning: Morning) -> List<Problem> {
     + lopsided_animals(morning)
     + uneaten_rations(morning)
     + lesser_problems(morning)
+    + absentees(morning)
+}
+
+// Whoever's route takes them to a meal is counted at it, unless they're reported for missing their
+// start, or it's before that start.
+pub proof fn nobody_drops_out_unnoticed(morning: Morning, id: CarrierId, need: Need) {
+  require morning.carriers.has(id) and morning.day.is_there(id, need.when)
+  require morning.day.route_of(id) is some(route)
+    and (morning.day.time_of(need.when) else route.start) >= route.start
+
+  claim if problems_of(morning) returns problems {
+    morning.night.is_present(morning.day, id, need) or reports(problems, :absent(id))
+  }
 }
 
 fn overloads(morning: Morning) -> List<Problem> {
@@ -297,6 +323,23 @@ fn lesser_problems(morning: Morning) -> List<Problem> {
 
   for id, party in day.parties {
     note(edit found, :benighted(id), party.route.end() - minutes_per_day + 1)
+  }
+
+  found
+}
+
+fn absentees(morning: Morning) -> List<Problem> {
+  claim every problem in result { problem.trouble is :absent(id) and misses_start(morning, id) }
+  claim every id, _ in morning.carriers {
+    if misses_start(morning, id) { reports(result, :absent(id)) }
+  }
+
+  var found = List<Problem>()
+  for id, _ in morning.carriers {
+    route = morning.day.route_of(id) else continue
+    if not is_at_start(morning.night.carriers.get(id), route, route.start) {
+      note(edit found, :absent(id), 1)
+    }
   }
 
   found

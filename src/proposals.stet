@@ -19,7 +19,7 @@ pub fn proposals_for(trek: Trek, morning: Morning, problem: Problem) -> List<Pro
     :overloaded(id) | :unbalanced(id) | :stranded(id) => some(id)
     :missing(need) => morning.day.carrier_of(need.item)
     // No repacking helps these.
-    :runs_out(_) | :no_eaters(_) | :no_route(_) | :benighted(_) => return []
+    :runs_out(_) | :no_eaters(_) | :no_route(_) | :benighted(_) | :absent(_) => return []
   }
 
   pairs = morning.carriers.keys().map(other => Pair.new(trek, morning, problem, source, other))

@@ -148,6 +148,12 @@ pub fn describe_problem(trek: Trek, morning: Morning, problem: Problem) -> Text 
       "Nobody is there to eat {trek.items[need.item].name} {describe_when(trek, day, need.when)}."
     :no_route(id) => "{trek.carriers[id].name} has a load, but isn't in any party."
     :benighted(id) => "{day.parties[id].name} won't reach camp before midnight."
+    :absent(id) => {
+      route = day.route_of(id) else panic("only a carrier with a route has this trouble")
+      why = absence(morning.night.carriers.get(id), route, route.start)
+        else panic("they're not there")
+      "{trek.carriers[id].name} {why}, so isn't with {party_name(day, id)}."
+    }
   }
 }
 
