@@ -1,11 +1,11 @@
-import ./camps { ana, camps, on, pack, rosa }
+import ./camps { ana, ben, camps, on, pack, rosa, village }
 import ./card { card }
 import ./day { Need }
 import ./model
 import ./morning { mornings }
 import ./problems { Problem }
 import ./route { Stop }
-import ./packing { CarrierId, ItemId }
+import ./packing { CarrierId, Holder, ItemId }
 import ./sample { item_named, walkers }
 import ./screens { Screen, down, right, up }
 import ./trek { Trek }
@@ -140,6 +140,64 @@ test "a trade that strands another thing is named, though just as many are stran
   trek.days[1].packing.move(book, on(rosa))
   expect proposed(trek)
     == "Rain gear: Rosa top → Ana Book: Ana → Rosa top This solves it. With enter, on day 2: {at_the_lodge}"
+}
+
+// Ben's camera puts him over his limit. Each day, Duffel is in that day's holder.
+fn with_camera(duffel_holders: [Holder]) -> Trek {
+  var trek = village()
+  trek.carriers[ben].limit = 2000
+  daypack = pack(edit trek, "Daypack", :bag, 500, on(ben))
+  pack(edit trek, "Camera", :gear, 2000, :bag(daypack))
+  duffel = pack(edit trek, "Duffel", :bag, 1000, on(ana))
+  for index, edit day in trek.days { day.packing.move(duffel, duffel_holders[index]) }
+  trek
+}
+
+// Each of the box's offers to move the camera, for that day's first problem.
+fn offered(trek: Trek, day: Size) -> List<Text> {
+  var screen = Screen.new(trek, (80, 24))
+  screen.press(right.repeat(day) + "p")
+  text = screen.box_text()
+  text.cut_text(" enter do it today").0
+    .split_text(" Camera: ")
+    .list()[1..]
+    .map(rest => "Camera: {rest}")
+}
+
+const behind = Holder.hook(:left_behind)
+const camera_solved = "Camera: Ben → Duffel (Ana) This solves it."
+
+test "a proposal says that l would leave a thing behind, and l still does it" {
+  trek = with_camera([on(ana), behind, behind])
+  expect offered(trek, 0)[0] == "{camera_solved} With l, on day 2: Camera is left behind."
+
+  var screen = Screen.new(trek)
+  screen.press("pl")
+  expect screen.app.trek().days.map(day => day.carrier_of(item_named(trek, "Camera")))
+    == [ana, none, none]
+  expect screen.warnings_by_day() == [[], [], []]
+}
+
+test "that comes after the day's own problems, and before a later day's lesser ones" {
+  (needed_on, line) =
+    each((1, "Camera won't be with Ben all day: it's left behind."), (2, "Camera is left behind."))
+
+  var trek = with_camera([on(ana), behind, behind])
+  trek.days[needed_on].needs.push(Need { item: item_named(trek, "Camera"), when: :all_day(ben) })
+  expect offered(trek, 0)[0] == "{camera_solved} With l, on day 2: {line}"
+}
+
+test "a later overload is named before it, and a thing that was already left behind isn't" {
+  var trek = with_camera([on(ana), behind, on(ana)])
+  tent = pack(edit trek, "Tent", :gear, 4000, behind)
+  trek.days[2].packing.move(tent, on(ana))
+  expect offered(trek, 0)[0]
+    == "{camera_solved} With l, on day 3: Ana is 0.6 kg over the limit of 7 kg."
+
+  trek = with_camera([on(ana), behind, on(ana)])
+  trek.days[1].packing.move(item_named(trek, "Camera"), behind)
+  expect offered(trek, 0)[0]
+    == "{camera_solved} With l, on day 3: Camera spent the night at Camp 1, so it can't be loaded on Ana, and 1 more can't be either."
 }
 
 // The things that the model says can't be loaded on the carrier that day.
