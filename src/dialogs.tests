@@ -1,4 +1,4 @@
-import ./camps { ana, ben, camps, on, pack, rosa, village }
+import ./camps { ana, ben, camps, luis, on, pack, rosa, village }
 import ./card { card }
 import ./day { Need }
 import ./model
@@ -8,9 +8,9 @@ import ./route { Stop }
 import ./packing { CarrierId, Holder, ItemId }
 import ./sample { item_named, walkers }
 import ./screens { Screen, down, right, up }
-import ./trek { Trek }
+import ./trek { ItemKind, Trek }
 import ./units { Grams, Name }
-import ./variations { Change, repack, varied }
+import ./variations { Change, pick, repack, varied }
 
 // Ana needs her rain gear on day 1, but it's on Rosa every day, as the rope is.
 fn with_rain_gear(days: Size, rope: Grams = 3800) -> Trek {
@@ -230,6 +230,17 @@ fn line_for(before: App, advice: Advice, key: Str) -> Text? {
         "With {key}, on day {day + 1}: {describe_problem(after.trek(), after.morning(), problem)}"
       if problem.trouble is :overloaded(_) { overloads.push(line) } else { lines.push(line) }
     }
+
+    // Any thing at all that's left behind needs a line, and not just one that the proposal lists.
+    dropped = before.trek().items.keys().filter(item => {
+      model.carrier_of(before.trek().days[day], item) is not none
+        and model.carrier_of(after.today(), item) is none
+    })
+
+    if dropped.is_empty() { continue }
+    move = advice.offers[advice.selected].proposal.moves.first_where(move => dropped.has(move.item))
+      else panic("a thing is left behind, and none that the proposal lists is")
+    lines.push("With {key}, on day {day + 1}: {after.trek().items[move.item].name} is left behind.")
   }
 
   (overloads + lines).first()
@@ -300,6 +311,34 @@ test "the box is right when each day is packed differently" (
   }
 
   expect_true_lines(trek, 0)
+}
+
+// For each day, where it is.
+data Wanderer { size: u8, holders: [u8; 3] }
+
+fn add_wanderer(edit trek: Trek, kind: ItemKind, wanderer: Wanderer, holders: [Holder]) -> ItemId {
+  item = pack(edit trek, "Thing {trek.items.size}", kind, 500 * Int(1 + wanderer.size % 4), behind)
+  for index, edit day in trek.days {
+    day.packing.move(item, pick(holders, wanderer.holders[index]))
+  }
+
+  item
+}
+
+test "the box is right when bags change hands, go to other camps and are left behind" (
+  bags: [Wanderer; 2],
+  things: [Wanderer; 3],
+) {
+  var trek = village()
+  trek.carriers[ben].limit = 1000
+  daypack = Holder.bag(pack(edit trek, "Daypack", :bag, 500, on(ben)))
+  var holders: List<Holder> = [daypack, daypack, daypack, on(ana)]
+  for bag in bags {
+    holders.push(:bag(add_wanderer(edit trek, :bag, bag, [on(ana), on(luis), on(ana), behind])))
+  }
+
+  for thing in things { _ = add_wanderer(edit trek, :gear, thing, holders) }
+  expect_true_lines(trek, each(0, 1))
 }
 
 // Each thing is on Rosa, and is needed with Ana.
