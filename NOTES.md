@@ -48,8 +48,9 @@
 - Each person or animal who is in a party, but isn't at its start in time, gets a warning, whatever they carry and even on a rest day. These come after the day's other warnings, in the carriers' order, and have no proposals.
 - There are also warnings for a loaded carrier in no party, and a party that's still out at midnight.
 - A thing that's left behind, or is on a carrier in no party, stays where it last spent the night. One that has never been carried can be loaded anywhere, as a resupply is, and a carrier who was in no party can join anywhere.
-- A proposal is one move, or two things that trade places. It never leaves a thing behind, gives it to someone who can't take it along, or takes a person's own pack, and it's chosen and ranked on that day alone.
+- A proposal is one move, or two things that trade places. On its own day, it never leaves a thing behind, gives it to someone who can't take it along, or takes a person's own pack, and it's chosen and ranked on that day alone.
 - Under a proposal, Enter and then `l` each get a line if they would give a later day a new problem or a larger one. It names the earliest day's first overload among those, or else the earliest day's first. A key that would be refused gets no line.
+- A later day is also worse if a thing that's now on a carrier that day would be left behind. That counts as the day's last problem, and names the first such thing that the proposal lists. The key still makes the move, and the day itself gets no warning for it.
 - Things that can't be loaded on a carrier count as a new problem if any of them is new, even when there are no more of them than before.
 - If a person has several bags, their own pack is the one that they carry on the most days. In a tie, each of those stays with them.
 - A new thing goes in the same place on every day. A new carrier joins the chosen party on every day that has it, and a later change of party is for one day.

@@ -200,6 +200,22 @@ test "a later overload is named before it, and a thing that was already left beh
     == "{camera_solved} With l, on day 3: Camera spent the night at Camp 1, so it can't be loaded on Ana, and 1 more can't be either."
 }
 
+test "a trade names the first of its things that would be left behind" {
+  (is_duffel_carried, name) = each((false, "Camera"), (true, "Book"))
+  var trek = with_camera([on(ana), if is_duffel_carried { on(ana) } else { behind }, behind])
+  (duffel, daypack) = (item_named(trek, "Duffel"), item_named(trek, "Daypack"))
+  book = pack(edit trek, "Book", :gear, 1500, :bag(duffel))
+  trek.remove_item(camps.rice)
+  trek.carriers[ana].limit = 3500
+  trek.carriers[luis].limit = 0
+  trek.days[1].packing.move(item_named(trek, "Camera"), on(ana))
+  trek.days[1].packing.move(book, on(ana))
+  trek.days[1].packing.move(daypack, behind)
+  expect offered(trek, 0)[0].starts_with(
+    "Camera: Ben → Duffel (Ana) Book: Ana → Daypack (Ben) This solves it. With l, on day 2: {name} is left behind."
+  )
+}
+
 // The things that the model says can't be loaded on the carrier that day.
 fn stuck_things(trek: Trek, index: Size, carrier: CarrierId) -> List<ItemId> {
   (day, ground) = (trek.days[index], model.ground_at(trek, index))
