@@ -216,6 +216,11 @@ test "a trade names the first of its things that would be left behind" {
   )
 }
 
+test "a proposal passes over a bag that's in another camp" {
+  trek = with_camera([on(luis), on(ana), on(luis)])
+  expect offered(trek, 1) == ["Camera: Ben → Ana This solves it."]
+}
+
 // The things that the model says can't be loaded on the carrier that day.
 fn stuck_things(trek: Trek, index: Size, carrier: CarrierId) -> List<ItemId> {
   (day, ground) = (trek.days[index], model.ground_at(trek, index))

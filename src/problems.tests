@@ -1,4 +1,4 @@
-import ./camps { ana, camps, meadows, on, pack, rice, rosa, with_fodder }
+import ./camps { ana, camps, meadows, luis, on, pack, rice, rosa, village, with_fodder }
 import ./day { Party }
 import ./model
 import ./morning { mornings }
@@ -219,6 +219,68 @@ test "a loose thing can't change hands between two camps either, unless it was n
   expect warnings(trek, 1).has("Table spent the night at Pasture, so it can't be loaded on Rosa.")
   trek.days[0].packing.move(table_id, :hook(:left_behind))
   expect not warnings(trek, 1).any(line => line.contains("night"))
+}
+
+// On day 2 only, Ana has Luis's duffel, with her tent in it. She needs the tent in camp.
+fn with_borrowed_duffel(has_sack: Bool = false) -> Trek {
+  var trek = village()
+  tent = pack(edit trek, "Tent", :gear, 2000, on(ana))
+  pack(edit trek, "Duffel", :bag, 1000, on(luis))
+  if has_sack {
+    pack(edit trek, "Sack", :bag, 200, on(ana))
+    for day in 0..3 { repack(edit trek, day, "Tent", "Sack") }
+  }
+
+  trek.days[1].packing.move(item_named(trek, "Duffel"), on(ana))
+  repack(edit trek, 1, if has_sack { "Sack" } else { "Tent" }, "Duffel")
+  trek.days[1].needs.push(Need { item: tent, when: :on_route(:evening_camp, ana, none) })
+  trek
+}
+
+const tent_missing = "Tent won't be at Camp 2 (evening camp) for Ana (10:00)"
+
+test "a thing doesn't set off in a bag that's in another camp, but counts in the load" {
+  (has_sack, others, load) = each((false, 1, 3800), (true, 2, 4000))
+  trek = with_borrowed_duffel(has_sack)
+  expect warnings(trek, 1) == [
+    "{tent_missing}: it's in Duffel, which spent the night at Village.",
+    "Duffel spent the night at Village, so it can't be loaded on Ana, and {others} more can't be either.",
+  ]
+  expect mornings(trek)[1].load_of(ana) == load
+}
+
+test "it stays where it spent the night, and isn't eaten" {
+  var trek = with_borrowed_duffel()
+  expect warnings(trek, 2) == ["Tent spent the night at Camp 1, so it can't be loaded on Ana."]
+  repack(edit trek, 1, "Rice", "Duffel")
+  expect mornings(trek).map(morning => morning.at_dawn[rice]) == [1000, 800, 800]
+}
+
+test "the reason names the outermost bag that's away, if nothing else is wrong" {
+  var trek = with_borrowed_duffel(has_sack: true)
+  trek.days[0].packing.move(item_named(trek, "Tent"), on(ana))
+  repack(edit trek, 0, "Sack", "Duffel")
+  expect warnings(trek, 1)[0] == "{tent_missing}: it's in Duffel, which spent the night at Village."
+  trek.days[0].packing.move(item_named(trek, "Sack"), on(luis))
+  trek.days[0].packing.move(item_named(trek, "Duffel"), on(ana))
+  expect warnings(trek, 1)[0] == "{tent_missing}: it's in Sack, which spent the night at Village."
+  trek.days[1].needs[1].when = :at_time("Camp 2", 9 * 60)
+  expect warnings(trek, 1)[0]
+    == "Tent won't be at Camp 2 at 09:00: it's on Ana, who arrives at 10:00."
+}
+
+test "a bag that comes in before the start is too late for what's needed before that" {
+  var trek = with_borrowed_duffel()
+  trek.change_route(0, cook, (edit route) => route.stops[0] = Stop {
+    place: "Camp 1",
+    meters: 69_000,
+  })
+
+  trek.days[1].needs[1].when = :at_time("Camp 1", 7 * 60)
+  expect warnings(trek, 1).is_empty()
+  trek.days[1].needs[1].when = :at_time("Camp 1", 7 * 60 - 1)
+  expect warnings(trek, 1)
+    == ["Tent won't be at Camp 1 at 06:59: it's in Duffel, which won't reach Camp 1 until 07:00."]
 }
 
 test "it says who is late, or in the wrong camp" {
