@@ -111,6 +111,13 @@ fn can_be_found(stay: Stay?, place: Str, minute: Int) -> Bool {
   stay is none or (stay is some(found) and found.place == place and found.arrives <= minute)
 }
 
+// To get at a thing, the bag that holds it has to be at hand too.
+fn Ground.has_at_hand(self, day: Day, item: ItemId, place: Str, minute: Int) -> Bool {
+  if not can_be_found(@things.get(item), place, minute) { return false }
+  bag = day.packing.spots[item].bags.last() else return true
+  @has_at_hand(day, bag, place, minute)
+}
+
 fn overnight(stay: Stay) -> Stay { Stay { ..stay, arrives: max(stay.arrives - 24 * 60, 0) } }
 
 // Plays the day out. A carrier takes only what's where they are as they set off, and the rest
@@ -128,7 +135,7 @@ fn Ground.after(self, day: Day) -> Ground {
     camp = overnight(visits[visits.size - 1])
     next.carriers[carrier] = camp
     for id, _ in day.packing.spots {
-      if carrier_of(day, id) == carrier and can_be_found(@things.get(id), visits[0].place, start) {
+      if carrier_of(day, id) == carrier and @has_at_hand(day, id, visits[0].place, start) {
         next.things[id] = camp
       }
     }
@@ -149,13 +156,13 @@ pub fn misses_start(ground: Ground, day: Day, carrier: CarrierId) -> Bool {
   not can_be_found(ground.carriers.get(carrier), route.from, route.start)
 }
 
-// The thing and its carrier have to be at the start when they set off, or sooner if it's needed
-// then.
+// The thing, its bags and its carrier have to be at the start when they set off, or sooner if it's
+// needed then.
 pub fn is_available(ground: Ground, day: Day, need: Need) -> Bool {
   carrier = carrier_of(day, need.item) else return false
   if route_of(day, carrier) is some(route) {
     by = min(time_needed(day, need) else route.start, route.start)
-    if not can_be_found(ground.things.get(need.item), route.from, by) { return false }
+    if not ground.has_at_hand(day, need.item, route.from, by) { return false }
     if not can_be_found(ground.carriers.get(carrier), route.from, by) { return false }
   }
 

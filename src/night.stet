@@ -32,6 +32,15 @@ pub fn Night.route_taken(self, day: Day, item: ItemId) -> read Route? {
   route
 }
 
+// What's in a bag never sets off without the bag.
+pub proof fn a_thing_goes_with_its_bag(night: Night, day: Day, item: ItemId, bag: ItemId) {
+  require day.packing.spots.get(item) is some(spot) and spot.bags.has(bag)
+
+  claim if night.route_taken(day, item) is some(route) {
+    night.route_taken(day, bag) is some(its_route) and its_route == route
+  }
+}
+
 // A thing has to be at hand as its carrier sets off, or sooner if it's needed before that.
 pub fn due_by(day: Day, need: Need, route: Route) -> Int {
   min(day.time_of(need.when) else route.start, route.start)

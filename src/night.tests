@@ -1,11 +1,15 @@
+import ./camps { ana, on, pack, village }
 import ./day { When }
 import ./model
 import ./morning { mornings }
+import ./packing { Holder }
+import ./problems { problems_of }
 import ./route { Stop, Waypoint }
 import ./sample { carrier_named, item_named, mules, salkantay }
 import ./trek { Trek }
 import ./units { Minute }
-import ./variations { Change, varied }
+import ./variations { Change, pick, varied }
+import ./wording { describe_problem }
 
 fn has_fruit(trek: Trek, day: Size, when: When) -> Bool {
   mornings(trek)[day].is_available(Need { item: item_named(trek, "Fruit"), when })
@@ -62,6 +66,40 @@ test "a need that follows the route is met just when one at that place and minut
           expect not is_met
         }
       }
+    }
+  }
+}
+
+// A thing is put in a bag, or on a carrier, for one day. Each u8 chooses one of whatever there is.
+data Loan { day: u8, item: u8, holder: u8 }
+
+test "when bags are lent between camps, things go just where the model takes them" (
+  loans: List<Loan>,
+) {
+  var trek = village()
+  var holders = trek.carriers.keys().map(id => on(id))
+  for id in trek.carriers.keys() {
+    bag = Holder.bag(pack(edit trek, "Bag", :bag, 500, on(id)))
+    pack(edit trek, "Thing", :gear, 500, bag)
+    holders.push(bag)
+  }
+
+  for loan in loans {
+    item = pick(trek.items.keys(), loan.item)
+    trek.days[loan.day % 3].packing.move(item, pick(holders, loan.holder)) catch _ {}
+  }
+
+  for index, morning in mornings(trek) {
+    ground = model.ground_at(trek, index)
+    for item, spot in morning.day.packing.spots {
+      expect morning.night.things.get(item)?.place == ground.things.get(item)?.place
+      expect not morning.is_taken(item) or spot.bags.all(bag => morning.is_taken(bag))
+      need = Need { item, when: :on_route(:evening_camp, ana, none) }
+      expect morning.is_available(need) == model.is_available(ground, morning.day, need)
+    }
+
+    for problem in problems_of(morning) {
+      expect not describe_problem(trek, morning, problem).is_empty()
     }
   }
 }
