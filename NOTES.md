@@ -20,6 +20,7 @@
 14. A ration that passes to someone else keeps its place and its time.
 15. A window never saves over a trek that it didn't open.
 16. Anyone who misses their party's start is reported.
+17. What's in a bag never sets off without the bag.
 
 ## Other rules
 - Only a load over its limit stops an approval. Any other problem is a warning, which the outfitter has to confirm and which is printed on the card.
@@ -44,11 +45,13 @@
 - A meal whose food isn't there isn't eaten, and stays in the load.
 - A meal that asks for more than there is finishes what's left, and gets a warning.
 - Nothing travels overnight, so a thing that's in another camp stays there, with a warning on each day that counts on it. A ride by road has to be entered as a stop, or as a carrier with a party.
-- A thing only sets off if it and its carrier are at the party's starting place by its start, even on a rest day. Otherwise it gets a warning, isn't available and isn't eaten, but still counts in the load.
+- A thing only sets off if it, each bag around it and its carrier are at the party's starting place by its start, even on a rest day. Otherwise it stays where it spent the night, isn't available and isn't eaten, but still counts in the load. For a need before the start, they have to be there by then.
+- The warning about things that can't be loaded counts all of those, and names one that's itself away or late, or else its carrier. If only a bag keeps a thing from a need, the reason names the outermost such bag.
 - Each person or animal who is in a party, but isn't at its start in time, gets a warning, whatever they carry and even on a rest day. These come after the day's other warnings, in the carriers' order, and have no proposals.
 - There are also warnings for a loaded carrier in no party, and a party that's still out at midnight.
 - A thing that's left behind, or is on a carrier in no party, stays where it last spent the night. One that has never been carried can be loaded anywhere, as a resupply is, and a carrier who was in no party can join anywhere.
 - A proposal is one move, or two things that trade places. On its own day, it never leaves a thing behind, gives it to someone who can't take it along, or takes a person's own pack, and it's chosen and ranked on that day alone.
+- When a proposal chooses a bag, it passes over one that isn't at the start in time, or that comes in too late for a need of what would go in it. With no other bag, the thing is hung on the carrier.
 - Under a proposal, Enter and then `l` each get a line if they would give a later day a new problem or a larger one. It names the earliest day's first overload among those, or else the earliest day's first. A key that would be refused gets no line.
 - A later day is also worse if a thing that's now on a carrier that day would be left behind. That counts as the day's last problem, and names the first such thing that the proposal lists. The key still makes the move, and the day itself gets no warning for it.
 - Things that can't be loaded on a carrier count as a new problem if any of them is new, even when there are no more of them than before.

@@ -104,7 +104,7 @@ test "Enter's line comes before l's, and a key that would be refused has none" {
   repack(edit trek, 0, "Rain gear", "Sack")
   repack(edit trek, 1, "Daypack", "Rain gear")
   expect proposed(trek)
-    == "Rain gear: Rosa top → Daypack (Ana) This solves it. With enter, on day 2: Daypack spent the night at Lodge, so it can't be loaded on Rosa, and 2 more can't be either."
+    == "Rain gear: Rosa top → Daypack (Ana) This solves it. With enter, on day 2: Daypack spent the night at Lodge, so it can't be loaded on Rosa, and 3 more can't be either."
   var screen = Screen.new(trek)
   screen.press("pl")
   expect screen.app.trek() == trek and screen.shows("a bag inside itself on day 2")
@@ -219,6 +219,16 @@ test "a trade names the first of its things that would be left behind" {
 test "a proposal passes over a bag that's in another camp" {
   trek = with_camera([on(luis), on(ana), on(luis)])
   expect offered(trek, 1) == ["Camera: Ben → Ana This solves it."]
+}
+
+test "a proposal says that l would put a thing in a bag that stays, even on the same carrier" {
+  var trek = with_camera([on(ana), on(ana), on(ana)])
+  crate = pack(edit trek, "Crate", :bag, 1000, on(luis))
+  trek.days[1].packing.move(crate, on(ana))
+  repack(edit trek, 1, "Duffel", "Crate")
+  trek.days[1].packing.move(item_named(trek, "Camera"), on(ana))
+  expect offered(trek, 0)[0]
+    == "{camera_solved} With l, on day 2: Crate spent the night at Village, so it can't be loaded on Ana, and 2 more can't be either."
 }
 
 // The things that the model says can't be loaded on the carrier that day.

@@ -18,9 +18,23 @@ pub fn is_at_start(camp: Camp?, route: Route, minute: Int) -> Bool {
   known.place == route.from and known.arrives <= minute
 }
 
-// The thing and the carrier are both where the carrier's route begins, by then.
-fn Night.can_load(self, item: ItemId, carrier: CarrierId, route: Route, minute: Int) -> Bool {
+// The outermost bag around the thing that isn't at the route's starting place by then.
+pub fn Night.absent_bag(self, day: Day, item: ItemId, route: Route, minute: Int) -> ItemId? {
+  spot = try day.packing.spots.get(item)
+  spot.bags.first_where(bag => not is_at_start(@things.get(bag), route, minute))
+}
+
+// The thing, each bag around it and the carrier are all where the carrier's route begins, by then.
+fn Night.can_load(
+  self,
+  day: Day,
+  item: ItemId,
+  carrier: CarrierId,
+  route: Route,
+  minute: Int,
+) -> Bool {
   is_at_start(@things.get(item), route, minute)
+    and @absent_bag(day, item, route, minute) is none
     and is_at_start(@carriers.get(carrier), route, minute)
 }
 
@@ -28,7 +42,7 @@ fn Night.can_load(self, item: ItemId, carrier: CarrierId, route: Route, minute: 
 pub fn Night.route_taken(self, day: Day, item: ItemId) -> read Route? {
   carrier = try day.carrier_of(item)
   route = try day.route_of(carrier)
-  if not @can_load(item, carrier, route, route.start) { return none }
+  if not @can_load(day, item, carrier, route, route.start) { return none }
   route
 }
 
@@ -54,12 +68,19 @@ spec fn is_in_time(camp: Camp?, route: Route, needed: Int?) -> Bool {
     and if needed is some(minute) { known.arrives <= minute } else { true }
 }
 
+// So are the thing and each bag around it.
+spec fn Night.is_packed_in_time(self, day: Day, item: ItemId, route: Route, needed: Int?) -> Bool {
+  is_in_time(@things.get(item), route, needed)
+    and day.packing.spots.get(item) is some(spot)
+    and every bag in spot.bags { is_in_time(@things.get(bag), route, needed) }
+}
+
 pub fn Night.is_available(self, day: Day, need: Need) -> Bool {
   claim result
     == (day.carrier_of(need.item) is some(carrier)
       and day.is_there(carrier, need.when)
       and if day.route_of(carrier) is some(route) {
-        is_in_time(@things.get(need.item), route, day.time_of(need.when))
+        @is_packed_in_time(day, need.item, route, day.time_of(need.when))
           and is_in_time(@carriers.get(carrier), route, day.time_of(need.when))
       } else {
         true
@@ -68,7 +89,7 @@ pub fn Night.is_available(self, day: Day, need: Need) -> Bool {
   carrier = day.carrier_of(need.item) else return false
   if not day.is_there(carrier, need.when) { return false }
   route = day.route_of(carrier) else return true
-  @can_load(need.item, carrier, route, due_by(day, need, route))
+  @can_load(day, need.item, carrier, route, due_by(day, need, route))
 }
 
 // Whether the carrier is really there for the need, whatever they carry.
@@ -118,11 +139,12 @@ spec fn has_stayed(was: Camp?, now: Camp?) -> Bool {
   if was is some(known) { has_come(now, known.place, known.arrives) } else { now is none }
 }
 
-// A thing goes to its carrier's camp if both were at the start in time. Otherwise it goes nowhere.
+// A thing goes to its carrier's camp if it, its bags and the carrier were at the start in time.
+// Otherwise it goes nowhere.
 fn Night.next_camp_of_thing(self, day: Day, id: ItemId) -> Camp? {
   claim if day.carrier_of(id) is some(carrier)
       and day.route_of(carrier) is some(route)
-      and is_in_time(@things.get(id), route, none)
+      and @is_packed_in_time(day, id, route, none)
       and is_in_time(@carriers.get(carrier), route, none) {
     has_come(result, route.camp(), route.end())
   } else {

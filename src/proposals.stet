@@ -1,5 +1,6 @@
 // Proposes small repackings for one day: a single move, or two things that trade places.
 import ./morning { Morning }
+import ./night { due_by, is_at_start }
 import ./packing { CarrierId, Holder, Hook, ItemId, Move }
 import ./problems { Problem, problems_of, size_of, stranded_things }
 import ./trek { Trek }
@@ -158,8 +159,18 @@ fn Pair.things_on(self, carrier: CarrierId?) -> List<ItemId> {
 
 fn Pair.hook_of(self, item: ItemId) -> Hook { @morning.day.packing.spots[item].hook }
 
-fn Pair.main_bag(self, hook: Hook, avoiding: ItemId? = none) -> ItemId? {
-  bags = bags_on(@trek, @morning, hook).filter(id => id != avoiding)
+// The bag is at its carrier's start as they set off, and before any need for what would go in it.
+fn Pair.is_in_time_for(self, bag: ItemId, item: ItemId) -> Bool {
+  (day, camp) = (@morning.day, @morning.night.things.get(bag))
+  route = day.route_of(day.carrier_of(bag) else return true) else return true
+  is_at_start(camp, route, route.start) and day.needs.all(need => {
+    would_go_in = need.item == item or day.packing.spots[need.item].bags.has(item)
+    not would_go_in or is_at_start(camp, route, due_by(day, need, route))
+  })
+}
+
+fn Pair.bag_for(self, item: ItemId, hook: Hook, avoiding: ItemId?) -> ItemId? {
+  bags = bags_on(@trek, @morning, hook).filter(id => id != avoiding and @is_in_time_for(id, item))
   bags.first_where(id => @own_packs.has(id)) else bags.first()
 }
 
@@ -167,7 +178,7 @@ fn Pair.main_bag(self, hook: Hook, avoiding: ItemId? = none) -> ItemId? {
 // one.
 fn Pair.move_to(self, item: ItemId, hook: Hook, avoiding: ItemId? = none) -> Move {
   was_hung = @morning.day.packing.spots[item].holder() is :hook(:on(_, _))
-  to = if not was_hung and @main_bag(hook, avoiding) is some(bag) {
+  to = if not was_hung and @bag_for(item, hook, avoiding) is some(bag) {
     Holder.bag(bag)
   } else {
     Holder.hook(hook)

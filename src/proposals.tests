@@ -2,7 +2,8 @@ import ./camps { meadows, on, pack, rosa, with_fodder }
 import ./day { Need, When }
 import ./model
 import ./morning { mornings }
-import ./sample { carrier_named, item_named, mules, salkantay }
+import ./route { Stop }
+import ./sample { carrier_named, cook, item_named, mules, salkantay }
 import ./trek { Carrier, Item }
 import ./variations { Change, repack, varied }
 import ./wording { describe_move }
@@ -89,6 +90,22 @@ test "a thing that's in the wrong camp goes back to someone who is there" {
   expect mended.days[1].party_of[
     mended.days[1].carrier_of(item_named(trek, "Mats")) else panic("it's carried")
   ] == mules
+}
+
+test "a bag that's too late for what's needed is passed over for the next" {
+  (minute, bag) = each((7 * 60, "Duffel"), (7 * 60 - 1, "Sack"))
+  var trek = camps.village()
+  trek.change_route(0, cook, (edit route) => route.stops[0] = Stop {
+    place: "Camp 1",
+    meters: 69_000,
+  })
+
+  duffel = pack(edit trek, "Duffel", :bag, 1000, on(camps.luis))
+  sack = pack(edit trek, "Sack", :bag, 200, on(camps.ben))
+  stove = pack(edit trek, "Stove", :gear, 1000, :hook(:left_behind))
+  for id in [duffel, sack] { trek.days[1].packing.move(id, on(camps.ana)) }
+  trek.days[1].needs.push(Need { item: stove, when: :on_route(:morning_camp, camps.ana, minute) })
+  expect advice(trek, 1, 0)[0] == "Stove: Left behind → {bag} (Ana)"
 }
 
 test "nobody's own pack is taken, even if nothing else would do" {

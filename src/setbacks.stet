@@ -41,16 +41,16 @@ fn first_left_behind(was: Day, now: Day, moves: [Move]) -> ItemId? {
     .first_where(item => was.carrier_of(item) is not none and now.carrier_of(item) is none)
 }
 
-// Whoever has or had a thing whose hook, weight or camp has changed, where none stands for what's
+// Whoever has or had a thing whose spot, weight or camp has changed, where none stands for what's
 // left behind. Nobody else's problems can differ, and on a large trek they'd be slow to work out.
 fn touched_carriers(was: Morning, now: Morning) -> List<CarrierId?> {
   var touched = List<CarrierId?>()
   for id, spot in now.day.packing.spots {
-    old_hook = was.day.packing.spots[id].hook
-    if spot.hook != old_hook
+    old_spot = was.day.packing.spots[id]
+    if spot != old_spot
         or now.at_dawn[id] != was.at_dawn[id]
         or now.night.things.get(id) != was.night.things.get(id) {
-      touched.push_unique(old_hook.carrier())
+      touched.push_unique(old_spot.hook.carrier())
       touched.push_unique(spot.hook.carrier())
     }
   }

@@ -70,6 +70,13 @@ pub fn why_missing(trek: Trek, morning: Morning, need: Need) -> Text {
     return "it's on {name}, who {why}"
   }
 
+  // A bag is only blamed if nothing else is wrong.
+  if day.is_there(carrier, need.when)
+      and night.absent_bag(day, need.item, route, due) is some(bag)
+      and absence(night.things.get(bag), route, due) is some(why) {
+    return "it's in {trek.items[bag].name}, which {why}"
+  }
+
   match need.when {
     :all_day(_) => "it's on {name}, with {party_name(day, carrier)}"
     :at_time(place, minute) => "it's on {name}, who {whereabouts(route, place, minute)}"
@@ -93,18 +100,23 @@ fn absence(camp: Camp?, route: Route, minute: Int) -> Text? {
   "won't reach {known.place} until {clock(known.arrives)}"
 }
 
-// Names the first of the things that can't be loaded on the carrier, and says why.
+// Names the first of the things that can't be loaded on the carrier, and says why. It passes over
+// any that only a bag keeps back.
 fn why_stranded(trek: Trek, morning: Morning, carrier: CarrierId) -> Text {
-  first = stranded_things(morning, carrier)[0]
-  (thing, name) = (trek.items[first].name, trek.carriers[carrier].name)
+  name = trek.carriers[carrier].name
   route = morning.day.route_of(carrier) else panic("only a carrier with a route has this trouble")
-  if absence(morning.night.things.get(first), route, route.start) is some(why) {
-    return "{thing} {why}, so it can't be loaded on {name}"
+  for id in stranded_things(morning, carrier) {
+    thing = trek.items[id].name
+    if absence(morning.night.things.get(id), route, route.start) is some(why) {
+      return "{thing} {why}, so it can't be loaded on {name}"
+    }
+
+    if absence(morning.night.carriers.get(carrier), route, route.start) is some(why) {
+      return "{name} {why}, so {thing} can't be loaded"
+    }
   }
 
-  why = absence(morning.night.carriers.get(carrier), route, route.start)
-    else panic("either the thing or its carrier isn't there")
-  "{name} {why}, so {thing} can't be loaded"
+  panic("either one of the things or their carrier isn't there")
 }
 
 fn whereabouts(route: Route, place: Str, minute: Int) -> Text {
