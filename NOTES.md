@@ -1,7 +1,7 @@
 # Notes
 
 ## Open questions about the spec
-- **Should copying a carrier repeat a ration that they carry and whose Who they are?** The ticket's words say so, but it isn't repeated, because of rule 10. A ration already feeds everyone who's there, newcomer included, so with a second one they'd all eat it twice. The newcomer eats from the original food, which warns if it runs out, and their copy of it is spare.
+There are none.
 
 ## Rules that must always hold
 1. Each load is the exact sum of everything nested in it, including the bags.
@@ -62,7 +62,7 @@
 - Each ration whose Who was a removed carrier passes to the first carrier listed, person or animal, who is left in their party that day. If there's nobody, it goes, as their other needs do. The message counts the meals that go, over the whole trek, and a need of which nothing is eaten isn't one.
 - A copy of a carrier is listed last, with the same kind, limit and tolerance, and is in the carrier's party on each day, if any. On every day, they have a copy of what the carrier has on the day of the copying, with the entered weights, and nested, hung and ordered as it is then.
 - With Ana copied as Cleo, a name that begins with exactly "Ana's " begins "Cleo's " instead. Any other gains " (Cleo)".
-- On each day, a need for a copied thing whose Who is the carrier is repeated for the newcomer, with the copy, after the day's other needs. A ration isn't, unless it's of 0 kg.
+- On each day, a need for a copied thing whose Who is the carrier is repeated for the newcomer, with the copy, after the day's other needs. A ration never is, even one of 0 kg. The newcomer eats it from the original food, and their copy of that is spare.
 - A new day copies the packing and the parties of the day before, but no stops. It copies the needs that follow the route, meals included, and the all-day needs, except for meals whose amount is "in all". Moving a party's camp also moves the next day's start from it.
 - Repeating a need on later days replaces what they had for that thing at that time, with today's amount. One that follows the route is repeated as that choice, and only replaces those with the same choice and the same Who.
 - On the Food page, what's planned is all that a food's meals ask for, even those whose food won't be there. It's short from the first day by which they've asked for more than is packed.

@@ -217,7 +217,7 @@ test "a ration isn't repeated for a copy, so everyone still eats it once" {
   expect screen.needs() == [
     ["Bread, 0.4 kg (4 × 0.1 kg), at Meadow 1 (lunch stop) at 10:00"],
     ["Bread, 0.4 kg (4 × 0.1 kg), at Meadow 2 (lunch stop) at 10:00"],
-    ["Bread at Meadow 3 (lunch stop) at 10:00", "Bread (Mario) at Meadow 3 (lunch stop) at 10:00"],
+    ["Bread at Meadow 3 (lunch stop) at 10:00"],
   ]
   screen.press("5")
   expect screen.shows("Bread (Mario): 2 kg packed, 0 kg planned, 2 kg spare")

@@ -159,7 +159,7 @@ fn name_of_copy(thing: Name, owner: Name, newcomer: Name) -> Name {
 
 // A ration already feeds everyone who's there, so with a second one they'd all eat it twice.
 fn is_repeated_for_copy(need: Need, original: CarrierId) -> Bool {
-  need.when.who() == original and (need.per is none or need.eaten == 0)
+  need.when.who() == original and need.per is none
 }
 
 // Nothing has moved. All that's new is on the newcomer, and in no bag that was there before.

@@ -242,7 +242,7 @@ test "on any trek, a copy is packed like today's load, and needs what the carrie
     var needs = copy was.days[index].needs
     for need in was.days[index].needs {
       item = copy_of.get(need.item) else continue
-      if need.per is not none and need.eaten > 0 { continue }
+      if need.per is not none { continue }
       when: When = match need.when {
         :all_day(who) if who == original => :all_day(newcomer)
         :on_arrival(place, who) if who == original => :on_arrival(place, newcomer)
