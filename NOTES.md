@@ -1,7 +1,7 @@
 # Notes
 
 ## Open questions about the spec
-There are none.
+- **Should a window save to a copy of its own folder?** It doesn't, since it can't tell that from another trek that began the same way. So a folder that's moved to another disk and back says NOT SAVED, and quitting prints the trek.
 
 ## Rules that must always hold
 1. Each load is the exact sum of everything nested in it, including the bags.
