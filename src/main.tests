@@ -336,6 +336,8 @@ test "whatever takes a trek's place, its window changes none of it, and prints i
 const most_file_operations = 300
 
 test "nor does it matter at what point of a save the folder's name is taken" {
+  run_as_written()
+  set_time_limit(120s)
   on_machine(() => {
     other = begin_ausangate("other")
     press(other, "DTwo\rDThree\rA", "APPROVED")
