@@ -333,6 +333,52 @@ test "whatever takes a trek's place, its window changes none of it, and prints i
   })
 }
 
+// Some editors begin a file with this.
+const byte_order_mark = "\u{feff}"
+
+fn saved_in(folder: Str) -> Text { read_file("{folder}/trek.json") else panic("it was saved") }
+
+test "a trek with a byte-order mark opens, and keeps its approval unless it was edited too" {
+  on_machine(() => {
+    first = launch("trip --sample")
+    press(first, "Ay", "APPROVED")
+    quit(first)
+    (grams, status, load) = each((1400, "APPROVED", "4.800"), (1500, "DRAFT", "4.900"))
+    edited = saved_in("trip").replace(`"grams": 1400`, `"grams": ` + "{grams}")
+    write_file("trip/trek.json", byte_order_mark + edited)
+
+    again = launch("trip")
+    expect screen(again).contains(status)
+    quit(again)
+    card = read_file("trip/cards/day-01.txt") else panic("each day has a card")
+    expect card.lines()[1].starts_with(status)
+    expect card.lines().any(line => line.starts_with("Ana ") and line.contains("{load} kg"))
+  })
+}
+
+test "another trek's file with a byte-order mark isn't saved over" {
+  on_machine(() => {
+    quit(begin_ausangate("other"))
+    program = open_sample("trek")
+    write_file("trek/trek.json", byte_order_mark + saved_in("other"))
+    theirs = files_in("trek")
+
+    press(program, "T\x15Retitled\r", "NOT SAVED")
+    program.type_text("q")
+    expect program.wait_for_exit(2s) == 1 and files_in("trek") == theirs
+  })
+}
+
+test "a window still saves over its own file once that has a byte-order mark" {
+  on_machine(() => {
+    program = open_sample("trek")
+    write_file("trek/trek.json", byte_order_mark + saved_in("trek"))
+    press(program, "T\x15Retitled\r", "Retitled")
+    expect becomes_true(1s, () => is_saved_in("trek", "Retitled"))
+    quit(program)
+  })
+}
+
 const most_file_operations = 300
 
 test "nor does it matter at what point of a save the folder's name is taken" {
