@@ -5,7 +5,7 @@ import system { FakeDisk }
 import ./camps { meadows, rice }
 import ./day { Need, When }
 import ./sample { carrier_named, salkantay }
-import ./variations { Change, repack, varied }
+import ./variations { Change, pick, repack, varied }
 
 with Fs, Disk, FileInfo, FileControl = FakeDisk.new()
 
@@ -196,6 +196,102 @@ test "a damaged file is refused" {
   text = to_json(approved_sample())
   expect text.contains(right)
   expect from_json(text.replace(right, wrong)) fails Damaged { .. }
+}
+
+// What an editor, another program or a slip of the hand can do to the file. Each u16 chooses a
+// place.
+type Retouch =
+  | mark
+  | windows_lines
+  | one_line
+  | decimal_points
+  | escaped_letters
+  | in_checksum(scrap: u8)
+  | insert(place: u16, scrap: u8)
+  | replace_value(line: u16, scrap: u8)
+  | remove_line(line: u16)
+  | repeat_line(line: u16)
+  | cut(place: u16)
+
+type Retouches = List<Retouch> where it.size <= 3
+
+const mark = "\u{feff}"
+
+const scraps: List<Text> = [
+  `\ud83d`,
+  `\u0000`,
+  `\n`,
+  "\u{feff}",
+  "é",
+  " ",
+  "null",
+  "[]",
+  `""`,
+  "0",
+  "-1",
+  "1e3",
+  "1e999",
+]
+
+fn retouch(text: [u8], change: Retouch) -> List<u8> {
+  var lines = text.split('\n').map(line => copy line)
+  match change {
+    :mark => return concat([mark, text])
+    :windows_lines => return text.replace("\n", "\r\n")
+    :one_line => return text.replace("\n", "")
+    :decimal_points => return text.replace("00,", "00.0,")
+    :escaped_letters => return text.replace(`"c`, `"\u0063`)
+    :in_checksum(scrap) =>
+      return text.replace(`"checksum": "`, `"checksum": "` + pick(scraps, scrap))
+    :insert(place, scrap) => {
+      at = place % (text.size + 1)
+      return concat([text[..at], pick(scraps, scrap), text[at..]])
+    }
+    :cut(place) => return copy text[..place % (text.size + 1)]
+    :replace_value(index, scrap) => {
+      edit line = lines[index % lines.size]
+      comma = if line.ends_with(",") { "," } else { "" }
+      line = concat([line.cut(':').0, ":", pick(scraps, scrap), comma])
+    }
+    :remove_line(index) => lines.remove(index % lines.size)
+    :repeat_line(index) => lines.insert(index % lines.size, lines[index % lines.size])
+  }
+
+  lines.join("\n")
+}
+
+fn retouched(changes: [Retouch]) -> List<u8> {
+  var text = copy before_rations
+  for change in changes { text = retouch(text, change) }
+  text
+}
+
+// What a folder with that trek.json opens as, or none if it's refused.
+fn opened_from(text: [u8]) -> Text? {
+  io.make_folders("trek")
+  io.save("trek/trek.json", text)
+  plan = (reopened() catch Damaged(_) { return none }) else panic("it's taken for a missing one")
+  open_and_save(plan)
+  to_json(plan)
+}
+
+test "any file opens or is refused, and a byte-order mark makes no difference" (
+  changes: Retouches,
+) {
+  text = retouched(changes)
+  opened = opened_from(text)
+  if not text.starts_with(mark) { expect opened_from(concat([mark, text])) == opened }
+}
+
+test "no file that would open as another trek is saved over" (changes: Retouches) {
+  text = retouched(changes)
+  _ = from_json(text) catch Damaged(_) { return }
+  folder = HeldFolder.new("trek")
+  var own = OwnFiles.new()
+  save(folder, edit own, Plan.new(Trek.new()))
+  io.save("trek/trek.json", text)
+  expect save(folder, edit own, Plan.new(Trek.new())) fails OtherTrek {}
+  expect io.read("trek/trek.json") == text
 }
 
 test "a crash or a power cut leaves the old trek or the new one" {
