@@ -21,6 +21,7 @@
 15. A window never saves over a trek that it didn't open.
 16. Anyone who misses their party's start is reported.
 17. What's in a bag never sets off without the bag.
+18. Any trek.json either opens or is refused with a message.
 
 ## Other rules
 - Only a load over its limit stops an approval. Any other problem is a warning, which the outfitter has to confirm and which is printed on the card.
@@ -70,6 +71,7 @@
 - A place typed with other capitals is the same place. Changing only its capitals in a form respells it everywhere.
 - After each save, every day has a card. One that isn't approved says DRAFT, and a removed day's card is deleted. cards/food.txt has the Food page's lines, and is empty if there's no food.
 - Editing the trek or its list of approved days in trek.json by hand withdraws every approval. Do it while the program is closed, or its next save replaces the edit.
+- A trek.json that begins with a byte-order mark counts as the same file without it, both on opening and before a save. The mark alone withdraws no approval, and the next save leaves it out.
 - A file from the first release keeps its approvals, within the limits. Its checksum doesn't cover the list of approved days, so an edit of that list goes unnoticed until the file has been opened once.
 - A folder that has cards but no trek.json is refused, so that a new trek can't replace them. cards/food.txt counts as one.
 - Only one copy of the program can have a folder open. If the last save fails, the trek is printed and the exit code is 1.

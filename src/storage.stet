@@ -65,8 +65,11 @@ fn from_json(bytes: [u8]) -> Plan {
 data Stamp { checksum: Text = "" }
 Stamp is Json
 
-// Returns none for a file that's damaged.
-fn stamp_of(text: [u8]) -> Stamp? { json.try_decode<Stamp>(try text.utf8()) }
+// Returns none for a file that's damaged. It has to read whatever `from_json` does, which includes
+// a file that begins with a byte-order mark.
+fn stamp_of(text: [u8]) -> Stamp? {
+  json.decode<Stamp>(text) catch _ { none }
+}
 
 // Each trek.json that a window has opened or saved.
 pub type OwnFiles { stamps: Set<Stamp> }
