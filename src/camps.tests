@@ -115,3 +115,18 @@ pub fn village() -> Trek {
   (route.from, route.stops) = ("Trailhead", [Stop { place: "Village", meters: 6000 }])
   trek
 }
+
+// Rosa and Ana go 6 km a day at 3 km/h. Ana has Daypack, and Rosa has Duffel on top.
+pub fn with_daypack(days: Size) -> Trek {
+  var trek = camps(days)
+  for edit day in trek.days {
+    for party in [mules, walkers] {
+      edit route = day.parties[party].route
+      (route.speed, route.stops[0].meters) = (3000, 6000)
+    }
+  }
+
+  pack(edit trek, "Daypack", :bag, 3000, on(ana))
+  pack(edit trek, "Duffel", :bag, 5000, on(rosa))
+  trek
+}

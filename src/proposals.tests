@@ -1,7 +1,8 @@
-import ./camps { meadows, on, pack, rosa, with_fodder }
+import ./camps { meadows, on, pack, rosa, with_daypack, with_fodder }
 import ./day { Need, When }
 import ./model
 import ./morning { mornings }
+import ./packing { Holder }
 import ./route { Stop }
 import ./sample { carrier_named, cook, item_named, mules, salkantay }
 import ./trek { Carrier, Item }
@@ -225,6 +226,68 @@ test "whatever else is hung on people, their own packs stay" (extras: Extras, li
       expect not proposal.moves.any(move => packs.has(move.item))
     }
   }
+}
+
+fn put(edit trek: Trek, day: Size, name: Str, holder: Holder) {
+  trek.days[day].packing.move(item_named(trek, name), holder)
+}
+
+test "a pack that rides on a mule for a day is only offered back to its owner" {
+  var trek = with_daypack(3)
+  put(edit trek, 0, "Daypack", on(rosa, :left))
+  expect advice(trek, 0, 0) == ["Duffel: Rosa top → Rosa right", "Daypack: Rosa left → Ana"]
+}
+
+test "a bag that someone has for half of the days or less isn't theirs when it's elsewhere" {
+  (days, days_on_rosa) = each((3, 2), (4, 2), (2, 1))
+  var trek = with_daypack(days)
+  for day in 0..days_on_rosa { put(edit trek, day, "Daypack", on(rosa, :left)) }
+  expect advice(trek, 0, 0)[0] == "Daypack: Rosa left → Rosa top"
+}
+
+// On day 1, Ana carries Duffel with Daypack in it, and is 1 kg over her limit.
+fn with_daypack_in_duffel() -> Trek {
+  var trek = with_daypack(3)
+  put(edit trek, 0, "Duffel", on(camps.ana))
+  repack(edit trek, 0, "Daypack", "Duffel")
+  trek
+}
+
+test "a pack that's inside another bag stays with its owner, but what's in it can go" {
+  var trek = with_daypack_in_duffel()
+  expect problems_of(mornings(trek)[0]) == [Problem { trouble: :overloaded(camps.ana), size: 1000 }]
+  expect advice(trek, 0, 0) == []
+
+  daypack = item_named(trek, "Daypack")
+  trek.items[daypack].grams = 1000
+  pack(edit trek, "Camera", :gear, 2000, :bag(daypack))
+  expect advice(trek, 0, 0)[0] == "Camera: Ana → Rosa left"
+}
+
+test "the bag around a pack stays too, unless another bag hangs on its owner on more days" {
+  var trek = with_daypack_in_duffel()
+  pack(edit trek, "Sack", :bag, 100, on(camps.ana))
+  expect advice(trek, 0, 0) == ["Daypack: Ana → Rosa top", "Duffel: Ana → Rosa top"]
+
+  put(edit trek, 2, "Sack", :hook(:left_behind))
+  expect advice(trek, 0, 0) == []
+}
+
+test "a pack that someone else has as their own today isn't even moved back" {
+  var trek = with_daypack(3)
+  ben = trek.add_carrier(Carrier { name: "Ben", kind: :person, limit: 2000 }, sample.walkers)
+  put(edit trek, 0, "Daypack", on(ben))
+  expect advice(trek, 0, 0) == []
+}
+
+// In Sack, `l` would put it on Rosa for the later days.
+test "a pack that goes back to its owner is hung on them, and not put in another bag" {
+  var trek = with_daypack(3)
+  pack(edit trek, "Sack", :bag, 100, on(rosa))
+  put(edit trek, 0, "Sack", on(camps.ana))
+  repack(edit trek, 0, "Daypack", "Duffel")
+  trek.carriers[rosa].limit = 5500
+  expect advice(trek, 0, 0) == ["Daypack: Rosa top → Ana"]
 }
 
 // Nobody has room for any more that day.
