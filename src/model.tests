@@ -103,6 +103,20 @@ pub fn carrier_of(day: Day, item: ItemId) -> CarrierId? {
   if spot.hook is :on(carrier, _) { carrier } else { none }
 }
 
+fn days_hung_on(trek: Trek, person: CarrierId, item: ItemId) -> Int {
+  trek.days.count(day => is_held_by(day.packing.spots[item], :hook(:on(person, :top))))
+}
+
+// It hangs straight on the person on more than half of the days, and no other bag does on more.
+pub fn is_usual_pack(trek: Trek, person: CarrierId, item: ItemId) -> Bool {
+  bags = trek.items.keys().filter(id => trek.items[id].kind is :bag)
+  days = days_hung_on(trek, person, item)
+  trek.carriers[person].kind is :person
+    and bags.has(item)
+    and days > trek.days.size - days
+    and bags.all(other => days_hung_on(trek, person, other) <= days)
+}
+
 // Where each thing and each carrier really is as a day begins. `arrives` is by that day's clock.
 // Whatever hasn't joined the trek yet isn't listed, and can join it anywhere.
 pub data Ground { things: Map<ItemId, Stay> = Map(), carriers: Map<CarrierId, Stay> = Map() }

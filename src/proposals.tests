@@ -6,7 +6,7 @@ import ./packing { Holder }
 import ./route { Stop }
 import ./sample { carrier_named, cook, item_named, mules, salkantay }
 import ./trek { Carrier, Item }
-import ./variations { Change, repack, varied }
+import ./variations { Change, pick, repack, varied }
 import ./wording { describe_move }
 
 fn proposals(trek: Trek, day: Size, problem: Size) -> List<Proposal> {
@@ -288,6 +288,50 @@ test "a pack that goes back to its owner is hung on them, and not put in another
   repack(edit trek, 0, "Daypack", "Duffel")
   trek.carriers[rosa].limit = 5500
   expect advice(trek, 0, 0) == ["Daypack: Rosa top → Ana"]
+}
+
+// Each proposal for each of the day's problems.
+fn all_proposals(trek: Trek, day: Size) -> List<Proposal> {
+  morning = copy mornings(trek)[day]
+  problems_of(morning).flat_map(problem => proposals_for(trek, morning, problem))
+}
+
+// For a day, a thing is somewhere other than usual. Each u8 chooses one of whatever there is.
+data Loan { day: u8, item: u8, holder: u8 }
+
+fn lend(edit trek: Trek, loans: [Loan]) {
+  for loan in loans {
+    variations.apply(edit trek, :move(loan.day, loan.item, loan.holder))
+  }
+}
+
+test "wherever a person's pack is, a proposal doesn't take it from them or send it elsewhere" (
+  loans: [Loan; 6],
+  limits: [u8; 3],
+  needed: u8,
+) {
+  var trek = with_daypack(each(3, 4))
+  ben = trek.add_carrier(Carrier { name: "Ben", kind: :person, limit: 0 }, sample.walkers)
+  pack(edit trek, "Sack", :bag, 100, on(camps.ana))
+  satchel = pack(edit trek, "Satchel", :bag, 1000, on(ben))
+  pack(edit trek, "Camera", :gear, 2000, :bag(satchel))
+  lend(edit trek, loans)
+  for index, id in trek.carriers.keys() { trek.carriers[id].limit = 1000 * Int(limits[index] % 12) }
+  trek.days[0].needs.push(Need { item: pick(trek.items.keys(), needed), when: :all_day(ben) })
+
+  for day in 0..trek.days.size {
+    for proposal in all_proposals(trek, day) {
+      (was, now) = (trek.days[day], repacked(trek, day, proposal).days[day])
+      for person in [camps.ana, ben] {
+        for bag in trek.items.keys().filter(id => model.is_usual_pack(trek, person, id)) {
+          expect proposal.moves.all(move => move.item != bag or move.to == on(person))
+          expect model.carrier_of(now, bag) == person or model.carrier_of(was, bag) != person
+        }
+      }
+
+      expect not proposal.moves.any(move => is_only_pack(trek, day, move.item))
+    }
+  }
 }
 
 // Nobody has room for any more that day.
