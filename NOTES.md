@@ -1,7 +1,7 @@
 # Notes
 
 ## Open questions about the spec
-- **Should a window save to a copy of its own folder?** It doesn't, since it can't tell that from another trek that began the same way. So a folder that's moved to another disk and back says NOT SAVED, and quitting prints the trek.
+- **Should a proposal move a bag that has someone's own pack inside, if they aren't the one who carries it?** It does, since the bag isn't taken off them. So a daypack that's in a mule's duffel for a day can go with the duffel to another side or carrier.
 
 ## Rules that must always hold
 1. Each load is the exact sum of everything nested in it, including the bags.
@@ -22,6 +22,7 @@
 16. Anyone who misses their party's start is reported.
 17. What's in a bag never sets off without the bag.
 18. Any trek.json either opens or is refused with a message.
+19. A proposal never moves a person's own pack, except back to them.
 
 ## Other rules
 - Only a load over its limit stops an approval. Any other problem is a warning, which the outfitter has to confirm and which is printed on the card.
@@ -56,7 +57,8 @@
 - Under a proposal, Enter and then `l` each get a line if they would give a later day a new problem or a larger one. It names the earliest day's first overload among those, or else the earliest day's first. A key that would be refused gets no line.
 - A later day is also worse if a thing that's now on a carrier that day would be left behind. That counts as the day's last problem, and names the first such thing that the proposal lists. The key still makes the move, and the day itself gets no warning for it.
 - Things that can't be loaded on a carrier count as a new problem if any of them is new, even when there are no more of them than before.
-- If a person has several bags, their own pack is the one that they carry on the most days. In a tie, each of those stays with them.
+- The bag that hangs straight on a person on the most days is their own pack wherever it is today, if that's more than half of the trek's days. In a tie, each of those is. A proposal only ever hangs it straight on that person, and never takes a bag off them that has it inside today. What's in it can still be proposed.
+- Of the bags that hang on a person today, the one that they carry on the most days is their own today too. In a tie, each of those is. No proposal moves it, even to someone else whose pack it is.
 - A new thing goes in the same place on every day. A new carrier joins the chosen party on every day that has it, and a later change of party is for one day.
 - For a new carrier, and for moving a camp, the first party with the same name, in any capitals, counts as the party on a day that doesn't have the party itself. That's the name that it has on the day of the edit. A party that's renamed for a day is still itself, and opening a trek moves nobody.
 - Things and carriers are edited and removed for the whole trek. A removed bag's contents stay where it was. A removed carrier's load is left behind.

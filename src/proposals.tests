@@ -280,6 +280,13 @@ test "a pack that someone else has as their own today isn't even moved back" {
   expect advice(trek, 0, 0) == []
 }
 
+test "a mule's bag can still be moved with someone's pack inside" {
+  var trek = with_daypack(3)
+  put(edit trek, 0, "Duffel", on(rosa, :left))
+  repack(edit trek, 0, "Daypack", "Duffel")
+  expect advice(trek, 0, 0) == ["Duffel: Rosa left → Rosa top", "Daypack: Rosa left → Ana"]
+}
+
 // In Sack, `l` would put it on Rosa for the later days.
 test "a pack that goes back to its owner is hung on them, and not put in another bag" {
   var trek = with_daypack(3)
