@@ -6,6 +6,7 @@ import ./packing { Holder }
 import ./route { Stop }
 import ./sample { carrier_named, cook, item_named, mules, salkantay }
 import ./trek { Carrier, Item }
+import ./units { Grams }
 import ./variations { Change, pick, repack, varied }
 import ./wording { describe_move }
 
@@ -364,6 +365,63 @@ test "one thing in the wrong camp isn't traded for another" {
   trek.carriers[carrier_named(trek, "Tormenta")].limit += 4000
   trek.carriers[carrier_named(trek, "Rosa")].limit -= 3000
   expect advice(trek, 1, 0) == []
+}
+
+// Two days. On the first, Luis takes Stove to Village. On the second it's on Ana, and he's in no
+// party.
+fn with_stove_at_village(grams: Grams) -> Trek {
+  var trek = camps.village()
+  trek.remove_item(camps.rice)
+  trek.days.remove(2)
+  pack(edit trek, "Stove", :gear, grams, on(camps.luis))
+  put(edit trek, 1, "Stove", on(camps.ana))
+  trek.days[1].party_of.swap_remove(camps.luis)
+  trek
+}
+
+test "a thing in the wrong camp isn't traded to someone in no party, but can rest with a party" {
+  var trek = with_stove_at_village(1000)
+  trek.carriers[camps.luis].limit = 7000
+  pack(edit trek, "Book", :gear, 300, on(camps.ben))
+  for edit day in trek.days { day.party_of.swap_remove(camps.ben) }
+  expect problems_of(mornings(trek)[1])[0].trouble == :stranded(camps.ana)
+  expect advice(trek, 1, 0) == []
+
+  trek.days[1].party_of[camps.luis] = cook
+  expect advice(trek, 1, 0) == ["Stove: Ana → Luis"]
+}
+
+test "an overload isn't eased by trading two things that are both in the wrong camp" {
+  var trek = with_stove_at_village(3000)
+  trek.carriers[camps.ana].limit = 2000
+  pack(edit trek, "Book", :gear, 300, on(camps.luis))
+  put(edit trek, 1, "Book", on(camps.ben))
+  expect problems_of(mornings(trek)[1])[0].trouble == :overloaded(camps.ana)
+  expect advice(trek, 1, 0) == []
+}
+
+test "a bag isn't passed on if something in it would stay where it is" {
+  var trek = with_stove_at_village(3000)
+  trek.carriers[camps.ana].limit = 2000
+  for person in [camps.ana, camps.ben] { pack(edit trek, "Daypack", :bag, 0, on(person)) }
+  pack(edit trek, "Book", :gear, 300, on(camps.luis))
+  for (person, bag, thing) in [(camps.ana, "Sack", "Stove"), (camps.ben, "Pouch", "Book")] {
+    pack(edit trek, bag, :bag, 100, :hook(:left_behind))
+    put(edit trek, 1, bag, on(person))
+    repack(edit trek, 1, thing, bag)
+  }
+
+  expect problems_of(mornings(trek)[1])[0].trouble == :overloaded(camps.ana)
+  expect advice(trek, 1, 0) == []
+}
+
+test "a thing that can't be loaded can still change sides on its mule" {
+  var trek = with_stove_at_village(3000)
+  mule =
+    trek.add_carrier(Carrier { name: "Rosa", kind: :animal(2000), limit: 40_000 }, sample.walkers)
+  put(edit trek, 1, "Stove", on(mule, :left))
+  expect problems_of(mornings(trek)[1])[1].trouble == :unbalanced(mule)
+  expect advice(trek, 1, 1) == ["Stove: Rosa left → Rosa top"]
 }
 
 // The things that the model says really go with a party that day.
