@@ -456,5 +456,36 @@ test "when room is short, whatever was coming along still does after a proposal"
   for proposal in proposals(trek, day, 0) {
     after = taken_along(repacked(trek, day, proposal), day)
     expect before.all(id => after.has(id))
+    expect_handovers_set_off(trek, day, proposal)
+  }
+}
+
+// Each thing that has changed hands really goes with its new carrier.
+fn expect_handovers_set_off(trek: Trek, day: Size, proposal: Proposal) {
+  changed = repacked(trek, day, proposal)
+  taken = taken_along(changed, day)
+  for id, _ in trek.items {
+    expect taken.has(id)
+      or model.carrier_of(changed.days[day], id) == model.carrier_of(trek.days[day], id)
+  }
+}
+
+test "whoever is in another camp or in no party, what a proposal passes on sets off" (
+  loans: [Loan; 8],
+  joins: [(u8, u8, u8?); 2],
+  limits: [u8; 3],
+) {
+  var trek = camps.village()
+  for index, person in trek.carriers.keys() {
+    trek.carriers[person].limit = 1000 * Int(limits[index] % 8)
+    pack(edit trek, "Pack {index}", :bag, 100, on(person))
+    pack(edit trek, "Thing {index}", :gear, 500 + 1000 * index, on(person))
+  }
+
+  pack(edit trek, "Sack", :bag, 200, on(camps.luis))
+  lend(edit trek, loans)
+  for (day, carrier, party) in joins { variations.apply(edit trek, :join(day, carrier, party)) }
+  for day in 0..trek.days.size {
+    for proposal in all_proposals(trek, day) { expect_handovers_set_off(trek, day, proposal) }
   }
 }
