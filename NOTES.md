@@ -23,6 +23,7 @@
 17. What's in a bag never sets off without the bag.
 18. Any trek.json either opens or is refused with a message.
 19. A proposal never moves a person's own pack, except back to them.
+20. A proposal never gives a thing to someone who can't take it along.
 
 ## Other rules
 - Only a load over its limit stops an approval. Any other problem is a warning, which the outfitter has to confirm and which is printed on the card.
@@ -52,7 +53,8 @@
 - Each person or animal who is in a party, but isn't at its start in time, gets a warning, whatever they carry and even on a rest day. These come after the day's other warnings, in the carriers' order, and have no proposals.
 - There are also warnings for a loaded carrier in no party, and a party that's still out at midnight.
 - A thing that's left behind, or is on a carrier in no party, stays where it last spent the night. One that has never been carried can be loaded anywhere, as a resupply is, and a carrier who was in no party can join anywhere.
-- A proposal is one move, or two things that trade places. On its own day, it never leaves a thing behind, gives it to someone who can't take it along, or takes a person's own pack, and it's chosen and ranked on that day alone.
+- A proposal is one move, or two things that trade places. On its own day, it never leaves a thing behind, and it's chosen and ranked on that day alone.
+- Whatever a proposal passes to another carrier, with all that's in it, has to set off with them that day. Resting with them in a party that has no stops counts. A thing that can't be loaded can still change sides on its animal.
 - When a proposal chooses a bag, it passes over one that isn't at the start in time, or that comes in too late for a need of what would go in it. With no other bag, the thing is hung on the carrier.
 - Under a proposal, Enter and then `l` each get a line if they would give a later day a new problem or a larger one. It names the earliest day's first overload among those, or else the earliest day's first. A key that would be refused gets no line.
 - A later day is also worse if a thing that's now on a carrier that day would be left behind. That counts as the day's last problem, and names the first such thing that the proposal lists. The key still makes the move, and the day itself gets no warning for it.

@@ -47,9 +47,13 @@ fn is_nothing_worse(before: [Problem], after: [Problem]) -> Bool {
   after.all(problem => problem.size <= size_of(before, problem.trouble))
 }
 
-// A trade can change which things a warning is about, and leave its size the same.
+// A thing may only fail to set off if it already did, and hasn't changed hands. The warnings' sizes
+// don't show that, since a trade can change which things they're about and leave them the same.
 fn is_nothing_dropped(before: Morning, after: Morning) -> Bool {
-  before.day.packing.spots.all((id, _) => after.is_taken(id) or not before.is_taken(id))
+  before.day.packing.spots.all((id, _) => {
+    after.is_taken(id)
+      or (not before.is_taken(id) and after.day.carrier_of(id) == before.day.carrier_of(id))
+  })
 }
 
 // The carrier who has the problem, and one to repack with, who may be the same. `source` is none if
