@@ -99,3 +99,5 @@ The rules about who and what is there have three gaps:
 | sample, main | The sample trek, and starting and saving |
 
 The scripts in test/ type into the built program, once with a trek of 30 days, 100 carriers, 2,000 things and a dozen rations a day.
+
+`stet test --thorough` only tries some of the faults in the three tests of a crash during a save. slow/crash_faults.py tries each of their single faults, in about a minute, so run it after any change to saving.

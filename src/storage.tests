@@ -294,6 +294,7 @@ test "no file that would open as another trek is saved over" (changes: Retouches
   expect io.read("trek/trek.json") == text
 }
 
+// slow/crash_faults.py gives this file's three simulations all of their faults, by their titles.
 test "a crash or a power cut leaves the old trek or the new one" {
   was = approved_sample()
   open_and_save(was)
