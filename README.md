@@ -51,6 +51,9 @@ When you remove someone with `x`, each ration whose Who they were passes to the 
 
     Removed Ana from every day, and 3 meals. Press u to undo that.
 
+## Whose pack is whose
+A proposal never moves a person's own pack, except back to them. You don't enter whose a bag is, so **a pack's owner is only guessed from the days.** It's the bag that hangs straight on them on the most days, if that's more than half of the trek. So a daypack that's on a mule or in another bag for half of the days isn't known to be theirs on those days, and a duffel that they carry on more days can be taken for it. Of the bags that hang on someone today, the one that they carry on the most days stays with them too.
+
 ## What's proved
 The proofs are about what's worked out from a trek. They stop before the screen, the cards' text and the disk, and they don't show that the program never panics.
 
@@ -77,15 +80,16 @@ The rules about who and what is there have three gaps:
 - On each edit and each load, a trek is refused unless every thing has a place on each day, no two days share an id, and its parts refer to each other rightly. The proofs about limits and approvals rely on the first two. That a sound trek is accepted is only tested.
 - A file is refused if a thing in it isn't where its bag is. Its approvals are dropped if they or the trek don't match its checksum. In a file from the first release, that covers only the trek.
 - A save is refused unless the folder's name still leads to the folder that was opened, and any trek.json in it is one that this window opened or saved. It writes through a handle on that folder, so a rename during the save can't send it elsewhere. A trek.json that's copied into the folder during a save can still be replaced.
-- The search checks that each proposal helps, makes nothing else worse for the carriers that it touches, and stops nothing from coming along that day. It doesn't try every possible repacking.
+- The search checks that each proposal helps, makes nothing else worse for the carriers that it touches, and stops nothing from coming along that day. It also checks that all that changes hands sets off that day, and that a person's own pack is only moved back to them, and isn't taken off them inside another bag. It doesn't try every possible repacking.
 
 ## What's only tested
 - All that the screen and the cards show, including the amounts in a warning, and that a card says APPROVED only on an approved day. Edits, approvals, undo and reopening are compared with a model, down to the loads on the saved cards.
 - The other warnings: a thing that can't be loaded because it, a bag or its carrier isn't at the start, a carrier in no party and a party that's out at midnight. So are the warnings' order, which thing or bag they name, and that food which runs out always gets its warning.
 - Which moment a balance warning names in a tie, and that a mule is no more lopsided on the trail than was reported. All-day food counts as eaten only as the walk ends. Loads, balance, availability, head counts and planned food are also compared with a slow model, on generated treks whose routes are long, meet and come back.
-- That a proposal helps and makes nothing worse on the whole day, leaves nothing behind that day, and doesn't take a person's own pack. So is that it counts everyone who eats a ration, and passes over a bag that's away or late.
+- That a proposal helps and makes nothing worse on the whole day, and leaves nothing behind that day. So is that it counts everyone who eats a ration, and passes over a bag that's away or late. Whose own pack a bag is, and whether what's passed on sets off, are compared with the slow model, on generated treks whose bags are lent from day to day.
 - What a proposal's box says about later days. On generated treks, that's compared with what those days show after each key, and with what's then left behind.
 - Reading what's typed, the forms, and the edits that they make, including what `l` repeats, what a new day copies, which party a new carrier or a moved camp follows from day to day, and the names, parties and needs that `C` gives a newcomer. That `b` applies its weight to the chosen food, and what cards/food.txt says.
+- That any trek.json either opens or is refused with a message, and that a byte-order mark at its start makes no difference, on opening or before a save.
 - Saving and loading, including crashes, a full disk, damaged files, a folder whose name is taken at any point of a save, and each way of ending the program. After a crash or a failed save, a card can be missing or an old draft, and cards/food.txt can be out of date, until the next save, which opening the folder makes. A card only says APPROVED for the trek that was saved, unless the disk wouldn't let it be read or removed.
 
 ## The code
