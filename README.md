@@ -52,7 +52,7 @@ When you remove someone with `x`, each ration whose Who they were passes to the 
     Removed Ana from every day, and 3 meals. Press u to undo that.
 
 ## Whose pack is whose
-A proposal never moves a person's own pack, except back to them. You don't enter whose a bag is, so **a pack's owner is only guessed from the days.** It's the bag that hangs straight on them on the most days, if that's more than half of the trek. So a daypack that's on a mule or in another bag for half of the days isn't known to be theirs on those days, and a duffel that they carry on more days can be taken for it. Of the bags that hang on someone today, the one that they carry on the most days stays with them too.
+A proposal never moves a person's own pack, except back to them. You don't enter whose a bag is, so **a pack's owner is only guessed from the days,** by two rules. Their *usual pack* is the bag that hangs straight on them on the most days, if that's more than half of the trek, and it's theirs wherever it is today. *Today's pack* is whichever of the bags that hang on them today they carry on the most days, counting days when it's inside another bag. So a daypack that's on a mule or in another bag for half of the days isn't known to be theirs on those days, and a duffel that they carry on more days can be taken for it.
 
 ## What's proved
 The proofs are about what's worked out from a trek. They stop before the screen, the cards' text and the disk, and they don't show that the program never panics.
