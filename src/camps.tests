@@ -1,4 +1,5 @@
-// Small treks, for tests that follow a single thing.
+// Small treks, for tests that follow a single thing. Their mule is Mora. The tickets' cases call
+// her Rosa, but in the code that name is only for the sample's cook.
 import ./day { Need }
 import ./packing { CarrierId, Holder, ItemId, Side }
 import ./route { Route, Stop }
@@ -6,13 +7,13 @@ import ./sample { cook, mules, walkers }
 import ./trek { Carrier, Item, ItemKind, Trek }
 import ./units { Grams, Name }
 
-pub const rosa = CarrierId(1)
+pub const mora = CarrierId(1)
 pub const ana = CarrierId(2)
 
 // Each party sets off at 08:00, and goes 12 km a day: to Camp 1, then to Camp 2, and so on.
 pub fn camps(days: Size) -> Trek {
   var trek = Trek.new()
-  trek.add_carrier(Carrier { name: "Rosa", kind: :animal(2000), limit: 40_000 }, mules)
+  trek.add_carrier(Carrier { name: "Mora", kind: :animal(2000), limit: 40_000 }, mules)
   trek.add_carrier(Carrier { name: "Ana", kind: :person, limit: 7000 }, walkers)
   for day in 0..days {
     if day > 0 { trek.add_day_after(day - 1, "Onward") }
@@ -36,12 +37,12 @@ pub fn pack(
   trek.add_item(Item { name, kind, grams }, holder)
 }
 
-// Rosa sets off level, and eats from her left side all day.
+// Mora sets off level, and eats from her left side all day.
 pub fn with_fodder(eaten: Grams) -> Trek {
   var trek = camps(1)
-  fodder = pack(edit trek, "Fodder", :food, 10_000, on(rosa, :left))
-  pack(edit trek, "Tent", :gear, 10_000, on(rosa, :right))
-  trek.days[0].needs.push(Need { item: fodder, when: :all_day(rosa), eaten })
+  fodder = pack(edit trek, "Fodder", :food, 10_000, on(mora, :left))
+  pack(edit trek, "Tent", :gear, 10_000, on(mora, :right))
+  trek.days[0].needs.push(Need { item: fodder, when: :all_day(mora), eaten })
   trek
 }
 
@@ -56,7 +57,7 @@ pub fn meadows() -> Trek {
   var trek = camps(3)
   trek.add_carrier(Carrier { name: "Ben", kind: :person, limit: 7000 }, walkers)
   trek.add_carrier(Carrier { name: "Luis", kind: :person, limit: 12_000 }, cook)
-  pack(edit trek, "Rice", :food, 1000, on(rosa))
+  pack(edit trek, "Rice", :food, 1000, on(mora))
   pack(edit trek, "Bread", :food, 2000, on(luis))
   for index, edit day in trek.days {
     day.parties[cook].name = "Kitchen"
@@ -76,10 +77,10 @@ pub fn meadows() -> Trek {
 pub fn booked() -> Trek {
   var trek = meadows()
   for food in [rice, bread] { trek.remove_item(food) }
-  pannier = pack(edit trek, "Pannier", :bag, 1500, on(rosa, :left))
+  pannier = pack(edit trek, "Pannier", :bag, 1500, on(mora, :left))
   tent = pack(edit trek, "Tent", :gear, 4000, :bag(pannier))
-  pack(edit trek, "Gas", :gear, 5000, on(rosa, :right))
-  dinner = pack(edit trek, "Rice", :food, 1000, on(rosa))
+  pack(edit trek, "Gas", :gear, 5000, on(mora, :right))
+  dinner = pack(edit trek, "Rice", :food, 1000, on(mora))
   daypack = pack(edit trek, "Ana's daypack", :bag, 800, on(ana))
   rain_gear = pack(edit trek, "Ana's rain gear", :gear, 600, :bag(daypack))
   nuts = pack(edit trek, "Nuts", :food, 500, :bag(daypack))
@@ -101,7 +102,7 @@ pub fn village() -> Trek {
   var trek = camps(3)
   trek.add_carrier(Carrier { name: "Ben", kind: :person, limit: 7000 }, walkers)
   trek.add_carrier(Carrier { name: "Luis", kind: :person, limit: 12_000 }, cook)
-  trek.remove_carrier(rosa)
+  trek.remove_carrier(mora)
   pack(edit trek, "Rice", :food, 1000, on(ana))
   for index, edit day in trek.days {
     day.parties[walkers].route.stops[0].meters = 6000
@@ -116,7 +117,7 @@ pub fn village() -> Trek {
   trek
 }
 
-// Rosa and Ana go 6 km a day at 3 km/h. Ana has Daypack, and Rosa has Duffel on top.
+// Mora and Ana go 6 km a day at 3 km/h. Ana has Daypack, and Mora has Duffel on top.
 pub fn with_daypack(days: Size) -> Trek {
   var trek = camps(days)
   for edit day in trek.days {
@@ -127,6 +128,6 @@ pub fn with_daypack(days: Size) -> Trek {
   }
 
   pack(edit trek, "Daypack", :bag, 3000, on(ana))
-  pack(edit trek, "Duffel", :bag, 5000, on(rosa))
+  pack(edit trek, "Duffel", :bag, 5000, on(mora))
   trek
 }

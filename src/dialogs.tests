@@ -1,4 +1,4 @@
-import ./camps { ana, ben, camps, luis, on, pack, rosa, village }
+import ./camps { ana, ben, camps, luis, mora, on, pack, village }
 import ./card { card }
 import ./day { Need }
 import ./model
@@ -12,13 +12,13 @@ import ./trek { ItemKind, Trek }
 import ./units { Grams, Name }
 import ./variations { Change, pick, repack, varied }
 
-// Ana needs her rain gear on day 1, but it's on Rosa every day, as the rope is.
+// Ana needs her rain gear on day 1, but it's on Mora every day, as the rope is.
 fn with_rain_gear(days: Size, rope: Grams = 3800) -> Trek {
   var trek = camps(days)
   daypack = pack(edit trek, "Daypack", :bag, 1000, on(ana))
   pack(edit trek, "Water", :gear, 2000, :bag(daypack))
-  rain_gear = pack(edit trek, "Rain gear", :gear, 600, on(rosa))
-  pack(edit trek, "Rope", :gear, rope, on(rosa))
+  rain_gear = pack(edit trek, "Rain gear", :gear, 600, on(mora))
+  pack(edit trek, "Rope", :gear, rope, on(mora))
   trek.days[0].needs.push(Need { item: rain_gear, when: :all_day(ana) })
   trek
 }
@@ -33,7 +33,7 @@ fn proposed(trek: Trek) -> Text {
   rest.cut_text(" enter do it today").0
 }
 
-const rain_gear_solved = "Rain gear: Rosa top → Ana This solves it."
+const rain_gear_solved = "Rain gear: Mora top → Ana This solves it."
 
 test "a proposal says that l would overload a later day, and l still does it" {
   var trek = with_rain_gear(2)
@@ -57,7 +57,7 @@ fn walk_to_the_lodge(edit trek: Trek) {
   trek.change_route(0, walkers, (edit route) => route.stops[0].place = "Lodge")
 }
 
-const at_the_lodge = "Rain gear spent the night at Lodge, so it can't be loaded on Rosa."
+const at_the_lodge = "Rain gear spent the night at Lodge, so it can't be loaded on Mora."
 
 test "a proposal says that Enter would take a thing to the wrong camp" {
   var trek = with_rain_gear(2)
@@ -68,16 +68,16 @@ test "a proposal says that Enter would take a thing to the wrong camp" {
 test "a proposal names an overload before an earlier day's lesser problem" {
   (rope, line) = each(
     (3800, "With l, on day 3: Ana is 0.4 kg over the limit of 7 kg."),
-    (3400, "With l, on day 2: Rosa is 2.5 kg heavier on the right."),
+    (3400, "With l, on day 2: Mora is 2.5 kg heavier on the right."),
   )
 
   var trek = with_rain_gear(3, rope)
   give_ana_the_rope(edit trek, 2)
-  tent = pack(edit trek, "Tent", :gear, 10_000, on(rosa))
-  box = pack(edit trek, "Box", :gear, 12_500, on(rosa))
-  trek.days[1].packing.move(tent, on(rosa, :left))
-  trek.days[1].packing.move(item_named(trek, "Rain gear"), on(rosa, :left))
-  trek.days[1].packing.move(box, on(rosa, :right))
+  tent = pack(edit trek, "Tent", :gear, 10_000, on(mora))
+  box = pack(edit trek, "Box", :gear, 12_500, on(mora))
+  trek.days[1].packing.move(tent, on(mora, :left))
+  trek.days[1].packing.move(item_named(trek, "Rain gear"), on(mora, :left))
+  trek.days[1].packing.move(box, on(mora, :right))
   expect proposed(trek) == "{rain_gear_solved} {line}"
 }
 
@@ -100,11 +100,11 @@ test "Enter's line comes before l's, and a key that would be refused has none" {
 
   // The rain gear is a bag, which comes out of a heavy sack and has the daypack in it on day 2.
   trek.items[item_named(trek, "Rain gear")].kind = :bag
-  pack(edit trek, "Sack", :bag, 5000, on(rosa))
+  pack(edit trek, "Sack", :bag, 5000, on(mora))
   repack(edit trek, 0, "Rain gear", "Sack")
   repack(edit trek, 1, "Daypack", "Rain gear")
   expect proposed(trek)
-    == "Rain gear: Rosa top → Daypack (Ana) This solves it. With enter, on day 2: Daypack spent the night at Lodge, so it can't be loaded on Rosa, and 3 more can't be either."
+    == "Rain gear: Mora top → Daypack (Ana) This solves it. With enter, on day 2: Daypack spent the night at Lodge, so it can't be loaded on Mora, and 3 more can't be either."
   var screen = Screen.new(trek)
   screen.press("pl")
   expect screen.app.trek() == trek and screen.shows("a bag inside itself on day 2")
@@ -112,12 +112,12 @@ test "Enter's line comes before l's, and a key that would be refused has none" {
 
 test "a meal that's no longer missed can leave a later day short" {
   var trek = camps(3)
-  nuts = pack(edit trek, "Nuts", :food, 500, on(rosa))
+  nuts = pack(edit trek, "Nuts", :food, 500, on(mora))
   trek.days[0].needs.push(Need { item: nuts, when: :all_day(ana), eaten: 300 })
   trek.days[2].needs.push(Need { item: nuts, when: :at_time("Camp 3", 1200), eaten: 400 })
   short = "on day 3: Nuts runs out, 0.2 kg short."
   expect proposed(trek)
-    == "Nuts: Rosa top → Ana This solves it. With enter, {short} With l, {short}"
+    == "Nuts: Mora top → Ana This solves it. With enter, {short} With l, {short}"
 }
 
 test "a ration that's no longer missed can leave a later day short, by what everyone eats" {
@@ -128,18 +128,18 @@ test "a ration that's no longer missed can leave a later day short, by what ever
   ]
   short = "on day 3: Rice runs out, 0.15 kg short."
   expect proposed(trek)
-    .starts_with("Rice: Rosa top → Ana This solves it. With enter, {short} With l, {short}")
+    .starts_with("Rice: Mora top → Ana This solves it. With enter, {short} With l, {short}")
 }
 
 test "a trade that strands another thing is named, though just as many are stranded" {
   var trek = camps(2)
   walk_to_the_lodge(edit trek)
-  rain_gear = pack(edit trek, "Rain gear", :gear, 600, on(rosa))
+  rain_gear = pack(edit trek, "Rain gear", :gear, 600, on(mora))
   book = pack(edit trek, "Book", :gear, 7000, on(ana))
   trek.days[0].needs.push(Need { item: rain_gear, when: :all_day(ana) })
-  trek.days[1].packing.move(book, on(rosa))
+  trek.days[1].packing.move(book, on(mora))
   expect proposed(trek)
-    == "Rain gear: Rosa top → Ana Book: Ana → Rosa top This solves it. With enter, on day 2: {at_the_lodge}"
+    == "Rain gear: Mora top → Ana Book: Ana → Mora top This solves it. With enter, on day 2: {at_the_lodge}"
 }
 
 // Ben's camera puts him over his limit. Each day, Duffel is in that day's holder.
@@ -329,10 +329,10 @@ test "the box is right when each day is packed differently" (
   var trek = camps(3)
   if camps_apart { walk_to_the_lodge(edit trek) }
   daypack = pack(edit trek, "Daypack", :bag, 1000, on(ana))
-  holders = [on(rosa, :left), on(rosa, :right), on(rosa), :bag(daypack), :hook(:left_behind)]
+  holders = [on(mora, :left), on(mora, :right), on(mora), :bag(daypack), :hook(:left_behind)]
   for index, ration in rations {
     grams = 500 * Int(ration.size % 10)
-    item = pack(edit trek, "Ration {index}", :food, grams, on(rosa))
+    item = pack(edit trek, "Ration {index}", :food, grams, on(mora))
     for number, edit day in trek.days {
       day.packing.move(item, holders[ration.holders[number] % holders.size])
       if ration.is_eaten[number] {
@@ -372,11 +372,11 @@ test "the box is right when bags change hands, go to other camps and are left be
   expect_true_lines(trek, each(0, 1))
 }
 
-// Each thing is on Rosa, and is needed with Ana.
+// Each thing is on Mora, and is needed with Ana.
 fn with_missing(names: [Name]) -> Trek {
   var trek = camps(1)
   for name in names {
-    item = pack(edit trek, name, :gear, 100, on(rosa))
+    item = pack(edit trek, name, :gear, 100, on(mora))
     trek.days[0].needs.push(Need { item, when: :all_day(ana) })
   }
 
@@ -411,7 +411,7 @@ test "each box keeps its keys in view, and the arrows reach the end of it" (
   names: List<Name> = lengths.map(words => "Thing" + " word".repeat(words))
   var screen = Screen.new(with_missing(names + ["Last"]), (columns, rows))
   (opener, keys, ending) = each(
-    ("A", approval_keys, "Last won't be with Ana all day: it's on Rosa, with Mules."),
+    ("A", approval_keys, "Last won't be with Ana all day: it's on Mora, with Mules."),
     ("p", "enter do it today l and later days", "This solves it."),
     ("?", "escape close", "Changes are saved"),
   )

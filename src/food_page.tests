@@ -1,4 +1,4 @@
-import ./camps { ana, bread, meadows, on, pack, rice, rosa }
+import ./camps { ana, bread, meadows, mora, on, pack, rice }
 import ./day { Need }
 import ./screens { Screen, down, left, right }
 import ./trek { Trek }
@@ -41,13 +41,13 @@ test "a food is short from the first day that asks for more than is packed" {
 
 test "a meal whose food won't be there is still planned" {
   var trek = meadows()
-  for edit day in trek.days { day.packing.move(bread, on(rosa)) }
+  for edit day in trek.days { day.packing.move(bread, on(mora)) }
   trek.days[0].needs = [
     Need { item: bread, when: :on_route(:lunch_stop, ana, none), eaten: 200, per: :person },
   ]
   var screen = food_page(trek)
   expect screen.shows(
-    "! Bread won't be at Meadow 1 (lunch stop) for Ana (10:00): it's on Rosa, who left at 09:30."
+    "! Bread won't be at Meadow 1 (lunch stop) for Ana (10:00): it's on Mora, who left at 09:30."
   )
   expect screen.shows("Bread: 2 kg packed, 0.6 kg planned, 1.4 kg spare")
   expect screen.app.plan.mornings[1].at_dawn[bread] == 2000

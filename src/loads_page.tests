@@ -1,4 +1,4 @@
-import ./camps { ana, ben, booked, luis, on, pack, rosa }
+import ./camps { ana, ben, booked, luis, mora, on, pack }
 import ./card { card }
 import ./day { Need }
 import ./outline { outline, title_of }
@@ -176,11 +176,11 @@ test "a copy of a walker carries, needs and eats what she does" {
   expect screen.cursor() == "Nuts (Cleo): 0.5 kg packed, 0.3 kg planned, 0.2 kg spare"
 }
 
-// On day 2 only, Ana is in the kitchen party, and Rosa has her rain gear.
+// On day 2 only, Ana is in the kitchen party, and Mora has her rain gear.
 fn with_odd_second_day() -> Trek {
   var trek = booked()
   trek.days[1].party_of[ana] = cook
-  trek.days[1].packing.move(item_named(trek, "Ana's rain gear"), on(rosa))
+  trek.days[1].packing.move(item_named(trek, "Ana's rain gear"), on(mora))
   trek
 }
 
@@ -191,7 +191,7 @@ test "a copy is in each day's party, with today's packing and the entered weight
   expect screen.app.trek().days.map(day => day.party_of[cleo]) == [walkers, cook, walkers]
   expect screen.loads_of(cleo) == [1900, 1800, 1700]
   expect screen.warnings(1)
-    == ["Ana's rain gear won't be with Ana all day: it's on Rosa, with Mules."]
+    == ["Ana's rain gear won't be with Ana all day: it's on Mora, with Mules."]
   screen.press("5")
   expect screen.shows("Nuts (Cleo): 0.5 kg packed")
 }
@@ -225,7 +225,7 @@ test "a ration isn't repeated for a copy, so everyone still eats it once" {
 
 test "a copy of a mule is loaded as she is, and a copy of someone with nothing has nothing" {
   var screen = Screen.new(booked())
-  pinta = screen.copy_as("Rosa", "Pinta")
+  pinta = screen.copy_as("Mora", "Pinta")
   expect screen.cursor() == "▾ Pinta 11.500 kg ██░░░░░░░░ of 40 kg, Mules"
   expect screen.app.trek().carriers.keys().last() == pinta
   expect screen.app.trek().carriers[pinta]

@@ -180,10 +180,10 @@ test "a place that follows the route takes a Who, even with a time" {
   screen.press(left)
   expect screen.box_text().contains("Who ‹ Ana › Place ‹ evening camp › Time")
   screen.press("{down}19:00{down}0.3\r3")
-  expect screen.cursor() == "✓ Rice, 0.3 kg, at Camp 1 (evening camp) at 19:00: it's on Rosa"
+  expect screen.cursor() == "✓ Rice, 0.3 kg, at Camp 1 (evening camp) at 19:00: it's on Mora"
   screen.press("e{down}{down}{left}{up}{right}\r")
   expect screen.app.today().needs[0].when == :on_route(:lunch_stop, camps.ben, 19 * 60)
-  expect screen.shows("at Meadow 1 (lunch stop) at 19:00: it's on Rosa, who left at 09:30")
+  expect screen.shows("at Meadow 1 (lunch stop) at 19:00: it's on Mora, who left at 09:30")
 }
 
 // What the Needs page says of a stove that Ana carries, when her party has those stops.
@@ -253,11 +253,11 @@ test "a ration is entered once, and repeated to each evening's camp" {
 test "a meal that's changed to a ration and repeated replaces the later days' amounts" {
   var trek = meadows()
   for edit day in trek.days {
-    day.needs = [Need { item: rice, when: :all_day(camps.rosa), eaten: 100 }]
+    day.needs = [Need { item: rice, when: :all_day(camps.mora), eaten: 100 }]
   }
 
   var screen = Screen.new(trek)
   screen.press("3e{down}{down}{down}{left}\rl{right}")
   expect screen.app.today().needs.size == 1
-  expect screen.shows("Rice, 0.1 kg (1 × 0.1 kg), with Rosa all day")
+  expect screen.shows("Rice, 0.1 kg (1 × 0.1 kg), with Mora all day")
 }

@@ -1,4 +1,4 @@
-import ./camps { ana, camps, meadows, luis, on, pack, rice, rosa, village, with_fodder }
+import ./camps { ana, camps, luis, meadows, mora, on, pack, rice, village, with_fodder }
 import ./day { Party }
 import ./model
 import ./morning { mornings }
@@ -75,16 +75,16 @@ test "a meal late on a long route unbalances a mule, even at a place that it com
 
 test "fodder that's eaten all day unbalances a mule by the end of the walk" {
   expect warnings(with_fodder(5000), 0)
-    == ["Rosa is 5 kg heavier on the right by the end of the walk."]
+    == ["Mora is 5 kg heavier on the right by the end of the walk."]
   expect warnings(with_fodder(2000), 0).is_empty()
   expect warnings(with_fodder(2001), 0)
-    == ["Rosa is 2.001 kg heavier on the right by the end of the walk."]
+    == ["Mora is 2.001 kg heavier on the right by the end of the walk."]
 }
 
 test "fodder doesn't unbalance a mule that eats it in camp, or that goes nowhere" {
   var trek = with_fodder(5000)
   match each(0..2) {
-    0 => trek.days[0].needs[0].when = :on_arrival("Camp 1", rosa)
+    0 => trek.days[0].needs[0].when = :on_arrival("Camp 1", mora)
     else => trek.days[0].parties[mules].route.stops = []
   }
 
@@ -93,13 +93,13 @@ test "fodder doesn't unbalance a mule that eats it in camp, or that goes nowhere
 
 test "only the fodder that's really eaten counts" {
   expect warnings(with_fodder(12_000), 0) == [
-    "Rosa is 10 kg heavier on the right by the end of the walk.",
+    "Mora is 10 kg heavier on the right by the end of the walk.",
     "Fodder runs out, 2 kg short.",
   ]
 
   var trek = with_fodder(5000)
   trek.days[0].needs[0].when = :all_day(ana)
-  expect warnings(trek, 0) == ["Fodder won't be with Ana all day: it's on Rosa, with Mules."]
+  expect warnings(trek, 0) == ["Fodder won't be with Ana all day: it's on Mora, with Mules."]
 }
 
 test "a mule has one warning, for its worst moment, and the earliest wins a tie" {
@@ -109,15 +109,15 @@ test "a mule has one warning, for its worst moment, and the earliest wins a tie"
     Stop { place: "Camp 1", meters: 6000 },
   ]
 
-  fodder = pack(edit trek, "Fodder", :food, 10_000, on(rosa, :left))
-  bread = pack(edit trek, "Bread", :food, 10_000, on(rosa, :right))
+  fodder = pack(edit trek, "Fodder", :food, 10_000, on(mora, :left))
+  bread = pack(edit trek, "Bread", :food, 10_000, on(mora, :right))
   trek.days[0].needs = [
-    Need { item: fodder, when: :all_day(rosa), eaten: 5000 },
-    Need { item: bread, when: :on_arrival("Pass", rosa), eaten: 2000 },
+    Need { item: fodder, when: :all_day(mora), eaten: 5000 },
+    Need { item: bread, when: :on_arrival("Pass", mora), eaten: 2000 },
   ]
-  expect warnings(trek, 0) == ["Rosa is 3 kg heavier on the right by the end of the walk."]
+  expect warnings(trek, 0) == ["Mora is 3 kg heavier on the right by the end of the walk."]
   trek.days[0].needs[1].eaten = 2500
-  expect warnings(trek, 0) == ["Rosa is 2.5 kg heavier on the left from 10:00."]
+  expect warnings(trek, 0) == ["Mora is 2.5 kg heavier on the left from 10:00."]
 }
 
 // The guide walks as Ana does, with the first aid kit that she needs, and pauses in camp.
@@ -189,14 +189,14 @@ test "that warning comes besides any other" {
 test "a ration of fodder unbalances a mule by what all its animals eat" {
   var trek = meadows()
   pinta = trek.add_carrier(Carrier { name: "Pinta", kind: :animal(2000), limit: 40_000 }, mules)
-  item = pack(edit trek, "Fodder", :food, 10_000, on(rosa, :left))
-  pack(edit trek, "Tent", :gear, 10_000, on(rosa, :right))
-  trek.days[0].needs = [Need { item, when: :all_day(rosa), eaten: 1500, per: :animal }]
-  expect warnings(trek, 0) == ["Rosa is 3 kg heavier on the right by the end of the walk."]
+  item = pack(edit trek, "Fodder", :food, 10_000, on(mora, :left))
+  pack(edit trek, "Tent", :gear, 10_000, on(mora, :right))
+  trek.days[0].needs = [Need { item, when: :all_day(mora), eaten: 1500, per: :animal }]
+  expect warnings(trek, 0) == ["Mora is 3 kg heavier on the right by the end of the walk."]
   trek.days[0].party_of[pinta] = walkers
   expect warnings(trek, 0).is_empty()
   trek.days[0].needs[0].per = :person
-  expect warnings(trek, 0) == ["Nobody is there to eat Fodder with Rosa all day."]
+  expect warnings(trek, 0) == ["Nobody is there to eat Fodder with Mora all day."]
 }
 
 test "a thing can't change hands between two camps" {
@@ -407,10 +407,10 @@ test "a mule that wakes up lopsided was warned about the day before" (
   edit route = trek.days[0].parties[mules].route
   route.start = 0
   route.stops = legs.first_items(4).map(leg => leg.stop()) + route.stops
-  stays = model.stays(trek.days[0], rosa).filter(stay => stay.leaves is not none)
+  stays = model.stays(trek.days[0], mora).filter(stay => stay.leaves is not none)
   for sack in sacks {
-    item = pack(edit trek, "Sack", :food, sack.grams, on(rosa, sack.side))
-    trek.days[0].needs.push(Need { item, when: :all_day(rosa), eaten: sack.snack })
+    item = pack(edit trek, "Sack", :food, sack.grams, on(mora, sack.side))
+    trek.days[0].needs.push(Need { item, when: :all_day(mora), eaten: sack.snack })
     stay = stays[sack.stay % stays.size]
     minute = Minute.of(stay.arrives) else continue
     trek.days[0].needs.push(Need { item, when: :at_time(stay.place, minute), eaten: sack.meal })
@@ -418,8 +418,8 @@ test "a mule that wakes up lopsided was warned about the day before" (
 
   trek.add_day_after(0, "Rest")
   morning = copy mornings(trek)[0]
-  expect worst_balance(morning, rosa).difference() == model.worst_lean(trek, 0, rosa)
-  if model.lean_at(trek, 1, rosa, 0) > 2000 {
-    expect problems_of(morning).any(problem => problem.trouble == :unbalanced(rosa))
+  expect worst_balance(morning, mora).difference() == model.worst_lean(trek, 0, mora)
+  if model.lean_at(trek, 1, mora, 0) > 2000 {
+    expect problems_of(morning).any(problem => problem.trouble == :unbalanced(mora))
   }
 }

@@ -1,4 +1,4 @@
-import ./camps { meadows, on, pack, rosa, with_daypack, with_fodder }
+import ./camps { meadows, mora, on, pack, with_daypack, with_fodder }
 import ./day { Need, When }
 import ./model
 import ./morning { mornings }
@@ -45,8 +45,8 @@ test "a mule is leveled with the lightest of its own things that will do" {
 
 test "a mule that would end the walk lopsided is given a head start on that side" {
   var trek = with_fodder(3000)
-  pack(edit trek, "Rope", :gear, 1500, on(rosa))
-  expect advice(trek, 0, 0)[0] == "Rope: Rosa top → Rosa left"
+  pack(edit trek, "Rope", :gear, 1500, on(mora))
+  expect advice(trek, 0, 0)[0] == "Rope: Mora top → Mora left"
   expect proposals(trek, 0, 0)[0].remaining == 0
 }
 
@@ -235,15 +235,15 @@ fn put(edit trek: Trek, day: Size, name: Str, holder: Holder) {
 
 test "a pack that rides on a mule for a day is only offered back to its owner" {
   var trek = with_daypack(3)
-  put(edit trek, 0, "Daypack", on(rosa, :left))
-  expect advice(trek, 0, 0) == ["Duffel: Rosa top → Rosa right", "Daypack: Rosa left → Ana"]
+  put(edit trek, 0, "Daypack", on(mora, :left))
+  expect advice(trek, 0, 0) == ["Duffel: Mora top → Mora right", "Daypack: Mora left → Ana"]
 }
 
 test "a bag that someone has for half of the days or less isn't theirs when it's elsewhere" {
-  (days, days_on_rosa) = each((3, 2), (4, 2), (2, 1))
+  (days, days_on_mora) = each((3, 2), (4, 2), (2, 1))
   var trek = with_daypack(days)
-  for day in 0..days_on_rosa { put(edit trek, day, "Daypack", on(rosa, :left)) }
-  expect advice(trek, 0, 0)[0] == "Daypack: Rosa left → Rosa top"
+  for day in 0..days_on_mora { put(edit trek, day, "Daypack", on(mora, :left)) }
+  expect advice(trek, 0, 0)[0] == "Daypack: Mora left → Mora top"
 }
 
 // On day 1, Ana carries Duffel with Daypack in it, and is 1 kg over her limit.
@@ -262,13 +262,13 @@ test "a pack that's inside another bag stays with its owner, but what's in it ca
   daypack = item_named(trek, "Daypack")
   trek.items[daypack].grams = 1000
   pack(edit trek, "Camera", :gear, 2000, :bag(daypack))
-  expect advice(trek, 0, 0)[0] == "Camera: Ana → Rosa left"
+  expect advice(trek, 0, 0)[0] == "Camera: Ana → Mora left"
 }
 
 test "the bag around a pack stays too, unless another bag hangs on its owner on more days" {
   var trek = with_daypack_in_duffel()
   pack(edit trek, "Sack", :bag, 100, on(camps.ana))
-  expect advice(trek, 0, 0) == ["Daypack: Ana → Rosa top", "Duffel: Ana → Rosa top"]
+  expect advice(trek, 0, 0) == ["Daypack: Ana → Mora top", "Duffel: Ana → Mora top"]
 
   put(edit trek, 2, "Sack", :hook(:left_behind))
   expect advice(trek, 0, 0) == []
@@ -283,19 +283,19 @@ test "a pack that someone else has as their own today isn't even moved back" {
 
 test "a mule's bag can still be moved with someone's pack inside" {
   var trek = with_daypack(3)
-  put(edit trek, 0, "Duffel", on(rosa, :left))
+  put(edit trek, 0, "Duffel", on(mora, :left))
   repack(edit trek, 0, "Daypack", "Duffel")
-  expect advice(trek, 0, 0) == ["Duffel: Rosa left → Rosa top", "Daypack: Rosa left → Ana"]
+  expect advice(trek, 0, 0) == ["Duffel: Mora left → Mora top", "Daypack: Mora left → Ana"]
 }
 
-// In Sack, `l` would put it on Rosa for the later days.
+// In Sack, `l` would put it on Mora for the later days.
 test "a pack that goes back to its owner is hung on them, and not put in another bag" {
   var trek = with_daypack(3)
-  pack(edit trek, "Sack", :bag, 100, on(rosa))
+  pack(edit trek, "Sack", :bag, 100, on(mora))
   put(edit trek, 0, "Sack", on(camps.ana))
   repack(edit trek, 0, "Daypack", "Duffel")
-  trek.carriers[rosa].limit = 5500
-  expect advice(trek, 0, 0) == ["Daypack: Rosa top → Ana"]
+  trek.carriers[mora].limit = 5500
+  expect advice(trek, 0, 0) == ["Daypack: Mora top → Ana"]
 }
 
 // Each proposal for each of the day's problems.
@@ -418,10 +418,10 @@ test "a bag isn't passed on if something in it would stay where it is" {
 test "a thing that can't be loaded can still change sides on its mule" {
   var trek = with_stove_at_village(3000)
   mule =
-    trek.add_carrier(Carrier { name: "Rosa", kind: :animal(2000), limit: 40_000 }, sample.walkers)
+    trek.add_carrier(Carrier { name: "Mora", kind: :animal(2000), limit: 40_000 }, sample.walkers)
   put(edit trek, 1, "Stove", on(mule, :left))
   expect problems_of(mornings(trek)[1])[1].trouble == :unbalanced(mule)
-  expect advice(trek, 1, 1) == ["Stove: Rosa left → Rosa top"]
+  expect advice(trek, 1, 1) == ["Stove: Mora left → Mora top"]
 }
 
 // The things that the model says really go with a party that day.

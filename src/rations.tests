@@ -1,4 +1,4 @@
-import ./camps { ana, ben, bread, luis, meadows, on, pack, rice, rosa }
+import ./camps { ana, ben, bread, luis, meadows, mora, on, pack, rice }
 import ./day { Party, When }
 import ./model
 import ./morning { mornings }
@@ -81,14 +81,14 @@ test "someone who is still on yesterday's trail misses breakfast, though not the
 
 test "an all-day ration is for those who keep together with Who" {
   (party, expected) = each(
-    (mules, "Fodder, 3 kg (2 × 1.5 kg), with Rosa all day"),
-    (walkers, "Fodder, 1.5 kg (1 × 1.5 kg), with Rosa all day"),
+    (mules, "Fodder, 3 kg (2 × 1.5 kg), with Mora all day"),
+    (walkers, "Fodder, 1.5 kg (1 × 1.5 kg), with Mora all day"),
   )
 
   var trek = meadows()
   trek.add_carrier(Carrier { name: "Pinta", kind: :animal(2000), limit: 40_000 }, party)
-  item = pack(edit trek, "Fodder", :food, 10_000, on(rosa, :left))
-  trek.days[0].needs = [Need { item, when: :all_day(rosa), eaten: 1500, per: :animal }]
+  item = pack(edit trek, "Fodder", :food, 10_000, on(mora, :left))
+  trek.days[0].needs = [Need { item, when: :all_day(mora), eaten: 1500, per: :animal }]
   expect meals(trek) == [expected]
 }
 

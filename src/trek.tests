@@ -33,7 +33,7 @@ test "a new day has the needs that follow the route, meals included, and all-day
   daily: List<Need> = [
     Need { item: rice, when: :on_route(:lunch_stop, camps.ana, none) },
     Need { item: rice, when: :on_route(:evening_camp, camps.ana, 1140), eaten: 300 },
-    Need { item: rice, when: :all_day(camps.rosa), eaten: 100, per: :animal },
+    Need { item: rice, when: :all_day(camps.mora), eaten: 100, per: :animal },
   ]
   trek.days[0].needs = daily + [
     Need { item: rice, when: :at_time("Camp 1", 1140), eaten: 300 },
@@ -85,16 +85,16 @@ test "a ration of any kind passes to someone in the party, and keeps its turn in
 test "each day's rations pass to the first carrier listed in that day's party, or else go" {
   var trek = booked()
 
-  // Rosa is the last to join the walkers, but is listed first.
-  trek.days[0].party_of.retain((id, _) => id != camps.rosa)
-  trek.days[0].party_of[camps.rosa] = walkers
+  // Mora is the last to join the walkers, but is listed first.
+  trek.days[0].party_of.retain((id, _) => id != camps.mora)
+  trek.days[0].party_of[camps.mora] = walkers
   trek.days[1].party_of[camps.ana] = cook
 
   // Those who are in no party aren't in the same one.
   trek.days[2].party_of.retain((id, _) => id != camps.ana and id != ben)
   trek.remove_carrier(camps.ana)
   expect trek.days.map(day => day.needs.filter_map(need => need.when.who()))
-    == [[camps.rosa], [luis], []]
+    == [[camps.mora], [luis], []]
 }
 
 test "a moved camp carries through rest days, as far as the party next sets off" {

@@ -1,4 +1,4 @@
-import ./camps { ben, meadows, on, pack, rice, rosa, village, with_fodder }
+import ./camps { ben, meadows, mora, on, pack, rice, village, with_fodder }
 import ./day { Need }
 import ./model
 import ./plan { Plan }
@@ -117,13 +117,13 @@ test "a day with warnings is only approved after a yes" {
 }
 
 test "a mule that ends the walk lopsided is shown, asked about and printed on the card" {
-  warned = "! Rosa is 5 kg heavier on the right by the end of the walk."
+  warned = "! Mora is 5 kg heavier on the right by the end of the walk."
   var screen = Screen.new(with_fodder(5000))
   expect screen.shows(warned) and screen.shows("Right side 10.000 kg ! 5 kg heavier after a meal")
   screen.press("A")
   expect screen.shows("Approve day 1 despite this?")
   screen.press("y4")
-  expect screen.shows("APPROVED Warnings {warned} Rosa 20.000 kg")
+  expect screen.shows("APPROVED Warnings {warned} Mora 20.000 kg")
   expect screen.shows("Left side 10.000 kg") and screen.shows("Right side 10.000 kg")
 }
 
@@ -204,13 +204,13 @@ test "a problem that no repacking helps has a hint, and Enter does nothing" {
 
 test "a ration that nobody is there to eat has a hint, and is asked about before approval" {
   var trek = meadows()
-  trek.days[0].needs = [Need { item: rice, when: :all_day(rosa), eaten: 100, per: :person }]
+  trek.days[0].needs = [Need { item: rice, when: :all_day(mora), eaten: 100, per: :person }]
   var screen = Screen.new(trek)
   screen.press("p")
   expect screen.box_text().contains("Change the meal's place or time, or whom it's for.")
   screen.press(escape)
   screen.press("A")
-  expect screen.box_text().starts_with("! Nobody is there to eat Rice with Rosa all day.")
+  expect screen.box_text().starts_with("! Nobody is there to eat Rice with Mora all day.")
 }
 
 // Ben spends day 1 with the cook, and is listed in Walkers after that.
