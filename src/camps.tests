@@ -3,8 +3,8 @@
 import ./day { Need }
 import ./packing { CarrierId, Holder, ItemId, Side }
 import ./route { Route, Stop }
-import ./sample { cook, mules, walkers }
-import ./trek { Carrier, Item, ItemKind, Trek }
+import ./sample { cook, hire, mules, walkers }
+import ./trek { Item, ItemKind, Trek }
 import ./units { Grams, Name }
 
 pub const mora = CarrierId(1)
@@ -13,8 +13,8 @@ pub const ana = CarrierId(2)
 // Each party sets off at 08:00, and goes 12 km a day: to Camp 1, then to Camp 2, and so on.
 pub fn camps(days: Size) -> Trek {
   var trek = Trek.new()
-  trek.add_carrier(Carrier { name: "Mora", kind: :animal(2000), limit: 40_000 }, mules)
-  trek.add_carrier(Carrier { name: "Ana", kind: :person, limit: 7000 }, walkers)
+  hire(edit trek, "Mora", :animal(2000), 40_000, mules)
+  hire(edit trek, "Ana", :person, 7000, walkers)
   for day in 0..days {
     if day > 0 { trek.add_day_after(day - 1, "Onward") }
     for party in trek.days[day].parties.keys() {
@@ -55,8 +55,8 @@ pub const bread = ItemId(2)
 // is there from then to 11:30, and the walkers from 10:00 to 11:00. All the people are in at 13:00.
 pub fn meadows() -> Trek {
   var trek = camps(3)
-  trek.add_carrier(Carrier { name: "Ben", kind: :person, limit: 7000 }, walkers)
-  trek.add_carrier(Carrier { name: "Luis", kind: :person, limit: 12_000 }, cook)
+  hire(edit trek, "Ben", :person, 7000, walkers)
+  hire(edit trek, "Luis", :person, 12_000, cook)
   pack(edit trek, "Rice", :food, 1000, on(mora))
   pack(edit trek, "Bread", :food, 2000, on(luis))
   for index, edit day in trek.days {
@@ -100,8 +100,8 @@ pub fn booked() -> Trek {
 // people in Ana's camp have 0.1 kg of her rice each.
 pub fn village() -> Trek {
   var trek = camps(3)
-  trek.add_carrier(Carrier { name: "Ben", kind: :person, limit: 7000 }, walkers)
-  trek.add_carrier(Carrier { name: "Luis", kind: :person, limit: 12_000 }, cook)
+  hire(edit trek, "Ben", :person, 7000, walkers)
+  hire(edit trek, "Luis", :person, 12_000, cook)
   trek.remove_carrier(mora)
   pack(edit trek, "Rice", :food, 1000, on(ana))
   for index, edit day in trek.days {

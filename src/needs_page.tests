@@ -2,9 +2,9 @@ import ./camps { ana, meadows, on, pack, rice }
 import ./card { card }
 import ./day { Need, When }
 import ./route { Stop }
-import ./sample { carrier_named, cook, item_named, mules, salkantay, walkers }
+import ./sample { carrier_named, cook, hire, item_named, mules, salkantay, walkers }
 import ./screens { Screen, down, erase, left, right, up }
-import ./trek { Carrier, Trek }
+import ./trek { Trek }
 import ./variations { repack }
 
 test "each need says whether it's met" {
@@ -117,7 +117,7 @@ test "a thing that's still on yesterday's trail isn't there for breakfast" {
 
 test "a spare mule that spent the night at another camp can't bring anything" {
   var trek = with_mules_at_pasture()
-  luna = trek.add_carrier(Carrier { name: "Luna", kind: :animal(2000), limit: 40_000 }, mules)
+  luna = hire(edit trek, "Luna", :animal(2000), 40_000, mules)
   trek.days[1].party_of[luna] = cook
   trek.days[1].packing.move(item_named(trek, "Soup"), :hook(:on(luna, :top)))
   var screen = Screen.new(trek)

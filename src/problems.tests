@@ -3,8 +3,8 @@ import ./day { Party }
 import ./model
 import ./morning { mornings }
 import ./route { Route, Stop }
-import ./sample { carrier_named, cook, item_named, mules, salkantay, walkers }
-import ./trek { Carrier, Item, Trek }
+import ./sample { carrier_named, cook, hire, item_named, mules, salkantay, walkers }
+import ./trek { Item, Trek }
 import ./units { Grams, Minute }
 import ./variations { Change, Leg, repack, varied }
 import ./wording { describe_problem }
@@ -126,7 +126,7 @@ fn with_guide(change: fn(edit Route)) -> Trek {
   route.stops[0].pause = 30
   change(edit route)
   guides = trek.add_party(0, Party { name: "Guides", route })
-  guide = trek.add_carrier(Carrier { name: "Guide", kind: :person, limit: 10_000 }, guides)
+  guide = hire(edit trek, "Guide", :person, 10_000, guides)
   kit = pack(edit trek, "First aid", :gear, 1000, on(guide))
   trek.days[0].needs.push(Need { item: kit, when: :all_day(ana) })
   trek
@@ -188,7 +188,7 @@ test "that warning comes besides any other" {
 
 test "a ration of fodder unbalances a mule by what all its animals eat" {
   var trek = meadows()
-  pinta = trek.add_carrier(Carrier { name: "Pinta", kind: :animal(2000), limit: 40_000 }, mules)
+  pinta = hire(edit trek, "Pinta", :animal(2000), 40_000, mules)
   item = pack(edit trek, "Fodder", :food, 10_000, on(mora, :left))
   pack(edit trek, "Tent", :gear, 10_000, on(mora, :right))
   trek.days[0].needs = [Need { item, when: :all_day(mora), eaten: 1500, per: :animal }]
@@ -369,7 +369,7 @@ data Halt { leg: Leg, side: Side, eaten: Portion }
 
 test "on any route, a mule never walks more lopsided than was reported" (halts: List<Halt>) {
   var trek = Trek.new()
-  mule = trek.add_carrier(Carrier { name: "Luna", kind: :animal(0), limit: 40_000 }, mules)
+  mule = hire(edit trek, "Luna", :animal(0), 40_000, mules)
   trek.days[0].parties[mules].route.start = 0
   trek.days[0].parties[mules].route.stops = halts.first_items(8).map(halt => halt.leg.stop())
   stays = model.stays(trek.days[0], mule)

@@ -4,8 +4,8 @@ import ./model
 import ./morning { mornings }
 import ./packing { Holder }
 import ./route { Stop }
-import ./sample { carrier_named, cook, item_named, mules, salkantay }
-import ./trek { Carrier, Item }
+import ./sample { carrier_named, cook, hire, item_named, mules, salkantay, walkers }
+import ./trek { Item }
 import ./units { Grams }
 import ./variations { Change, pick, repack, varied }
 import ./wording { describe_move }
@@ -276,7 +276,7 @@ test "the bag around a pack stays too, unless another bag hangs on its owner on 
 
 test "a pack that someone else has as their own today isn't even moved back" {
   var trek = with_daypack(3)
-  ben = trek.add_carrier(Carrier { name: "Ben", kind: :person, limit: 2000 }, sample.walkers)
+  ben = hire(edit trek, "Ben", :person, 2000, walkers)
   put(edit trek, 0, "Daypack", on(ben))
   expect advice(trek, 0, 0) == []
 }
@@ -319,7 +319,7 @@ test "wherever a person's pack is, a proposal doesn't take it from them or send 
   needed: u8,
 ) {
   var trek = with_daypack(each(3, 4))
-  ben = trek.add_carrier(Carrier { name: "Ben", kind: :person, limit: 0 }, sample.walkers)
+  ben = hire(edit trek, "Ben", :person, 0, walkers)
   pack(edit trek, "Sack", :bag, 100, on(camps.ana))
   satchel = pack(edit trek, "Satchel", :bag, 1000, on(ben))
   pack(edit trek, "Camera", :gear, 2000, :bag(satchel))
@@ -352,7 +352,7 @@ test "nothing is traded to someone who is going nowhere" {
   var trek = salkantay()
   fill_up(edit trek, 0)
   trek.carriers[carrier_named(trek, "Ana")].limit = 4000
-  luis = trek.add_carrier(Carrier { name: "Luis", kind: :person, limit: 20_000 }, none)
+  luis = hire(edit trek, "Luis", :person, 20_000, none)
   trek.add_item(Item { name: "Hat", kind: :gear, grams: 100 }, :hook(:on(luis, :top)))
   expect advice(trek, 0, 0) == []
 }
@@ -417,8 +417,7 @@ test "a bag isn't passed on if something in it would stay where it is" {
 
 test "a thing that can't be loaded can still change sides on its mule" {
   var trek = with_stove_at_village(3000)
-  mule =
-    trek.add_carrier(Carrier { name: "Mora", kind: :animal(2000), limit: 40_000 }, sample.walkers)
+  mule = hire(edit trek, "Mora", :animal(2000), 40_000, walkers)
   put(edit trek, 1, "Stove", on(mule, :left))
   expect problems_of(mornings(trek)[1])[1].trouble == :unbalanced(mule)
   expect advice(trek, 1, 1) == ["Stove: Mora left → Mora top"]

@@ -3,7 +3,7 @@ import ./day { Party, When }
 import ./model
 import ./morning { mornings }
 import ./route { Route, Stop }
-import ./sample { mules, walkers }
+import ./sample { hire, mules, walkers }
 import ./trek { Trek }
 import ./units { Minute }
 import ./variations { Change, varied }
@@ -86,7 +86,7 @@ test "an all-day ration is for those who keep together with Who" {
   )
 
   var trek = meadows()
-  trek.add_carrier(Carrier { name: "Pinta", kind: :animal(2000), limit: 40_000 }, party)
+  hire(edit trek, "Pinta", :animal(2000), 40_000, party)
   item = pack(edit trek, "Fodder", :food, 10_000, on(mora, :left))
   trek.days[0].needs = [Need { item, when: :all_day(mora), eaten: 1500, per: :animal }]
   expect meals(trek) == [expected]

@@ -28,8 +28,15 @@ pub fn carrier_named(trek: Trek, name: Str) -> CarrierId {
     else panic("there's no {name}")
 }
 
-fn hire(edit trek: Trek, name: Name, kind: CarrierKind, limit: Grams, party: PartyId) -> CarrierId {
-  trek.add_carrier(Carrier { name, kind, limit }, party)
+// Adds a carrier to one of the first day's parties, or to none.
+pub fn hire(
+  edit trek: Trek,
+  name: Name,
+  kind: CarrierKind,
+  limit: Grams,
+  party: PartyId?,
+) -> ignorable CarrierId {
+  trek.add_carrier(Carrier { name, kind, limit }, party, today: 0)
 }
 
 fn hang(edit trek: Trek, carrier: CarrierId, side: Side, name: Name, grams: Grams) -> Holder {

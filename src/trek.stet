@@ -50,7 +50,7 @@ pub fn Trek.add_carrier(
   edit self,
   carrier: Carrier,
   party: PartyId?,
-  today: Size = 0,
+  today: Size,
 ) -> ignorable CarrierId {
   id = CarrierId(first_unused(number => @carriers.has(CarrierId(number))))
   @carriers[id] = carrier
@@ -184,7 +184,7 @@ pub fn Trek.copy_carrier(
 
   carrier = copy @carriers[original]
   load = @days[today].packing.part_with([original])
-  newcomer = @add_carrier(Carrier { ..carrier, name }, none)
+  newcomer = @add_carrier(Carrier { ..carrier, name }, none, today)
   copies = @copy_items(load, carrier.name, name)
   for edit day in @days { add_newcomer(edit day, original, newcomer, load, copies) }
   newcomer
