@@ -5,7 +5,7 @@ import ./packing { CarrierId, Holder, ItemId, Side }
 import ./route { Route, Stop }
 import ./sample { cook, hire, mules, walkers }
 import ./trek { Item, ItemKind, Trek }
-import ./units { Grams, Name }
+import ./units { Grams, Minute, Name }
 
 pub const mora = CarrierId(1)
 pub const ana = CarrierId(2)
@@ -73,6 +73,18 @@ pub fn meadows() -> Trek {
   trek
 }
 
+// The people in Ana's evening camp have 0.1 kg of rice each.
+pub fn rice_dinner(minute: Minute = 19 * 60) -> Need {
+  Need { item: rice, when: :on_route(:evening_camp, ana, minute), eaten: 100, per: :person }
+}
+
+// Those three days, with that meal on each.
+pub fn with_daily(meal: Need) -> Trek {
+  var trek = meadows()
+  for edit day in trek.days { day.needs = [meal] }
+  trek
+}
+
 // Those three days, with a packed mule, a daypack for Ana, and four needs on each.
 pub fn booked() -> Trek {
   var trek = meadows()
@@ -80,13 +92,13 @@ pub fn booked() -> Trek {
   pannier = pack(edit trek, "Pannier", :bag, 1500, on(mora, :left))
   tent = pack(edit trek, "Tent", :gear, 4000, :bag(pannier))
   pack(edit trek, "Gas", :gear, 5000, on(mora, :right))
-  dinner = pack(edit trek, "Rice", :food, 1000, on(mora))
+  grain = pack(edit trek, "Rice", :food, 1000, on(mora))
   daypack = pack(edit trek, "Ana's daypack", :bag, 800, on(ana))
   rain_gear = pack(edit trek, "Ana's rain gear", :gear, 600, :bag(daypack))
   nuts = pack(edit trek, "Nuts", :food, 500, :bag(daypack))
   for edit day in trek.days {
     day.needs = [
-      Need { item: dinner, when: :on_route(:evening_camp, ana, 1140), eaten: 100, per: :person },
+      Need { ..rice_dinner(), item: grain },
       Need { item: tent, when: :on_route(:evening_camp, ana, none) },
       Need { item: rain_gear, when: :all_day(ana) },
       Need { item: nuts, when: :all_day(ana), eaten: 100 },
@@ -96,8 +108,8 @@ pub fn booked() -> Trek {
   trek
 }
 
-// Three days of 6 km for Ana and Ben, while Luis goes to Village and rests there. Each evening, the
-// people in Ana's camp have 0.1 kg of her rice each.
+// Three days of 6 km for Ana and Ben, while Luis goes to Village and rests there. Ana carries the
+// rice for each evening's dinner.
 pub fn village() -> Trek {
   var trek = camps(3)
   hire(edit trek, "Ben", :person, 7000, walkers)
@@ -107,9 +119,7 @@ pub fn village() -> Trek {
   for index, edit day in trek.days {
     day.parties[walkers].route.stops[0].meters = 6000
     day.parties[cook].route = Route { from: "Village", start: 8 * 60, speed: 3000 }
-    day.needs = [
-      Need { item: rice, when: :on_route(:evening_camp, ana, 1140), eaten: 100, per: :person },
-    ]
+    day.needs = [rice_dinner()]
   }
 
   edit route = trek.days[0].parties[cook].route

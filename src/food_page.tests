@@ -1,15 +1,7 @@
-import ./camps { ana, bread, meadows, mora, on, pack, rice }
+import ./camps { ana, bread, meadows, mora, on, pack, rice, rice_dinner, with_daily }
 import ./day { Need }
 import ./screens { Screen, down, left, right }
 import ./trek { Trek }
-
-// Each evening, the three people have 0.1 kg of rice each.
-fn with_dinners() -> Trek {
-  var trek = meadows()
-  dinner = Need { item: rice, when: :on_route(:evening_camp, ana, 1140), eaten: 100, per: :person }
-  for edit day in trek.days { day.needs = [dinner] }
-  trek
-}
 
 fn food_page(trek: Trek) -> Screen {
   var screen = Screen.new(trek, (80, 24))
@@ -18,7 +10,7 @@ fn food_page(trek: Trek) -> Screen {
 }
 
 test "each food says what's packed, planned and spare, whichever day it is" {
-  var screen = food_page(with_dinners())
+  var screen = food_page(with_daily(rice_dinner()))
   screen.press(each("", right))
   expect screen.shows("Rice: 1 kg packed, 0.9 kg planned, 0.1 kg spare")
   expect screen.shows("Bread: 2 kg packed, 0 kg planned, 2 kg spare")
@@ -33,7 +25,7 @@ test "a food is short from the first day that asks for more than is packed" {
     (0, "0.9 kg short from day 1"),
   )
 
-  var trek = with_dinners()
+  var trek = with_daily(rice_dinner())
   trek.items[rice].grams = grams
   var screen = food_page(trek)
   expect screen.cursor().ends_with("0.9 kg planned, {ending}")
@@ -69,7 +61,7 @@ test "a trek with no food says so" {
 }
 
 test "b buys what a new day needs, as an edit that withdraws approvals and can be undone" {
-  var screen = Screen.new(with_dinners())
+  var screen = Screen.new(with_daily(rice_dinner()))
   screen.press("A{right}{right}DRest\r3")
   expect screen.shows("Rice, 0.3 kg (3 × 0.1 kg), at Camp 3 (evening camp) at 19:00")
   expect screen.shows("! Rice runs out, 0.2 kg short.")
@@ -88,7 +80,7 @@ test "b buys what a new day needs, as an edit that withdraws approvals and can b
 }
 
 test "b takes away what's spare, from just the chosen food" {
-  var trek = with_dinners()
+  var trek = with_daily(rice_dinner())
   trek.days[1].needs.push(Need { item: bread, when: :all_day(ana), eaten: 500 })
   var screen = food_page(trek)
   screen.press("{down}b")
@@ -97,7 +89,7 @@ test "b takes away what's spare, from just the chosen food" {
 }
 
 test "b says so and changes nothing if nothing is planned, or too much is" {
-  var trek = with_dinners()
+  var trek = with_daily(rice_dinner())
   trek.days[0].needs[0].eaten = 1_000_000_000
   var screen = food_page(trek)
   screen.press("b")

@@ -5,7 +5,7 @@ import ./route { Stop }
 import ./sample { carrier_named, cook, hire, item_named, mules, salkantay, walkers }
 import ./screens { Screen, down, erase, left, right, up }
 import ./trek { Trek }
-import ./variations { repack }
+import ./variations { repack, with_mules_at_pasture }
 
 test "each need says whether it's met" {
   var screen = Screen.new()
@@ -64,13 +64,6 @@ test "a need can't be entered before there's a carrier" {
   var screen = Screen.new(Trek.new())
   screen.press("aStove\t1\rn")
   expect screen.shows("Add a carrier first.")
-}
-
-// The sample, with the mules spending their first night apart from everyone else.
-fn with_mules_at_pasture() -> Trek {
-  var trek = salkantay()
-  trek.change_route(0, mules, (edit route) => route.stops[1].place = "Pasture")
-  trek
 }
 
 test "a thing that spent the night at another camp isn't there, that day or the next" {

@@ -1,12 +1,14 @@
-import ./camps { ana, camps, luis, meadows, mora, on, pack, rice, village, with_fodder }
+import ./camps {
+  ana, camps, luis, meadows, mora, on, pack, rice, rice_dinner, village, with_daily, with_fodder,
+}
 import ./day { Party }
 import ./model
 import ./morning { mornings }
 import ./route { Route, Stop }
 import ./sample { carrier_named, cook, hire, item_named, mules, salkantay, walkers }
 import ./trek { Item, Trek }
-import ./units { Grams, Minute }
-import ./variations { Change, Leg, repack, varied }
+import ./units { Minute }
+import ./variations { Change, Leg, repack, varied, with_mules_at_pasture }
 import ./wording { describe_problem }
 
 fn warnings(trek: Trek, day: Size) -> List<Text> {
@@ -162,23 +164,15 @@ test "a need that follows someone with no route isn't met" {
   expect warnings(trek, 0) == ["Rice won't be at the morning camp for Ana: Ana has no route."]
 }
 
-fn with_dinner(minute: Minute, eaten: Grams = 100) -> Trek {
-  var trek = meadows()
-  trek.days[0].needs = [
-    Need { item: rice, when: :on_route(:evening_camp, ana, minute), eaten, per: :person },
-  ]
-  trek
-}
-
 test "a ration that nobody is there to eat gets a warning, unless it's of nothing" {
-  expect warnings(with_dinner(12 * 60 + 59), 0)
+  expect warnings(with_daily(rice_dinner(12 * 60 + 59)), 0)
     == ["Nobody is there to eat Rice at Camp 1 (evening camp) at 12:59."]
-  expect warnings(with_dinner(13 * 60), 0).is_empty()
-  expect warnings(with_dinner(12 * 60 + 59, eaten: 0), 0).is_empty()
+  expect warnings(with_daily(rice_dinner(13 * 60)), 0).is_empty()
+  expect warnings(with_daily(Need { ..rice_dinner(12 * 60 + 59), eaten: 0 }), 0).is_empty()
 }
 
 test "that warning comes besides any other" {
-  var trek = with_dinner(19 * 60)
+  var trek = with_daily(rice_dinner())
   trek.days[0].party_of.swap_remove(ana)
   expect warnings(trek, 0) == [
     "Rice won't be at the evening camp at 19:00: Ana has no route.",
@@ -200,9 +194,7 @@ test "a ration of fodder unbalances a mule by what all its animals eat" {
 }
 
 test "a thing can't change hands between two camps" {
-  var trek = salkantay()
-  trek.days[0].parties[mules].route.stops[1].place = "Pasture"
-  trek.days[1].parties[mules].route.from = "Pasture"
+  var trek = with_mules_at_pasture()
   expect not warnings(trek, 1).any(line => line.contains("night"))
   repack(edit trek, 1, "Kitchen box", "Cook's pack")
   expect warnings(trek, 1).has(
@@ -211,10 +203,8 @@ test "a thing can't change hands between two camps" {
 }
 
 test "a loose thing can't change hands between two camps either, unless it was never carried" {
-  var trek = salkantay()
+  var trek = with_mules_at_pasture()
   table_id = item_named(trek, "Table")
-  trek.days[0].parties[mules].route.stops[1].place = "Pasture"
-  trek.days[1].parties[mules].route.from = "Pasture"
   trek.days[1].packing.move(table_id, :hook(:on(carrier_named(trek, "Rosa"), :top)))
   expect warnings(trek, 1).has("Table spent the night at Pasture, so it can't be loaded on Rosa.")
   trek.days[0].packing.move(table_id, :hook(:left_behind))

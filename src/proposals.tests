@@ -7,7 +7,7 @@ import ./route { Stop }
 import ./sample { carrier_named, cook, hire, item_named, mules, salkantay, walkers }
 import ./trek { Item }
 import ./units { Grams }
-import ./variations { Change, pick, repack, varied }
+import ./variations { Change, pick, repack, varied, with_mules_at_pasture }
 import ./wording { describe_move }
 
 fn proposals(trek: Trek, day: Size, problem: Size) -> List<Proposal> {
@@ -82,9 +82,7 @@ test "nothing is left behind to make room for it" {
 }
 
 test "a thing that's in the wrong camp goes back to someone who is there" {
-  var trek = salkantay()
-  trek.days[0].parties[mules].route.stops[1].place = "Pasture"
-  trek.days[1].parties[mules].route.from = "Pasture"
+  var trek = with_mules_at_pasture()
   repack(edit trek, 1, "Mats", "Cook's pack")
   problems = problems_of(mornings(trek)[1])
   stranded = problems.find_where(problem => problem.trouble is :stranded(_)) else panic("it is")
@@ -358,8 +356,7 @@ test "nothing is traded to someone who is going nowhere" {
 }
 
 test "one thing in the wrong camp isn't traded for another" {
-  var trek = salkantay()
-  trek.change_route(0, mules, (edit route) => route.stops[1].place = "Pasture")
+  var trek = with_mules_at_pasture()
   repack(edit trek, 1, "Cook tent", "Cook's pack")
   fill_up(edit trek, 1)
   trek.carriers[carrier_named(trek, "Tormenta")].limit += 4000

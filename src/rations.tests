@@ -1,11 +1,10 @@
-import ./camps { ana, ben, bread, luis, meadows, mora, on, pack, rice }
+import ./camps { ana, ben, bread, luis, meadows, mora, on, pack, rice, rice_dinner, with_daily }
 import ./day { Party, When }
 import ./model
 import ./morning { mornings }
 import ./route { Route, Stop }
 import ./sample { hire, mules, walkers }
 import ./trek { Trek }
-import ./units { Minute }
 import ./variations { Change, varied }
 import ./wording { describe_need }
 
@@ -16,28 +15,15 @@ fn meals(trek: Trek) -> List<Text> {
 
 fn rice_at_dawn(trek: Trek) -> List<Int> { mornings(trek).map(morning => morning.at_dawn[rice]) }
 
-// Each person has 0.1 kg of rice then, on every day.
-fn with_rice(when: When) -> Trek {
-  var trek = meadows()
-  for edit day in trek.days {
-    day.needs = [Need { item: rice, when, eaten: 100, per: :person }]
-  }
-
-  trek
-}
-
-fn with_dinners(minute: Minute = 19 * 60) -> Trek {
-  with_rice(:on_route(:evening_camp, ana, minute))
-}
-
 test "a ration is eaten by each person in camp, loaded or not" {
-  expect meals(with_dinners())[1] == "Rice, 0.3 kg (3 × 0.1 kg), at Camp 2 (evening camp) at 19:00"
-  expect rice_at_dawn(with_dinners()) == [1000, 700, 400]
+  expect meals(with_daily(rice_dinner()))[1]
+    == "Rice, 0.3 kg (3 × 0.1 kg), at Camp 2 (evening camp) at 19:00"
+  expect rice_at_dawn(with_daily(rice_dinner())) == [1000, 700, 400]
 }
 
 test "they're there from the minute that they arrive" {
-  expect rice_at_dawn(with_dinners(13 * 60)) == [1000, 700, 400]
-  expect rice_at_dawn(with_dinners(13 * 60 - 1)) == [1000, 1000, 1000]
+  expect rice_at_dawn(with_daily(rice_dinner(13 * 60))) == [1000, 700, 400]
+  expect rice_at_dawn(with_daily(rice_dinner(13 * 60 - 1))) == [1000, 1000, 1000]
 }
 
 test "lunch is for whoever is at the stop as Who gets there" {
@@ -53,12 +39,14 @@ test "lunch is for whoever is at the stop as Who gets there" {
 }
 
 test "a ration can be at a named place" {
-  expect rice_at_dawn(with_rice(:at_time("Camp 1", 1140))) == [1000, 700, 700]
-  expect rice_at_dawn(with_rice(:on_arrival("Camp 2", ana))) == [1000, 1000, 700]
+  expect rice_at_dawn(with_daily(Need { ..rice_dinner(), when: :at_time("Camp 1", 1140) }))
+    == [1000, 700, 700]
+  expect rice_at_dawn(with_daily(Need { ..rice_dinner(), when: :on_arrival("Camp 2", ana) }))
+    == [1000, 1000, 700]
 }
 
 test "someone who never gets back to their party's start doesn't count" {
-  var trek = with_dinners()
+  var trek = with_daily(rice_dinner())
   stops: List<Stop> = [Stop { place: "Lodge", meters: 6000 }]
   route = Route { from: "Trailhead", start: 480, speed: 3000, stops }
   trek.days[0].party_of[ben] = trek.add_party(0, Party { name: "Ben's", route })
@@ -67,14 +55,14 @@ test "someone who never gets back to their party's start doesn't count" {
 }
 
 test "someone in no party doesn't count until they join one" {
-  var trek = with_dinners()
+  var trek = with_daily(rice_dinner())
   trek.days[0].party_of.swap_remove(ben)
   expect mornings(trek).map(morning => morning.heads.values()) == [[2], [3], [3]]
 }
 
 test "someone who is still on yesterday's trail misses breakfast, though not the start" {
   (breakfast, heads) = each((7 * 60 - 1, 1), (7 * 60, 3))
-  var trek = with_rice(:on_route(:morning_camp, luis, breakfast))
+  var trek = with_daily(Need { ..rice_dinner(), when: :on_route(:morning_camp, luis, breakfast) })
   trek.days[0].parties[walkers].route.stops = [Stop { place: "Camp 1", meters: 23 * 60, speed: 60 }]
   expect mornings(trek)[1].heads.values() == [heads]
 }
@@ -100,7 +88,7 @@ test "someone in no party doesn't count even for what they carry" {
 }
 
 test "rations can add up to more than any weight" {
-  var trek = with_dinners()
+  var trek = with_daily(rice_dinner())
   trek.days[0].needs[0].eaten = 1_000_000_000
   expect meals(trek)[0].starts_with("Rice, 3000000 kg (3 × 1000000 kg)")
   expect rice_at_dawn(trek) == [1000, 0, 0]

@@ -2,8 +2,7 @@ import file_details
 import io
 import sim
 import system { FakeDisk }
-import ./camps { meadows, rice }
-import ./day { Need, When }
+import ./camps { rice_dinner, with_daily }
 import ./sample { carrier_named, salkantay }
 import ./variations { Change, pick, repack, varied }
 
@@ -52,13 +51,7 @@ test "each morning has a card, which follows the plan" {
 }
 
 test "each save writes the Food page's lines for the market" {
-  var trek = meadows()
-  when = When.on_route(:evening_camp, camps.ana, 1140)
-  for edit day in trek.days {
-    day.needs = [Need { item: rice, when, eaten: 100, per: :person }]
-  }
-
-  open_and_save(Plan.new(trek))
+  open_and_save(Plan.new(with_daily(rice_dinner())))
   expect saved_text("trek/cards/food.txt") == """
     Rice: 1 kg packed, 0.9 kg planned, 0.1 kg spare
     Bread: 2 kg packed, 0 kg planned, 2 kg spare

@@ -1,9 +1,9 @@
-// Generates treks for other tests, by making changes to the sample.
+// Makes treks for other tests, by changing the sample in chosen or generated ways.
 import ./day { Eater, Need, When }
 import ./model
 import ./packing { Holder }
 import ./route { Stop, Waypoint }
-import ./sample { item_named, salkantay }
+import ./sample { item_named, mules, salkantay }
 import ./trek { Item, ItemKind, Trek }
 import ./units { Minute, Name }
 
@@ -157,4 +157,11 @@ pub fn varied(changes: [Change]) -> Trek {
 pub fn repack(edit trek: Trek, day: Size, item: Str, bag: Str) {
   (id, holder) = (item_named(trek, item), Holder.bag(item_named(trek, bag)))
   trek.days[day].packing.move(id, holder)
+}
+
+// The sample, with the mules spending their first night apart from everyone else.
+pub fn with_mules_at_pasture() -> Trek {
+  var trek = salkantay()
+  trek.change_route(0, mules, (edit route) => route.stops[1].place = "Pasture")
+  trek
 }
