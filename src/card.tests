@@ -1,5 +1,5 @@
 import ./sample { carrier_named, item_named, salkantay, walkers }
-import ./variations { repack }
+import ./variations { inside, put }
 
 test "a card has the warnings, each load, the routes and the needs" {
   var trek = salkantay()
@@ -9,8 +9,8 @@ test "a card has the warnings, each load, the routes and the needs" {
   }
 
   trek.remove_party(1, walkers)
-  repack(edit trek, 1, "Lunch stove", "Cook's pack")
-  trek.days[1].packing.move(item_named(trek, "Fruit"), :hook(:left_behind))
+  put(edit trek, 1, "Lunch stove", inside(trek, "Cook's pack"))
+  put(edit trek, 1, "Fruit", :hook(:left_behind))
   var plan = Plan.new(trek)
   plan.approve(1)
   expect card(plan, 1) == """

@@ -10,7 +10,7 @@ import ./sample { item_named, walkers }
 import ./screens { Screen, down, right, up }
 import ./trek { ItemKind, Trek }
 import ./units { Grams, Name }
-import ./variations { Change, pick, repack, varied }
+import ./variations { Change, inside, pick, put, varied }
 
 // Ana needs her rain gear on day 1, but it's on Mora every day, as the rope is.
 fn with_rain_gear(days: Size, rope: Grams = 3800) -> Trek {
@@ -23,7 +23,9 @@ fn with_rain_gear(days: Size, rope: Grams = 3800) -> Trek {
   trek
 }
 
-fn give_ana_the_rope(edit trek: Trek, day: Size) { repack(edit trek, day, "Rope", "Daypack") }
+fn give_ana_the_rope(edit trek: Trek, day: Size) {
+  put(edit trek, day, "Rope", inside(trek, "Daypack"))
+}
 
 // Opens the proposals on day 1, and returns what the box says below the problem.
 fn proposed(trek: Trek) -> Text {
@@ -76,7 +78,7 @@ test "a proposal names an overload before an earlier day's lesser problem" {
   tent = pack(edit trek, "Tent", :gear, 10_000, on(mora))
   box = pack(edit trek, "Box", :gear, 12_500, on(mora))
   trek.days[1].packing.move(tent, on(mora, :left))
-  trek.days[1].packing.move(item_named(trek, "Rain gear"), on(mora, :left))
+  put(edit trek, 1, "Rain gear", on(mora, :left))
   trek.days[1].packing.move(box, on(mora, :right))
   expect proposed(trek) == "{rain_gear_solved} {line}"
 }
@@ -86,7 +88,7 @@ test "a later day's problem is named if it grows, and not if it stays as it is" 
   give_ana_the_rope(edit trek, 1)
   expect proposed(trek)
     == "{rain_gear_solved} With l, on day 2: Ana is 1.6 kg over the limit of 7 kg."
-  repack(edit trek, 1, "Rain gear", "Daypack")
+  put(edit trek, 1, "Rain gear", inside(trek, "Daypack"))
   expect proposed(trek) == rain_gear_solved
 }
 
@@ -94,15 +96,15 @@ test "Enter's line comes before l's, and a key that would be refused has none" {
   var trek = with_rain_gear(2)
   walk_to_the_lodge(edit trek)
   pack(edit trek, "Book", :gear, 3800, :hook(:left_behind))
-  repack(edit trek, 1, "Book", "Daypack")
+  put(edit trek, 1, "Book", inside(trek, "Daypack"))
   with_enter = "{rain_gear_solved} With enter, on day 2: {at_the_lodge}"
   expect proposed(trek) == "{with_enter} With l, on day 2: Ana is 0.4 kg over the limit of 7 kg."
 
   // The rain gear is a bag, which comes out of a heavy sack and has the daypack in it on day 2.
   trek.items[item_named(trek, "Rain gear")].kind = :bag
   pack(edit trek, "Sack", :bag, 5000, on(mora))
-  repack(edit trek, 0, "Rain gear", "Sack")
-  repack(edit trek, 1, "Daypack", "Rain gear")
+  put(edit trek, 0, "Rain gear", inside(trek, "Sack"))
+  put(edit trek, 1, "Daypack", inside(trek, "Rain gear"))
   expect proposed(trek)
     == "Rain gear: Mora top → Daypack (Ana) This solves it. With enter, on day 2: Daypack spent the night at Lodge, so it can't be loaded on Mora, and 3 more can't be either."
   var screen = Screen.new(trek)
@@ -195,7 +197,7 @@ test "a later overload is named before it, and a thing that was already left beh
     == "{camera_solved} With l, on day 3: Ana is 0.6 kg over the limit of 7 kg."
 
   trek = with_camera([on(ana), behind, on(ana)])
-  trek.days[1].packing.move(item_named(trek, "Camera"), behind)
+  put(edit trek, 1, "Camera", behind)
   expect offered(trek, 0)[0]
     == "{camera_solved} With l, on day 3: Camera spent the night at Camp 1, so it can't be loaded on Ana, and 1 more can't be either."
 }
@@ -208,7 +210,7 @@ test "a trade names the first of its things that would be left behind" {
   trek.remove_item(camps.rice)
   trek.carriers[ana].limit = 3500
   trek.carriers[luis].limit = 0
-  trek.days[1].packing.move(item_named(trek, "Camera"), on(ana))
+  put(edit trek, 1, "Camera", on(ana))
   trek.days[1].packing.move(book, on(ana))
   trek.days[1].packing.move(daypack, behind)
   expect offered(trek, 0)[0].starts_with(
@@ -225,8 +227,8 @@ test "a proposal says that l would put a thing in a bag that stays, even on the 
   var trek = with_camera([on(ana), on(ana), on(ana)])
   crate = pack(edit trek, "Crate", :bag, 1000, on(luis))
   trek.days[1].packing.move(crate, on(ana))
-  repack(edit trek, 1, "Duffel", "Crate")
-  trek.days[1].packing.move(item_named(trek, "Camera"), on(ana))
+  put(edit trek, 1, "Duffel", inside(trek, "Crate"))
+  put(edit trek, 1, "Camera", on(ana))
   expect offered(trek, 0)[0]
     == "{camera_solved} With l, on day 2: Crate spent the night at Village, so it can't be loaded on Ana, and 2 more can't be either."
 }

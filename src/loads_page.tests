@@ -5,6 +5,7 @@ import ./outline { outline, title_of }
 import ./sample { carrier_named, cook, item_named, mules, salkantay, walkers }
 import ./screens { Screen, down, erase, escape, right }
 import ./trek { Carrier, Trek }
+import ./variations { put }
 import ./wording { describe_need }
 
 test "a mule is entered and packed from nothing" {
@@ -180,7 +181,7 @@ test "a copy of a walker carries, needs and eats what she does" {
 fn with_odd_second_day() -> Trek {
   var trek = booked()
   trek.days[1].party_of[ana] = cook
-  trek.days[1].packing.move(item_named(trek, "Ana's rain gear"), on(mora))
+  put(edit trek, 1, "Ana's rain gear", on(mora))
   trek
 }
 
@@ -272,7 +273,7 @@ test "copies keep their order, even where a thing is older than its bag" {
   var trek = booked()
   sack = pack(edit trek, "Sack", :bag, 100, on(ana))
   pack(edit trek, "Figs", :food, 200, :bag(item_named(trek, "Ana's daypack")))
-  trek.days[0].packing.move(item_named(trek, "Rice"), :bag(sack))
+  put(edit trek, 0, "Rice", :bag(sack))
 
   var screen = Screen.new(trek)
   cleo = screen.copy_as("Ana", "Cleo")

@@ -5,7 +5,7 @@ import ./route { Stop }
 import ./sample { carrier_named, cook, hire, item_named, mules, salkantay, walkers }
 import ./screens { Screen, down, erase, left, right, up }
 import ./trek { Trek }
-import ./variations { repack, with_mules_at_pasture }
+import ./variations { inside, put, with_mules_at_pasture }
 
 test "each need says whether it's met" {
   var screen = Screen.new()
@@ -68,7 +68,10 @@ test "a need can't be entered before there's a carrier" {
 
 test "a thing that spent the night at another camp isn't there, that day or the next" {
   var trek = with_mules_at_pasture()
-  for day in 1..3 { repack(edit trek, day, "Lunch stove", "Cook's pack") }
+  for day in 1..3 {
+    put(edit trek, day, "Lunch stove", inside(trek, "Cook's pack"))
+  }
+
   var screen = Screen.new(trek)
   screen.press("3{right}")
   expect screen.shows(
@@ -80,7 +83,7 @@ test "a thing that spent the night at another camp isn't there, that day or the 
 
 test "food that spent the night at another camp isn't eaten, so it can't hide an overload" {
   var trek = with_mules_at_pasture()
-  repack(edit trek, 0, "Soup", "Blue pannier")
+  put(edit trek, 0, "Soup", inside(trek, "Blue pannier"))
   trek.days[0].needs.clear()
   trek.carriers[carrier_named(trek, "Rosa")].limit = 5999
   var screen = Screen.new(trek)
@@ -90,8 +93,8 @@ test "food that spent the night at another camp isn't eaten, so it can't hide an
 
 test "a thing that was left behind stays in that camp" {
   var trek = salkantay()
-  repack(edit trek, 2, "Lunch stove", "Cook's pack")
-  trek.days[1].packing.move(item_named(trek, "Lunch stove"), :hook(:left_behind))
+  put(edit trek, 2, "Lunch stove", inside(trek, "Cook's pack"))
+  put(edit trek, 1, "Lunch stove", :hook(:left_behind))
   var screen = Screen.new(trek)
   screen.press("3{right}{right}")
   expect screen.shows(
@@ -112,7 +115,7 @@ test "a spare mule that spent the night at another camp can't bring anything" {
   var trek = with_mules_at_pasture()
   luna = hire(edit trek, "Luna", :animal(2000), 40_000, mules)
   trek.days[1].party_of[luna] = cook
-  trek.days[1].packing.move(item_named(trek, "Soup"), :hook(:on(luna, :top)))
+  put(edit trek, 1, "Soup", :hook(:on(luna, :top)))
   var screen = Screen.new(trek)
   screen.press("3{right}")
   expect screen.shows("for Ana (12:21): it's on Luna, who spent the night at Pasture")

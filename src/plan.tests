@@ -1,7 +1,7 @@
 import ./model
 import ./sample { carrier_named, cook, item_named, salkantay }
 import ./trek { Flaw }
-import ./variations { Change, apply, repack }
+import ./variations { Change, apply, inside, put }
 
 fn all_approved() -> Plan {
   var plan = Plan.new(salkantay())
@@ -25,7 +25,7 @@ test "a day can be approved at the limit, but not a gram over" {
 
 test "repacking a day withdraws its approval, and leaves the others" {
   var trek = salkantay()
-  repack(edit trek, 1, "Camera", "Ben's daypack")
+  put(edit trek, 1, "Camera", inside(trek, "Ben's daypack"))
   expect all_approved().changed(trek).approved == [true, false, true]
 }
 

@@ -8,7 +8,7 @@ import ./route { Route, Stop }
 import ./sample { carrier_named, cook, hire, item_named, mules, salkantay, walkers }
 import ./trek { Item, Trek }
 import ./units { Minute }
-import ./variations { Change, Leg, repack, varied, with_mules_at_pasture }
+import ./variations { Change, Leg, inside, put, varied, with_mules_at_pasture }
 import ./wording { describe_problem }
 
 fn warnings(trek: Trek, day: Size) -> List<Text> {
@@ -19,8 +19,8 @@ fn warnings(trek: Trek, day: Size) -> List<Text> {
 // The sample, with nothing wrong on its first day.
 fn sound_trek() -> Trek {
   var trek = salkantay()
-  repack(edit trek, 0, "Lunch stove", "Cook's pack")
-  repack(edit trek, 0, "Ben's rain gear", "Ben's daypack")
+  put(edit trek, 0, "Lunch stove", inside(trek, "Cook's pack"))
+  put(edit trek, 0, "Ben's rain gear", inside(trek, "Ben's daypack"))
   trek
 }
 
@@ -146,7 +146,7 @@ test "it says why a thing won't be there" {
   var trek = sound_trek()
   trek.days[0].parties[cook].route.stops[0].pause = 10
   trek.days[0].parties[walkers].route.stops[1].place = "Lodge"
-  trek.days[0].packing.move(item_named(trek, "Quinoa"), :hook(:left_behind))
+  put(edit trek, 0, "Quinoa", :hook(:left_behind))
   expect warnings(trek, 0)[..4] == [
     "Soup won't be at Challacancha for Ana (12:00): it's on Rosa, who left at 10:50.",
     "Bread won't be at Challacancha for Ana (12:00): it's on Rosa, who left at 10:50.",
@@ -196,7 +196,7 @@ test "a ration of fodder unbalances a mule by what all its animals eat" {
 test "a thing can't change hands between two camps" {
   var trek = with_mules_at_pasture()
   expect not warnings(trek, 1).any(line => line.contains("night"))
-  repack(edit trek, 1, "Kitchen box", "Cook's pack")
+  put(edit trek, 1, "Kitchen box", inside(trek, "Cook's pack"))
   expect warnings(trek, 1).has(
     "Kitchen box spent the night at Pasture, so it can't be loaded on Rosa, and 3 more can't be either."
   )
@@ -218,11 +218,11 @@ fn with_borrowed_duffel(has_sack: Bool = false) -> Trek {
   pack(edit trek, "Duffel", :bag, 1000, on(luis))
   if has_sack {
     pack(edit trek, "Sack", :bag, 200, on(ana))
-    for day in 0..3 { repack(edit trek, day, "Tent", "Sack") }
+    for day in 0..3 { put(edit trek, day, "Tent", inside(trek, "Sack")) }
   }
 
-  trek.days[1].packing.move(item_named(trek, "Duffel"), on(ana))
-  repack(edit trek, 1, if has_sack { "Sack" } else { "Tent" }, "Duffel")
+  put(edit trek, 1, "Duffel", on(ana))
+  put(edit trek, 1, if has_sack { "Sack" } else { "Tent" }, inside(trek, "Duffel"))
   trek.days[1].needs.push(Need { item: tent, when: :on_route(:evening_camp, ana, none) })
   trek
 }
@@ -242,17 +242,17 @@ test "a thing doesn't set off in a bag that's in another camp, but counts in the
 test "it stays where it spent the night, and isn't eaten" {
   var trek = with_borrowed_duffel()
   expect warnings(trek, 2) == ["Tent spent the night at Camp 1, so it can't be loaded on Ana."]
-  repack(edit trek, 1, "Rice", "Duffel")
+  put(edit trek, 1, "Rice", inside(trek, "Duffel"))
   expect mornings(trek).map(morning => morning.at_dawn[rice]) == [1000, 800, 800]
 }
 
 test "the reason names the outermost bag that's away, if nothing else is wrong" {
   var trek = with_borrowed_duffel(has_sack: true)
-  trek.days[0].packing.move(item_named(trek, "Tent"), on(ana))
-  repack(edit trek, 0, "Sack", "Duffel")
+  put(edit trek, 0, "Tent", on(ana))
+  put(edit trek, 0, "Sack", inside(trek, "Duffel"))
   expect warnings(trek, 1)[0] == "{tent_missing}: it's in Duffel, which spent the night at Village."
-  trek.days[0].packing.move(item_named(trek, "Sack"), on(luis))
-  trek.days[0].packing.move(item_named(trek, "Duffel"), on(ana))
+  put(edit trek, 0, "Sack", on(luis))
+  put(edit trek, 0, "Duffel", on(ana))
   expect warnings(trek, 1)[0] == "{tent_missing}: it's in Sack, which spent the night at Village."
   trek.days[1].needs[1].when = :at_time("Camp 2", 9 * 60)
   expect warnings(trek, 1)[0]

@@ -7,7 +7,7 @@ import ./route { Stop }
 import ./sample { carrier_named, cook, hire, item_named, mules, salkantay, walkers }
 import ./trek { Item }
 import ./units { Grams }
-import ./variations { Change, pick, repack, varied, with_mules_at_pasture }
+import ./variations { Change, inside, pick, put, varied, with_mules_at_pasture }
 import ./wording { describe_move }
 
 fn proposals(trek: Trek, day: Size, problem: Size) -> List<Proposal> {
@@ -37,7 +37,7 @@ test "rain gear goes to whoever needs it, and the stove to the cook" {
 
 test "a mule is leveled with the lightest of its own things that will do" {
   var trek = salkantay()
-  repack(edit trek, 1, "Ben's rain gear", "Ben's daypack")
+  put(edit trek, 1, "Ben's rain gear", inside(trek, "Ben's daypack"))
   stove = item_named(trek, "Lunch stove")
   trek.days[1].needs.retain(need => need.item != stove)
   expect advice(trek, 1, 0)[0] == "Lunch stove: Canela left → Blue pannier (Canela right)"
@@ -70,20 +70,20 @@ test "when no one has room, two things trade places" {
 
 test "a thing that was left behind is brought along" {
   var trek = salkantay()
-  trek.days[0].packing.move(item_named(trek, "Ana's rain gear"), :hook(:left_behind))
+  put(edit trek, 0, "Ana's rain gear", :hook(:left_behind))
   expect advice(trek, 0, 0)[0] == "Ana's rain gear: Left behind → Ana's daypack (Ana)"
 }
 
 test "nothing is left behind to make room for it" {
   var trek = salkantay()
   trek.carriers[carrier_named(trek, "Rosa")].limit = 6600
-  trek.days[0].packing.move(item_named(trek, "Lunch stove"), :hook(:left_behind))
+  put(edit trek, 0, "Lunch stove", :hook(:left_behind))
   expect advice(trek, 0, 1).is_empty()
 }
 
 test "a thing that's in the wrong camp goes back to someone who is there" {
   var trek = with_mules_at_pasture()
-  repack(edit trek, 1, "Mats", "Cook's pack")
+  put(edit trek, 1, "Mats", inside(trek, "Cook's pack"))
   problems = problems_of(mornings(trek)[1])
   stranded = problems.find_where(problem => problem.trouble is :stranded(_)) else panic("it is")
   mended = repacked(trek, 1, proposals(trek, 1, stranded)[0])
@@ -181,7 +181,7 @@ test "on the whole day, a proposal helps and makes nothing worse" (
 test "a person who is given a second bag keeps their own, and the second can be sent back" {
   var trek = salkantay()
   ana = carrier_named(trek, "Ana")
-  trek.days[0].packing.move(item_named(trek, "Green duffel"), :hook(:on(ana, :top)))
+  put(edit trek, 0, "Green duffel", :hook(:on(ana, :top)))
   trek.days[0].needs.clear()
   trek.carriers[ana].limit = 13_500
   expect advice(trek, 0, 0)[0] == "Green duffel: Ana → Tormenta left"
@@ -191,7 +191,7 @@ test "a person who is given a second bag keeps their own, and the second can be 
 test "what a person needs goes in their own pack, and not in a second bag" {
   var trek = salkantay()
   ben = carrier_named(trek, "Ben")
-  trek.days[0].packing.move(item_named(trek, "Green duffel"), :hook(:on(ben, :top)))
+  put(edit trek, 0, "Green duffel", :hook(:on(ben, :top)))
   trek.carriers[ben].limit = 20_000
   expect advice(trek, 0, 0)[0] == "Ben's rain gear: Tormenta right → Ben's daypack (Ben)"
 }
@@ -227,10 +227,6 @@ test "whatever else is hung on people, their own packs stay" (extras: Extras, li
   }
 }
 
-fn put(edit trek: Trek, day: Size, name: Str, holder: Holder) {
-  trek.days[day].packing.move(item_named(trek, name), holder)
-}
-
 test "a pack that rides on a mule for a day is only offered back to its owner" {
   var trek = with_daypack(3)
   put(edit trek, 0, "Daypack", on(mora, :left))
@@ -248,7 +244,7 @@ test "a bag that someone has for half of the days or less isn't theirs when it's
 fn with_daypack_in_duffel() -> Trek {
   var trek = with_daypack(3)
   put(edit trek, 0, "Duffel", on(camps.ana))
-  repack(edit trek, 0, "Daypack", "Duffel")
+  put(edit trek, 0, "Daypack", inside(trek, "Duffel"))
   trek
 }
 
@@ -282,7 +278,7 @@ test "a pack that someone else has as their own today isn't even moved back" {
 test "a mule's bag can still be moved with someone's pack inside" {
   var trek = with_daypack(3)
   put(edit trek, 0, "Duffel", on(mora, :left))
-  repack(edit trek, 0, "Daypack", "Duffel")
+  put(edit trek, 0, "Daypack", inside(trek, "Duffel"))
   expect advice(trek, 0, 0) == ["Duffel: Mora left → Mora top", "Daypack: Mora left → Ana"]
 }
 
@@ -291,7 +287,7 @@ test "a pack that goes back to its owner is hung on them, and not put in another
   var trek = with_daypack(3)
   pack(edit trek, "Sack", :bag, 100, on(mora))
   put(edit trek, 0, "Sack", on(camps.ana))
-  repack(edit trek, 0, "Daypack", "Duffel")
+  put(edit trek, 0, "Daypack", inside(trek, "Duffel"))
   trek.carriers[mora].limit = 5500
   expect advice(trek, 0, 0) == ["Daypack: Mora top → Ana"]
 }
@@ -357,7 +353,7 @@ test "nothing is traded to someone who is going nowhere" {
 
 test "one thing in the wrong camp isn't traded for another" {
   var trek = with_mules_at_pasture()
-  repack(edit trek, 1, "Cook tent", "Cook's pack")
+  put(edit trek, 1, "Cook tent", inside(trek, "Cook's pack"))
   fill_up(edit trek, 1)
   trek.carriers[carrier_named(trek, "Tormenta")].limit += 4000
   trek.carriers[carrier_named(trek, "Rosa")].limit -= 3000
@@ -405,7 +401,7 @@ test "a bag isn't passed on if something in it would stay where it is" {
   for (person, bag, thing) in [(camps.ana, "Sack", "Stove"), (camps.ben, "Pouch", "Book")] {
     pack(edit trek, bag, :bag, 100, :hook(:left_behind))
     put(edit trek, 1, bag, on(person))
-    repack(edit trek, 1, thing, bag)
+    put(edit trek, 1, thing, inside(trek, bag))
   }
 
   expect problems_of(mornings(trek)[1])[0].trouble == :overloaded(camps.ana)

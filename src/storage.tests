@@ -4,7 +4,7 @@ import sim
 import system { FakeDisk }
 import ./camps { rice_dinner, with_daily }
 import ./sample { carrier_named, salkantay }
-import ./variations { Change, pick, repack, varied }
+import ./variations { Change, inside, pick, put, varied }
 
 with Fs, Disk, FileInfo, FileControl = FakeDisk.new()
 
@@ -45,7 +45,7 @@ test "each morning has a card, which follows the plan" {
   expect saved_text("trek/cards/day-02.txt").lines()[1] == "APPROVED"
 
   var trek = salkantay()
-  repack(edit trek, 1, "Camera", "Ben's daypack")
+  put(edit trek, 1, "Camera", inside(trek, "Ben's daypack"))
   open_and_save(plan.changed(trek))
   expect saved_text("trek/cards/day-02.txt").lines()[1].starts_with("DRAFT")
 }

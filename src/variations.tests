@@ -154,10 +154,12 @@ pub fn varied(changes: [Change]) -> Trek {
   trek
 }
 
-pub fn repack(edit trek: Trek, day: Size, item: Str, bag: Str) {
-  (id, holder) = (item_named(trek, item), Holder.bag(item_named(trek, bag)))
-  trek.days[day].packing.move(id, holder)
+// Moves the thing with that name, for one day.
+pub fn put(edit trek: Trek, day: Size, name: Str, holder: Holder) {
+  trek.days[day].packing.move(item_named(trek, name), holder)
 }
+
+pub fn inside(trek: Trek, bag: Str) -> Holder { :bag(item_named(trek, bag)) }
 
 // The sample, with the mules spending their first night apart from everyone else.
 pub fn with_mules_at_pasture() -> Trek {
