@@ -5,7 +5,7 @@ import ./model
 import ./morning { mornings }
 import ./problems { Problem }
 import ./route { Stop }
-import ./packing { CarrierId, Holder, ItemId }
+import ./packing { Holder, ItemId }
 import ./sample { item_named, walkers }
 import ./screens { Screen, down, right, up }
 import ./trek { ItemKind, Trek }
@@ -233,19 +233,14 @@ test "a proposal says that l would put a thing in a bag that stays, even on the 
     == "{camera_solved} With l, on day 2: Crate spent the night at Village, so it can't be loaded on Ana, and 2 more can't be either."
 }
 
-// The things that the model says can't be loaded on the carrier that day.
-fn stuck_things(trek: Trek, index: Size, carrier: CarrierId) -> List<ItemId> {
-  (day, ground) = (trek.days[index], model.ground_at(trek, index))
-  trek.items.keys().filter(item => {
-    day.carrier_of(item) == carrier
-      and not model.is_available(ground, day, Need { item, when: :all_day(carrier) })
-  })
-}
-
 fn had_already(before: App, after: App, day: Size, problem: Problem) -> Bool {
   if problem.trouble is :stranded(carrier) {
-    were_stuck = stuck_things(before.trek(), day, carrier)
-    return stuck_things(after.trek(), day, carrier).all(item => were_stuck.has(item))
+    // Whatever can't be loaded on them now was on them before, and couldn't be loaded then.
+    (was, now) = (before.trek(), after.trek())
+    (went, goes) = (model.taken_along(was, day), model.taken_along(now, day))
+    return now.items.keys()
+      .filter(item => model.carrier_of(now.days[day], item) == carrier and not goes.has(item))
+      .all(item => model.carrier_of(was.days[day], item) == carrier and not went.has(item))
   }
 
   before.problems.value[day].any(was => was.trouble == problem.trouble and was.size >= problem.size)

@@ -3,7 +3,7 @@ import ./card { card }
 import ./day { Need }
 import ./outline { outline, title_of }
 import ./sample { carrier_named, cook, item_named, mules, salkantay, walkers }
-import ./screens { Screen, down, erase, escape, right }
+import ./screens { Screen, down, erase, escape, right, warnings_in }
 import ./trek { Carrier, Trek }
 import ./variations { put }
 import ./wording { describe_need }
@@ -171,8 +171,8 @@ test "a copy of a walker carries, needs and eats what she does" {
     expect card(screen.app.plan.value, day).words().list().join(" ").contains("Cleo {load} kg")
   }
 
-  expect screen.warnings(0).is_empty() and screen.warnings(1).is_empty()
-  expect screen.warnings(2) == ["Rice runs out, 0.2 kg short."]
+  expect warnings_in(screen.app, 0).is_empty() and warnings_in(screen.app, 1).is_empty()
+  expect warnings_in(screen.app, 2) == ["Rice runs out, 0.2 kg short."]
   screen.press("5\x1b[F")
   expect screen.cursor() == "Nuts (Cleo): 0.5 kg packed, 0.3 kg planned, 0.2 kg spare"
 }
@@ -191,7 +191,7 @@ test "a copy is in each day's party, with today's packing and the entered weight
   cleo = screen.copy_as("Ana", "Cleo")
   expect screen.app.trek().days.map(day => day.party_of[cleo]) == [walkers, cook, walkers]
   expect screen.loads_of(cleo) == [1900, 1800, 1700]
-  expect screen.warnings(1)
+  expect warnings_in(screen.app, 1)
     == ["Ana's rain gear won't be with Ana all day: it's on Mora, with Mules."]
   screen.press("5")
   expect screen.shows("Nuts (Cleo): 0.5 kg packed")

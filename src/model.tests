@@ -197,6 +197,15 @@ pub fn is_available(ground: Ground, day: Day, need: Need) -> Bool {
   }
 }
 
+// The things that really go with a party that day.
+pub fn taken_along(trek: Trek, today: Int) -> List<ItemId> {
+  (day, ground) = (trek.days[today], ground_at(trek, today))
+  trek.items.keys().filter(item => {
+    carrier = carrier_of(day, item) else return false
+    day.party_of.has(carrier) and is_available(ground, day, Need { item, when: :all_day(carrier) })
+  })
+}
+
 // Everyone of the ration's kind who set off with their party, and is where it's eaten.
 pub fn eaters(trek: Trek, ground: Ground, day: Day, need: Need) -> List<CarrierId> {
   trek.carriers.keys().filter(id => {

@@ -2,13 +2,12 @@ import ./camps { ana, on, pack, village }
 import ./day { When }
 import ./model
 import ./morning { mornings }
-import ./packing { Holder }
 import ./problems { problems_of }
 import ./route { Stop, Waypoint }
 import ./sample { carrier_named, item_named, mules, salkantay }
 import ./trek { Trek }
 import ./units { Minute }
-import ./variations { Change, pick, varied }
+import ./variations { Change, Loan, lend, varied }
 import ./wording { describe_problem }
 
 fn has_fruit(trek: Trek, day: Size, when: When) -> Bool {
@@ -70,25 +69,16 @@ test "a need that follows the route is met just when one at that place and minut
   }
 }
 
-// A thing is put in a bag, or on a carrier, for one day. Each u8 chooses one of whatever there is.
-data Loan { day: u8, item: u8, holder: u8 }
-
 test "when bags are lent between camps, things go just where the model takes them" (
   loans: List<Loan>,
 ) {
   var trek = village()
-  var holders = trek.carriers.keys().map(id => on(id))
   for id in trek.carriers.keys() {
-    bag = Holder.bag(pack(edit trek, "Bag", :bag, 500, on(id)))
-    pack(edit trek, "Thing", :gear, 500, bag)
-    holders.push(bag)
+    bag = pack(edit trek, "Bag", :bag, 500, on(id))
+    pack(edit trek, "Thing", :gear, 500, :bag(bag))
   }
 
-  for loan in loans {
-    item = pick(trek.items.keys(), loan.item)
-    trek.days[loan.day % 3].packing.move(item, pick(holders, loan.holder)) catch _ {}
-  }
-
+  lend(edit trek, loans)
   for index, morning in mornings(trek) {
     ground = model.ground_at(trek, index)
     for item, spot in morning.day.packing.spots {

@@ -6,15 +6,10 @@ import ./model
 import ./morning { mornings }
 import ./route { Route, Stop }
 import ./sample { carrier_named, cook, hire, item_named, mules, salkantay, walkers }
+import ./screens { warnings }
 import ./trek { Item, Trek }
 import ./units { Minute }
 import ./variations { Change, Leg, inside, put, varied, with_mules_at_pasture }
-import ./wording { describe_problem }
-
-fn warnings(trek: Trek, day: Size) -> List<Text> {
-  morning = copy mornings(trek)[day]
-  problems_of(morning).map(problem => describe_problem(trek, morning, problem))
-}
 
 // The sample, with nothing wrong on its first day.
 fn sound_trek() -> Trek {

@@ -7,7 +7,7 @@ import ./route { Stop }
 import ./sample { carrier_named, cook, hire, item_named, mules, salkantay, walkers }
 import ./trek { Item }
 import ./units { Grams }
-import ./variations { Change, inside, pick, put, varied, with_mules_at_pasture }
+import ./variations { Change, Loan, inside, lend, pick, put, varied, with_mules_at_pasture }
 import ./wording { describe_move }
 
 fn proposals(trek: Trek, day: Size, problem: Size) -> List<Proposal> {
@@ -298,15 +298,6 @@ fn all_proposals(trek: Trek, day: Size) -> List<Proposal> {
   problems_of(morning).flat_map(problem => proposals_for(trek, morning, problem))
 }
 
-// For a day, a thing is somewhere other than usual. Each u8 chooses one of whatever there is.
-data Loan { day: u8, item: u8, holder: u8 }
-
-fn lend(edit trek: Trek, loans: [Loan]) {
-  for loan in loans {
-    variations.apply(edit trek, :move(loan.day, loan.item, loan.holder))
-  }
-}
-
 test "wherever a person's pack is, a proposal doesn't take it from them or send it elsewhere" (
   loans: [Loan; 6],
   limits: [u8; 3],
@@ -416,16 +407,6 @@ test "a thing that can't be loaded can still change sides on its mule" {
   expect advice(trek, 1, 1) == ["Stove: Mora left → Mora top"]
 }
 
-// The things that the model says really go with a party that day.
-fn taken_along(trek: Trek, index: Size) -> List<ItemId> {
-  (day, ground) = (trek.days[index], model.ground_at(trek, index))
-  trek.items.keys().filter(item => {
-    carrier = day.carrier_of(item) else return false
-    day.party_of.has(carrier)
-      and model.is_available(ground, day, Need { item, when: :all_day(carrier) })
-  })
-}
-
 test "when room is short, whatever was coming along still does after a proposal" (
   changes: List<Change>,
   choice: u8,
@@ -444,9 +425,9 @@ test "when room is short, whatever was coming along still does after a proposal"
   // With an empty load, even half of its limit is no problem.
   if problems_of(mornings(trek)[day]).is_empty() { return }
 
-  before = taken_along(trek, day)
+  before = model.taken_along(trek, day)
   for proposal in proposals(trek, day, 0) {
-    after = taken_along(repacked(trek, day, proposal), day)
+    after = model.taken_along(repacked(trek, day, proposal), day)
     expect before.all(id => after.has(id))
     expect_handovers_set_off(trek, day, proposal)
   }
@@ -455,7 +436,7 @@ test "when room is short, whatever was coming along still does after a proposal"
 // Each thing that has changed hands really goes with its new carrier.
 fn expect_handovers_set_off(trek: Trek, day: Size, proposal: Proposal) {
   changed = repacked(trek, day, proposal)
-  taken = taken_along(changed, day)
+  taken = model.taken_along(changed, day)
   for id, _ in trek.items {
     expect taken.has(id)
       or model.carrier_of(changed.days[day], id) == model.carrier_of(trek.days[day], id)

@@ -48,14 +48,18 @@ pub fn Screen.cursor(edit self) -> Text {
   squeezed(ui.highlighted_text(@frame()).lines().last() else "")
 }
 
-pub fn Screen.warnings(self, day: Size) -> List<Text> {
-  @app.problems.value[day].map(problem => {
-    describe_problem(@app.trek(), @app.plan.mornings[day], problem)
+// The day's problems as the app has them, in words.
+pub fn warnings_in(app: App, day: Size) -> List<Text> {
+  app.problems.value[day].map(problem => {
+    describe_problem(app.trek(), app.plan.mornings[day], problem)
   })
 }
 
+// The same, for a trek that has just been opened.
+pub fn warnings(trek: Trek, day: Size) -> List<Text> { warnings_in(App.new(Plan.new(trek)), day) }
+
 pub fn Screen.warnings_by_day(self) -> List<List<Text>> {
-  List.filled_by(@app.trek().days.size, day => @warnings(day))
+  List.filled_by(@app.trek().days.size, day => warnings_in(@app, day))
 }
 
 // Moves the cursor to the first row that has the text.

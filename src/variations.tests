@@ -154,6 +154,13 @@ pub fn varied(changes: [Change]) -> Trek {
   trek
 }
 
+// For a day, a thing is somewhere other than usual. Each u8 chooses one of whatever there is.
+pub data Loan { day: u8, item: u8, holder: u8 }
+
+pub fn lend(edit trek: Trek, loans: [Loan]) {
+  for loan in loans { apply(edit trek, :move(loan.day, loan.item, loan.holder)) }
+}
+
 // Moves the thing with that name, for one day.
 pub fn put(edit trek: Trek, day: Size, name: Str, holder: Holder) {
   trek.days[day].packing.move(item_named(trek, name), holder)

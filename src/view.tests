@@ -4,7 +4,7 @@ import ./model
 import ./plan { Plan }
 import ./route { Stop }
 import ./sample { carrier_named, cook, item_named, salkantay }
-import ./screens { Screen, down, erase, escape, left, right }
+import ./screens { Screen, down, erase, escape, left, right, warnings }
 import ./trek { Trek }
 
 test "the outline shows each load against its limit, and the day's problems" {
@@ -260,12 +260,11 @@ test "someone who comes in after their party's start gets one too, even on a res
     meters: 75_000,
   })
 
-  screen = Screen.new(trek)
-  expect screen.warnings(1) == [
+  expect warnings(trek, 1) == [
     "Ben won't reach Camp 1 until 09:00, so isn't with Walkers.",
     "Luis won't reach Camp 1 until 09:00, so isn't with Cook.",
   ]
-  expect screen.warnings(2) == ["Ben spent the night at Camp 1, so isn't with Walkers."]
+  expect warnings(trek, 2) == ["Ben spent the night at Camp 1, so isn't with Walkers."]
 }
 
 test "a day is added, retitled and removed" {
