@@ -38,11 +38,14 @@ fn squeezed(text: Str) -> Text { text.words().list().join(" ") }
 // Runs of spaces count as one.
 pub fn Screen.shows(edit self, text: Str) -> Bool { squeezed(@frame().text()).contains(text) }
 
-// What's in view inside the open box, as one line and without any scroll bar.
-pub fn Screen.box_text(edit self) -> Text {
+// The lines in view inside the open box, without any scroll bar or blank line.
+pub fn Screen.box_lines(edit self) -> List<Text> {
   text = @frame().text().replace("┃", " ")
-  squeezed(text.lines().filter_map(line => line.split_text("│").get(1)).join(" "))
+  lines = text.lines().filter_map(line => squeezed(try line.split_text("│").get(1)))
+  lines.filter(line => not line.is_empty())
 }
+
+pub fn Screen.box_text(edit self) -> Text { @box_lines().join(" ") }
 
 pub fn Screen.cursor(edit self) -> Text {
   squeezed(ui.highlighted_text(@frame()).lines().last() else "")
@@ -71,4 +74,24 @@ pub fn Screen.go_to(edit self, text: Str) {
   }
 
   panic("no row has {text}")
+}
+
+// What the box says of each proposal for the day's first problem, as one line.
+pub fn offers(trek: Trek, day: Size) -> List<Text> {
+  var screen = Screen.new(trek, (80, 24)), found = List<Text>(), was_move = false
+  screen.press(right.repeat(day) + "p")
+  expect screen.box_text().starts_with(warnings_in(screen.app, day)[0])
+  for line in screen.box_lines() {
+    if line.starts_with("enter do it today") { break }
+    is_move = line.contains(" → ")
+    if is_move and not was_move {
+      found.push(line)
+    } else if edit found.last() is some(offer) {
+      offer.add(" {line}")
+    }
+
+    was_move = is_move
+  }
+
+  found
 }

@@ -6,7 +6,7 @@ import ./model
 import ./packing { Holder }
 import ./route { Stop }
 import ./sample { item_named, walkers }
-import ./screens { Screen, right }
+import ./screens { Screen, offers, right }
 import ./trek { ItemKind, Trek }
 import ./units { Grams }
 import ./variations { Change, inside, pick, put, varied }
@@ -26,21 +26,13 @@ fn give_ana_the_rope(edit trek: Trek, day: Size) {
   put(edit trek, day, "Rope", inside(trek, "Daypack"))
 }
 
-// Opens the proposals on day 1, and returns what the box says below the problem.
-fn proposed(trek: Trek) -> Text {
-  var screen = Screen.new(trek, (80, 24))
-  screen.press("p")
-  (_, some(rest)) = screen.box_text().cut_text("with Mules. ") else panic("there's no such problem")
-  rest.cut_text(" enter do it today").0
-}
-
 const rain_gear_solved = "Rain gear: Mora top → Ana This solves it."
 
 test "a proposal says that l would overload a later day, and l still does it" {
   var trek = with_rain_gear(2)
   give_ana_the_rope(edit trek, 1)
   overload = "Ana is 0.4 kg over the limit of 7 kg."
-  expect proposed(trek) == "{rain_gear_solved} With l, on day 2: {overload}"
+  expect offers(trek, 0) == ["{rain_gear_solved} With l, on day 2: {overload}"]
 
   var screen = Screen.new(trek)
   screen.press("pl{right}")
@@ -51,7 +43,7 @@ test "a proposal says that l would overload a later day, and l still does it" {
 test "a proposal that harms no later day says no more" {
   var trek = with_rain_gear(2, rope: 3400)
   give_ana_the_rope(edit trek, 1)
-  expect proposed(trek) == rain_gear_solved
+  expect offers(trek, 0) == [rain_gear_solved]
 }
 
 fn walk_to_the_lodge(edit trek: Trek) {
@@ -63,7 +55,7 @@ const at_the_lodge = "Rain gear spent the night at Lodge, so it can't be loaded 
 test "a proposal says that Enter would take a thing to the wrong camp" {
   var trek = with_rain_gear(2)
   walk_to_the_lodge(edit trek)
-  expect proposed(trek) == "{rain_gear_solved} With enter, on day 2: {at_the_lodge}"
+  expect offers(trek, 0) == ["{rain_gear_solved} With enter, on day 2: {at_the_lodge}"]
 }
 
 test "a proposal names an overload before an earlier day's lesser problem" {
@@ -79,16 +71,16 @@ test "a proposal names an overload before an earlier day's lesser problem" {
   trek.days[1].packing.move(tent, on(mora, :left))
   put(edit trek, 1, "Rain gear", on(mora, :left))
   trek.days[1].packing.move(box, on(mora, :right))
-  expect proposed(trek) == "{rain_gear_solved} {line}"
+  expect offers(trek, 0) == ["{rain_gear_solved} {line}"]
 }
 
 test "a later day's problem is named if it grows, and not if it stays as it is" {
   var trek = with_rain_gear(2, rope: 5000)
   give_ana_the_rope(edit trek, 1)
-  expect proposed(trek)
-    == "{rain_gear_solved} With l, on day 2: Ana is 1.6 kg over the limit of 7 kg."
+  expect offers(trek, 0)
+    == ["{rain_gear_solved} With l, on day 2: Ana is 1.6 kg over the limit of 7 kg."]
   put(edit trek, 1, "Rain gear", inside(trek, "Daypack"))
-  expect proposed(trek) == rain_gear_solved
+  expect offers(trek, 0) == [rain_gear_solved]
 }
 
 test "Enter's line comes before l's, and a key that would be refused has none" {
@@ -97,15 +89,16 @@ test "Enter's line comes before l's, and a key that would be refused has none" {
   pack(edit trek, "Book", :gear, 3800, :hook(:left_behind))
   put(edit trek, 1, "Book", inside(trek, "Daypack"))
   with_enter = "{rain_gear_solved} With enter, on day 2: {at_the_lodge}"
-  expect proposed(trek) == "{with_enter} With l, on day 2: Ana is 0.4 kg over the limit of 7 kg."
+  expect offers(trek, 0) == ["{with_enter} With l, on day 2: Ana is 0.4 kg over the limit of 7 kg."]
 
   // The rain gear is a bag, which comes out of a heavy sack and has the daypack in it on day 2.
   trek.items[item_named(trek, "Rain gear")].kind = :bag
   pack(edit trek, "Sack", :bag, 5000, on(mora))
   put(edit trek, 0, "Rain gear", inside(trek, "Sack"))
   put(edit trek, 1, "Daypack", inside(trek, "Rain gear"))
-  expect proposed(trek)
-    == "Rain gear: Mora top → Daypack (Ana) This solves it. With enter, on day 2: Daypack spent the night at Lodge, so it can't be loaded on Mora, and 3 more can't be either."
+  expect offers(trek, 0) == [
+    "Rain gear: Mora top → Daypack (Ana) This solves it. With enter, on day 2: Daypack spent the night at Lodge, so it can't be loaded on Mora, and 3 more can't be either.",
+  ]
   var screen = Screen.new(trek)
   screen.press("pl")
   expect screen.app.trek() == trek and screen.shows("a bag inside itself on day 2")
@@ -117,8 +110,8 @@ test "a meal that's no longer missed can leave a later day short" {
   trek.days[0].needs.push(Need { item: nuts, when: :all_day(ana), eaten: 300 })
   trek.days[2].needs.push(Need { item: nuts, when: :at_time("Camp 3", 1200), eaten: 400 })
   short = "on day 3: Nuts runs out, 0.2 kg short."
-  expect proposed(trek)
-    == "Nuts: Mora top → Ana This solves it. With enter, {short} With l, {short}"
+  expect offers(trek, 0)
+    == ["Nuts: Mora top → Ana This solves it. With enter, {short} With l, {short}"]
 }
 
 test "a ration that's no longer missed can leave a later day short, by what everyone eats" {
@@ -128,8 +121,8 @@ test "a ration that's no longer missed can leave a later day short, by what ever
     Need { item: camps.rice, when: :on_route(:evening_camp, ana, none), eaten: 250, per: :person },
   ]
   short = "on day 3: Rice runs out, 0.15 kg short."
-  expect proposed(trek)
-    .starts_with("Rice: Mora top → Ana This solves it. With enter, {short} With l, {short}")
+  expect offers(trek, 0)[0]
+    == "Rice: Mora top → Ana This solves it. With enter, {short} With l, {short}"
 }
 
 test "a trade that strands another thing is named, though just as many are stranded" {
@@ -139,8 +132,9 @@ test "a trade that strands another thing is named, though just as many are stran
   book = pack(edit trek, "Book", :gear, 7000, on(ana))
   trek.days[0].needs.push(Need { item: rain_gear, when: :all_day(ana) })
   trek.days[1].packing.move(book, on(mora))
-  expect proposed(trek)
-    == "Rain gear: Mora top → Ana Book: Ana → Mora top This solves it. With enter, on day 2: {at_the_lodge}"
+  expect offers(trek, 0) == [
+    "Rain gear: Mora top → Ana Book: Ana → Mora top This solves it. With enter, on day 2: {at_the_lodge}",
+  ]
 }
 
 // Ben's camera puts him over his limit. Each day, Duffel is in that day's holder.
@@ -154,23 +148,12 @@ fn with_camera(duffel_holders: [Holder]) -> Trek {
   trek
 }
 
-// Each of the box's offers to move the camera, for that day's first problem.
-fn offered(trek: Trek, day: Size) -> List<Text> {
-  var screen = Screen.new(trek, (80, 24))
-  screen.press(right.repeat(day) + "p")
-  text = screen.box_text()
-  text.cut_text(" enter do it today").0
-    .split_text(" Camera: ")
-    .list()[1..]
-    .map(rest => "Camera: {rest}")
-}
-
 const behind = Holder.hook(:left_behind)
 const camera_solved = "Camera: Ben → Duffel (Ana) This solves it."
 
 test "a proposal says that l would leave a thing behind, and l still does it" {
   trek = with_camera([on(ana), behind, behind])
-  expect offered(trek, 0)[0] == "{camera_solved} With l, on day 2: Camera is left behind."
+  expect offers(trek, 0)[0] == "{camera_solved} With l, on day 2: Camera is left behind."
 
   var screen = Screen.new(trek)
   screen.press("pl")
@@ -185,19 +168,19 @@ test "that comes after the day's own problems, and before a later day's lesser o
 
   var trek = with_camera([on(ana), behind, behind])
   trek.days[needed_on].needs.push(Need { item: item_named(trek, "Camera"), when: :all_day(ben) })
-  expect offered(trek, 0)[0] == "{camera_solved} With l, on day 2: {line}"
+  expect offers(trek, 0)[0] == "{camera_solved} With l, on day 2: {line}"
 }
 
 test "a later overload is named before it, and a thing that was already left behind isn't" {
   var trek = with_camera([on(ana), behind, on(ana)])
   tent = pack(edit trek, "Tent", :gear, 4000, behind)
   trek.days[2].packing.move(tent, on(ana))
-  expect offered(trek, 0)[0]
+  expect offers(trek, 0)[0]
     == "{camera_solved} With l, on day 3: Ana is 0.6 kg over the limit of 7 kg."
 
   trek = with_camera([on(ana), behind, on(ana)])
   put(edit trek, 1, "Camera", behind)
-  expect offered(trek, 0)[0]
+  expect offers(trek, 0)[0]
     == "{camera_solved} With l, on day 3: Camera spent the night at Camp 1, so it can't be loaded on Ana, and 1 more can't be either."
 }
 
@@ -212,14 +195,14 @@ test "a trade names the first of its things that would be left behind" {
   put(edit trek, 1, "Camera", on(ana))
   trek.days[1].packing.move(book, on(ana))
   trek.days[1].packing.move(daypack, behind)
-  expect offered(trek, 0)[0].starts_with(
+  expect offers(trek, 0)[0].starts_with(
     "Camera: Ben → Duffel (Ana) Book: Ana → Daypack (Ben) This solves it. With l, on day 2: {name} is left behind."
   )
 }
 
 test "a proposal passes over a bag that's in another camp" {
   trek = with_camera([on(luis), on(ana), on(luis)])
-  expect offered(trek, 1) == ["Camera: Ben → Ana This solves it."]
+  expect offers(trek, 1) == ["Camera: Ben → Ana This solves it."]
 }
 
 test "a proposal says that l would put a thing in a bag that stays, even on the same carrier" {
@@ -228,7 +211,7 @@ test "a proposal says that l would put a thing in a bag that stays, even on the 
   trek.days[1].packing.move(crate, on(ana))
   put(edit trek, 1, "Duffel", inside(trek, "Crate"))
   put(edit trek, 1, "Camera", on(ana))
-  expect offered(trek, 0)[0]
+  expect offers(trek, 0)[0]
     == "{camera_solved} With l, on day 2: Crate spent the night at Village, so it can't be loaded on Ana, and 2 more can't be either."
 }
 
