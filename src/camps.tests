@@ -108,18 +108,22 @@ pub fn booked() -> Trek {
   trek
 }
 
-// Three days of 6 km for Ana and Ben, while Luis goes to Village and rests there. Ana carries the
-// rice for each evening's dinner.
-pub fn village() -> Trek {
-  var trek = camps(3)
+// Each party sets off at 08:00 at 3 km/h. Walkers and Mules go 6 km a day, while Cook goes 6 km to
+// Village and rests there. Of Mora, Ana, Ben and Luis, the trek has just those who are listed.
+pub fn short_days(days: Size, carriers: [CarrierId]) -> Trek {
+  var trek = camps(days)
   hire(edit trek, "Ben", :person, 7000, walkers)
   hire(edit trek, "Luis", :person, 12_000, cook)
-  trek.remove_carrier(mora)
-  pack(edit trek, "Rice", :food, 1000, on(ana))
-  for index, edit day in trek.days {
-    day.parties[walkers].route.stops[0].meters = 6000
+  for id in trek.carriers.keys() {
+    if not carriers.has(id) { trek.remove_carrier(id) }
+  }
+
+  for edit day in trek.days {
     day.parties[cook].route = Route { from: "Village", start: 8 * 60, speed: 3000 }
-    day.needs = [rice_dinner()]
+    for party in [mules, walkers] {
+      edit route = day.parties[party].route
+      (route.speed, route.stops[0].meters) = (3000, 6000)
+    }
   }
 
   edit route = trek.days[0].parties[cook].route
@@ -127,16 +131,17 @@ pub fn village() -> Trek {
   trek
 }
 
-// Mora and Ana go 6 km a day at 3 km/h. Ana has Daypack, and Mora has Duffel on top.
-pub fn with_daypack(days: Size) -> Trek {
-  var trek = camps(days)
-  for edit day in trek.days {
-    for party in [mules, walkers] {
-      edit route = day.parties[party].route
-      (route.speed, route.stops[0].meters) = (3000, 6000)
-    }
-  }
+// Three short days for the people. Ana carries the rice for each evening's dinner.
+pub fn village() -> Trek {
+  var trek = short_days(3, [ana, ben, luis])
+  pack(edit trek, "Rice", :food, 1000, on(ana))
+  for edit day in trek.days { day.needs = [rice_dinner()] }
+  trek
+}
 
+// Short days, on which Ana has Daypack, and Mora has Duffel on top.
+pub fn with_daypack(days: Size) -> Trek {
+  var trek = short_days(days, [mora, ana])
   pack(edit trek, "Daypack", :bag, 3000, on(ana))
   pack(edit trek, "Duffel", :bag, 5000, on(mora))
   trek

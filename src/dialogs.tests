@@ -1,9 +1,20 @@
-import ./camps { ana, camps, mora, on, pack }
+import ./camps { ana, ben, camps, mora, on, pack, short_days }
 import ./card { card }
 import ./day { Need }
-import ./screens { Screen, down, up }
+import ./screens { Screen, down, offers, up }
 import ./trek { Trek }
 import ./units { Name }
+
+test "a proposal that only helps says how much is left, and the better one comes first" {
+  var trek = short_days(1, [ana, ben])
+  trek.carriers[ana].limit = 1000
+  pack(edit trek, "Tent", :gear, 3000, on(ana))
+  pack(edit trek, "Stove", :gear, 2000, on(ana))
+  expect offers(trek, 0) == [
+    "Tent: Ana → Ben This helps, but leaves 1 kg too much.",
+    "Stove: Ana → Ben This helps, but leaves 2 kg too much.",
+  ]
+}
 
 // Each thing is on Mora, and is needed with Ana.
 fn with_missing(names: [Name]) -> Trek {

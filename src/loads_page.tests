@@ -3,7 +3,7 @@ import ./card { card }
 import ./day { Need }
 import ./outline { outline, title_of }
 import ./sample { carrier_named, cook, item_named, mules, salkantay, walkers }
-import ./screens { Screen, down, erase, escape, right, warnings_in }
+import ./screens { Screen, down, erase, escape, left, right, warnings_in }
 import ./trek { Carrier, Trek }
 import ./variations { put }
 import ./wording { describe_need }
@@ -55,6 +55,19 @@ test "a bag that holds things can't become gear" {
   expect screen.app.dialog is none and screen.app.trek() == salkantay()
 }
 
+test "a loaded mule can't become a person, nor a meal gear, and neither leaves anything to undo" {
+  (row, reason) =
+    each(("Canela", "a person has no left or right load"), ("Soup", "only food can be eaten"))
+
+  var screen = Screen.new()
+  screen.go_to(row)
+  screen.press("e\t\t{right}\r")
+  expect screen.box_text().contains("That can't be done: {reason}.")
+  screen.press(escape)
+  screen.press("u")
+  expect screen.shows("There's nothing to undo.") and screen.app.trek() == salkantay()
+}
+
 test "saving a form as it opened changes nothing" {
   var screen = Screen.new()
   for _ in screen.app.rows() { screen.press("e\r{down}") }
@@ -65,6 +78,24 @@ test "a lower limit withdraws the approvals" {
   var screen = Screen.new()
   screen.press("Ay{right}Aye\t{erase}30\r")
   expect screen.shows("Days 1, 2 need approving again.") and screen.shows("← 1✗ 2✗ 3! →")
+}
+
+fn Screen.rename(edit self, row: Str, name: Str) {
+  @go_to(row)
+  @press("e{erase}{name}\r")
+}
+
+test "renaming a thing keeps the approvals, but renaming a party or a carrier doesn't" {
+  var screen = Screen.new()
+  screen.press("Ay{right}Ay{right}Ay{left}")
+  screen.rename("Camera", "Tripod")
+  expect screen.shows("Tripod") and screen.app.plan.approved == [true, true, true]
+  screen.press("2")
+  screen.rename("Mules", "Arrieros")
+  expect screen.shows("Done. Day 2 needs approving again.")
+  screen.press("1")
+  screen.rename("▾ Ana ", "Anna")
+  expect screen.shows("Done. Days 1, 3 need approving again.")
 }
 
 test "what's added to a folded bag is shown" {

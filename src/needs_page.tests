@@ -1,4 +1,4 @@
-import ./camps { ana, meadows, on, pack, rice }
+import ./camps { ana, meadows, on, pack, rice, rice_dinner, short_days }
 import ./card { card }
 import ./day { Need, When }
 import ./route { Stop }
@@ -129,6 +129,17 @@ test "a meal that's corrected and repeated again is still eaten once a day" {
   screen.press("le\t\t{erase}0.15\rl{right}")
   expect screen.shows("Bread, 0.15 kg, with Rosa all day")
   expect not screen.shows("Bread, 0.1 kg")
+}
+
+test "a meal whose time is changed, and then repeated, is a second meal on the later days" {
+  var trek = short_days(2, [ana])
+  pack(edit trek, "Rice", :food, 1000, on(ana))
+  for edit day in trek.days { day.needs = [rice_dinner()] }
+  var screen = Screen.new(trek)
+  screen.press("3e\t\t\t{erase}18:30\rl{right}5")
+  expect screen.app.today().needs == [rice_dinner(), rice_dinner(18 * 60 + 30)]
+  expect screen.shows("No problems today.")
+  expect screen.shows("Rice: 1 kg packed, 0.3 kg planned, 0.7 kg spare")
 }
 
 // A snack of bread or of soup, on one of the sample's days.

@@ -1,5 +1,6 @@
 import ./camps {
-  ana, camps, luis, meadows, mora, on, pack, rice, rice_dinner, village, with_daily, with_fodder,
+  ana, camps, luis, meadows, mora, on, pack, rice, rice_dinner, short_days, village, with_daily,
+  with_fodder,
 }
 import ./day { Party }
 import ./model
@@ -266,6 +267,16 @@ test "a bag that comes in before the start is too late for what's needed before 
   trek.days[1].needs[1].when = :at_time("Camp 1", 7 * 60 - 1)
   expect warnings(trek, 1)
     == ["Tent won't be at Camp 1 at 06:59: it's in Duffel, which won't reach Camp 1 until 07:00."]
+}
+
+test "a thing that can't be loaded still counts in a mule's load and balance" {
+  var trek = short_days(2, [mora, luis])
+  pack(edit trek, "Gas", :gear, 10_000, on(mora))
+  pack(edit trek, "Tent", :gear, 10_000, on(luis))
+  put(edit trek, 1, "Gas", on(mora, :left))
+  put(edit trek, 1, "Tent", on(mora, :right))
+  expect mornings(trek)[1].load_of(mora) == 20_000
+  expect warnings(trek, 1) == ["Tent spent the night at Village, so it can't be loaded on Mora."]
 }
 
 test "it says who is late, or in the wrong camp" {

@@ -1,4 +1,4 @@
-import ./camps { meadows, mora, on, pack, with_daypack, with_fodder }
+import ./camps { meadows, mora, on, pack, short_days, with_daypack, with_fodder }
 import ./day { Need, When }
 import ./model
 import ./morning { mornings }
@@ -268,6 +268,21 @@ test "the bag around a pack stays too, unless another bag hangs on its owner on 
   expect advice(trek, 0, 0) == []
 }
 
+test "for today's pack, a day inside another bag counts as a day with its owner" {
+  var trek = short_days(2, [mora, camps.ana])
+  trek.carriers[camps.ana].limit = 3000
+  pack(edit trek, "Daypack", :bag, 1000, on(camps.ana))
+  pack(edit trek, "Sack", :bag, 3000, on(camps.ana))
+  pack(edit trek, "Duffel", :bag, 500, on(mora))
+  put(edit trek, 1, "Duffel", on(camps.ana))
+  put(edit trek, 1, "Daypack", inside(trek, "Duffel"))
+  put(edit trek, 1, "Sack", on(mora))
+  expect advice(trek, 0, 0) == ["Sack: Ana → Mora top"]
+
+  put(edit trek, 1, "Daypack", on(mora))
+  expect advice(trek, 0, 0) == []
+}
+
 test "a pack that someone else has as their own today isn't even moved back" {
   var trek = with_daypack(3)
   ben = hire(edit trek, "Ben", :person, 2000, walkers)
@@ -449,6 +464,9 @@ test "whoever is in another camp or in no party, what a proposal passes on sets 
   limits: [u8; 3],
 ) {
   var trek = camps.village()
+
+  // Whoever joins the mules shares the walkers' camp, but doesn't keep with them on the way.
+  for edit day in trek.days { day.parties[mules].route.speed = 4000 }
   for index, person in trek.carriers.keys() {
     trek.carriers[person].limit = 1000 * Int(limits[index] % 8)
     pack(edit trek, "Pack {index}", :bag, 100, on(person))

@@ -1,11 +1,12 @@
-import ./camps { ben, meadows, mora, on, pack, rice, village, with_fodder }
-import ./day { Need }
+import ./camps { ana, ben, luis, meadows, mora, on, pack, rice, short_days, village, with_fodder }
+import ./day { Need, Party }
 import ./model
 import ./plan { Plan }
 import ./route { Stop }
-import ./sample { carrier_named, cook, item_named, salkantay }
+import ./sample { carrier_named, cook, item_named, mules, salkantay, walkers }
 import ./screens { Screen, down, erase, escape, left, right, warnings }
 import ./trek { Trek }
+import ./variations { put }
 
 test "the outline shows each load against its limit, and the day's problems" {
   var screen = Screen.new()
@@ -267,6 +268,32 @@ test "someone who comes in after their party's start gets one too, even on a res
   expect warnings(trek, 2) == ["Ben spent the night at Camp 1, so isn't with Walkers."]
 }
 
+test "a thing that's away is blamed before its carrier, and the page shows two warnings" {
+  (first_carrier, reason, stranding) = each(
+    (
+      luis,
+      "it spent the night at Village.",
+      "Stove spent the night at Village, so it can't be loaded on Ben.",
+    ),
+    (
+      ana,
+      "it's on Ben, who spent the night at Lodge.",
+      "Ben spent the night at Lodge, so Stove can't be loaded.",
+    ),
+  )
+
+  var trek = short_days(2, [ana, ben, luis]), route = copy trek.days[0].parties[walkers].route
+  route.stops[0].place = "Lodge"
+  trek.days[0].party_of[ben] = trek.add_party(0, Party { name: "Guides", route })
+  item = pack(edit trek, "Stove", :gear, 1000, on(ben))
+  put(edit trek, 0, "Stove", on(first_carrier))
+  trek.days[1].needs = [Need { item, when: :on_route(:evening_camp, ana, none) }]
+  var screen = Screen.new(trek)
+  screen.press(right)
+  missing = "Stove won't be at Camp 2 (evening camp) for Ana (10:00): {reason}"
+  expect screen.shows("! {missing} ! {stranding} And 1 more. Press p to go through them.")
+}
+
 test "a day is added, retitled and removed" {
   var screen = Screen.new()
   screen.press("DRest\r")
@@ -283,6 +310,21 @@ test "the card can be read on the screen" {
   var screen = Screen.new()
   screen.press("4{right}")
   expect screen.shows("loading card for day 2") and screen.shows("[ ] Potatoes 5.000 kg")
+}
+
+test "a card says where each thing was yesterday, and a party that rests is there all day" {
+  var trek = short_days(2, [mora])
+  pack(edit trek, "Tent", :gear, 2000, on(mora))
+  pack(edit trek, "Gas", :gear, 1000, on(mora))
+  put(edit trek, 0, "Tent", on(mora, :left))
+  put(edit trek, 0, "Gas", :hook(:left_behind))
+  trek.days[1].parties[mules].route.stops = []
+  var screen = Screen.new(trek)
+  screen.press("4{right}")
+  expect screen.shows("Tent 2.000 kg <- from Mora left [ ] Gas 1.000 kg <- new today")
+  expect screen.shows("Route for Mules all day Camp 1")
+  screen.press("2")
+  expect screen.shows("Mules (Mora) all day Camp 1")
 }
 
 test "the help and the line of keys fit a small terminal" {
