@@ -106,7 +106,7 @@ fn show_offer(app: App, offer: Offer) {
   for move in proposal.moves { ui.text(describe_move(app.trek(), app.today(), move)) }
   effect = match proposal.problem.trouble {
     _ if proposal.remaining == 0 => "solves it"
-    :stranded(_) => "leaves {proposal.remaining.with_noun("thing", "things")} in the wrong camp"
+    :stranded(_, _) => "leaves {proposal.remaining.with_noun("thing", "things")} in the wrong camp"
     else => "helps, but leaves {kg(proposal.remaining)} too much"
   }
 
@@ -124,15 +124,15 @@ fn show_setback(key: Str, setback: Setback?) {
 }
 
 table hint(trouble: Trouble) -> Str {
-  :overloaded(_) => "Add a carrier, or leave something behind."
-  :missing(_)    => "Change a route, a start or a pause."
-  :stranded(_)   => "Check where the routes begin and end."
-  :unbalanced(_) => "Split a heavy thing in two."
-  :runs_out(_)   => "Pack more of it, or eat less."
-  :no_eaters(_)  => "Change the meal's place or time, or whom it's for."
-  :no_route(_)   => "Put them in a party."
-  :benighted(_)  => "Start earlier, or camp sooner."
-  :absent(_)     => "Change their party, or where and when it starts."
+  :overloaded(_)  => "Add a carrier, or leave something behind."
+  :missing(_)     => "Change a route, a start or a pause."
+  :stranded(_, _) => "Check where the routes begin and end."
+  :unbalanced(_)  => "Split a heavy thing in two."
+  :runs_out(_)    => "Pack more of it, or eat less."
+  :no_eaters(_)   => "Change the meal's place or time, or whom it's for."
+  :no_route(_)    => "Put them in a party."
+  :benighted(_)   => "Start earlier, or camp sooner."
+  :absent(_, _)   => "Change their party, or where and when it starts."
 }
 
 fn entry_form(edit app: App, purpose: Purpose, shown: Form) {

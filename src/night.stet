@@ -1,5 +1,6 @@
 // Where each thing and each carrier spends the night, and so what can really be had the next day.
-// Nothing gets from one place to another except along a route.
+// Nothing gets from one place to another except along a route. This is the one place that decides
+// whether something is at a party's start in time, and what's to blame if it isn't.
 import ./day { Day, Need }
 import ./packing { CarrierId, ItemId }
 import ./route { Route }
@@ -12,38 +13,94 @@ pub data Camp { place: Name, arrives: Int }
 // can join the trek anywhere.
 pub data Night { things: Map<ItemId, Camp> = Map(), carriers: Map<CarrierId, Camp> = Map() }
 
-// Whatever has that camp is at the route's starting place by then.
-pub fn is_at_start(camp: Camp?, route: Route, minute: Int) -> Bool {
-  some(known) = camp else return true
-  known.place == route.from and known.arrives <= minute
+// Why a thing or a carrier isn't at a route's starting place in time.
+pub type Absence = elsewhere(Camp) | late(Camp)
+
+// Returns none if whatever has that camp is at the route's starting place by then.
+fn absence(camp: Camp?, route: Route, minute: Int) -> Absence? {
+  known = try camp
+  if known.place != route.from { return :elsewhere(known) }
+  if known.arrives > minute { :late(known) } else { none }
 }
 
-// The outermost bag around the thing that isn't at the route's starting place by then.
-pub fn Night.absent_bag(self, day: Day, item: ItemId, route: Route, minute: Int) -> ItemId? {
-  spot = try day.packing.spots.get(item)
-  spot.bags.first_where(bag => not is_at_start(@things.get(bag), route, minute))
+// A thing has to be at hand as its carrier sets off, or sooner if it's needed before that.
+fn due_by(day: Day, need: Need, route: Route) -> Int {
+  min(day.time_of(need.when) else route.start, route.start)
 }
 
-// The thing, each bag around it and the carrier are all where the carrier's route begins, by then.
-fn Night.can_load(
+// Why the carrier misses their party's start. Returns none if they don't, or are in no party.
+pub fn Night.absence_of(self, day: Day, carrier: CarrierId) -> Absence? {
+  route = try day.route_of(carrier)
+  absence(@carriers.get(carrier), route, route.start)
+}
+
+pub type Culprit = itself | carrier | bag(ItemId)
+
+// A thing can't be loaded, because of the culprit's absence.
+pub data Holdup { item: ItemId, culprit: Culprit, absence: Absence }
+
+// Returns none if the thing, its carrier and each bag around it are at the route's starting place
+// by then. Otherwise it blames the first of those that isn't, taking the outermost bag first.
+fn Night.holdup(
   self,
   day: Day,
   item: ItemId,
   carrier: CarrierId,
   route: Route,
   minute: Int,
-) -> Bool {
-  is_at_start(@things.get(item), route, minute)
-    and @absent_bag(day, item, route, minute) is none
-    and is_at_start(@carriers.get(carrier), route, minute)
+) -> Holdup? {
+  if absence(@things.get(item), route, minute) is some(why) {
+    return Holdup { item, culprit: :itself, absence: why }
+  }
+
+  if absence(@carriers.get(carrier), route, minute) is some(why) {
+    return Holdup { item, culprit: :carrier, absence: why }
+  }
+
+  for bag in (try day.packing.spots.get(item)).bags {
+    if absence(@things.get(bag), route, minute) is some(why) {
+      return Holdup { item, culprit: :bag(bag), absence: why }
+    }
+  }
+
+  none
+}
+
+// There's one for each of the carrier's things that doesn't set off with their party.
+pub fn Night.holdups_on(self, day: Day, carrier: CarrierId) -> List<Holdup> {
+  route = day.route_of(carrier) else return []
+  day.packing.spots.filter_map((id, spot) => {
+    if spot.hook.carrier() != carrier { return none }
+    @holdup(day, id, carrier, route, route.start)
+  })
+}
+
+// What keeps the needed thing from being loaded in time, if it's on someone who has a route.
+pub fn Night.holdup_for(self, day: Day, need: Need) -> Holdup? {
+  carrier = try day.carrier_of(need.item)
+  route = try day.route_of(carrier)
+  @holdup(day, need.item, carrier, route, due_by(day, need, route))
 }
 
 // The route that the thing really takes that day. Returns none if it stays where it is.
 pub fn Night.route_taken(self, day: Day, item: ItemId) -> read Route? {
   carrier = try day.carrier_of(item)
   route = try day.route_of(carrier)
-  if not @can_load(day, item, carrier, route, route.start) { return none }
+  if @holdup(day, item, carrier, route, route.start) is not none { return none }
   route
+}
+
+// The bag wouldn't hold up the item, or what's in that, if it were put inside. It's at its
+// carrier's start as they set off, and before any need for those things.
+pub fn Night.is_in_time_for(self, day: Day, bag: ItemId, item: ItemId) -> Bool {
+  route = day.route_of(day.carrier_of(bag) else return true) else return true
+  var due = Int(route.start)
+  for need in day.needs {
+    would_go_in = need.item == item or day.packing.spots[need.item].bags.has(item)
+    if would_go_in { due = min(due, due_by(day, need, route)) }
+  }
+
+  absence(@things.get(bag), route, due) is none
 }
 
 // What's in a bag never sets off without the bag.
@@ -53,11 +110,6 @@ pub proof fn a_thing_goes_with_its_bag(night: Night, day: Day, item: ItemId, bag
   claim if night.route_taken(day, item) is some(route) {
     night.route_taken(day, bag) is some(its_route) and its_route == route
   }
-}
-
-// A thing has to be at hand as its carrier sets off, or sooner if it's needed before that.
-pub fn due_by(day: Day, need: Need, route: Route) -> Int {
-  min(day.time_of(need.when) else route.start, route.start)
 }
 
 // Whatever has that camp is at the route's start as it sets off, and by the time that it's needed.
@@ -87,9 +139,7 @@ pub fn Night.is_available(self, day: Day, need: Need) -> Bool {
       })
 
   carrier = day.carrier_of(need.item) else return false
-  if not day.is_there(carrier, need.when) { return false }
-  route = day.route_of(carrier) else return true
-  @can_load(day, need.item, carrier, route, due_by(day, need, route))
+  day.is_there(carrier, need.when) and @holdup_for(day, need) is none
 }
 
 // Whether the carrier is really there for the need, whatever they carry.
@@ -101,7 +151,7 @@ pub fn Night.is_present(self, day: Day, carrier: CarrierId, need: Need) -> Bool 
 
   route = day.route_of(carrier) else return false
   day.is_there(carrier, need.when)
-    and is_at_start(@carriers.get(carrier), route, due_by(day, need, route))
+    and absence(@carriers.get(carrier), route, due_by(day, need, route)) is none
 }
 
 // A need that follows the route is met just when one that named that day's place and minute would
@@ -163,7 +213,7 @@ fn Night.next_camp_of_carrier(self, day: Day, id: CarrierId) -> Camp? {
   }
 
   route = try day.route_of(id)
-  sets_off = is_at_start(@carriers.get(id), route, route.start)
+  sets_off = @absence_of(day, id) is none
   next_camp(@carriers.get(id), if sets_off { route } else { none })
 }
 

@@ -1,27 +1,33 @@
 // What's wrong with one day's loading.
 import ./day { Need, PartyId }
 import ./morning { Morning }
-import ./night { is_at_start }
+import ./night { Absence, Holdup }
 import ./packing { CarrierId, ItemId, Side }
 import ./units { minutes_per_day }
 
 pub type Trouble =
   | overloaded(CarrierId)
   | missing(Need)
-  | stranded(CarrierId)  // They and the things that they're to carry aren't all at their start.
+  | stranded(CarrierId, Holdup)  // Some of their things can't be loaded, such as this one.
   | unbalanced(CarrierId)
   | runs_out(ItemId)
   | no_eaters(Need)  // Nobody is there for a ration.
   | no_route(CarrierId)
   | benighted(PartyId)
-  | absent(CarrierId)  // They aren't at their party's start in time, whatever they carry.
+  | absent(CarrierId, Absence)  // They miss their party's start, whatever they carry.
+
+// A repacking can change which of a carrier's things is named, and it's still the same trouble.
+pub fn Trouble.is_like(self, other: Trouble) -> Bool {
+  :stranded(carrier, _) = self else return self == other
+  other is :stranded(id, _) and id == carrier
+}
 
 // `size` says how bad it is, in grams, things or minutes. It only compares troubles of one kind.
 pub data Problem { trouble: Trouble, size: Int }
 
 // It's 0 for a trouble that isn't among them.
 pub fn size_of(problems: [Problem], trouble: Trouble) -> Int {
-  problems.first_where(problem => problem.trouble == trouble)?.size else 0
+  problems.first_where(problem => problem.trouble.is_like(trouble))?.size else 0
 }
 
 // An animal's two sides as it sets off, in the morning or after a pause, or as its walk ends.
@@ -130,10 +136,7 @@ fn worst_departure(morning: Morning, animal: CarrierId) -> Balance {
 }
 
 pub fn stranded_things(morning: Morning, carrier: CarrierId) -> List<ItemId> {
-  if morning.day.route_of(carrier) is none { return [] }
-  morning.day.packing.spots.filter_map((id, spot) => {
-    if spot.hook.carrier() == carrier and not morning.is_taken(id) { id } else { none }
-  })
+  morning.night.holdups_on(morning.day, carrier).map(holdup => holdup.item)
 }
 
 spec fn is_overloaded(morning: Morning, id: CarrierId) -> Bool {
@@ -178,6 +181,10 @@ pub spec fn reports(problems: [Problem], trouble: Trouble) -> Bool {
   any problem in problems { problem.trouble == trouble }
 }
 
+spec fn reports_absent(problems: [Problem], carrier: CarrierId) -> Bool {
+  any problem in problems { problem.trouble is :absent(id, _) and id == carrier }
+}
+
 // Returns them with the most serious kinds first.
 pub fn problems_of(morning: Morning) -> List<Problem> {
   // No overload, unmet need or lopsided animal goes unreported, and none is a false alarm.
@@ -194,7 +201,7 @@ pub fn problems_of(morning: Morning) -> List<Problem> {
   }
 
   // And for anyone who misses their party's start.
-  claim every id: CarrierId { reports(result, :absent(id)) == misses_start(morning, id) }
+  claim every id: CarrierId { reports_absent(result, id) == misses_start(morning, id) }
 
   // Food is only said to run out if it does.
   claim every id: ItemId {
@@ -218,7 +225,7 @@ pub proof fn nobody_drops_out_unnoticed(morning: Morning, id: CarrierId, need: N
     and (morning.day.time_of(need.when) else route.start) >= route.start
 
   claim if problems_of(morning) returns problems {
-    morning.night.is_present(morning.day, id, need) or reports(problems, :absent(id))
+    morning.night.is_present(morning.day, id, need) or reports_absent(problems, id)
   }
 }
 
@@ -257,11 +264,15 @@ fn unmet_needs(morning: Morning) -> List<Problem> {
 }
 
 fn strandings(morning: Morning) -> List<Problem> {
-  claim every problem in result { problem.trouble is :stranded(_) }
+  claim every problem in result { problem.trouble is :stranded(_, _) }
 
   var found = List<Problem>()
   for id, _ in morning.carriers {
-    note(edit found, :stranded(id), stranded_things(morning, id).size)
+    // It names the first thing that isn't just kept back by a bag, since that bag is among them
+    // too.
+    holdups = morning.night.holdups_on(morning.day, id)
+    named = holdups.min_by(holdup => holdup.culprit is :bag(_)) else continue
+    note(edit found, :stranded(id, named), holdups.size)
   }
 
   found
@@ -329,17 +340,18 @@ fn lesser_problems(morning: Morning) -> List<Problem> {
 }
 
 fn absentees(morning: Morning) -> List<Problem> {
-  claim every problem in result { problem.trouble is :absent(id) and misses_start(morning, id) }
+  claim every problem in result {
+    problem.trouble is :absent(id, _) and misses_start(morning, id)
+  }
+
   claim every id, _ in morning.carriers {
-    if misses_start(morning, id) { reports(result, :absent(id)) }
+    if misses_start(morning, id) { reports_absent(result, id) }
   }
 
   var found = List<Problem>()
   for id, _ in morning.carriers {
-    route = morning.day.route_of(id) else continue
-    if not is_at_start(morning.night.carriers.get(id), route, route.start) {
-      note(edit found, :absent(id), 1)
-    }
+    absence = morning.night.absence_of(morning.day, id) else continue
+    note(edit found, :absent(id, absence), 1)
   }
 
   found

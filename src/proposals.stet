@@ -1,6 +1,5 @@
 // Proposes small repackings for one day: a single move, or two things that trade places.
 import ./morning { Morning }
-import ./night { due_by, is_at_start }
 import ./packing { CarrierId, Holder, Hook, ItemId, Move }
 import ./problems { Problem, problems_of, size_of, stranded_things }
 import ./trek { Trek }
@@ -17,10 +16,10 @@ data Candidate { proposal: Proposal, others_solved: Int, is_natural: Bool, grams
 // Returns the best ways to solve the problem, or else to lessen it.
 pub fn proposals_for(trek: Trek, morning: Morning, problem: Problem) -> List<Proposal> {
   source = match problem.trouble {
-    :overloaded(id) | :unbalanced(id) | :stranded(id) => some(id)
+    :overloaded(id) | :unbalanced(id) | :stranded(id, _) => some(id)
     :missing(need) => morning.day.carrier_of(need.item)
     // No repacking helps these.
-    :runs_out(_) | :no_eaters(_) | :no_route(_) | :benighted(_) | :absent(_) => return []
+    :runs_out(_) | :no_eaters(_) | :no_route(_) | :benighted(_) | :absent(_, _) => return []
   }
 
   owners = pack_owners(trek)
@@ -176,7 +175,7 @@ fn Pair.trades(self) -> List<Candidate> {
 fn Pair.suspects(self) -> List<ItemId> {
   match @problem.trouble {
     :missing(need) => @morning.day.packing.spots[need.item].bags + [need.item]
-    :stranded(carrier) => stranded_things(@morning, carrier)
+    :stranded(carrier, _) => stranded_things(@morning, carrier)
     else => @things_on(@source)
   }
 }
@@ -189,18 +188,11 @@ fn Pair.things_on(self, carrier: CarrierId?) -> List<ItemId> {
 
 fn Pair.hook_of(self, item: ItemId) -> Hook { @morning.day.packing.spots[item].hook }
 
-// The bag is at its carrier's start as they set off, and before any need for what would go in it.
-fn Pair.is_in_time_for(self, bag: ItemId, item: ItemId) -> Bool {
-  (day, camp) = (@morning.day, @morning.night.things.get(bag))
-  route = day.route_of(day.carrier_of(bag) else return true) else return true
-  is_at_start(camp, route, route.start) and day.needs.all(need => {
-    would_go_in = need.item == item or day.packing.spots[need.item].bags.has(item)
-    not would_go_in or is_at_start(camp, route, due_by(day, need, route))
-  })
-}
-
 fn Pair.bag_for(self, item: ItemId, hook: Hook, avoiding: ItemId?) -> ItemId? {
-  bags = bags_on(@trek, @morning, hook).filter(id => id != avoiding and @is_in_time_for(id, item))
+  bags = bags_on(@trek, @morning, hook).filter(id => {
+    id != avoiding and @morning.night.is_in_time_for(@morning.day, id, item)
+  })
+
   bags.first_where(id => @todays_packs.has(id)) else bags.first()
 }
 

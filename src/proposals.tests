@@ -85,7 +85,7 @@ test "a thing that's in the wrong camp goes back to someone who is there" {
   var trek = with_mules_at_pasture()
   put(edit trek, 1, "Mats", inside(trek, "Cook's pack"))
   problems = problems_of(mornings(trek)[1])
-  stranded = problems.find_where(problem => problem.trouble is :stranded(_)) else panic("it is")
+  stranded = problems.find_where(problem => problem.trouble is :stranded(_, _)) else panic("it is")
   mended = repacked(trek, 1, proposals(trek, 1, stranded)[0])
   expect mended.days[1].party_of[
     mended.days[1].carrier_of(item_named(trek, "Mats")) else panic("it's carried")
@@ -151,6 +151,14 @@ fn is_only_pack(trek: Trek, day: Size, item: ItemId) -> Bool {
   trek.carriers[person].kind is :person and packs.keys() == [item]
 }
 
+// This is kept apart from `Trouble.is_like`, which the search goes by.
+fn is_same_trouble(one: Problem, other: Problem) -> Bool {
+  match (one.trouble, other.trouble) {
+    (:stranded(mine, _), :stranded(theirs, _)) => mine == theirs
+    (mine, theirs) => mine == theirs
+  }
+}
+
 test "on the whole day, a proposal helps and makes nothing worse" (
   changes: List<Change>,
   choice: u8,
@@ -164,10 +172,10 @@ test "on the whole day, a proposal helps and makes nothing worse" (
       changed.check()
       after = problems_of(mornings(changed)[day])
       expect proposal.remaining < target.size and proposal.moves.size <= 2
-      expect after.has(Problem { ..target, size: proposal.remaining }) == (proposal.remaining > 0)
-      expect not after.has(target)
+      sizes = after.filter(now => is_same_trouble(now, target)).map(now => now.size)
+      expect sizes == if proposal.remaining > 0 { [proposal.remaining] } else { [] }
       for problem in after {
-        expect before.any(was => was.trouble == problem.trouble and was.size >= problem.size)
+        expect before.any(was => is_same_trouble(was, problem) and was.size >= problem.size)
       }
 
       for move in proposal.moves { expect not is_only_pack(trek, day, move.item) }
@@ -383,7 +391,7 @@ test "a thing in the wrong camp isn't traded to someone in no party, but can res
   trek.carriers[camps.luis].limit = 7000
   pack(edit trek, "Book", :gear, 300, on(camps.ben))
   for edit day in trek.days { day.party_of.swap_remove(camps.ben) }
-  expect problems_of(mornings(trek)[1])[0].trouble == :stranded(camps.ana)
+  expect problems_of(mornings(trek)[1])[0].trouble is :stranded(id, _) and id == camps.ana
   expect advice(trek, 1, 0) == []
 
   trek.days[1].party_of[camps.luis] = cook

@@ -63,7 +63,8 @@ fn first_worsened(was: Morning, now: Morning) -> Problem? {
   had = problems_of(was)
   problems_of(now).first_where(problem => match problem.trouble {
     // A trade can change which things can't be loaded, and leave their number the same.
-    :stranded(id) => not Set.of(stranded_things(was, id)).has_all(Set.of(stranded_things(now, id)))
+    :stranded(id, _) =>
+      not Set.of(stranded_things(was, id)).has_all(Set.of(stranded_things(now, id)))
     else => problem.size > size_of(had, problem.trouble)
   })
 }

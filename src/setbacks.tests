@@ -216,7 +216,7 @@ test "a proposal says that l would put a thing in a bag that stays, even on the 
 }
 
 fn had_already(before: App, after: App, day: Size, problem: Problem) -> Bool {
-  if problem.trouble is :stranded(carrier) {
+  if problem.trouble is :stranded(carrier, _) {
     // Whatever can't be loaded on them now was on them before, and couldn't be loaded then.
     (was, now) = (before.trek(), after.trek())
     (went, goes) = (model.taken_along(was, day), model.taken_along(now, day))

@@ -1,9 +1,9 @@
 // Puts needs, problems and supplies into words, for the screen and for the cards.
 import ./day { Day, Need, When }
 import ./morning { Morning }
-import ./night { Camp, due_by, is_at_start }
+import ./night { Absence, Holdup }
 import ./packing { CarrierId, Hook, ItemId, Move }
-import ./problems { Problem, stranded_things, worst_balance }
+import ./problems { Problem, worst_balance }
 import ./rations { helping_for }
 import ./route { Route }
 import ./supplies { Supply }
@@ -56,7 +56,7 @@ pub fn describe_need(trek: Trek, morning: Morning, need: Need) -> Text {
 
 // Says where the thing is instead, for a need that isn't met.
 pub fn why_missing(trek: Trek, morning: Morning, need: Need) -> Text {
-  (day, night) = (morning.day, morning.night)
+  day = morning.day
   carrier = day.carrier_of(need.item) else return "it's left behind"
   name = trek.carriers[carrier].name
   route = day.route_of(carrier) else return "it's on {name}, who has no route"
@@ -64,17 +64,16 @@ pub fn why_missing(trek: Trek, morning: Morning, need: Need) -> Text {
     return "{trek.carriers[who].name} has no route"
   }
 
-  due = due_by(day, need, route)
-  if absence(night.things.get(need.item), route, due) is some(why) { return "it {why}" }
-  if absence(night.carriers.get(carrier), route, due) is some(why) {
-    return "it's on {name}, who {why}"
-  }
-
-  // A bag is only blamed if nothing else is wrong.
-  if day.is_there(carrier, need.when)
-      and night.absent_bag(day, need.item, route, due) is some(bag)
-      and absence(night.things.get(bag), route, due) is some(why) {
-    return "it's in {trek.items[bag].name}, which {why}"
+  if morning.night.holdup_for(day, need) is some(holdup) {
+    why = describe_absence(holdup.absence)
+    match holdup.culprit {
+      :itself => return "it {why}"
+      :carrier => return "it's on {name}, who {why}"
+      // A bag is only blamed if nothing else is wrong.
+      :bag(bag) => if day.is_there(carrier, need.when) {
+        return "it's in {trek.items[bag].name}, which {why}"
+      }
+    }
   }
 
   match need.when {
@@ -92,31 +91,21 @@ pub fn why_missing(trek: Trek, morning: Morning, need: Need) -> Text {
   }
 }
 
-// Why whatever has that camp isn't at the route's starting place by then. Returns none if it is.
-fn absence(camp: Camp?, route: Route, minute: Int) -> Text? {
-  if is_at_start(camp, route, minute) { return none }
-  known = try camp
-  if known.place != route.from { return "spent the night at {known.place}" }
-  "won't reach {known.place} until {clock(known.arrives)}"
+fn describe_absence(absence: Absence) -> Text {
+  match absence {
+    :elsewhere(camp) => "spent the night at {camp.place}"
+    :late(camp) => "won't reach {camp.place} until {clock(camp.arrives)}"
+  }
 }
 
-// Names the first of the things that can't be loaded on the carrier, and says why. It passes over
-// any that only a bag keeps back.
-fn why_stranded(trek: Trek, morning: Morning, carrier: CarrierId) -> Text {
-  name = trek.carriers[carrier].name
-  route = morning.day.route_of(carrier) else panic("only a carrier with a route has this trouble")
-  for id in stranded_things(morning, carrier) {
-    thing = trek.items[id].name
-    if absence(morning.night.things.get(id), route, route.start) is some(why) {
-      return "{thing} {why}, so it can't be loaded on {name}"
-    }
-
-    if absence(morning.night.carriers.get(carrier), route, route.start) is some(why) {
-      return "{name} {why}, so {thing} can't be loaded"
-    }
+fn describe_holdup(trek: Trek, carrier: CarrierId, holdup: Holdup) -> Text {
+  (name, thing) = (trek.carriers[carrier].name, trek.items[holdup.item].name)
+  why = describe_absence(holdup.absence)
+  match holdup.culprit {
+    :itself => "{thing} {why}, so it can't be loaded on {name}"
+    :bag(bag) => "{trek.items[bag].name} {why}, so it can't be loaded on {name}"
+    :carrier => "{name} {why}, so {thing} can't be loaded"
   }
-
-  panic("either one of the things or their carrier isn't there")
 }
 
 fn whereabouts(route: Route, place: Str, minute: Int) -> Text {
@@ -138,9 +127,9 @@ pub fn describe_problem(trek: Trek, morning: Morning, problem: Problem) -> Text 
       when = describe_when(trek, day, need.when)
       "{trek.items[need.item].name} won't be {when}: {why_missing(trek, morning, need)}."
     }
-    :stranded(id) => {
+    :stranded(id, holdup) => {
       others = if problem.size > 1 { ", and {problem.size - 1} more can't be either" } else { "" }
-      "{why_stranded(trek, morning, id)}{others}."
+      "{describe_holdup(trek, id, holdup)}{others}."
     }
     :unbalanced(id) => {
       balance = worst_balance(morning, id)
@@ -160,12 +149,8 @@ pub fn describe_problem(trek: Trek, morning: Morning, problem: Problem) -> Text 
       "Nobody is there to eat {trek.items[need.item].name} {describe_when(trek, day, need.when)}."
     :no_route(id) => "{trek.carriers[id].name} has a load, but isn't in any party."
     :benighted(id) => "{day.parties[id].name} won't reach camp before midnight."
-    :absent(id) => {
-      route = day.route_of(id) else panic("only a carrier with a route has this trouble")
-      why = absence(morning.night.carriers.get(id), route, route.start)
-        else panic("they're not there")
-      "{trek.carriers[id].name} {why}, so isn't with {party_name(day, id)}."
-    }
+    :absent(id, absence) =>
+      "{trek.carriers[id].name} {describe_absence(absence)}, so isn't with {party_name(day, id)}."
   }
 }
 
