@@ -1,5 +1,6 @@
 // Proposes small repackings for one day: a single move, or two things that trade places.
 import ./morning { Morning }
+import ./own_packs { OwnPacks }
 import ./packing { CarrierId, Holder, Hook, ItemId, Move }
 import ./problems { Problem, problems_of, size_of, stranded_things }
 import ./trek { Trek }
@@ -22,9 +23,9 @@ pub fn proposals_for(trek: Trek, morning: Morning, problem: Problem) -> List<Pro
     :runs_out(_) | :no_eaters(_) | :no_route(_) | :benighted(_) | :absent(_, _) => return []
   }
 
-  owners = pack_owners(trek)
+  packs = OwnPacks.new(trek, morning.day)
   pairs =
-    morning.carriers.keys().map(other => Pair.new(trek, owners, morning, problem, source, other))
+    morning.carriers.keys().map(other => Pair.new(trek, packs, morning, problem, source, other))
   var found = pairs.flat_map(pair => pair.single_moves())
   if not found.any(candidate => candidate.proposal.remaining == 0) {
     found.append(pairs.flat_map(pair => pair.trades()))
@@ -59,73 +60,24 @@ fn is_nothing_dropped(before: Morning, after: Morning) -> Bool {
 // the problem is about a thing that's left behind.
 type Pair {
   trek: read Trek,
-  owners: read Map<ItemId, CarrierId>,
+  packs: read OwnPacks,
   morning: Morning,
   problem: Problem,
   source: CarrierId?,
   other: CarrierId,
   before: List<Problem>,
-  todays_packs: List<ItemId>,
 }
 
 fn Pair.new(
   trek: Trek,
-  owners: Map<ItemId, CarrierId>,
+  packs: OwnPacks,
   whole: Morning,
   problem: Problem,
   source: CarrierId?,
   other: CarrierId,
 ) -> Pair {
   morning = whole.part_with([source, other])
-  todays_packs = morning.carriers.keys().flat_map(id => todays_packs_of(trek, morning, id))
-  Pair { trek, owners, morning, problem, source, other, before: problems_of(morning), todays_packs }
-}
-
-fn bags_on(trek: Trek, morning: Morning, hook: Hook) -> List<ItemId> {
-  morning.day.packing.spots.filter_map((id, spot) => {
-    if spot.hook == hook and spot.bags.is_empty() and trek.items[id].kind is :bag {
-      id
-    } else {
-      none
-    }
-  })
-}
-
-// Of the bags that hang on a person today, their own is the one that they have on the most days. If
-// several tie, any of those may be.
-fn todays_packs_of(trek: Trek, morning: Morning, carrier: CarrierId) -> List<ItemId> {
-  if trek.carriers[carrier].kind is not :person { return [] }
-  bags = bags_on(trek, morning, :on(carrier, :top))
-  most = bags.map(bag => days_with(trek, carrier, bag)).max() else return []
-  bags.filter(bag => days_with(trek, carrier, bag) == most)
-}
-
-fn days_with(trek: Trek, carrier: CarrierId, item: ItemId) -> Size {
-  trek.days.count(day => day.carrier_of(item) == carrier)
-}
-
-// Whose own pack each bag is, wherever it is today. A person's is the one that hangs straight on
-// them on the most days, if that's more than half. If several tie, each of those is.
-fn pack_owners(trek: Trek) -> Map<ItemId, CarrierId> {
-  var days_hung = Map<CarrierId, Map<ItemId, Int>>()
-  for day in trek.days {
-    for id, spot in day.packing.spots {
-      :hook(:on(carrier, _)) = spot.holder() else continue
-      if trek.items[id].kind is :bag and trek.carriers[carrier].kind is :person {
-        days_hung.get_or_insert(carrier, Map()).increment(id)
-      }
-    }
-  }
-
-  var owners = Map<ItemId, CarrierId>()
-  for person, bags in days_hung {
-    most = bags.values().max()
-    for bag, days in bags {
-      if days == most and 2 * days > trek.days.size { owners[bag] = person }
-    }
-  }
-
-  owners
+  Pair { trek, packs, morning, problem, source, other, before: problems_of(morning) }
 }
 
 fn Pair.single_moves(self) -> List<Candidate> {
@@ -188,18 +140,25 @@ fn Pair.things_on(self, carrier: CarrierId?) -> List<ItemId> {
 
 fn Pair.hook_of(self, item: ItemId) -> Hook { @morning.day.packing.spots[item].hook }
 
-fn Pair.bag_for(self, item: ItemId, hook: Hook, avoiding: ItemId?) -> ItemId? {
-  bags = bags_on(@trek, @morning, hook).filter(id => {
-    id != avoiding and @morning.night.is_in_time_for(@morning.day, id, item)
+fn Pair.bags_on(self, hook: Hook) -> List<ItemId> {
+  @morning.day.packing.spots.filter_map((id, spot) => {
+    is_hung_there = spot.hook == hook and spot.bags.is_empty()
+    if is_hung_there and @trek.items[id].kind is :bag { id } else { none }
   })
-
-  bags.first_where(id => @todays_packs.has(id)) else bags.first()
 }
 
-// What was hung straight on a carrier is hung again, and so is someone's own pack. Anything else
+fn Pair.bag_for(self, item: ItemId, hook: Hook, avoiding: ItemId?) -> ItemId? {
+  bags = @bags_on(hook).filter(bag => {
+    bag != avoiding and @morning.night.is_in_time_for(@morning.day, bag, item)
+  })
+
+  @packs.best_of(bags)
+}
+
+// What was hung straight on a carrier is hung again, and so is someone's usual pack. Anything else
 // goes in a bag if there is one.
 fn Pair.move_to(self, item: ItemId, hook: Hook, avoiding: ItemId? = none) -> Move {
-  hangs = @morning.day.packing.spots[item].holder() is :hook(:on(_, _)) or @owners.has(item)
+  hangs = @morning.day.packing.spots[item].holder() is :hook(:on(_, _)) or @packs.must_hang(item)
   to = if not hangs and @bag_for(item, hook, avoiding) is some(bag) {
     Holder.bag(bag)
   } else {
@@ -209,20 +168,9 @@ fn Pair.move_to(self, item: ItemId, hook: Hook, avoiding: ItemId? = none) -> Mov
   Move { item, to }
 }
 
-// The move would send a person's own pack anywhere but back to them, or take a bag off them that
-// has it inside. A thing only moves to another hook, and a person has just one.
-fn Pair.takes_a_pack(self, move: Move) -> Bool {
-  if @todays_packs.has(move.item) { return true }
-  if @owners.get(move.item) is some(owner) and move.to != :hook(:on(owner, :top)) { return true }
-  carrier = @hook_of(move.item).carrier() else return false
-  @morning.day.packing.spots.any(
-    (id, spot) => spot.bags.has(move.item) and @owners.get(id) == carrier
-  )
-}
-
 // Returns none unless the moves lessen the problem, and neither cause nor worsen any other.
 fn Pair.judge(self, moves: [Move]) -> Candidate? {
-  if moves.any(move => @takes_a_pack(move)) { return none }
+  if moves.any(move => @packs.forbid(@morning.day.packing, move)) { return none }
   repacked = @morning.after(moves) catch _ { panic("a thing only moves to another hook") }
   after = problems_of(repacked)
   remaining = size_of(after, @problem.trouble)

@@ -204,7 +204,7 @@ test "what a person needs goes in their own pack, and not in a second bag" {
   expect advice(trek, 0, 0)[0] == "Ben's rain gear: Tormenta right → Ben's daypack (Ben)"
 }
 
-const own_packs: List<(Text, Text)> = [
+const sample_packs: List<(Text, Text)> = [
   ("Rosa", "Cook's pack"),
   ("Ana", "Ana's daypack"),
   ("Ben", "Ben's daypack"),
@@ -217,8 +217,8 @@ type Limit = Int where 0 <= it <= 20_000
 
 test "whatever else is hung on people, their own packs stay" (extras: Extras, limit: Limit) {
   var trek = salkantay()
-  people = own_packs.map(((name, _)) => carrier_named(trek, name))
-  packs = own_packs.map(((_, name)) => item_named(trek, name))
+  people = sample_packs.map(((name, _)) => carrier_named(trek, name))
+  packs = sample_packs.map(((_, name)) => item_named(trek, name))
   others = trek.items.keys().filter(id => not packs.has(id))
   for extra in extras {
     (item, person) = (others[extra.item % others.size], people[extra.person % people.size])
