@@ -11,9 +11,10 @@ import ./app { App }
 import ./held_folder { HeldFolder, MovedAway }
 import ./plan { Plan }
 import ./sample
-import ./storage { Damaged, OnlyCards, OwnFiles }
+import ./storage { OnlyCards, OwnFiles }
 import ./styles
 import ./trek { Trek }
+import ./trek_json { Damaged, to_json }
 import ./view
 
 // Plans who carries what on a trek, and keeps the plan and its loading cards in FOLDER. It needs a
@@ -103,7 +104,7 @@ fn run(path: Path, wants_sample: Bool) -> ui.Ending {
   if received is some(signal) { Signals.exit_with_signal(signal) }
 
   save_changes(folder, edit state) catch e {
-    Console.print(storage.to_json(state.app.plan.value))
+    Console.print(to_json(state.app.plan.value))
     fail Failure {
       message: "can't save the trek and its cards, so trek.json is printed above: {e}",
     }

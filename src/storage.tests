@@ -4,15 +4,12 @@ import sim
 import system { FakeDisk }
 import ./camps { rice_dinner, with_daily }
 import ./sample { carrier_named, salkantay }
-import ./variations { Change, inside, pick, put, varied }
+import ./saved_treks { Retouches, approved_sample, first_release, mark, retouched }
+import ./trek { Trek }
+import ./trek_json { Damaged }
+import ./variations { inside, put }
 
 with Fs, Disk, FileInfo, FileControl = FakeDisk.new()
-
-fn approved_sample() -> Plan {
-  var plan = Plan.new(salkantay())
-  plan.approve(1)
-  plan
-}
 
 fn saved_text(path: Path) -> Text { io.read_text(path) }
 
@@ -27,14 +24,6 @@ fn open_and_save(plan: Plan) {
   var own = OwnFiles.new()
   _ = load(folder, edit own)
   save(folder, edit own, plan)
-}
-
-test "a trek reads back as it was, in the same order" (changes: List<Change>) {
-  var plan = Plan.new(varied(changes))
-  plan.approve(0) catch _ {}
-  again = from_json(to_json(plan))
-  expect again.trek == plan.trek and again.approved == plan.approved
-  expect card(again, 0) == card(plan, 0)
 }
 
 test "each morning has a card, which follows the plan" {
@@ -119,144 +108,6 @@ test "a window still knows its own file after a save that failed at any point" {
   Fs.failing_changes = []
   save(folder, edit own, Plan.new(Trek.new()))
   expect saved_text("trek/trek.json").contains("New trek")
-}
-
-test "editing the file can't approve an overload" {
-  edited = to_json(approved_sample()).replace(`"limit": 6000`, `"limit": 4000`)
-  expect from_json(edited).approved == [false, false, false]
-  expect from_json(to_json(approved_sample())).approved == [false, true, false]
-}
-
-test "any edit of the trek by hand withdraws its approvals" {
-  edited = to_json(approved_sample()).replace(`"grams": 1400`, `"grams": 1401`)
-  expect from_json(edited).approved == [false, false, false]
-}
-
-test "a changed list of approvals doesn't approve another day" {
-  text = json.encode(json.decode_saved<Saved>(to_json(approved_sample())))
-  expect from_json(text).approved == [false, true, false]
-  edited = text.replace(`"approved_days":[2]`, each(`"approved_days":[3]`, `"approved_days":[1,2]`))
-  expect edited != text and from_json(edited).approved == [false, false, false]
-}
-
-const first_release: [u8] = embed "golden/first-release.json"
-
-test "a file from the first release keeps its approvals" {
-  plan = from_json(first_release)
-  expect plan.approved == [false, true] and from_json(to_json(plan)).approved == [false, true]
-  expect from_json(first_release.replace("900", "901")).approved == [false, false]
-}
-
-const before_rations: [u8] = embed "golden/before-rations.json"
-
-// The checksum is of the trek as this release writes it, so a new field mustn't show in an old one.
-test "a file with each older kind of need keeps its approvals and its answers" {
-  plan = from_json(before_rations)
-  expect plan.approved == [true, false] and to_json(plan) == before_rations
-  expect plan.mornings[1].at_dawn.values() == [650]
-  expect card(plan, 0).lines().last_items(3) == [
-    "  Rice, 0.3 kg, at Lake at 19:00",
-    "  Rice at Lake for Ana (10:00)",
-    "  Rice, 0.05 kg, with Ana all day",
-  ]
-}
-
-test "a file with any number changed is refused, or can be carded" (place: u16, number: Int) {
-  var lines = to_json(approved_sample()).lines().map(line => "{line}")
-  with_numbers = List
-    .filled_by(lines.size, index => index)
-    .filter(index => lines[index].bytes.any(byte => byte.is_digit()))
-  edit line = lines[with_numbers[place % with_numbers.size]]
-  first = line.bytes.find_where(byte => byte.is_digit()) else panic("it has a digit")
-  last = line.bytes.find_last_where(byte => byte.is_digit()) else panic("it has a digit")
-  line = "{line[..first]}{number}{line[last + 1..]}"
-
-  plan = from_json(lines.join("\n")) catch Damaged(_) { return }
-  for day in 0..plan.trek.days.size { expect card(plan, day).contains("loading card") }
-  expect not plan.approved.has(true) or to_json(plan) == to_json(approved_sample())
-}
-
-test "a damaged file is refused" {
-  (right, wrong) = each(
-    (`"grams": 900`, `"grams": -900`),
-    (`"speed": 4000`, `"speed": 0`),
-    (`"kind": "bag"`, `"kind": "gear"`),
-    (`"name": "Pots"`, `"name": "\u001b[2J"`),
-    (`"title"`, `"colour": 1, "title"`),
-    (`"bags": []`, `"bags": [1]`),
-    (`"item": 4`, `"item": 400`),
-  )
-  text = to_json(approved_sample())
-  expect text.contains(right)
-  expect from_json(text.replace(right, wrong)) fails Damaged { .. }
-}
-
-// What an editor, another program or a slip of the hand can do to the file. Each u16 chooses a
-// place.
-type Retouch =
-  | mark
-  | windows_lines
-  | one_line
-  | decimal_points
-  | escaped_letters
-  | in_checksum(scrap: u8)
-  | insert(place: u16, scrap: u8)
-  | replace_value(line: u16, scrap: u8)
-  | remove_line(line: u16)
-  | repeat_line(line: u16)
-  | cut(place: u16)
-
-type Retouches = List<Retouch> where it.size <= 3
-
-const mark = "\u{feff}"
-
-const scraps: List<Text> = [
-  `\ud83d`,
-  `\u0000`,
-  `\n`,
-  "\u{feff}",
-  "é",
-  " ",
-  "null",
-  "[]",
-  `""`,
-  "0",
-  "-1",
-  "1e3",
-  "1e999",
-]
-
-fn retouch(text: [u8], change: Retouch) -> List<u8> {
-  var lines = text.split('\n').map(line => copy line)
-  match change {
-    :mark => return concat([mark, text])
-    :windows_lines => return text.replace("\n", "\r\n")
-    :one_line => return text.replace("\n", "")
-    :decimal_points => return text.replace("00,", "00.0,")
-    :escaped_letters => return text.replace(`"c`, `"\u0063`)
-    :in_checksum(scrap) =>
-      return text.replace(`"checksum": "`, `"checksum": "` + pick(scraps, scrap))
-    :insert(place, scrap) => {
-      at = place % (text.size + 1)
-      return concat([text[..at], pick(scraps, scrap), text[at..]])
-    }
-    :cut(place) => return copy text[..place % (text.size + 1)]
-    :replace_value(index, scrap) => {
-      edit line = lines[index % lines.size]
-      comma = if line.ends_with(",") { "," } else { "" }
-      line = concat([line.cut(':').0, ":", pick(scraps, scrap), comma])
-    }
-    :remove_line(index) => lines.remove(index % lines.size)
-    :repeat_line(index) => lines.insert(index % lines.size, lines[index % lines.size])
-  }
-
-  lines.join("\n")
-}
-
-fn retouched(changes: [Retouch]) -> List<u8> {
-  var text = copy before_rations
-  for change in changes { text = retouch(text, change) }
-  text
 }
 
 // What a folder with that trek.json opens as, or none if it's refused.
