@@ -104,7 +104,7 @@ fn run(path: Path, wants_sample: Bool) -> ui.Ending {
   if received is some(signal) { Signals.exit_with_signal(signal) }
 
   save_changes(folder, edit state) catch e {
-    Console.print(to_json(state.app.plan.value))
+    Console.print(to_json(state.app.plan.value).text)
     fail Failure {
       message: "can't save the trek and its cards, so trek.json is printed above: {e}",
     }

@@ -3,7 +3,7 @@
 import ./card { card, food_card, is_approved_card }
 import ./held_folder { HeldFolder }
 import ./plan { Plan }
-import ./trek_json { Stamp, from_json, stamp_of, to_json }
+import ./trek_json { Opened, Stamp, from_json, stamp_of, to_json }
 
 const food_card_name = "food.txt"
 
@@ -19,12 +19,10 @@ pub type OwnFiles { stamps: Set<Stamp> }
 
 pub fn OwnFiles.new() -> OwnFiles { OwnFiles { stamps: Set() } }
 
-fn OwnFiles.add(edit self, text: [u8]) {
-  @stamps.add(stamp_of(text) else panic("it's a sound trek's text"))
-}
-
+// A file that's too damaged to have a stamp is nobody's.
 fn OwnFiles.is_other_trek(self, text: [u8]) -> Bool {
-  stamp_of(text) is some(stamp) and not @stamps.has(stamp)
+  stamp = stamp_of(text) catch _ { return false }
+  not @stamps.has(stamp)
 }
 
 // Returns none if the folder has no trek yet. The trek is always saved before its cards, so cards
@@ -38,8 +36,8 @@ pub fn load(folder: HeldFolder, edit own: OwnFiles) -> Plan? {
     return none
   }
 
-  plan = from_json(bytes)
-  own.add(bytes)
+  Opened { plan, stamp } = take from_json(bytes)
+  own.stamps.add(stamp)
   plan
 }
 
@@ -47,18 +45,18 @@ pub fn load(folder: HeldFolder, edit own: OwnFiles) -> Plan? {
 // since they can be made again from the trek, as they are whenever it's opened.
 pub fn save(folder: HeldFolder, edit own: OwnFiles, plan: Plan) {
   cards = List.filled_by(plan.trek.days.size, index => card(plan, index))
-  trek_text = to_json(plan)
+  written = to_json(plan)
   if folder.read("trek.json") is some(saved) and own.is_other_trek(saved) { fail OtherTrek {} }
 
   // Even a save that fails may have replaced the file.
-  own.add(trek_text)
+  own.stamps.add(written.stamp)
 
   // Trouble with a card mustn't keep the trek from being saved. If it lasts, it's met again below.
   for number in (saved_card_numbers(folder) catch _ { [] }) {
     withdraw_if_changed(folder, "cards/{card_name(number)}", cards.get(number - 1)) catch _ {}
   }
 
-  save_if_changed(folder, "trek.json", trek_text)
+  save_if_changed(folder, "trek.json", written.text)
   folder.make_folders("cards")
   for index, text in cards {
     save_if_changed(folder, "cards/{card_name(index + 1)}", text)

@@ -90,13 +90,13 @@ test "a save replaces the window's own file, even if that was edited, damaged or
   var own = OwnFiles.new()
   save(folder, edit own, approved_sample())
   match each(0..3) {
-    0 => io.save("trek/trek.json", to_json(approved_sample()).replace("Salkantay", "Mine"))
+    0 => io.save("trek/trek.json", to_json(approved_sample()).text.replace("Salkantay", "Mine"))
     1 => io.save("trek/trek.json", "")
     else => io.remove("trek/trek.json")
   }
 
   save(folder, edit own, overloaded_sample())
-  expect saved_text("trek/trek.json") == to_json(overloaded_sample())
+  expect saved_text("trek/trek.json") == to_json(overloaded_sample()).text
 }
 
 test "a window still knows its own file after a save that failed at any point" {
@@ -116,7 +116,7 @@ fn opened_from(text: [u8]) -> Text? {
   io.save("trek/trek.json", text)
   plan = (reopened() catch Damaged(_) { return none }) else panic("it's taken for a missing one")
   open_and_save(plan)
-  to_json(plan)
+  to_json(plan).text
 }
 
 test "any file opens or is refused, and a byte-order mark makes no difference" (
@@ -171,7 +171,7 @@ fn cards_of(plan: Plan) -> List<Text> {
 }
 
 test "after a crash while days are renumbered, opening the folder puts every card right" {
-  was = from_json(first_release)
+  was = from_json(first_release).plan
   open_and_save(was)
   var trek = copy was.trek
   if each(true, false) { trek.add_day_after(0, "Extra") } else { trek.days.remove(0) }
@@ -210,7 +210,7 @@ test "a card that can't be written doesn't leave another saying APPROVED, or hol
   io.remove("trek/cards/day-01.txt")
   io.make_folders("trek/cards/day-01.txt/mine")
   expect open_and_save(overloaded_sample()) fails io.Error { .. }
-  expect saved_text("trek/trek.json") == to_json(overloaded_sample())
+  expect saved_text("trek/trek.json") == to_json(overloaded_sample()).text
   expect not says_approved("trek/cards/day-02.txt")
 }
 
@@ -238,7 +238,7 @@ fn after_lapse(was: Plan, lapse: Lapse) -> Plan {
 
 // Each card that says APPROVED is just the card of the trek that's in the folder.
 fn are_approvals_current() -> Bool {
-  plan = from_json(Fs.files["trek/trek.json"]) catch _ { return false }
+  Opened { plan, .. } = from_json(Fs.files["trek/trek.json"]) catch _ { return false }
   [1, 2, 3].all(number => {
     path = "trek/cards/{card_name(number)}"
     not says_approved(path) or cards_of(plan).get(number - 1) == Fs.files[path].utf8()
@@ -246,7 +246,7 @@ fn are_approvals_current() -> Bool {
 }
 
 test "wherever the power is cut, a card only says APPROVED for the trek that was saved" {
-  was = from_json(first_release)
+  was = from_json(first_release).plan
   open_and_save(was)
   changes = each(0..=40)
   Disk.power_loss_after = changes
@@ -264,7 +264,7 @@ test "wherever the power is cut, a card only says APPROVED for the trek that was
 
 // A disk's errors are left out, since nothing can be done about a card that can't be removed.
 test "nor does it say so at any moment of a save that's killed and tried again" {
-  was = from_json(first_release)
+  was = from_json(first_release).plan
   open_and_save(was)
   now = after_lapse(was, each(Lapse.all))
   always(are_approvals_current, () => {

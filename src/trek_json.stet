@@ -11,6 +11,11 @@ import ./trek { Flaw, Trek }
 data Saved { trek: Trek, approved_days: List<DayId> = [], checksum: Text = "" }
 Saved is Json { is_saved = true }
 
+// Just enough of trek.json to tell whose it is. An edit by hand leaves it as it was, even one after
+// which the trek can't be read.
+pub data Stamp { checksum: Text = "" }
+Stamp is Json
+
 pub data Damaged { reason: LogLine }
 
 fn digest_of(trek: Trek) -> Text { codec.hex(sha256.sha256(json.encode(Saved { trek }))) }
@@ -37,35 +42,41 @@ spec fn holds(text: [u8], plan: Plan) -> Bool {
   }
 }
 
-pub fn to_json(plan: Plan) -> Text {
-  claim holds(result, plan)
+pub data Written { text: Text, stamp: Stamp }
+
+pub fn to_json(plan: Plan) -> Written {
+  claim holds(result.text, plan)
 
   approved_days = plan.approved_days()
   checksum = checksum_of(digest_of(plan.trek), approved_days)
-  json.pretty(json.encode(Saved { trek: plan.trek, approved_days, checksum })) + "\n"
+  text = json.pretty(json.encode(Saved { trek: plan.trek, approved_days, checksum })) + "\n"
+  Written { text, stamp: Stamp { checksum } }
 }
 
-pub fn from_json(bytes: [u8]) -> Plan {
+pub data Opened { plan: Plan, stamp: Stamp }
+
+pub fn from_json(bytes: [u8]) -> Opened {
+  // Whatever opens has a stamp, so a save can't take it for a damaged file and replace it.
+  claim if succeeds { stamp_of(bytes) returns stamp and stamp == result.stamp }
+
   saved = json.decode_saved<Saved>(bytes) catch e { fail Damaged { reason: "{e}" } }
   approved_days = if saved.is_intact() { saved.approved_days } else { [] }
-  Plan.new(saved.trek, approved_days) catch Flaw(flaw) { fail Damaged { reason: "{flaw.message}" } }
+  plan = Plan.new(saved.trek, approved_days) catch Flaw(flaw) {
+    fail Damaged { reason: "{flaw.message}" }
+  }
+
+  Opened { plan, stamp: stamp_of(bytes) }
 }
 
-// Just enough of trek.json to tell whose it is. An edit by hand leaves it as it was.
-pub data Stamp { checksum: Text = "" }
-Stamp is Json
-
-// Returns none for a file that's damaged. It has to read whatever `from_json` does, which includes
-// a file that begins with a byte-order mark.
-pub fn stamp_of(text: [u8]) -> Stamp? {
-  json.decode<Stamp>(text) catch _ { none }
+pub fn stamp_of(bytes: [u8]) -> Stamp {
+  json.decode<Stamp>(bytes) catch e { fail Damaged { reason: "{e}" } }
 }
 
 // What's saved reads back as the same trek, and no day comes back approved that wasn't.
 pub proof fn a_plan_reads_back(plan: Plan) {
-  claim if from_json(to_json(plan)) returns again { again.trek == plan.trek }
-  claim if from_json(to_json(plan)) returns again {
-    every index, is_approved in again.approved {
+  claim if from_json(to_json(plan).text) returns again { again.plan.trek == plan.trek }
+  claim if from_json(to_json(plan).text) returns again {
+    every index, is_approved in again.plan.approved {
       if is_approved { plan.approved.get(index) == true }
     }
   }
