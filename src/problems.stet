@@ -185,7 +185,7 @@ spec fn reports_absent(problems: [Problem], carrier: CarrierId) -> Bool {
   any problem in problems { problem.trouble is :absent(id, _) and id == carrier }
 }
 
-// Returns them with the most serious kinds first.
+// Returns them kind by kind, in the order that they're shown. Overloads come first.
 pub fn problems_of(morning: Morning) -> List<Problem> {
   // No overload, unmet need or lopsided animal goes unreported, and none is a false alarm.
   claim every id: CarrierId {
@@ -213,7 +213,9 @@ pub fn problems_of(morning: Morning) -> List<Problem> {
     + strandings(morning)
     + lopsided_animals(morning)
     + uneaten_rations(morning)
-    + lesser_problems(morning)
+    + food_shortages(morning)
+    + loads_without_a_route(morning)
+    + benighted_parties(morning)
     + absentees(morning)
 }
 
@@ -315,24 +317,35 @@ fn uneaten_rations(morning: Morning) -> List<Problem> {
   found
 }
 
-fn lesser_problems(morning: Morning) -> List<Problem> {
-  claim every problem in result {
-    problem.trouble is :no_route(_) | :benighted(_)
-      or (problem.trouble is :runs_out(id) and is_used_up(morning, id))
-  }
+fn food_shortages(morning: Morning) -> List<Problem> {
+  claim every problem in result { problem.trouble is :runs_out(id) and is_used_up(morning, id) }
 
   var found = List<Problem>()
-  day = morning.day
   for id in Set.of(morning.meals.map(meal => meal.item)) {
     note(edit found, :runs_out(id), morning.eaten_all_day(id) - morning.at_dawn[id])
   }
 
+  found
+}
+
+fn loads_without_a_route(morning: Morning) -> List<Problem> {
+  claim every problem in result { problem.trouble is :no_route(_) }
+
+  var found = List<Problem>()
+  day = morning.day
   for id, _ in morning.carriers {
     if day.route_of(id) is not none { continue }
     note(edit found, :no_route(id), day.packing.spots.count((_, spot) => spot.hook.carrier() == id))
   }
 
-  for id, party in day.parties {
+  found
+}
+
+fn benighted_parties(morning: Morning) -> List<Problem> {
+  claim every problem in result { problem.trouble is :benighted(_) }
+
+  var found = List<Problem>()
+  for id, party in morning.day.parties {
     note(edit found, :benighted(id), party.route.end() - minutes_per_day + 1)
   }
 
