@@ -7,8 +7,11 @@ import ./plan { Plan }
 import ./problems { problems_of }
 import ./route { Route }
 import ./supplies { foods_of, supply_of }
-import ./units { clock, kg, three_places }
-import ./wording { describe_need, describe_problem, describe_supply, hook_name, party_name }
+import ./units { kg, three_places }
+import ./wording {
+  describe_need, describe_problem, describe_start, describe_stay, describe_supply, hook_name,
+  party_name,
+}
 
 const name_columns = 36
 const approved_mark = "APPROVED"
@@ -79,21 +82,10 @@ fn move_remark(plan: Plan, index: Size, id: ItemId) -> Text {
 fn holder_on(day: Day, id: ItemId) -> Holder { day.packing.spots[id].holder() }
 
 fn timetable(route: Route) -> List<Text> {
-  var lines: List<Text> = ["{start_of(route).pad_end(12)} {route.from}"]
+  var lines: List<Text> = ["{describe_start(route).pad_end(12)} {route.from}"]
   for index, stop in route.stops {
-    lines.push("{stay_at(route, index).pad_end(12)} {stop.place}")
+    lines.push("{describe_stay(route, index).pad_end(12)} {stop.place}")
   }
 
   lines
-}
-
-pub fn start_of(route: Route) -> Text {
-  if route.stops.is_empty() { "all day" } else { clock(route.start) }
-}
-
-// When a party is at one of its stops, as in "12:00-13:00".
-pub fn stay_at(route: Route, index: Size) -> Text {
-  arrival = route.arrival(index)
-  leaves = route.departure(index) else arrival
-  if leaves == arrival { clock(arrival) } else { "{clock(arrival)}-{clock(leaves)}" }
 }

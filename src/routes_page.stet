@@ -1,10 +1,10 @@
 // Where each party goes today, and when it gets there.
 import extra/term_ui as ui
 import ./app { App }
-import ./card { start_of, stay_at }
 import ./day { Day, PartyId }
 import ./styles { muted, strong, warning }
 import ./units { short }
+import ./wording { describe_start, describe_stay }
 
 // A party's own row is followed by its starting place, and then by each of its stops.
 type Part = heading | start | stop(Size)
@@ -71,11 +71,11 @@ fn show_row(app: App, row: Row) {
       names = members(app, row.party)
       ui.label("({if names.is_empty() { "nobody" } else { names }})", width: :fill)
     })
-    :start => show_place(start_of(route), route.from, "")
+    :start => show_place(describe_start(route), route.from, "")
     :stop(index) => {
       stop = route.stops[index]
       leg = "{short(stop.meters)} km at {short(stop.speed else route.speed)} km/h"
-      show_place(stay_at(route, index), stop.place, leg)
+      show_place(describe_stay(route, index), stop.place, leg)
     }
   }
 }

@@ -1,4 +1,4 @@
-// Puts needs, problems and supplies into words, for the screen and for the cards.
+// Puts routes, needs, problems and supplies into words, for the screen and for the cards.
 import ./day { Day, Need, When }
 import ./morning { Morning }
 import ./night { Absence, Holdup }
@@ -18,6 +18,18 @@ pub fn hook_name(trek: Trek, hook: Hook) -> Text {
 
 pub fn party_name(day: Day, carrier: CarrierId) -> Text {
   if day.party_of.get(carrier) is some(party) { day.parties[party].name } else { "no party" }
+}
+
+// When a party sets off from its first place, for a timetable.
+pub fn describe_start(route: Route) -> Text {
+  if route.stops.is_empty() { "all day" } else { clock(route.start) }
+}
+
+// When a party is at one of its stops, as in "12:00-13:00".
+pub fn describe_stay(route: Route, index: Size) -> Text {
+  arrival = route.arrival(index)
+  leaves = route.departure(index) else arrival
+  if leaves == arrival { clock(arrival) } else { "{clock(arrival)}-{clock(leaves)}" }
 }
 
 pub fn describe_when(trek: Trek, day: Day, when: When) -> Text {
