@@ -176,9 +176,14 @@ pub fn App.change(edit self, trek: Trek, done: Str) {
   })
 }
 
-// For an edit that has no form to show a flaw in.
-pub fn App.try_change(edit self, trek: Trek, done: Str) {
-  @change(trek, done) catch flaw { @say("That can't be done: {flaw.message}.") }
+// For an edit that has no form to show a flaw in. Returns false if it's refused.
+pub fn App.try_change(edit self, trek: Trek, done: Str) -> ignorable Bool {
+  @change(trek, done) catch flaw {
+    @say("That can't be done: {flaw.message}.")
+    return false
+  }
+
+  true
 }
 
 // Where a thing goes if it's put down on the selected row. Putting it on something that isn't a bag
@@ -215,7 +220,8 @@ pub fn App.repack(edit self, moves: [Move], later_too: Bool) -> Bool {
   }
 
   done = moves.map(move => describe_move(@trek(), @today(), move)).join(", and ")
-  @try_change(trek, "{done}, {if later_too { "from today on" } else { "today only" }}.")
+  days = if later_too { "from today on" } else { "today only" }
+  if not @try_change(trek, "{done}, {days}.") { return false }
   if moves.first() is some(move) { @reveal_row(:item(move.item)) }
   true
 }

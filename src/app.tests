@@ -2,10 +2,10 @@ import io
 import system { FakeDisk }
 import ./held_folder { HeldFolder }
 import ./model
-import ./sample { salkantay }
+import ./sample { item_named, salkantay }
 import ./storage { OwnFiles }
 import ./units { three_places }
-import ./variations { Change, apply }
+import ./variations { Change, apply, inside }
 
 with Fs, Disk, FileInfo, FileControl = FakeDisk.new()
 
@@ -106,4 +106,12 @@ test "through edits, undo and reopening, just the approved loadings say so" (act
 
   storage.save(folder, edit own, app.plan.value)
   expect_cards(desk)
+}
+
+// No key makes this move, since only a bag is ever chosen to hold a thing.
+test "a repacking that would give the trek a flaw is reported as not made" {
+  var app = App.new(Plan.new(salkantay()))
+  move = Move { item: item_named(app.trek(), "Camera"), to: inside(app.trek(), "Pots") }
+  expect not app.repack([move], later_too: false) and app.trek() == salkantay()
+  expect app.notice == "That can't be done: only a bag can hold things."
 }
