@@ -19,14 +19,14 @@ These are the ones that neither SPEC.md nor README.md gives.
 ### Loads and balance
 - A load is weighed as its carrier sets off, so a breakfast that's due by then isn't in it. A snack that's needed all day counts toward the load until the day is over.
 - A load may equal its limit, and an animal's sides may differ by exactly its own tolerance. A top load counts toward the limit, but not the balance.
-- An animal has one balance warning at most, for its worst moment, and the earliest wins a tie. A meal at its last stop isn't counted.
+- An animal has one balance warning at most, for its worst moment, and the earliest wins a tie. At its last stop it has the sides that it set off with on that stretch, less the all-day food, so a meal there isn't counted.
 
 ### Who and what is there
 - Each stretch of a route is rounded up to a whole minute. A party counts as being at a stop in the minutes when it arrives and leaves, and it stays at its last stop.
 - At a morning camp, lunch stop or evening camp, "when they get there" is their arrival at that very stop, or their start at the morning camp. With no stops, all three are where they rest, at their start.
 - A thing that can't be loaded, even on a rest day, stays where it spent the night, with a warning on each day that counts on it. What's left behind, or is on a carrier in no party, stays too.
 - For a need before the party's start, the thing, its bags, its carrier and whoever eats it have to be in by then.
-- A meal that asks for more than there is finishes what's left. A ration of 0 kg isn't a meal, and gets no warning that nobody is there to eat it.
+- A meal that asks for more than there is finishes what's left. A ration of 0 kg is passed on and left out of copies like any other, but it isn't counted as a meal, and gets no warning that nobody is there to eat it.
 
 ### Warnings and approval
 - Only a load over its limit stops an approval. Any other problem is a warning, which the outfitter has to confirm and which is printed on the card.
@@ -41,14 +41,14 @@ These are the ones that neither SPEC.md nor README.md gives.
 - If bags tie for being someone's own pack, each of them is. What's in a pack can still be proposed. A usual pack is only ever hung straight on its owner, and today's pack isn't moved even to someone else whose usual pack it is.
 - A proposal may move a bag that has someone's pack inside, if they aren't the one who carries it.
 - Enter and then `l` each get a line if they would give a later day a new problem or a larger one. It names the earliest overload among those, or else the earliest day's first. A key that would be refused gets no line.
-- For that line, things that can't be loaded are a new problem if any of them is new. A carried thing that would be left behind counts as its day's last problem, and the first that the proposal lists is named. The day itself gets no warning for that.
+- For that line, things that can't be loaded are a new problem if any of them is new. A carried thing that would be left behind counts as its day's last problem, and the first that the proposal lists is named. The key still makes the move, and the day itself gets no warning for it.
 
 ### Edits
-- Things and carriers are added, edited and removed for the whole trek, but a change of party is for one day. A removed carrier's load is left behind.
+- Things and carriers are added, edited and removed for the whole trek. A new thing is in the same place on every day, and a new carrier joins their party on every day that has it. A later change of party is for one day. A removed carrier's load is left behind.
 - For a new carrier, and for moving a camp, a day that lacks the party itself uses its first party with the name that it has today, in any capitals. A party that's renamed for a day is still itself.
 - A copy of a carrier is listed last, with the same kind and tolerance. Its things have the entered weights, and are nested, hung and ordered as on the day of the copying. Only a name that begins with exactly "Ana's " changes its owner. The repeated needs come after each day's others.
 - A new day copies the packing and the parties of the day before, but no stops. It copies all-day needs too, except for meals whose amount is "in all". Moving a party's camp also moves the next day's start from it.
-- Repeating a need on later days replaces what they had for that thing with the same place, time and Who.
+- Repeating a need on later days replaces what they had for that thing with the same place, time and Who, with today's amount.
 - What's planned for a food includes the meals at which it won't be there. When `b` is refused, it says why.
 - A place typed with other capitals is the same place. Changing only its capitals in a form respells it everywhere.
 
@@ -56,11 +56,4 @@ These are the ones that neither SPEC.md nor README.md gives.
 - After each save, every day has a card. One that isn't approved says DRAFT, and a removed day's card is deleted. cards/food.txt is empty if there's no food.
 - A folder that has cards but no trek.json is refused, so that a new trek can't replace them. cards/food.txt counts as one.
 - Only one window can have a folder open, and a copy of the folder, or an empty one, isn't its own. If its last save fails, the trek is printed and the exit code is 1.
-- A window knows its own trek.json by the checksum in it, so its next save replaces an edit by hand. That save also leaves out any byte-order mark.
-
-### Limits
-- A saved approval outlasts a change in the program's rules, if the loads still fit. So its card can gain a warning that nobody confirmed.
-- A file from the first release keeps its approvals, within the limits. Its checksum doesn't cover the list of approved days, so an edit of that list goes unnoticed until the file has been opened once.
-- Nothing travels overnight, so a ride by road has to be entered as a stop, or as a carrier with a party.
-- Undo goes back 100 steps, within one run.
-- Weights are whole grams, and distances whole meters. Anything finer is refused, as is a number over a million kilograms or kilometers, or a pause of a day or more.
+- A window knows its own trek.json by the checksum in it, and changes no file while the folder has one with another. A save leaves out any byte-order mark.

@@ -1,5 +1,6 @@
 #!/usr/bin/env python3
 """Follows the README's tour of the sample in the built program, and checks the cards."""
+import textwrap
 from pathlib import Path
 
 from terminal import Program
@@ -13,6 +14,8 @@ program.quit()
 
 first = Path("salkantay/cards/day-01.txt").read_text()
 assert "APPROVED" in first and "Warnings" not in first, first
+readme = (Path(__file__).resolve().parent.parent / "README.md").read_text()
+assert textwrap.indent("".join(first.splitlines(keepends=True)[:7]), "    ") in readme, first
 assert "DRAFT" in Path("salkantay/cards/day-02.txt").read_text()
 
 program = Program("salkantay")
