@@ -253,7 +253,7 @@ fn unmet_needs(morning: Morning) -> List<Problem> {
     problem.trouble is :missing(need) and is_unmet(morning, need)
   }
 
-  claim every need in morning.day.needs {
+  claim every need: Need {
     if is_unmet(morning, need) { reports(result, :missing(need)) }
   }
 
@@ -303,7 +303,7 @@ fn uneaten_rations(morning: Morning) -> List<Problem> {
     problem.trouble is :no_eaters(need) and feeds_nobody(morning, need)
   }
 
-  claim every need in morning.day.needs {
+  claim every need: Need {
     if feeds_nobody(morning, need) { reports(result, :no_eaters(need)) }
   }
 
